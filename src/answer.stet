@@ -1,0 +1,42 @@
+// What counts as the same answer.
+import unicode
+
+// Pasted notes are full of punctuation that a keyboard doesn't have.
+table as_typed(char: Char) -> Char {
+  '‘' or '’'               => '\''
+  '“' or '”'               => '"'
+  '‐' or '–' or '—' or '−' => '-'
+  '\u{2044}'               => '/'
+  else                     => char
+}
+
+// Two answers are the same if their keys are. A key ignores capitals, extra spaces and typography,
+// but not accents or punctuation.
+pub fn key(text: Str) -> Text {
+  var plain = ""
+  for char in unicode.fold_full(unicode.nfkc(text)).chars {
+    if not unicode.is_default_ignorable(char) { plain.push_char(as_typed(char)) }
+  }
+
+  unicode.words(plain).list().join(" ")
+}
+
+pub fn is_same(a: Str, b: Str) -> Bool {
+  claim result == (key(a) == key(b))
+
+  a == b or key(a) == key(b)
+}
+
+test "capitals, spacing and typography don't matter" {
+  expect is_same("  Duty of\u{a0} CARE ", "duty of care")
+  expect is_same("workers’ 5–10 m²", "workers' 5-10 m2")
+  expect is_same("extin\u{ad}guisher", "extinguisher")
+  expect is_same("café", "cafe\u{301}")
+}
+
+test "letters, accents, digits and punctuation do" {
+  expect not is_same("résumé", "resume")
+  expect not is_same("1.5 m", "15 m")
+  expect not is_same("-18", "18")
+  expect not is_same("fire exit", "fire exits")
+}

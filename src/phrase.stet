@@ -1,0 +1,71 @@
+// A marked phrase. It holds its own history, so the history goes wherever the phrase does.
+import json { Json }
+import time { Date }
+import unicode
+import ./answer
+import ./schedule { Result, Strength }
+
+pub type OneLine = Text where not it.has('\n'), "a phrase has to be on one line"
+
+// The results of asking for `answer`.
+data History is Json { answer: Text, results: List<Result> }
+
+// `history` only counts while `text` is still its answer. It's kept until the new answer's first
+// review, so that a slip of the finger can be taken back.
+pub type Phrase { pub readonly text: OneLine, history: History? = none }
+pub Phrase is Json
+pub Phrase is Equal
+
+pub fn Phrase.new(text: OneLine) -> Phrase {
+  claim result.text == text and result.results().is_empty()
+
+  Phrase { text }
+}
+
+// What has to be typed in the phrase's blank.
+pub fn Phrase.answer(self) -> Str { unicode.trim(@text) }
+
+// A phrase whose text has been deleted has nothing to ask.
+pub fn Phrase.is_blank(self) -> Bool { @answer().is_empty() }
+
+// The results for the answer as it's now written, oldest first.
+pub fn Phrase.results(self) -> [Result] {
+  if @history is some(past) and answer.is_same(past.answer, @text) { past.results } else { [] }
+}
+
+pub fn Phrase.days_until_due(self, today: Date) -> Size {
+  schedule.days_until_due(@results(), today)
+}
+
+pub fn Phrase.is_due(self, today: Date) -> Bool { not @is_blank() and @days_until_due(today) == 0 }
+
+pub fn Phrase.strength(self) -> Strength? {
+  if @is_blank() { none } else { schedule.strength(@results()) }
+}
+
+pub fn Phrase.rewritten(self, text: OneLine) -> Phrase {
+  claim result.text == text
+
+  // **A new answer starts afresh.** The old answer's results never count for it.
+  claim if not answer.is_same(text, @text) and not @results().is_empty() {
+    result.results().is_empty()
+  }
+
+  claim if answer.is_same(text, @text) { result.results() == @results() }
+
+  Phrase { ..self, text }
+}
+
+pub fn Phrase.reviewed(self, outcome: Result) -> Phrase {
+  claim result.text == @text and result.results() == @results() + [outcome]
+
+  var results = copy @results()
+  results.push(outcome)
+  Phrase { text: @text, history: History { answer: @text, results } }
+}
+
+// **A missed phrase returns sooner** than it would have if it had been answered correctly.
+pub proof fn a_miss_returns_sooner(phrase: Phrase, date: Date) {
+  claim phrase.reviewed(Result { date, is_correct: false }).days_until_due(date)
+    < phrase.reviewed(Result { date, is_correct: true }).days_until_due(date)
+}
