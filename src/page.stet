@@ -1,0 +1,101 @@
+// A page of notes is a list of items. A marked phrase is a single item, so an edit to its
+// surroundings can't split it or part it from its history.
+import unicode
+import ./phrase { Phrase }
+
+pub type Item = char(Char) | phrase(Frozen<Phrase>)
+
+// A place before the item at `at`. If `inside` is set, it's that many bytes into that phrase.
+pub data Cursor { at: Size, inside: Size? = none }
+
+// What the cursor passes in one step: a character as a person sees it, a phrase's bracket or the
+// end of a line. `cursor` is the place just before it.
+pub data Symbol { text: Text, kind: SymbolKind, cursor: Cursor }
+pub type SymbolKind = plain | bracket | marked | line_end
+
+pub fn Cursor.is_before(self, other: Cursor) -> Bool {
+  (@at, @inside else -1) < (other.at, other.inside else -1)
+}
+
+pub fn items_of(text: Str) -> List<Item> { text.char_list().map(char => Item.char(char)) }
+
+pub fn item_of(take phrase: Phrase) -> Item { :phrase(Frozen.of(phrase)) }
+
+pub fn phrase_at(items: [Item], at: Size) -> Frozen<Phrase>? {
+  if at < items.size and items[at] is :phrase(phrase) { phrase } else { none }
+}
+
+// Returns the text without its marks.
+pub fn text_of(items: [Item]) -> Text {
+  var text = ""
+  for item in items {
+    match item {
+      :char(char) => text.push_char(char)
+      :phrase(phrase) => text.add(phrase.text)
+    }
+  }
+
+  text
+}
+
+pub fn line_start(items: [Item], at: Size) -> Size {
+  previous_break = items[..at].find_last_where(item => item is :char('\n')) else return 0
+  previous_break + 1
+}
+
+pub fn line_end(items: [Item], at: Size) -> Size {
+  length = items[at..].find_where(item => item is :char('\n')) else return items.size
+  at + length
+}
+
+// Returns the symbols of the line that `within` is on. The last one is the line's end.
+pub fn symbols(items: [Item], within: Size) -> List<Symbol> {
+  end = line_end(items, within)
+  var found = List<Symbol>(), at = line_start(items, within)
+  while at < end {
+    if items[at] is :phrase(phrase) {
+      found.append(phrase_symbols(phrase, at))
+      at += 1
+      continue
+    }
+
+    run_size = items[at..end].find_where(item => item is :phrase(_)) else (end - at)
+    run = text_of(items[at..at + run_size])
+    for grapheme in unicode.graphemes(run) {
+      found.push(Symbol { text: grapheme, kind: :plain, cursor: Cursor { at } })
+      at += grapheme.char_count()
+    }
+  }
+
+  found.push(Symbol { text: " ", kind: :line_end, cursor: Cursor { at: end } })
+  found
+}
+
+fn phrase_symbols(phrase: Phrase, at: Size) -> List<Symbol> {
+  var found: List<Symbol> = [Symbol { text: "[", kind: :bracket, cursor: Cursor { at } }]
+  var offset = 0
+  for grapheme in unicode.graphemes(phrase.text) {
+    found.push(Symbol { text: grapheme, kind: :marked, cursor: Cursor { at, inside: offset } })
+    offset += grapheme.size
+  }
+
+  found.push(Symbol { text: "]", kind: :bracket, cursor: Cursor { at, inside: offset } })
+  found
+}
+
+// Returns the place one symbol back, or the same place at the start of the page.
+pub fn step_back(items: [Item], from: Cursor) -> Cursor {
+  line = symbols(items, from.at)
+  if line.last_where(symbol => symbol.cursor.is_before(from)) is some(found) { return found.cursor }
+  if from.at == 0 { from } else { Cursor { at: from.at - 1 } }
+}
+
+// Returns the place one symbol on, or the same place at the end of the page.
+pub fn step_on(items: [Item], from: Cursor) -> Cursor {
+  line = symbols(items, from.at)
+  if line.first_where(symbol => from.is_before(symbol.cursor)) is some(found) {
+    return found.cursor
+  }
+
+  if from.at == items.size { from } else { Cursor { at: from.at + 1 } }
+}
