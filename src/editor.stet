@@ -1,0 +1,110 @@
+// The page that's being written, and every way to change it. It knows nothing about the screen.
+import ./page { Cursor, Item }
+import ./phrase { Phrase }
+
+pub type Editor {
+  pub readonly items: List<Item>,
+  pub readonly cursor: Cursor = Cursor { at: 0 },
+  // Where the selection began. It ends at the cursor.
+  anchor: Cursor? = none,
+  // What was last cut or copied.
+  pub readonly clipboard: List<Item> = [],
+}
+
+pub fn Editor.new(take items: List<Item>) -> Editor { Editor { items } }
+
+// The items in `from..to`.
+pub data Span { from: Size, to: Size } where from <= to
+
+// A selection takes in the whole of any phrase that it touches.
+pub fn Editor.selection(self) -> Span? {
+  anchor = try @anchor
+  (first, last) = if anchor.is_before(@cursor) { (anchor, @cursor) } else { (@cursor, anchor) }
+  end = if last.inside is none { last.at } else { last.at + 1 }
+  if first == last { none } else { Span { from: first.at, to: end } }
+}
+
+pub fn Editor.move_to(edit self, place: Cursor) {
+  @anchor = none
+  @cursor = place
+}
+
+// Stretches the selection to a place, or past it if it's inside a phrase.
+pub fn Editor.select_to(edit self, place: Cursor) {
+  if @anchor is none { @anchor = @cursor }
+  is_past_phrase = place.inside is not none and @cursor.is_before(place)
+  @cursor = Cursor { at: if is_past_phrase { place.at + 1 } else { place.at } }
+}
+
+// Every edit goes through here.
+fn Editor.replace(edit self, span: Span, take items: List<Item>, cursor: Cursor) {
+  @items.replace_range(span.from, span.to, items)
+  @move_to(cursor)
+}
+
+// Replaces the bytes in `from..to` of the phrase that the cursor is in.
+fn Editor.rewrite_phrase(edit self, from: Size, to: Size, text: Str) {
+  at = @cursor.at
+  marked = page.phrase_at(@items, at) else panic("the cursor is only ever inside a phrase")
+  rewritten = marked.rewritten("{marked.text[..from]}{text}{marked.text[to..]}")
+  cursor = Cursor { at, inside: from + text.size }
+  @replace(Span { from: at, to: at + 1 }, [page.item_of(rewritten)], cursor)
+}
+
+// Puts the items in place of the selection, or else at the cursor. A phrase can't hold a line break
+// or another phrase, so items that have one go after it.
+fn Editor.insert(edit self, items: [Item]) {
+  if @selection() is none and @cursor.inside is some(offset) and fits_in_phrase(items) {
+    return @rewrite_phrase(offset, offset, page.text_of(items))
+  }
+
+  at = if @cursor.inside is none { @cursor.at } else { @cursor.at + 1 }
+  span = @selection() else Span { from: at, to: at }
+  @replace(span, copy items, Cursor { at: span.from + items.size })
+}
+
+fn fits_in_phrase(items: [Item]) -> Bool { items.all(item => item is :char(char) and char != '\n') }
+
+pub fn Editor.type_text(edit self, text: Str) {
+  @insert(page.items_of(text.replace("\r\n", "\n").replace("\r", "\n")))
+}
+
+pub fn Editor.delete_back(edit self) { @delete_to(page.step_back(@items, @cursor)) }
+
+pub fn Editor.delete_on(edit self) { @delete_to(page.step_on(@items, @cursor)) }
+
+// Deletes the selection, or else the symbol between the cursor and `neighbor`. A bracket is only
+// stepped over, until its phrase is empty.
+fn Editor.delete_to(edit self, neighbor: Cursor) {
+  if @selection() is some(span) { return @delete(span) }
+
+  (first, last) = if neighbor.is_before(@cursor) {
+    (neighbor, @cursor)
+  } else {
+    (@cursor, neighbor)
+  }
+
+  if first == last { return }
+  match (first.inside, last.inside) {
+    (none, none) => @delete(Span { from: first.at, to: last.at })
+    (some(from), some(to)) => @rewrite_phrase(from, to, "")
+    _ if page.phrase_at(@items, first.at) is some(marked) and marked.text.is_empty() =>
+      @delete(Span { from: first.at, to: first.at + 1 })
+    else => @move_to(neighbor)
+  }
+}
+
+fn Editor.delete(edit self, span: Span) { @replace(span, [], Cursor { at: span.from }) }
+
+pub fn Editor.copy_selection(edit self) {
+  if @selection() is some(span) { @clipboard = copy @items[span.from..span.to] }
+}
+
+pub fn Editor.cut(edit self) {
+  @copy_selection()
+  if @selection() is some(span) { @delete(span) }
+}
+
+pub fn Editor.paste(edit self) {
+  if not @clipboard.is_empty() { @insert(@clipboard) }
+}

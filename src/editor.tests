@@ -1,0 +1,86 @@
+import ./helpers { page_of, written }
+
+// Returns an editor whose cursor has taken this many steps from the start.
+fn editor_at(text: Str, steps: Int) -> Editor {
+  var editor = Editor.new(page_of(text))
+  for _ in 0..steps { editor.move_to(page.step_on(editor.items, editor.cursor)) }
+  editor
+}
+
+fn Editor.select_on(edit self, steps: Int) {
+  for _ in 0..steps { @select_to(page.step_on(@items, @cursor)) }
+}
+
+fn after_typing(text: Str, steps: Int, typed: Str) -> Text {
+  var editor = editor_at(text, steps)
+  editor.type_text(typed)
+  written(editor.items)
+}
+
+test "typing next to a phrase keeps its history, and typing in it doesn't" {
+  expect after_typing("[30:y] days", 0, "1") == "1[30:y] days"
+  expect after_typing("[30:y] days", 1, "1") == "[130] days"
+  expect after_typing("[30:y] days", 3, "1") == "[301] days"
+  expect after_typing("[30:y] days", 4, "1") == "[30:y]1 days"
+}
+
+test "a line break goes after the phrase that it's typed in" {
+  expect after_typing("[30:y] days", 2, "a\r\nb\rc") == "[30:y]a\nb\nc days"
+}
+
+test "Backspace steps into a phrase, empties it and then removes it" {
+  var editor = editor_at("a[bé:y]", 5), pages = List<Text>()
+  for _ in 0..6 {
+    editor.delete_back()
+    pages.push(written(editor.items))
+  }
+
+  expect pages == ["a[bé:y]", "a[b]", "a[]", "a", "", ""]
+}
+
+test "Delete takes a whole character, and joins lines" {
+  var editor = editor_at("e\u{301}\nb", 0)
+  editor.delete_on()
+  editor.delete_on()
+  expect written(editor.items) == "b"
+}
+
+test "retyping an answer as it was keeps its history" {
+  var editor = editor_at("[30:y]", 3)
+  editor.delete_back()
+  editor.delete_back()
+  editor.type_text("30")
+  expect written(editor.items) == "[30:y]"
+}
+
+test "a phrase that's cut and pasted keeps its history" {
+  var editor = editor_at("Use [foam:ny] on [oil:y].", 3)
+  editor.select_on(2)
+  editor.cut()
+  editor.move_to(Cursor { at: editor.items.size })
+  editor.paste()
+  expect written(editor.items) == "Use on [oil:y]. [foam:ny]"
+}
+
+test "a selection that begins inside a phrase takes all of it" {
+  var editor = editor_at("a[foam:y]b", 3)
+  editor.select_on(1)
+  editor.copy_selection()
+  expect written(editor.clipboard) == "[foam:y]"
+}
+
+test "a phrase that's pasted inside another goes after it" {
+  var editor = editor_at("[a:y][bc:n]", 0)
+  editor.select_on(1)
+  editor.cut()
+  editor.move_to(Cursor { at: 0, inside: 1 })
+  editor.paste()
+  expect written(editor.items) == "[bc:n][a:y]"
+}
+
+test "typing replaces the selection" {
+  var editor = editor_at("one [two:y]", 0)
+  editor.select_on(3)
+  editor.type_text("1")
+  expect written(editor.items) == "1 [two:y]"
+}
