@@ -1,6 +1,7 @@
 // The page that's being written, and every way to change it. It knows nothing about the screen.
 import ./page { Cursor, Item }
-import ./phrase { Phrase }
+import ./phrase { OneLine, Phrase }
+import ./words
 
 pub type Editor {
   pub readonly items: List<Item>,
@@ -107,4 +108,65 @@ pub fn Editor.cut(edit self) {
 
 pub fn Editor.paste(edit self) {
   if not @clipboard.is_empty() { @insert(@clipboard) }
+}
+
+pub table CantMark | message: Str {
+  several_lines    | "A phrase has to be on one line."
+  holds_phrase     | "That already holds a phrase. Ctrl-U unmarks it."
+}
+
+// Marks the selection, or else the word at the cursor. With neither, it opens an empty phrase to
+// type in, and inside a phrase it steps out.
+pub fn Editor.mark(edit self) {
+  if @selection() is none and @cursor.inside is not none {
+    return @move_to(Cursor { at: @cursor.at + 1 })
+  }
+
+  chosen = @selection() else word_around(@items, @cursor.at)
+  span = trimmed(@items, chosen)
+  items = @items[span.from..span.to]
+  if items.any(item => item is :phrase(_)) { fail CantMark.holds_phrase }
+  text = OneLine.of(page.text_of(items)) else fail CantMark.several_lines
+
+  cursor = if text.is_empty() {
+    Cursor { at: span.from, inside: 0 }
+  } else {
+    Cursor { at: span.from + 1 }
+  }
+
+  @replace(span, [page.item_of(Phrase.new(text))], cursor)
+}
+
+fn word_around(items: [Item], at: Size) -> Span {
+  var from = at, to = at
+  while from > 0 and items[from - 1] is :char(char) and words.is_letter_or_digit(char) { from -= 1 }
+  while to < items.size and items[to] is :char(char) and words.is_letter_or_digit(char) { to += 1 }
+  Span { from, to }
+}
+
+fn trimmed(items: [Item], span: Span) -> Span {
+  var from = span.from, to = span.to
+  while from < to and items[from] is :char(char) and char.is_space() { from += 1 }
+  while from < to and items[to - 1] is :char(char) and char.is_space() { to -= 1 }
+  Span { from, to }
+}
+
+// Turns the selected phrases, or else the one at the cursor, back into plain text. Returns false if
+// there are none.
+pub fn Editor.unmark(edit self) -> Bool {
+  span = @selection() else @phrase_at_cursor() else return false
+  items = @items[span.from..span.to]
+  if not items.any(item => item is :phrase(_)) { return false }
+
+  plain = page.items_of(page.text_of(items))
+  @replace(span, plain, Cursor { at: span.from + plain.size })
+  true
+}
+
+// Finds the phrase that the cursor is in, just before or just after.
+pub fn Editor.phrase_at_cursor(self) -> Span? {
+  at = @cursor.at
+  if page.phrase_at(@items, at) is not none { return Span { from: at, to: at + 1 } }
+  if at > 0 and page.phrase_at(@items, at - 1) is not none { return Span { from: at - 1, to: at } }
+  none
 }

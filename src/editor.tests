@@ -84,3 +84,36 @@ test "typing replaces the selection" {
   editor.type_text("1")
   expect written(editor.items) == "1 [two:y]"
 }
+
+fn after_marking(text: Str, steps: Int, selected: Int) -> Text {
+  var editor = editor_at(text, steps)
+  editor.select_on(selected)
+  editor.mark()
+  written(editor.items)
+}
+
+test "marking takes the selection without its outer spaces, or else the word at the cursor" {
+  expect after_marking("within 30 days of", 6, 9) == "within [30 days] of"
+  expect after_marking("use café.", each(4..=8), 0) == "use [café]."
+}
+
+test "with no word at the cursor, marking opens a phrase and then steps out of it" {
+  var editor = editor_at("in ", 3)
+  for typed in ["30 days", "."] {
+    editor.mark()
+    editor.type_text(typed)
+  }
+
+  expect written(editor.items) == "in [30 days]."
+}
+
+test "a phrase can't hold a line break or another phrase" {
+  expect after_marking("a\nb", 0, 3) fails :several_lines
+  expect after_marking("a [b:y]", 0, 3) fails :holds_phrase
+}
+
+test "unmarking keeps the text" {
+  var editor = editor_at("a [bc:y] d", each(2..=6))
+  expect editor.unmark() and written(editor.items) == "a bc d"
+  expect not editor.unmark()
+}

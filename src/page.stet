@@ -2,6 +2,7 @@
 // surroundings can't split it or part it from its history.
 import unicode
 import ./phrase { Phrase }
+import ./words
 
 pub type Item = char(Char) | phrase(Frozen<Phrase>)
 
@@ -98,4 +99,26 @@ pub fn step_on(items: [Item], from: Cursor) -> Cursor {
   }
 
   if from.at == items.size { from } else { Cursor { at: from.at + 1 } }
+}
+
+// Returns the start of the word before this place. At the start of a line it's one step back.
+pub fn word_back(items: [Item], from: Cursor) -> Cursor {
+  before = symbols(items, from.at).filter(symbol => symbol.cursor.is_before(from))
+  if before.is_empty() { return step_back(items, from) }
+
+  var at = before.size
+  while at > 0 and not words.is_in_word(before[at - 1].text) { at -= 1 }
+  while at > 0 and words.is_in_word(before[at - 1].text) { at -= 1 }
+  before[at].cursor
+}
+
+// Returns the end of the word after this place. At the end of a line it's one step on.
+pub fn word_on(items: [Item], from: Cursor) -> Cursor {
+  after = symbols(items, from.at).filter(symbol => not symbol.cursor.is_before(from))
+  if after.size <= 1 { return step_on(items, from) }
+
+  var at = 0
+  while at < after.size - 1 and not words.is_in_word(after[at].text) { at += 1 }
+  while words.is_in_word(after[at].text) { at += 1 }
+  after[at].cursor
 }

@@ -24,3 +24,13 @@ test "the cursor steps into a phrase, out of it and across lines, and back the s
 }
 
 test "a page's text has no marks" { expect text_of(page_of("Use [foam:y].")) == "Use foam." }
+
+test "the cursor moves by words, into phrases and across lines" {
+  items = page_of("one, [two]\n")
+  expect word_on(items, Cursor { at: 0 }) == Cursor { at: 3 }
+  expect word_on(items, Cursor { at: 3 }) == Cursor { at: 5, inside: 3 }
+  expect word_on(items, Cursor { at: 6 }) == Cursor { at: 7 }
+  expect word_back(items, Cursor { at: 7 }) == Cursor { at: 6 }
+  expect word_back(items, Cursor { at: 6 }) == Cursor { at: 5, inside: 0 }
+  expect word_back(items, Cursor { at: 5, inside: 0 }) == Cursor { at: 0 }
+}
