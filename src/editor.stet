@@ -1,6 +1,7 @@
 // The page that's being written, and every way to change it. It knows nothing about the screen.
 import ./page { Cursor, Item }
 import ./phrase { OneLine, Phrase }
+import ./undo { Steps }
 import ./words
 
 pub type Editor {
@@ -10,6 +11,7 @@ pub type Editor {
   anchor: Cursor? = none,
   // What was last cut or copied.
   pub readonly clipboard: List<Item> = [],
+  steps: Steps = Steps.new(),
 }
 
 pub fn Editor.new(take items: List<Item>) -> Editor { Editor { items } }
@@ -26,12 +28,14 @@ pub fn Editor.selection(self) -> Span? {
 }
 
 pub fn Editor.move_to(edit self, place: Cursor) {
+  @steps.close()
   @anchor = none
   @cursor = place
 }
 
 // Stretches the selection to a place, or past it if it's inside a phrase.
 pub fn Editor.select_to(edit self, place: Cursor) {
+  @steps.close()
   if @anchor is none { @anchor = @cursor }
   is_past_phrase = place.inside is not none and @cursor.is_before(place)
   @cursor = Cursor { at: if is_past_phrase { place.at + 1 } else { place.at } }
@@ -39,8 +43,18 @@ pub fn Editor.select_to(edit self, place: Cursor) {
 
 // Every edit goes through here.
 fn Editor.replace(edit self, span: Span, take items: List<Item>, cursor: Cursor) {
+  @steps.add(span.from, @items[span.from..span.to], items.size, @cursor)
   @items.replace_range(span.from, span.to, items)
-  @move_to(cursor)
+  @anchor = none
+  @cursor = cursor
+}
+
+pub fn Editor.undo(edit self) {
+  if @steps.undo(edit @items, @cursor) is some(place) { @move_to(place) }
+}
+
+pub fn Editor.redo(edit self) {
+  if @steps.redo(edit @items, @cursor) is some(place) { @move_to(place) }
 }
 
 // Replaces the bytes in `from..to` of the phrase that the cursor is in.
@@ -67,6 +81,8 @@ fn Editor.insert(edit self, items: [Item]) {
 fn fits_in_phrase(items: [Item]) -> Bool { items.all(item => item is :char(char) and char != '\n') }
 
 pub fn Editor.type_text(edit self, text: Str) {
+  // A word is undone together with the space before it.
+  if text.char_count() > 1 or text.is_blank() { @steps.close() }
   @insert(page.items_of(text.replace("\r\n", "\n").replace("\r", "\n")))
 }
 
@@ -107,6 +123,7 @@ pub fn Editor.cut(edit self) {
 }
 
 pub fn Editor.paste(edit self) {
+  @steps.close()
   if not @clipboard.is_empty() { @insert(@clipboard) }
 }
 
@@ -134,6 +151,7 @@ pub fn Editor.mark(edit self) {
     Cursor { at: span.from + 1 }
   }
 
+  @steps.close()
   @replace(span, [page.item_of(Phrase.new(text))], cursor)
 }
 
@@ -159,6 +177,7 @@ pub fn Editor.unmark(edit self) -> Bool {
   if not items.any(item => item is :phrase(_)) { return false }
 
   plain = page.items_of(page.text_of(items))
+  @steps.close()
   @replace(span, plain, Cursor { at: span.from + plain.size })
   true
 }

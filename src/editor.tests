@@ -117,3 +117,78 @@ test "unmarking keeps the text" {
   expect editor.unmark() and written(editor.items) == "a bc d"
   expect not editor.unmark()
 }
+
+test "undo goes back a word at a time, and redo forward" {
+  var editor = editor_at("", 0)
+  for char in "one two".chars { editor.type_text("{char}") }
+  editor.undo()
+  expect written(editor.items) == "one"
+  editor.redo()
+  expect written(editor.items) == "one two" and editor.cursor == Cursor { at: 7 }
+}
+
+test "undo brings back the history of a phrase that was unmarked" {
+  var editor = editor_at("[foam:ny]", 0)
+  expect editor.unmark()
+  editor.undo()
+  expect written(editor.items) == "[foam:ny]"
+}
+
+table Action   | typed: Str {
+  letter       | "é"
+  space        | " "
+  line_break   | "\n"
+  accent       | "\u{301}"
+  left         | ""
+  right        | ""
+  select_left  | ""
+  select_right | ""
+  backspace    | ""
+  delete       | ""
+  cut          | ""
+  copy_it      | ""
+  paste        | ""
+  mark         | ""
+  unmark       | ""
+  undo         | ""
+  redo         | ""
+}
+
+fn Editor.act(edit self, action: Action) {
+  match action {
+    :letter | :space | :line_break | :accent => @type_text(action.typed)
+    :left => @move_to(page.step_back(@items, @cursor))
+    :right => @move_to(page.step_on(@items, @cursor))
+    :select_left => @select_to(page.step_back(@items, @cursor))
+    :select_right => @select_to(page.step_on(@items, @cursor))
+    :backspace => @delete_back()
+    :delete => @delete_on()
+    :cut => @cut()
+    :copy_it => @copy_selection()
+    :paste => @paste()
+    :mark => @mark() catch _ {}
+    :unmark => _ = @unmark()
+    :undo => @undo()
+    :redo => @redo()
+  }
+}
+
+test "no edits give a history to another answer, and all of them can be undone" (
+  start: u8,
+  actions: List<Action>,
+) {
+  original = "a [b:y] [cd:n]\n[b:ny]"
+  var editor = editor_at(original, Int(start % 16))
+  for action in actions {
+    editor.act(action)
+    for item in editor.items {
+      :phrase(marked) = item else continue
+      expect marked.results().size != 2 or marked.answer() == "b"
+      expect marked.results().size != 1
+        or marked.answer() == (if marked.results()[0].is_correct { "b" } else { "cd" })
+    }
+  }
+
+  for _ in actions { editor.undo() }
+  expect editor.items == page_of(original)
+}

@@ -1,0 +1,54 @@
+// The edits that can be undone and redone.
+import ./page { Cursor, Item }
+
+// Taking a step replaces the items in `from..to` with `items`, and puts the cursor back.
+data Step { from: Size, to: Size, items: List<Item>, cursor: Cursor }
+
+pub type Steps {
+  past: List<Step> = [],
+  future: List<Step> = [],
+  // Whether the last step may still grow, so that a word is undone as one.
+  is_open: Bool = false,
+}
+
+pub fn Steps.new() -> Steps { Steps {} }
+
+// Notes that `removed`, which starts at `from`, is about to be replaced by `added` items.
+pub fn Steps.add(edit self, from: Size, removed: [Item], added: Size, cursor: Cursor) {
+  @future.clear()
+  if @is_open
+      and edit @past.last() is some(last)
+      and last.from <= from
+      and from + removed.size <= last.to {
+    last.to += added - removed.size
+    return
+  }
+
+  @past.push(Step { from, to: from + added, items: copy removed, cursor })
+  @is_open = true
+}
+
+// Makes the next edit a step of its own.
+pub fn Steps.close(edit self) { @is_open = false }
+
+// Returns where the cursor goes, or none if there's nothing to undo.
+pub fn Steps.undo(edit self, edit items: List<Item>, cursor: Cursor) -> Cursor? {
+  step = try @past.pop()
+  @close()
+  @future.push(step.apply(edit items, cursor))
+  step.cursor
+}
+
+pub fn Steps.redo(edit self, edit items: List<Item>, cursor: Cursor) -> Cursor? {
+  step = try @future.pop()
+  @close()
+  @past.push(step.apply(edit items, cursor))
+  step.cursor
+}
+
+// Returns the step that goes back.
+fn Step.apply(self, edit items: List<Item>, cursor: Cursor) -> Step {
+  back = Step { from: @from, to: @from + @items.size, items: copy items[@from..@to], cursor }
+  items.replace_range(@from, @to, @items)
+  back
+}
