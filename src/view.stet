@@ -1,7 +1,24 @@
-// What the screen shows, and what each key does.
+// Connects the interface to the terminal's events and its frame.
+import time { Date }
 import extra/term_ui as ui
+import extra/tui { Event }
+import ./app { App }
+import ./screen { Area }
+import ./writing
 
-pub fn show() {
-  ui.label("Notes That Quiz Back")
+// This runs several times for each key, and only the handler changes the notes.
+pub fn show(edit state: App, today: Date) {
+  ui.with_size((columns, rows) => {
+    area = Area { columns, rows }
+    ui.intercept_keys(event => handle(edit state, event, area))
+    shown = writing.show(edit state, area, today)
+    ui.canvas((edit frame) => screen.paint(edit frame, shown.rows(area)))
+  })
+
   if ui.is_pressed(:char('q'), mods: :ctrl) { ui.quit() }
+}
+
+fn handle(edit state: App, event: Event, area: Area) -> Bool {
+  state.notice.clear()
+  writing.handle(edit state, event, area)
 }

@@ -1,0 +1,96 @@
+// The parts of the screen: a title bar, the page with its margin, a status line and a line of keys.
+import unicode
+import extra/tui { Frame, Style }
+import ./layout { Glyph, Row }
+import ./schedule { Strength }
+
+pub data Screen { title: Row, page: List<Row>, status: Row, keys: Row }
+
+// The size of the terminal.
+pub data Area { columns: Size, rows: Size }
+
+const margin_width = 8
+const rows_around_page = 3
+
+// Longer rows than this are hard to read.
+const max_text_width = 100
+
+pub const muted = Style { dim: true }
+
+// The last column is kept for a cursor at the end of a row.
+pub fn Area.text_width(self) -> Int { (@columns - margin_width - 1).clamp(1, max_text_width) }
+
+pub fn Area.page_height(self) -> Size { max(@rows - rows_around_page, 0) }
+
+pub table color_of(strength: Strength) -> tui.Color {
+  :weak  => :red
+  :new   => :cyan
+  :shaky => :yellow
+  :solid => :green
+}
+
+pub fn label(text: Str, style: Style = Style {}) -> Row {
+  unicode.graphemes(text).map(grapheme => Glyph { text: layout.printable(grapheme), style })
+}
+
+// Lists keys, each with what it does.
+pub fn key_help(keys: [(Str, Str)]) -> Row {
+  keys.flat_map(
+    ((key, action)) => label(" {key}", Style { bold: true }) + label(" {action} ", muted)
+  )
+}
+
+// A bar across the screen. If both texts don't fit, the left one is shortened.
+pub fn title_bar(left: Str, right: Str, area: Area) -> Row {
+  room = max(area.columns - unicode.display_width(right) - 3, 0)
+  label(" {unicode.fit(left, room)} {right} ", Style { reverse: true })
+}
+
+// Names the weakest of the row's phrases.
+fn margin(row: Row) -> Row {
+  weakest = row.filter_map(glyph => glyph.strength).min_by(strength => Int(strength))
+    else return label("      │ ", muted)
+  label("{weakest.name.pad_start(5)} ┃ ", Style {
+    color: color_of(weakest),
+    bold: weakest is :weak,
+  })
+}
+
+// Returns every row of the terminal, from the top.
+pub fn Screen.rows(self, area: Area) -> List<Row> {
+  var rows: List<Row> = [@title]
+  for row in @page { rows.push(margin(row) + row) }
+  rows.grow_to(1 + area.page_height(), [])
+  rows + [@status, @keys]
+}
+
+pub fn paint(edit frame: Frame, rows: [Row]) {
+  for number, row in rows {
+    var column = 0
+    for glyph in row {
+      frame.put(column, number, glyph.text, glyph.style)
+      if glyph.has_caret { frame.cursor = (column, number) }
+      column += glyph.width()
+    }
+  }
+}
+
+// Returns how many rows down a key goes, or none if it's not that kind of key.
+pub fn rows_moved(key: tui.Key, area: Area) -> Int? {
+  screenful = max(area.page_height() - 1, 1)
+  match key {
+    :up => -1
+    :down => 1
+    :page_up => -screenful
+    :page_down => screenful
+    else => none
+  }
+}
+
+pub fn in_days(days: Size) -> Text {
+  match days {
+    0 => "today"
+    1 => "tomorrow"
+    else => "in {days} days"
+  }
+}

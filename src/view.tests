@@ -1,0 +1,82 @@
+// A Session runs the view with no terminal.
+import extra/tui { Frame }
+import ./editor { Editor }
+import ./helpers { page_of, today, written }
+
+const up = "\x1b[A"
+const down = "\x1b[B"
+const right = "\x1b[C"
+const end = "\x1b[F"
+const select_word = "\x1b[1;6C"
+const mark = "\x0b"
+const next_weak = "\x17"
+const cut = "\x18"
+const paste = "\x16"
+const undo = "\x1a"
+
+type Desk { state: App, session: ui.Session, date: Date = today }
+
+fn desk_with(notes: Str, size: (Int, Int) = (50, 9)) -> Desk {
+  Desk {
+    state: App { name: "fire.json", editor: Editor.new(page_of(notes)) },
+    session: ui.Session.new(size),
+  }
+}
+
+fn Desk.press(edit self, keys: Str) -> ignorable Frame {
+  @session.send_keys(keys)
+  @session.render((edit provider) => with ui.View = edit provider { show(edit @state, @date) })
+}
+
+fn Desk.notes(self) -> Text { written(@state.editor.items) }
+
+test "the margin names the weakest phrase on each row" {
+  var desk =
+    desk_with("Fire\nUse [foam:yyy] on [oil:yn], and never use water on it.\n[CO2]\n[a:y]\n[b:yyy]")
+  expect desk.press(down + select_word + right).text().trim_end() == """
+     fire.json             5 phrases · 1 due · 1 weak
+          │ Fire
+     weak ┃ Use [foam] on [oil], and never use water
+          │ on it.
+      new ┃ [CO2]
+    shaky ┃ [a]
+    solid ┃ [b]
+     History ✓✓✓ · due in 14 days
+     ^K mark  ^U unmark  ^R review  ^W weak  ^X cut  ^
+    """
+}
+
+test "a phrase is typed, selected and marked" {
+  var desk = desk_with("")
+  frame = desk.press("Report it in 10 days" + "\x1b[1;6D".repeat(2) + mark + ".")
+  expect desk.notes() == "Report it in [10 days]." and frame.cursor == (31, 1)
+}
+
+test "moving a phrase and rewording its sentence keeps its history" {
+  var desk = desk_with("[foam:ny] is best\n")
+  desk.press(select_word + cut + select_word + select_word + "For oil," + down + "use " + paste)
+  expect desk.notes() == "For oil,\nuse [foam:ny]"
+}
+
+test "changing an answer starts it afresh, and Ctrl-Z takes that back" {
+  var desk = desk_with("[10:yyy] days")
+  expect desk.press(right + "2").text().contains("Not asked yet · due today")
+  expect desk.press(undo).text().contains("History ✓✓✓")
+}
+
+test "Up and Down keep their column across a short row" {
+  var desk = desk_with("abcdef\nab\nabcdef")
+  desk.press(end + down + down + "1" + up + up + up + "2")
+  expect desk.notes() == "2abcdef\nab\nabcdef1"
+}
+
+test "Ctrl-W goes round the weak phrases, however far away" {
+  var desk = desk_with("a [one:n]" + "\n".repeat(50) + "[ok:y] [two:n]")
+  expect desk.press(next_weak + next_weak).text().contains("[two]")
+  expect desk.press(next_weak).text().contains("[one]")
+}
+
+test "pasted text can't send codes to the terminal" {
+  var desk = desk_with("")
+  expect desk.press("\x1b[200~a\x07\tb\r\nc\x1b[201~").text().contains("│ a?    b\n      │ c\n")
+}
