@@ -1,0 +1,33 @@
+// Reads and writes the notes' file, without overwriting what another program has put there.
+import io
+import ./saved { Notes }
+
+// What this run knows the file to hold. After a save that failed, it may hold `attempted` instead.
+pub type Known { contents: Frozen<List<u8>>, attempted: Frozen<List<u8>>? = none }
+
+pub data ChangedElsewhere {}
+
+// A save freezes the screen, so it doesn't wait long for another program's.
+const max_wait = 2s
+
+// A file that's missing holds no notes yet.
+pub fn load(path: Path) -> (Notes, Known) {
+  contents = io.read(path) catch io.Error { reason: :missing, .. } { [] }
+  (saved.decode(contents), Known { contents: Frozen.of(contents) })
+}
+
+pub fn save(path: Path, edit known: Known, text: Str, overwrites: Bool) {
+  contents = Frozen.of(copy text.bytes)
+  io.update(path, wait: max_wait, f: found => {
+    if found is some(bytes) and bytes != known.contents.value {
+      is_ours = known.attempted is some(attempted) and bytes == attempted.value
+      if not is_ours and not overwrites { fail ChangedElsewhere {} }
+      known.contents = Frozen.of(copy bytes)
+    }
+
+    known.attempted = contents
+    contents.value
+  })
+
+  known = Known { contents }
+}
