@@ -9,6 +9,8 @@ pub data App {
   top: Place = Place {},
   // Shown on the status line until the next key.
   notice: Text = "",
+  // Why the notes aren't saved. It takes the place of the line of keys.
+  warning: Text = "",
   // The column that Up and Down aim for, so that a short row doesn't pull the cursor to the left.
   wanted_column: Int? = none,
 }

@@ -12,9 +12,13 @@ pub type Editor {
   // What was last cut or copied.
   pub readonly clipboard: List<Item> = [],
   steps: Steps = Steps.new(),
+  // Goes up whenever there's something new to save.
+  pub readonly revision: Int = 0,
 }
 
-pub fn Editor.new(take items: List<Item>) -> Editor { Editor { items } }
+pub fn Editor.new(take items: List<Item>, take clipboard: List<Item> = []) -> Editor {
+  Editor { items, clipboard }
+}
 
 // The items in `from..to`.
 pub data Span { from: Size, to: Size } where from <= to
@@ -47,14 +51,17 @@ fn Editor.replace(edit self, span: Span, take items: List<Item>, cursor: Cursor)
   @items.replace_range(span.from, span.to, items)
   @anchor = none
   @cursor = cursor
+  @revision += 1
 }
 
 pub fn Editor.undo(edit self) {
-  if @steps.undo(edit @items, @cursor) is some(place) { @move_to(place) }
+  @move_to(@steps.undo(edit @items, @cursor) else return)
+  @revision += 1
 }
 
 pub fn Editor.redo(edit self) {
-  if @steps.redo(edit @items, @cursor) is some(place) { @move_to(place) }
+  @move_to(@steps.redo(edit @items, @cursor) else return)
+  @revision += 1
 }
 
 // Replaces the bytes in `from..to` of the phrase that the cursor is in.
@@ -114,7 +121,9 @@ fn Editor.delete_to(edit self, neighbor: Cursor) {
 fn Editor.delete(edit self, span: Span) { @replace(span, [], Cursor { at: span.from }) }
 
 pub fn Editor.copy_selection(edit self) {
-  if @selection() is some(span) { @clipboard = copy @items[span.from..span.to] }
+  span = @selection() else return
+  @clipboard = copy @items[span.from..span.to]
+  @revision += 1
 }
 
 pub fn Editor.cut(edit self) {

@@ -1,38 +1,108 @@
-// These tests run the real main on a fake terminal. Time is simulated, so waiting takes no time.
-import sockets { FakeSignals }
-import system { FakeDisk, FakeEnv, FakeLog, FakeStdin, FakeStdout }
-import unix { FakeTerminal }
+// These tests run the real main on a simulated machine, where waiting takes no time.
+import tasks
+import extra/tui
+import server/scenarios {
+  CommandResult, HostProcess, becomes_true, main_host, read_file, run_command, start_command,
+}
+import ./helpers { written }
 
-with Env = FakeEnv.new(),
-  Fs, Disk, FileInfo, FileControl = FakeDisk.new(),
-  Log = FakeLog.new(),
-  Signals = FakeSignals.new(),
-  Stdin = FakeStdin { input: [], stays_open: true },
-  Stdout, Console = FakeStdout.new(),
-  Terminal = FakeTerminal.new()
+const quit = "\x11"
+const leave_full_screen = "\x1b[?1049l"
 
-test "Ctrl-Q quits, and the terminal is put back" {
-  // If the key were lost, the program would rightly keep running.
-  run_as_written()
-  Stdin.after(2s, "\x11")
-  expect main() == 0 and Terminal.mode is :normal
-  expect Stdout.out.contains("Notes")
+fn with_program(scene: fn()) {
+  scenarios.run(main, autostart: false, files: [("list.txt", "shopping list")], scene)
 }
 
-test "Ctrl-C isn't a success" {
-  run_as_written()
-  Stdin.after(1s, "\x03")
-  expect main() == 130
+fn screen(program: HostProcess) -> Text {
+  var pane = tui.Pane.new(80, 24, 0)
+  _ = pane.push(program.terminal_output().bytes)
+  pane.frame(0).text()
 }
 
-test "the terminal is put back after SIGTERM" {
-  run_as_written()  // If the signal were lost, the program would rightly keep running.
-  Signals.after(1s, :term)
-  _ = main()
-  expect Terminal.mode is :normal and Signals.exit_signal == :term
+// Types the keys, and waits for the screen to show the text.
+fn press(program: HostProcess, keys: Str, expected: Str) {
+  program.type_text(keys)
+  expect becomes_true(2s, () => screen(program).contains(expected))
 }
 
-test "it says so if there's no terminal" {
-  Terminal.attached = false
-  expect main() == 1 and Log.lines.any(line => line.contains("can't use the terminal"))
+fn open_notes() -> HostProcess {
+  program = start_command("notes.json", has_terminal: true)
+  press(program, "", "notes.json")
+  program
+}
+
+fn on_disk() -> Text { written(saved.decode(read_file("notes.json") else "").items) }
+
+test "notes are saved at Ctrl-Q, and can be printed" with scenarios {
+  with_program(() => {
+    program = open_notes()
+    program.type_text("Use foam\x0b." + quit)
+    expect program.wait_for_exit(1s) == 0 and on_disk() == "Use [foam]."
+    expect program.terminal_output().contains(leave_full_screen)
+    expect run_command("notes.json --print") == CommandResult { stdout: "Use foam.\n" }
+  })
+}
+
+test "they're saved after Ctrl-C or a signal too" with scenarios {
+  with_program(() => {
+    first = open_notes()
+    first.type_text("one\x03")
+    expect first.wait_for_exit(1s) == 130 and on_disk() == "one"
+
+    second = open_notes()
+    press(second, "two ", "two one")
+    second.signal(each(:term, :hup))
+    _ = second.wait_for_exit(1s)
+    expect on_disk() == "two one" and second.terminal_output().contains(leave_full_screen)
+  })
+}
+
+test "a phrase that was cut before a crash can still be pasted" with scenarios {
+  with_program(() => {
+    first = open_notes()
+    press(first, "foam\x0b\x01\x18gone", "gone")
+    _ = tasks.sleep(1s)
+    first.signal(:kill)
+    press(open_notes(), "\x16", "[foam]gone")
+  })
+}
+
+test "two copies at once don't overwrite each other unless they're told to" with scenarios {
+  with_program(() => {
+    (first, second) = (open_notes(), open_notes())
+    first.type_text("one")
+    second.type_text("two")
+    _ = tasks.sleep(2s)
+    (loser, lost) = if on_disk() == "one" { (second, "two") } else { (first, "one") }
+    expect screen(loser).contains("another program changed the file")
+
+    loser.type_text("\x0f" + quit)
+    expect loser.wait_for_exit(1s) == 0 and on_disk() == lost
+  })
+}
+
+test "on a full disk, Ctrl-Q warns first and then prints the notes" with scenarios {
+  with_program(() => {
+    program = open_notes()
+    main_host().edit_disk(disk => disk.free_bytes = 0)
+    press(program, "foam", "Not saved")
+    press(program, quit, "Ctrl-Q again")
+    press(program, quit, `{"text":"foam"}`)
+    expect program.wait_for_exit(1s) == 1
+  })
+}
+
+test "a file that isn't notes is left alone" with scenarios {
+  with_program(() => {
+    result = run_command("list.txt")
+    expect result.exit_code == 1 and result.stderr.contains("isn't a file of quizback notes")
+    expect read_file("list.txt") == "shopping list"
+  })
+}
+
+test "it says so if there's no terminal" with scenarios {
+  with_program(() => {
+    result = run_command("notes.json")
+    expect result.exit_code == 1 and result.stderr.contains("can't use the terminal")
+  })
 }

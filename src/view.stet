@@ -1,7 +1,7 @@
 // Connects the interface to the terminal's events and its frame.
 import time { Date }
 import extra/term_ui as ui
-import extra/tui { Event }
+import extra/tui { Event, Style }
 import ./app { App }
 import ./screen { Area }
 import ./writing
@@ -11,11 +11,13 @@ pub fn show(edit state: App, today: Date) {
   ui.with_size((columns, rows) => {
     area = Area { columns, rows }
     ui.intercept_keys(event => handle(edit state, event, area))
-    shown = writing.show(edit state, area, today)
+    var shown = writing.show(edit state, area, today)
+    if not state.warning.is_empty() {
+      shown.keys = screen.label(" {state.warning}", Style { color: :red, bold: true })
+    }
+
     ui.canvas((edit frame) => screen.paint(edit frame, shown.rows(area)))
   })
-
-  if ui.is_pressed(:char('q'), mods: :ctrl) { ui.quit() }
 }
 
 fn handle(edit state: App, event: Event, area: Area) -> Bool {
