@@ -1,12 +1,58 @@
-// What a word is made of.
+// What a word is made of, and the words of a text.
+import text_search
 import unicode
+import ./answer
 
 pub fn is_letter_or_digit(char: Char) -> Bool {
   unicode.is_letter(char)
     or unicode.is_digit(char)
-    or unicode.category(char) is :nonspacing_mark | :spacing_mark
+    or unicode.category(char) is :nonspacing_mark | :spacing_mark | :letter_number | :other_number
 }
 
 pub fn is_in_word(symbol: Str) -> Bool {
   symbol.chars.first() is some(char) and is_letter_or_digit(char)
+}
+
+// The word in the bytes `from..to`. `folded` has no capitals or accents.
+pub data Word { from: Size, to: Size, folded: Text }
+
+// These scripts put no spaces between words, so each letter is taken as one.
+fn stands_alone(char: Char) -> Bool {
+  char > '\x7f'
+    and unicode.script(char) is :han | :hiragana | :katakana | :thai | :lao | :khmer | :myanmar
+}
+
+// A word also ends at each of the offsets in `breaks`.
+pub fn split(text: Str, breaks: Set<Size> = Set()) -> List<Word> {
+  var found = List<Word>(), can_grow = false
+  for (at, char) in unicode.char_indices(text) {
+    if unicode.is_default_ignorable(char) { continue }
+    if not is_letter_or_digit(char) {
+      can_grow = false
+      continue
+    }
+
+    to = at + char.utf8_size()
+    if can_grow
+        and not stands_alone(char)
+        and not breaks.has(at)
+        and edit found.last() is some(word) {
+      word.to = to
+    } else {
+      found.push(Word { from: at, to, folded: "" })
+    }
+
+    can_grow = not stands_alone(char)
+  }
+
+  for edit word in found {
+    word.folded = text_search.fold(answer.key(text[word.from..word.to]))
+  }
+
+  found
+}
+
+test "words are split at punctuation and at breaks, and folded" {
+  found = split("Café-CO₂ ex\u{ad}it 火災 inflame", Set.of([28]))
+  expect found.map(word => word.folded) == ["cafe", "co2", "exit", "火", "災", "in", "flame"]
 }

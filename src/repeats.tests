@@ -1,0 +1,40 @@
+fn texts(text: Str, extents: [Extent]) -> List<Text> {
+  extents.map(extent => "{text[extent.from..extent.to]}")
+}
+
+fn loose(text: Str, answer: Str) -> List<Text> {
+  texts(text, Index.new(text, []).loose_copies(answer))
+}
+
+// The blank is at the start of the text.
+fn echoes_of(answer: Str, rest: Str) -> List<Text> {
+  (text, blank) = (answer + rest, Extent { from: 0, to: answer.size })
+  texts(text, Index.new(text, [blank]).echoes(blank))
+}
+
+test "a loose copy is whole words, however they're written" {
+  expect loose("Fire-fighter, FIRE\nFIGHTER, firefighter", "fire fighter")
+    == ["Fire-fighter", "FIRE\nFIGHTER", "firefighter"]
+  expect loose("1,000 or 10000", "1000") == ["1,000"]
+  expect loose("A fire has a cause", "A") == ["A", "a"]
+  expect loose("50% more", "%").is_empty()
+}
+
+test "an echo is a telling word of the answer, with any short ending" {
+  expect echoes_of("evacuate the exits", ". The evacuation uses an exit to exist.")
+    == ["evacuation", "exit"]
+  expect echoes_of("5 oils", " of oil, 5 or 50") == ["oil", "5"]
+  expect echoes_of("contact", " can contain it").is_empty()
+}
+
+test "an echo has to be near" {
+  expect echoes_of("fire exit", " x".repeat(24) + " fire fire") == ["fire"]
+}
+
+test "a copy inside a word widens to the word, but a blank doesn't" {
+  text = "start inflame"
+  (copy_of_art, blank) = (Extent { from: 2, to: 5 }, Extent { from: 8, to: 13 })
+  index = Index.new(text, [blank])
+  expect texts(text, [index.whole_words(copy_of_art), index.whole_words(blank)])
+    == ["start", "flame"]
+}
