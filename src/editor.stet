@@ -1,6 +1,7 @@
 // The page that's being written, and every way to change it. It knows nothing about the screen.
 import ./page { Cursor, Item }
 import ./phrase { OneLine, Phrase }
+import ./schedule { Result }
 import ./undo { Steps }
 import ./words
 
@@ -197,4 +198,13 @@ pub fn Editor.phrase_at_cursor(self) -> Span? {
   if page.phrase_at(@items, at) is not none { return Span { from: at, to: at + 1 } }
   if at > 0 and page.phrase_at(@items, at - 1) is not none { return Span { from: at - 1, to: at } }
   none
+}
+
+// Adds a result to the phrase at `at`. Undo can't go back past this, since its steps hold phrases
+// as they were before the result.
+pub fn Editor.record(edit self, at: Size, outcome: Result) {
+  marked = page.phrase_at(@items, at) else panic("only a phrase is asked")
+  @items[at] = page.item_of(marked.reviewed(outcome))
+  @steps = Steps.new()
+  @revision += 1
 }

@@ -1,0 +1,118 @@
+// One sitting of review: the phrases that are due, and how each has gone. It knows nothing about
+// the screen. The page mustn't be edited meanwhile, except by `submit`.
+import time { Date }
+import ./answer
+import ./editor { Editor }
+import ./page { Cursor, Item }
+import ./repeats { Extent }
+import ./schedule { Result }
+import ./veil { Veil }
+
+// A blank for the phrase that's the item at `at`.
+pub data Question { at: Size, answer: Text, state: State = :open }
+pub type State = open | correct | missed
+
+pub type Review {
+  // In the order of the page.
+  pub readonly questions: List<Question>,
+  // The question that's being asked, or whose result is being shown.
+  pub readonly current: Size = 0,
+  veil: Frozen<Veil>,
+  // Where each item starts in the veil's text, and whether each byte of that is hidden.
+  offsets: Frozen<List<Size>>,
+  hidden: Frozen<List<Bool>>,
+}
+
+fn due_questions(items: [Item], today: Date) -> List<Question> {
+  var questions = List<Question>()
+  for at, item in items {
+    if item is :phrase(phrase) and phrase.is_due(today) {
+      questions.push(Question { at, answer: phrase.answer() })
+    }
+  }
+
+  questions
+}
+
+// Returns none if nothing is due.
+pub fn Review.start(items: [Item], today: Date) -> Review? {
+  questions = due_questions(items, today)
+  if questions.is_empty() { return none }
+
+  (text, offsets) = (page.text_of(items), offsets_of(items))
+  blanks = questions.map(question => {
+    start = offsets[question.at]
+    spaces = text[start..].find_bytes(question.answer) else panic("a phrase holds its answer")
+    Extent { from: start + spaces, to: start + spaces + question.answer.size }
+  })
+
+  veil = Veil.new(text, blanks)
+  hidden = veil.hidden(open_answers(questions))
+  Review {
+    questions,
+    veil: Frozen.of(veil),
+    offsets: Frozen.of(offsets),
+    hidden: Frozen.of(hidden),
+  }
+}
+
+fn offsets_of(items: [Item]) -> List<Size> {
+  var offsets = List<Size>(), offset = 0
+  for item in items {
+    offsets.push(offset)
+    offset += match item {
+      :char(char) => char.utf8_size()
+      :phrase(phrase) => phrase.text.size
+    }
+  }
+
+  offsets
+}
+
+fn open_answers(questions: [Question]) -> Set<Text> {
+  Set.of(questions.filter(question => question.state is :open).map(question => question.answer))
+}
+
+pub fn Review.question(self) -> read Question { @questions[@current] }
+
+// Returns the question for an item, if it has one.
+pub fn Review.question_at(self, at: Size) -> read Question? {
+  found = try @questions.get(@questions.partition_point(question => question.at < at))
+  if found.at == at { found } else { none }
+}
+
+pub fn Review.count(self, state: State) -> Size {
+  @questions.count(question => question.state == state)
+}
+
+// Whether any of the `size` bytes after a place would give away an answer that's still open.
+pub fn Review.hides(self, place: Cursor, size: Size) -> Bool {
+  from = @offsets.value[place.at] + (place.inside else 0)
+  @hidden.value[from..from + size].has(true)
+}
+
+// Marks the current question, and adds the result to its phrase's history.
+pub fn Review.submit(edit self, typed: Str, edit editor: Editor, today: Date) {
+  require @question().state is :open
+
+  edit question = @questions[@current]
+  is_correct = answer.is_same(typed, question.answer)
+  question.state = if is_correct { :correct } else { :missed }
+  editor.record(question.at, Result { date: today, is_correct })
+  @hidden = Frozen.of(@veil.hidden(open_answers(@questions)))
+}
+
+// Goes to the next open question, or to the previous one, round the ends of the page. Returns false
+// if none is open.
+pub fn Review.go_on(edit self, is_backward: Bool = false) -> ignorable Bool {
+  size = @questions.size
+  for distance in 1..=size {
+    next = (@current + if is_backward { size - distance } else { distance }) % size
+    if @questions[next].state is :open {
+      @current = next
+      return true
+    }
+  }
+
+  false
+}
