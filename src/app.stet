@@ -1,10 +1,14 @@
 // The state of the interface.
+import extra/tui
 import ./editor { Editor }
 import ./layout { Place }
+import ./review { Review }
 
 pub data App {
   name: Text,
   editor: Editor,
+  // The review that's under way, during which the notes can't be edited.
+  quiz: Quiz? = none,
   // The first row in view.
   top: Place = Place {},
   // Shown on the status line until the next key.
@@ -13,4 +17,12 @@ pub data App {
   warning: Text = "",
   // The column that Up and Down aim for, so that a short row doesn't pull the cursor to the left.
   wanted_column: Int? = none,
+}
+
+pub data Quiz {
+  review: Review,
+  // What has been typed in the current blank.
+  typed: tui.Editor = tui.Editor.new([]),
+  // The first row in view, while the reader is looking away from the current blank.
+  scrolled_to: Place? = none,
 }

@@ -98,9 +98,13 @@ pub fn scrolled(
   if top >= lowest { return lowest }
   if top <= highest { return highest }
 
-  // An edit or a new width may have moved the start of the line, or left it with fewer rows.
-  line = page.line_start(items, top.line)
-  max(highest, Place { line, row: min(top.row, rows_of(line).size - 1) })
+  max(highest, refitted(items, top, rows_of))
+}
+
+// An edit or a new width may have moved the start of a place's line, or left it with fewer rows.
+pub fn refitted(items: [Item], place: Place, rows_of: fn(Size) -> List<Row>) -> Place {
+  line = page.line_start(items, place.line)
+  Place { line, row: min(place.row, rows_of(line).size - 1) }
 }
 
 // Returns at most `height` rows, from `top` down.

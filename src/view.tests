@@ -80,3 +80,50 @@ test "pasted text can't send codes to the terminal" {
   var desk = desk_with("")
   expect desk.press("\x1b[200~a\x07\tb\r\nc\x1b[201~").text().contains("│ a?    b\n      │ c\n")
 }
+
+const review = "\x12"
+const escape = "\x1b"
+
+test "a review asks in place, shows each result and then updates the margin" {
+  var desk = desk_with("Use [foam] on [oil fires].\nFoam smothers a fire: no [air:y].", (50, 6))
+  expect desk.press(review + "fo").text().trim_end() == """
+     review                                        ○○
+      new ┃ Use fo______ on ________.
+    shaky ┃ ░░░ smothers a ░░░: no air.
+
+    
+     enter check  tab skip  ↑↓ scroll  esc stop
+    """
+  expect desk.press("am\r").text().contains("✓ Right. Back in 3 days.")
+  expect desk.press("\rwood\r").text().trim_end() == """
+     review                                        ●●
+     weak ┃ Use foam on oil fires.
+    shaky ┃ Foam smothers a fire: no air.
+
+     ✗ Missed. Back tomorrow. You typed: wood
+     enter go on  ↑↓ scroll  esc stop
+    """
+  expect desk.press("\r").text().contains("1 right, 1 missed")
+  expect desk.notes() == "Use [foam:y] on [oil fires:n].\nFoam smothers a fire: no [air:y]."
+  expect desk.press(review).text().contains("The next review is tomorrow.")
+}
+
+test "an empty answer, a skip and a stop record nothing" {
+  var desk = desk_with("[foam] [sand]")
+  expect desk.press(review + "\r").text().contains("or ? if you don't know")
+  expect not desk.press("foam\t").text().contains("foam")
+  expect desk.press(escape).text().contains("2 still due") and desk.notes() == "[foam] [sand]"
+}
+
+test "the page scrolls during a question, and typing comes back to the blank" {
+  var desk = desk_with("Heading" + "\n".repeat(8) + "Use [foam]")
+  expect not desk.press(review).text().contains("Heading")
+  expect desk.press(up.repeat(9)).text().contains("Heading")
+  expect desk.press("f").text().contains("Use f___")
+}
+
+test "only the next day's review has the phrase that was missed" {
+  var desk = desk_with("[foam:y] [sand:n]")
+  desk.date = today.plus_days(1) else panic("it's a date")
+  expect desk.press(review).text().contains("foam ________")
+}

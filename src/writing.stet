@@ -39,7 +39,7 @@ pub fn show(edit state: App, area: Area, today: Date) -> Screen {
       area.page_height(),
       line => rows_of(editor, line, area),
     ),
-    status: status(state, today),
+    status: status(editor, today),
     keys: screen.key_help(keys),
   }
 }
@@ -80,9 +80,7 @@ fn totals(items: [Item], today: Date) -> Text {
   "{count.with_noun("phrase", "phrases")} · {due} due · {weak} weak"
 }
 
-fn status(state: App, today: Date) -> Row {
-  editor = state.editor
-  if not state.notice.is_empty() { return screen.label(" {state.notice}", Style { bold: true }) }
+fn status(editor: Editor, today: Date) -> Row {
   if editor.items.is_empty() {
     return screen.label(
       " Type your notes. Select a phrase with Shift and the arrows, and Ctrl-K marks it."

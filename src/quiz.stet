@@ -1,0 +1,179 @@
+// What the screen shows during a review, and what each key does there. While a question is open,
+// the bars have no digits or capitals, which could be its answer.
+import time { Date }
+import extra/tui { Event, Style }
+import ./answer
+import ./app { App, Quiz }
+import ./layout { Glyph, Row }
+import ./page { Cursor, Item, Symbol }
+import ./review { Question, Review }
+import ./screen { Area, Screen }
+
+// Every blank and every hidden stretch looks the same, so its length is no hint.
+const blank = "________"
+const cover = "░░░"
+
+const progress_width = 20
+
+const question_keys: [(Str, Str); 4] = [
+  ("enter", "check"),
+  ("tab", "skip"),
+  ("↑↓", "scroll"),
+  ("esc", "stop"),
+]
+
+const result_keys: [(Str, Str); 3] = [("enter", "go on"), ("↑↓", "scroll"), ("esc", "stop")]
+
+pub fn start(edit state: App, today: Date) {
+  if Review.start(state.editor.items, today) is some(review) {
+    state.quiz = Quiz { review }
+    return
+  }
+
+  waits = state.editor.items.filter_map(item => match item {
+    :phrase(phrase) if not phrase.is_blank() => some(phrase.days_until_due(today))
+    else => none
+  })
+
+  state.notice = match waits.min() {
+    some(days) => "Nothing is due. The next review is {screen.in_days(days)}."
+    none => "There's nothing to ask yet. Ctrl-K marks a phrase."
+  }
+}
+
+// Scrolls to the current blank, and returns what to draw.
+pub fn show(items: [Item], quiz: Quiz, edit top: layout.Place, area: Area, today: Date) -> Screen {
+  review = quiz.review
+  top = if quiz.scrolled_to is some(place) {
+    layout.refitted(items, place, line => rows_of(items, quiz, line, area))
+  } else {
+    focus =
+      layout.caret_place(items, review.question().at, line => rows_of(items, quiz, line, area))
+    layout.scrolled(items, top, focus, area.page_height(), line => rows_of(items, quiz, line, area))
+  }
+
+  is_open = review.question().state is :open
+  Screen {
+    title: screen.title_bar("review", progress(review), area),
+    page: layout.rows_from(
+      items,
+      top,
+      area.page_height(),
+      line => rows_of(items, quiz, line, area),
+    ),
+    status: if is_open { [] } else { verdict(items, quiz, today) },
+    keys: if is_open { screen.key_help(question_keys) } else { screen.key_help(result_keys) },
+  }
+}
+
+fn progress(review: Review) -> Text {
+  total = review.questions.size
+  width = min(total, progress_width)
+  filled = (total - review.count(:open)) * width / total
+  "●".repeat(filled) + "○".repeat(width - filled)
+}
+
+fn verdict(items: [Item], quiz: Quiz, today: Date) -> Row {
+  question = quiz.review.question()
+  phrase = page.phrase_at(items, question.at) else panic("only a phrase is asked")
+  back = "Back {screen.in_days(phrase.days_until_due(today))}."
+  text = if question.state is :correct {
+    " ✓ Right. {back}"
+  } else {
+    " ✗ Missed. {back} You typed: {quiz.typed.text()}"
+  }
+
+  screen.label(text, style_of(question))
+}
+
+fn style_of(question: Question) -> Style {
+  match question.state {
+    :open => Style { color: :cyan, bold: true }
+    :correct => Style { color: :green, bold: true }
+    :missed => Style { color: :red, bold: true }
+  }
+}
+
+fn rows_of(items: [Item], quiz: Quiz, line: Size, area: Area) -> List<Row> {
+  var glyphs = Row(), is_covering = false
+  for symbol in page.symbols(items, line) {
+    at = symbol.cursor.at
+    question = quiz.review.question_at(at)
+    was_covering = replace(edit is_covering, false)
+    var added = Row()
+    if question is some(asked) and (asked.state is :open or at == quiz.review.question().at) {
+      // The whole of it is drawn for its opening bracket.
+      if symbol.cursor.inside is none { added = blank_glyphs(asked, quiz) }
+    } else if symbol.kind is :bracket {
+      is_covering = was_covering
+    } else if symbol.kind is not :line_end and quiz.review.hides(symbol.cursor, symbol.text.size) {
+      is_covering = true
+      if not was_covering { added = screen.label(cover, screen.muted) }
+    } else {
+      style = if question is some(asked) { style_of(asked) } else { Style {} }
+      added = screen.label(symbol.text, Style { ..style, underline: symbol.kind is :marked })
+    }
+
+    for glyph in added {
+      glyphs.push(Glyph { ..glyph, strength: page.phrase_at(items, at)?.strength() })
+    }
+  }
+
+  layout.wrap(glyphs, area.text_width())
+}
+
+// Draws an open blank, or the answer whose result is being shown.
+fn blank_glyphs(question: Question, quiz: Quiz) -> Row {
+  if question.at != quiz.review.question().at { return screen.label(blank, style_of(question)) }
+
+  style = Style { ..style_of(question), reverse: true }
+  if question.state is not :open {
+    var shown = screen.label(question.answer, style)
+    shown[0].has_caret = true
+    return shown
+  }
+
+  before = screen.label(quiz.typed.before_cursor, style)
+  var glyphs = before + screen.label(quiz.typed.after_cursor, style)
+  glyphs.append(screen.label("_".repeat(max(blank.size - layout.width_of(glyphs), 1)), style))
+  glyphs[before.size].has_caret = true
+  glyphs
+}
+
+// Returns false if the event means nothing here.
+pub fn handle(edit state: App, event: Event, area: Area, today: Date) -> Bool {
+  edit quiz = state.quiz else return false
+  if event is :key(key, _) and screen.rows_moved(key, area) is some(count) {
+    items = state.editor.items[..]
+    quiz.scrolled_to =
+      layout.step(items, state.top, count, line => rows_of(items, quiz, line, area))
+    return true
+  }
+
+  quiz.scrolled_to = none
+  is_open = quiz.review.question().state is :open
+  match event {
+    :key(:escape, _) | :key(:char('r'), :ctrl) => stop(edit state)
+    :key(:enter, _) if is_open => if answer.key(quiz.typed.text()).is_empty() {
+      // One Enter too many mustn't count as a miss.
+      state.notice = "type the answer, or ? if you don't know it"
+    } else {
+      quiz.review.submit(quiz.typed.text(), edit state.editor, today)
+    }
+    :key(:enter | :tab, mods) => {
+      quiz.typed = tui.Editor.new([])
+      if not quiz.review.go_on(is_backward: mods.has_shift) { stop(edit state) }
+    }
+    else => return is_open and quiz.typed.handle_event(event)
+  }
+
+  true
+}
+
+// Goes back to writing, at the last blank.
+fn stop(edit state: App) {
+  review = (state.quiz.take() else return).review
+  state.editor.move_to(Cursor { at: review.question().at })
+  state.notice = "{review.count(:correct)} right, {review.count(:missed)} missed"
+  if review.count(:open) > 0 { state.notice.add(", {review.count(:open)} still due") }
+}
