@@ -14,6 +14,8 @@ pub data Glyph {
   strength: Strength? = none,
   // Whether the terminal's cursor is on it.
   has_caret: Bool = false,
+  // Whether it's part of the answer that's being typed.
+  is_typed: Bool = false,
 }
 
 pub type Row = List<Glyph>
@@ -25,10 +27,12 @@ Place is Ordered
 // How many rows are kept in view on each side of the cursor.
 const context_rows = 3
 
-// Returns what to draw for one character of the notes.
+// Returns what to draw for one character of the notes. Everything takes some room, so that the
+// cursor can be seen to pass it, and so that its neighbors can't join up into a hidden answer.
 pub fn printable(text: Str) -> Text {
   if text == "\t" { return "    " }
-  if text.chars.any(char => char.is_unsafe_to_print()) { "?" } else { text }
+  if text.chars.any(char => char.is_unsafe_to_print()) { return "?" }
+  if tui.display_width(text) == 0 { "◌" } else { text }
 }
 
 pub fn Glyph.width(self) -> Size { tui.display_width(@text) }
@@ -114,7 +118,8 @@ pub fn rows_from(
   height: Size,
   rows_of: fn(Size) -> List<Row>,
 ) -> List<Row> {
-  var rows = copy rows_of(top.line)[top.row..], end = page.line_end(items, top.line)
+  var rows = rows_of(top.line), end = page.line_end(items, top.line)
+  rows.remove_range(0, top.row)
   while rows.size < height and end < items.size {
     rows.append(rows_of(end + 1))
     end = page.line_end(items, end + 1)

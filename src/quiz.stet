@@ -135,6 +135,7 @@ fn blank_glyphs(question: Question, quiz: Quiz) -> Row {
 
   before = screen.label(quiz.typed.before_cursor, style)
   var glyphs = before + screen.label(quiz.typed.after_cursor, style)
+  for edit glyph in glyphs { glyph.is_typed = true }
   glyphs.append(screen.label("_".repeat(max(blank.size - layout.width_of(glyphs), 1)), style))
   glyphs[before.size].has_caret = true
   glyphs

@@ -1,6 +1,7 @@
 // The parts of the screen: a title bar, the page with its margin, a status line and a line of keys.
 import unicode
 import extra/tui { Frame, Style }
+import ./copies
 import ./layout { Glyph, Row }
 import ./schedule { Strength }
 
@@ -62,6 +63,23 @@ pub fn Screen.rows(self, area: Area) -> List<Row> {
   for row in @page { rows.push(margin(row) + row) }
   rows.grow_to(1 + area.page_height(), [])
   rows + [@status, @keys]
+}
+
+// Erases every copy of an answer from a row, apart from what the reader has typed.
+pub fn without_copies(row: Row, answer: Str) -> Row {
+  // No answer has a line break, so one can stand for what's typed.
+  texts = row.map(glyph => if glyph.is_typed { "\n" } else { glyph.text[..] })
+  left = copies.erased(texts.join(""), answer)
+  var cleared = copy row, at = 0
+  for index, text in texts {
+    if left[at..at + text.size] != text.bytes {
+      cleared[index].text = " ".repeat(max(row[index].width(), 1))
+    }
+
+    at += text.size
+  }
+
+  cleared
 }
 
 pub fn paint(edit frame: Frame, rows: [Row]) {

@@ -32,7 +32,12 @@ fn screen_rows(edit state: App, area: Area, today: Date) -> List<Row> {
     shown.keys = screen.label(" {state.warning}", Style { color: :red, bold: true })
   }
 
-  shown.rows(area)
+  // The page's copies are already covered. But the answer may also be a word of the margin, the
+  // keys or a message, so this comes last, and looks at everything.
+  rows = shown.rows(area)
+  question = (state.quiz else return rows).review.question()
+  if question.state is not :open { return rows }
+  rows.map(row => screen.without_copies(row, question.answer))
 }
 
 fn handle(edit state: App, event: Event, area: Area, today: Date) -> Bool {

@@ -127,3 +127,102 @@ test "only the next day's review has the phrase that was missed" {
   desk.date = today.plus_days(1) else panic("it's a date")
   expect desk.press(review).text().contains("foam ________")
 }
+
+test "the program's own words don't show an answer, but what's typed does" {
+  answer = each("review", "new", "skip", "type", "Not saved", "┃", "_", "░", "e")
+  var desk = desk_with("[{answer}] {answer} [other]")
+  desk.state.warning = "Not saved"
+  expect not desk.press(review + "\r").text().contains(answer)
+  expect desk.press(answer).text().count(answer) == 1
+}
+
+test "an accent with no letter doesn't vanish, and so join two halves of an answer" {
+  expect desk_with("[ab:y]\u{301}aa [aba]").press(review).text().contains("ab◌aa")
+}
+
+// Few and overlapping, so that answers often hold each other, and run on into the text.
+table Scrap         | text: Str {
+  a                 | "a"
+  ab                | "ab"
+  capital           | "A"
+  space             | " "
+  line_break        | "\n"
+  accent            | "\u{301}"
+  wide              | "火"
+  underscore        | "_"
+  keys_word         | "stop"
+  marked_a          | "[a]"
+  marked_aba        | "[aba]"
+  marked_pair       | "[ a b]"
+  marked_wide       | "[火a]"
+  marked_underscore | "[a_]"
+  marked_keys_word  | "[stop]"
+  not_due           | "[ab:y]"
+}
+
+table Move    | keys: Str {
+  skip        | "\t"
+  skip_back   | "\x1b[Z"
+  miss        | "?\r\r"
+  scroll_down | "\x1b[B"
+  scroll_up   | "\x1b[5~"
+}
+
+test "no question ever has its answer on the screen" (
+  scraps: List<Scrap>,
+  moves: List<Move>,
+  columns: u8,
+) {
+  var desk = desk_with(scraps.map(scrap => scrap.text).join(""), (Int(columns % 60), 12))
+  for keys in [review] + moves.map(move => move.keys) {
+    frame = desk.press(keys)
+    question = (desk.state.quiz else return).review.question()
+    expect question.state is :open and not frame.text().contains(question.answer)
+  }
+}
+
+// A blank is drawn with underscores, so the answer "a_" is left to the last erasing, tested above.
+test "the page itself covers every open answer, not just the current one" (scraps: List<Scrap>) {
+  notes = scraps.filter(scrap => scrap is not :marked_underscore).first_items(12)
+  var desk = desk_with("[first]\n" + notes.map(scrap => scrap.text).join(""), (120, 20))
+  shown = desk.press(review).text().replace("┃", "│")
+  page_rows = shown.lines().filter_map(row => row.cut_text("│ ").1)
+  for question in (desk.state.quiz else panic("one is due")).review.questions {
+    expect not page_rows.any(row => row.contains(question.answer))
+  }
+}
+
+const any_keys: [Str; 24] = [
+  up,
+  down,
+  right,
+  "\x1b[D",
+  end,
+  "\x1b[6~",
+  select_word,
+  "\x1b[1;2A",
+  mark,
+  next_weak,
+  cut,
+  paste,
+  undo,
+  "\x19",
+  "\x15",
+  "\x01",
+  review,
+  escape,
+  "\r",
+  "\t",
+  "\x7f",
+  "a",
+  "火",
+  "\u{301}",
+]
+
+test "no keys or changes of size make it panic" (steps: List<(u8, u8?)>) {
+  var desk = desk_with("Use [foam:n] on [oil fires] at\nonce. [é]")
+  for (choice, resize) in steps {
+    if resize is some(size) { desk.session.resize((Int(size % 32), Int(size / 32))) }
+    desk.press(any_keys[Int(choice) % any_keys.size])
+  }
+}
