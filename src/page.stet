@@ -2,6 +2,7 @@
 // surroundings can't split it or part it from its history.
 import unicode
 import ./phrase { Phrase }
+import ./schedule { Strength }
 import ./words
 
 pub type Item = char(Char) | phrase(Frozen<Phrase>)
@@ -10,8 +11,8 @@ pub type Item = char(Char) | phrase(Frozen<Phrase>)
 pub data Cursor { at: Size, inside: Size? = none }
 
 // What the cursor passes in one step: a character as a person sees it, a phrase's bracket or the
-// end of a line. `cursor` is the place just before it.
-pub data Symbol { text: Text, kind: SymbolKind, cursor: Cursor }
+// end of a line. `cursor` is the place just before it, and `strength` is its phrase's.
+pub data Symbol { text: Text, kind: SymbolKind, cursor: Cursor, strength: Strength? = none }
 pub type SymbolKind = plain | bracket | marked | line_end
 
 pub fn Cursor.is_before(self, other: Cursor) -> Bool {
@@ -73,14 +74,15 @@ pub fn symbols(items: [Item], within: Size) -> List<Symbol> {
 }
 
 fn phrase_symbols(phrase: Phrase, at: Size) -> List<Symbol> {
-  var found: List<Symbol> = [Symbol { text: "[", kind: :bracket, cursor: Cursor { at } }]
-  var offset = 0
+  opening = Symbol { text: "[", kind: :bracket, cursor: Cursor { at }, strength: phrase.strength() }
+  var found: List<Symbol> = [opening], offset = 0
   for grapheme in unicode.graphemes(phrase.text) {
-    found.push(Symbol { text: grapheme, kind: :marked, cursor: Cursor { at, inside: offset } })
+    cursor = Cursor { at, inside: offset }
+    found.push(Symbol { ..opening, text: grapheme, kind: :marked, cursor })
     offset += grapheme.size
   }
 
-  found.push(Symbol { text: "]", kind: :bracket, cursor: Cursor { at, inside: offset } })
+  found.push(Symbol { ..opening, text: "]", cursor: Cursor { at, inside: offset } })
   found
 }
 

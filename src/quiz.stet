@@ -114,9 +114,7 @@ fn rows_of(items: [Item], quiz: Quiz, line: Size, area: Area) -> List<Row> {
       added = screen.label(symbol.text, Style { ..style, underline: symbol.kind is :marked })
     }
 
-    for glyph in added {
-      glyphs.push(Glyph { ..glyph, strength: page.phrase_at(items, at)?.strength() })
-    }
+    for glyph in added { glyphs.push(Glyph { ..glyph, strength: symbol.strength }) }
   }
 
   layout.wrap(glyphs, area.text_width())

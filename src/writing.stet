@@ -47,8 +47,7 @@ pub fn show(edit state: App, area: Area, today: Date) -> Screen {
 fn rows_of(editor: Editor, line: Size, area: Area) -> List<Row> {
   selection = editor.selection()
   var glyphs = page.symbols(editor.items, line).map(symbol => {
-    at = symbol.cursor.at
-    strength = page.phrase_at(editor.items, at)?.strength()
+    (at, strength) = (symbol.cursor.at, symbol.strength)
     style = Style {
       color: if strength is some(known) { screen.color_of(known) } else { :usual },
       underline: symbol.kind is :marked,
@@ -83,7 +82,7 @@ fn totals(items: [Item], today: Date) -> Text {
 fn status(editor: Editor, today: Date) -> Row {
   if editor.items.is_empty() {
     return screen.label(
-      " Type your notes. Select a phrase with Shift and the arrows, and Ctrl-K marks it."
+      " Type your notes. Shift and the arrows select a phrase, and Ctrl-K marks it."
     )
   }
 
