@@ -167,9 +167,19 @@ pub fn Editor.mark(edit self) {
 
 fn word_around(items: [Item], at: Size) -> Span {
   var from = at, to = at
-  while from > 0 and items[from - 1] is :char(char) and words.is_letter_or_digit(char) { from -= 1 }
-  while to < items.size and items[to] is :char(char) and words.is_letter_or_digit(char) { to += 1 }
+  while is_in_word(items, from - 1) { from -= 1 }
+  while is_in_word(items, to) { to += 1 }
   Span { from, to }
+}
+
+// The punctuation in "don't", "1.5" and "first-aider" is part of the word.
+fn is_in_word(items: [Item], at: Int) -> Bool {
+  is_joiner = items.get(at) is some(:char('\'' | '’' | '.' | ',' | '-'))
+  has_letter(items, at) or (is_joiner and has_letter(items, at - 1) and has_letter(items, at + 1))
+}
+
+fn has_letter(items: [Item], at: Int) -> Bool {
+  items.get(at) is some(:char(char)) and words.is_letter_or_digit(char)
 }
 
 fn trimmed(items: [Item], span: Span) -> Span {

@@ -95,6 +95,7 @@ fn after_marking(text: Str, steps: Int, selected: Int) -> Text {
 test "marking takes the selection without its outer spaces, or else the word at the cursor" {
   expect after_marking("within 30 days of", 6, 9) == "within [30 days] of"
   expect after_marking("use café.", each(4..=8), 0) == "use [café]."
+  expect after_marking("at 1.5, or", 6, 0) == "at [1.5], or"
 }
 
 test "with no word at the cursor, marking opens a phrase and then steps out of it" {
