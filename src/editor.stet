@@ -48,6 +48,8 @@ pub fn Editor.select_to(edit self, place: Cursor) {
 
 // Every edit goes through here.
 fn Editor.replace(edit self, span: Span, take items: List<Item>, cursor: Cursor) {
+  claim @items == (old @items)[..span.from] + old items + (old @items)[span.to..]
+
   @steps.add(span.from, @items[span.from..span.to], items.size, @cursor)
   @items.replace_range(span.from, span.to, items)
   @anchor = none
@@ -77,18 +79,48 @@ fn Editor.rewrite_phrase(edit self, from: Size, to: Size, text: Str) {
 // Puts the items in place of the selection, or else at the cursor. A phrase can't hold a line break
 // or another phrase, so items that have one go after it.
 fn Editor.insert(edit self, items: [Item]) {
+  claim if (old self).is_among_plain_text() and every item in items { item is :char(_) } {
+    phrases(@items) == phrases(old @items)
+  }
+
   if @selection() is none and @cursor.inside is some(offset) and fits_in_phrase(items) {
     return @rewrite_phrase(offset, offset, page.text_of(items))
   }
 
   at = if @cursor.inside is none { @cursor.at } else { @cursor.at + 1 }
   span = @selection() else Span { from: at, to: at }
+  spec before = @items
   @replace(span, copy items, Cursor { at: span.from + items.size })
+  proof plain_text_holds_no_phrase(before, span.from, span.to, items)
+}
+
+proof fn plain_text_holds_no_phrase(items: [Item], from: Size, to: Size, added: [Item]) {
+  require from <= to <= items.size
+
+  claim if phrases(items[from..to]).is_empty() and every item in added { item is :char(_) } {
+    phrases(items[..from] + added + items[to..]) == phrases(items)
+  }
+
+  prove items == items[..from] + items[from..to] + items[to..]
 }
 
 fn fits_in_phrase(items: [Item]) -> Bool { items.all(item => item is :char(char) and char != '\n') }
 
+// The page's phrases in order, each with its text and its history.
+spec fn phrases(items: [Item]) -> [Item] { items.filter(item => item is :phrase(_)) }
+
+// Whether typing here can only reword the surroundings of phrases.
+spec fn Editor.is_among_plain_text(self) -> Bool {
+  match @selection() {
+    some(span) => phrases(@items[span.from..span.to]).is_empty()
+    none => @cursor.inside is none
+  }
+}
+
 pub fn Editor.type_text(edit self, text: Str) {
+  // **Rewording keeps every history.**
+  claim if (old self).is_among_plain_text() { phrases(@items) == phrases(old @items) }
+
   // A word is undone together with the space before it.
   if text.char_count() > 1 or text.is_blank() { @steps.close() }
   @insert(page.items_of(text.replace("\r\n", "\n").replace("\r", "\n")))
@@ -128,11 +160,25 @@ pub fn Editor.copy_selection(edit self) {
 }
 
 pub fn Editor.cut(edit self) {
+  // **Moving keeps a history.** What's cut goes to the clipboard as it is, and the rest stays.
+  claim if (old self).selection() is some(span) {
+    @clipboard == (old @items)[span.from..span.to]
+      and @items == (old @items)[..span.from] + (old @items)[span.to..]
+  }
+
   @copy_selection()
   if @selection() is some(span) { @delete(span) }
 }
 
 pub fn Editor.paste(edit self) {
+  // The clipboard's phrases arrive as they are, and the page's stay, even if the cursor is in one.
+  claim if (old self).selection() is none and @clipboard.any(item => item is :phrase(_)) {
+    at = if (old @cursor).inside is none { (old @cursor).at } else { (old @cursor).at + 1 }
+    @items == (old @items)[..at] + @clipboard + (old @items)[at..]
+  }
+
+  claim @clipboard == old @clipboard
+
   @steps.close()
   if not @clipboard.is_empty() { @insert(@clipboard) }
 }
@@ -213,6 +259,13 @@ pub fn Editor.phrase_at_cursor(self) -> Span? {
 // Adds a result to the phrase at `at`. Undo can't go back past this, since its steps hold phrases
 // as they were before the result.
 pub fn Editor.record(edit self, at: Size, outcome: Result) {
+  claim @items.size == old @items.size
+  claim every other in 0..@items.size { other == at or @items[other] == (old @items)[other] }
+  claim (old @items)[at] is :phrase(before)
+    and @items[at] is :phrase(after)
+    and after.text == before.text
+    and after.results() == before.results() + [outcome]
+
   marked = page.phrase_at(@items, at) else panic("only a phrase is asked")
   @items[at] = page.item_of(marked.reviewed(outcome))
   @steps = Steps.new()

@@ -193,3 +193,18 @@ test "no edits give a history to another answer, and all of them can be undone" 
   for _ in actions { editor.undo() }
   expect editor.items == page_of(original)
 }
+
+fn written_phrases(items: [Item]) -> List<Item> {
+  items.filter(item => item is :phrase(marked) and not marked.text.is_empty())
+}
+
+test "Backspace and Delete outside a phrase never take one that has text" (
+  items: List<Item>,
+  at: Size,
+  is_backspace: Bool,
+) {
+  var editor = Editor.new(items)
+  editor.move_to(Cursor { at: at % (items.size + 1) })
+  if is_backspace { editor.delete_back() } else { editor.delete_on() }
+  expect written_phrases(editor.items) == written_phrases(items)
+}

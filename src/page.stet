@@ -19,7 +19,11 @@ pub fn Cursor.is_before(self, other: Cursor) -> Bool {
   (@at, @inside else -1) < (other.at, other.inside else -1)
 }
 
-pub fn items_of(text: Str) -> List<Item> { text.char_list().map(char => Item.char(char)) }
+pub fn items_of(text: Str) -> List<Item> {
+  claim every item in result { item is :char(_) }
+
+  text.char_list().map(char => Item.char(char))
+}
 
 pub fn item_of(take phrase: Phrase) -> Item { :phrase(Frozen.of(phrase)) }
 

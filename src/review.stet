@@ -6,7 +6,7 @@ import ./editor { Editor }
 import ./page { Cursor, Item }
 import ./repeats { Extent }
 import ./schedule { Result }
-import ./veil { Veil }
+import ./veil { Blank, Veil, hides_copies }
 
 // A blank for the phrase that's the item at `at`.
 pub data Question { at: Size, answer: Text, state: State = :open }
@@ -22,8 +22,33 @@ pub type Review {
   offsets: Frozen<List<Size>>,
   hidden: Frozen<List<Bool>>,
 }
+  claim every question in @questions { @veil.knows(question.answer) }
+
+  // **No exact copy of an open answer is left uncovered,** anywhere in the notes.
+  claim every question in @questions {
+    if question.state is :open { hides_copies(@hidden.value, @veil.text, question.answer) }
+  }
+
+// There's one open question for each phrase that's due, in order, and no other.
+spec fn asks_what_is_due(questions: [Question], items: [Item], today: Date) -> Bool {
+  every at in 0..items.size {
+    if items[at] is :phrase(phrase) and phrase.is_due(today) {
+      any question in questions { question.at == at }
+    }
+  }
+    and every question in questions {
+      question.at < items.size
+        and items[question.at] is :phrase(phrase)
+        and phrase.is_due(today)
+        and question.answer == phrase.answer()
+        and question.state is :open
+    }
+    and every i in 1..questions.size { questions[i - 1].at < questions[i].at }
+}
 
 fn due_questions(items: [Item], today: Date) -> List<Question> {
+  claim asks_what_is_due(result, items, today)
+
   var questions = List<Question>()
   for at, item in items {
     if item is :phrase(phrase) and phrase.is_due(today) {
@@ -36,6 +61,12 @@ fn due_questions(items: [Item], today: Date) -> List<Question> {
 
 // Returns none if nothing is due.
 pub fn Review.start(items: [Item], today: Date) -> Review? {
+  claim match result {
+    some(started) =>
+      asks_what_is_due(started.questions, items, today) and started.veil.text == page.text_of(items)
+    none => asks_what_is_due([], items, today)
+  }
+
   questions = due_questions(items, today)
   if questions.is_empty() { return none }
 
@@ -43,7 +74,8 @@ pub fn Review.start(items: [Item], today: Date) -> Review? {
   blanks = questions.map(question => {
     start = offsets[question.at]
     spaces = text[start..].find_bytes(question.answer) else panic("a phrase holds its answer")
-    Extent { from: start + spaces, to: start + spaces + question.answer.size }
+    extent = Extent { from: start + spaces, to: start + spaces + question.answer.size }
+    Blank { answer: question.answer, extent }
   })
 
   veil = Veil.new(text, blanks)
@@ -70,6 +102,10 @@ fn offsets_of(items: [Item]) -> List<Size> {
 }
 
 fn open_answers(questions: [Question]) -> Set<Text> {
+  claim every question in questions {
+    if question.state is :open { result.has(question.answer) }
+  }
+
   Set.of(questions.filter(question => question.state is :open).map(question => question.answer))
 }
 

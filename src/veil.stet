@@ -7,15 +7,42 @@ import ./repeats { Extent, Index }
 data Secret { answer: Text, extents: List<Extent> }
 
 pub type Veil { pub readonly text: Text, secrets: List<Secret> }
+  claim every secret in @secrets { covers_copies(secret.extents, @text, secret.answer) }
 
-// `blanks` are where the answers are in the text.
-pub fn Veil.new(take text: Text, blanks: [Extent]) -> Veil {
-  index = Index.new(text, blanks)
+spec fn covers_copies(extents: [Extent], text: [u8], answer: [u8]) -> Bool {
+  every at in 0..text.size {
+    if appears_at(text, answer, at) {
+      any extent in extents { extent.from <= at and at + answer.size <= extent.to }
+    }
+  }
+}
+
+pub spec fn Veil.knows(self, answer: Str) -> Bool {
+  any secret in @secrets { secret.answer == answer }
+}
+
+// Whether every byte of every exact copy of the answer is hidden.
+pub spec fn hides_copies(is_hidden: [Bool], text: [u8], answer: [u8]) -> Bool {
+  is_hidden.size == text.size and every at in 0..text.size {
+    if appears_at(text, answer, at) {
+      every byte in at..at + answer.size { is_hidden[byte] }
+    }
+  }
+}
+
+// An answer, and where it is in the text.
+pub data Blank { answer: Text, extent: Extent }
+
+pub fn Veil.new(take text: Text, blanks: [Blank]) -> Veil {
+  claim result.text == old text
+  claim every blank in blanks { result.knows(blank.answer) }
+
+  index = Index.new(text, blanks.map(blank => blank.extent))
   var secrets = List<Secret>()
-  for answer, places in blanks.group_by(blank => Text(text[blank.from..blank.to])) {
+  for answer, places in blanks.group_by(blank => blank.answer) {
     var extents = exact_copies(text, answer, index)
     extents.append(index.loose_copies(answer))
-    for place in places { extents.append(index.echoes(place)) }
+    for place in places { extents.append(index.echoes(place.extent)) }
     secrets.push(Secret { answer, extents })
   }
 
@@ -23,17 +50,46 @@ pub fn Veil.new(take text: Text, blanks: [Extent]) -> Veil {
 }
 
 fn exact_copies(text: Str, answer: Str, index: Index) -> List<Extent> {
+  claim covers_copies(result, text, answer)
+
   copies.find_all(text, answer)
     .map(at => index.whole_words(Extent { from: at, to: at + answer.size }))
 }
 
 // Returns whether each byte is hidden while these answers are still to be given.
 pub fn Veil.hidden(self, answers: Set<Text>) -> List<Bool> {
+  claim every answer: Text {
+    if answers.has(answer) and @knows(answer) { hides_copies(result, @text, answer) }
+  }
+
   var is_hidden = List.filled(@text.size, false)
-  for secret in @secrets {
-    if not answers.has(secret.answer) { continue }
-    for extent in secret.extents { is_hidden[extent.from..extent.to].fill(true) }
+  for done, secret in @secrets {
+    invariant is_hidden.size == @text.size
+    invariant every earlier in @secrets[..done] {
+      if answers.has(earlier.answer) { hides_copies(is_hidden, @text, earlier.answer) }
+    }
+
+    if answers.has(secret.answer) { hide(edit is_hidden, secret.extents) }
   }
 
   is_hidden
+}
+
+fn hide(edit is_hidden: List<Bool>, extents: [Extent]) {
+  claim is_hidden.size == old is_hidden.size
+  claim every byte in 0..is_hidden.size {
+    is_hidden[byte]
+      == ((old is_hidden)[byte] or any extent in extents { extent.from <= byte < extent.to })
+  }
+
+  for done, extent in extents {
+    invariant is_hidden.size == old is_hidden.size
+    invariant every byte in 0..is_hidden.size {
+      is_hidden[byte]
+        == ((old is_hidden)[byte]
+          or any earlier in extents[..done] { earlier.from <= byte < earlier.to })
+    }
+
+    is_hidden[extent.from..extent.to].fill(true)
+  }
 }

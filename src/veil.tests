@@ -4,7 +4,7 @@ import unicode
 fn veiled(text: Str, answers: [Text], open: Size) -> Text {
   blanks = answers.map(answer => {
     from = text.find_bytes(answer) else panic("it isn't in the text")
-    Extent { from, to: from + answer.size }
+    Blank { answer, extent: Extent { from, to: from + answer.size } }
   })
 
   is_hidden = Veil.new(text, blanks).hidden(Set.of(answers[..open]))
