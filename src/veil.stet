@@ -63,12 +63,7 @@ pub fn Veil.hidden(self, answers: Set<Text>) -> List<Bool> {
   }
 
   var is_hidden = List.filled(@text.size, false)
-  for done, secret in @secrets {
-    invariant is_hidden.size == @text.size
-    invariant every earlier in @secrets[..done] {
-      if answers.has(earlier.answer) { hides_copies(is_hidden, @text, earlier.answer) }
-    }
-
+  for secret in @secrets {
     if answers.has(secret.answer) { hide(edit is_hidden, secret.extents) }
   }
 
@@ -82,14 +77,5 @@ fn hide(edit is_hidden: List<Bool>, extents: [Extent]) {
       == ((old is_hidden)[byte] or any extent in extents { extent.from <= byte < extent.to })
   }
 
-  for done, extent in extents {
-    invariant is_hidden.size == old is_hidden.size
-    invariant every byte in 0..is_hidden.size {
-      is_hidden[byte]
-        == ((old is_hidden)[byte]
-          or any earlier in extents[..done] { earlier.from <= byte < earlier.to })
-    }
-
-    is_hidden[extent.from..extent.to].fill(true)
-  }
+  for extent in extents { is_hidden[extent.from..extent.to].fill(true) }
 }
