@@ -106,3 +106,19 @@ test "it says so if there's no terminal" with scenarios {
     expect result.exit_code == 1 and result.stderr.contains("can't use the terminal")
   })
 }
+
+test "results outlast the program, and a miss comes back first" with scenarios {
+  with_program(() => {
+    first = open_notes()
+    press(first, "foam\x0b sand\x0b\x12", "________ ________")
+    press(first, "foam\r\rwater\r", "Back tomorrow")
+    first.type_text(quit)
+    expect first.wait_for_exit(1s) == 0 and on_disk() == "[foam:y] [sand:n]"
+
+    second = open_notes()
+    press(second, "\x12", "Nothing is due")
+    _ = tasks.sleep(24h)
+    press(second, "", "1 due")
+    press(second, "\x12", "foam ________")
+  })
+}

@@ -1,7 +1,6 @@
 // Types into the built program, PROGRAM, on a terminal of its own, and checks what it draws.
-//
-// Keep this to starting, a key or two and quitting. Test whole screens with a ui.Session.
 import exec
+import io
 import net
 import settings
 import tasks
@@ -10,12 +9,13 @@ import extra/tui
 // Plays the program's output on `screen`, which is a terminal emulator, until that shows `text`.
 fn wait_for(terminal: net.Conn, edit screen: tui.Pane, text: Str) {
   while not screen.frame(0).text().contains(text) {
-    output = tasks.limit_waits(10s, () => terminal.next()) catch _ { none }
+    output = tasks.limit_waits(30s, () => terminal.next()) catch _ { none }
     _ = screen.push(output else panic("it didn't show {text}, but {screen.frame(0).text()}"))
   }
 }
 
-fn main() {
+// Opens notes.json, and for each step types its keys and waits for its text. Then it quits.
+fn play(steps: [(Str, Str)]) {
   program = settings.program("PROGRAM") else panic("PROGRAM isn't set")
   options = exec.Start {
     input: :terminal,
@@ -29,9 +29,41 @@ fn main() {
   terminal = Exec.stream(child, :input) else panic("it has no terminal")
   var screen = tui.Pane.new(80, 24, 0)
   wait_for(terminal, edit screen, "notes.json")
+  for (keys, text) in steps {
+    terminal.add(keys.bytes)
+    wait_for(terminal, edit screen, text)
+  }
+
   terminal.add("\x11".bytes)
 
   // Read to the end, since it can't end while the terminal's buffer is full.
-  while tasks.limit_waits(10s, () => terminal.next()) is not none {}
+  while tasks.limit_waits(30s, () => terminal.next()) is not none {}
   if not exec.wait_for_end(child) is :exited(0) { panic("it didn't end cleanly") }
+}
+
+// A megabyte of notes with 10,000 phrases, all of them due.
+fn large_notes() -> Text {
+  pieces = List.filled_by(10_000, number => {
+    before = "\\nSection {number} of the handbook goes on at some length about the equipment in "
+    `{"text":"` + before + `"},{"phrase":{"text":"` + "storeroom R{number}." + `"}}`
+  })
+
+  `{"notes":[` + pieces.join(",") + "]}"
+}
+
+fn main() {
+  play([
+    ("Foam smothers oil fires, so use foam\x0b", "use [foam]"),
+    ("\x12", "░░░ smothers oil fires, so use ________"),
+    ("foam\r", "Right. Back in 3 days."),
+  ])
+  play([("", "shaky ┃ Foam smothers"), ("\x12", "Nothing is due")])
+
+  io.save("notes.json", large_notes())
+  play([
+    ("\x1b[1;5F The end", "[storeroom R9999.] The end"),
+    ("\x12", "Section 0 of"),
+    ("\x1b[Z?\r", "weak ┃ in storeroom R9999."),
+  ])
+  play([("\x17", "History ✗")])
 }
