@@ -18,3 +18,30 @@
 5. A review asks every phrase that's due, once, and no others. No phrase is put off for ever.
 6. What I've written and answered is never lost silently, and a file that the program can't read
    is never overwritten.
+
+## Other rules that a user would notice
+- An answer is right whatever its capitals, extra spaces or typography (’ for ', – for -, ² for 2).
+  Accents, punctuation and spelling count.
+- An answer that's changed and then changed back has its history again, unless it was reviewed in
+  between.
+- A phrase is on one line, and can't hold another. A line break that's typed in one goes after it.
+- A selection takes the whole of any phrase that it touches.
+- Backspace and Delete step over a phrase's bracket, and remove the phrase once it's empty. An empty
+  phrase is never asked.
+- A copy of a phrase starts with the history that the original had when it was copied, and has its
+  own from then on. Unmarking a phrase ends its history, unless that's undone.
+- The clipboard is the program's own, and is saved with the notes, so a phrase can be cut in one
+  sitting and pasted in the next. Text from the terminal's paste is plain.
+- Undo goes back as far as the last answer that was checked, so it never takes back a result.
+- A new phrase is due at once. Days are those of the local time zone, and a wait counts from the day
+  of the answer. If the last result is dated two or more days ahead, the phrase is due.
+- Copies of every open answer are covered, not just the current one's, whatever their capitals,
+  accents, hyphens or line breaks. So are an answer's telling words, with any short ending, within 25
+  words of its blank.
+- A checked answer is shown in full until Enter is pressed, even if another blank shares it.
+- If the current answer appears in the margin, the keys or a message, it's left out of them.
+- Enter on an empty blank records nothing, and skipping a blank drops what was typed in it.
+- If a save fails, the bottom row says why and it's tried again. Ctrl-Q then has to be pressed twice.
+  If the program ends unsaved, it prints the file's contents and exits with 1.
+- If another program changes the file, nothing more is saved until Ctrl-O overwrites it.
+- Ctrl-C with nothing selected saves and quits, with the exit code 130.
