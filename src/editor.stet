@@ -16,6 +16,11 @@ pub type Editor {
   // Goes up whenever there's something new to save.
   pub readonly revision: Int = 0,
 }
+  // **No change to what's saved goes unnoticed,** whichever method makes it.
+  claim every method {
+    @revision > old @revision
+      or (@revision == old @revision and @items == old @items and @clipboard == old @clipboard)
+  }
 
 pub fn Editor.new(take items: List<Item>, take clipboard: List<Item> = []) -> Editor {
   Editor { items, clipboard }

@@ -24,6 +24,10 @@ data Options {
 
 Options is cli.Cli { file as "FILE" }
 
+// **A file that can't be read as notes is never written.**
+claim before notes_file.save(_, _, _, _) { notes_file.load returned _ }
+claim never uses files except [files.read, notes_file.save]
+
 const save_interval = 500ms
 
 // How long the program has to finish after a signal such as SIGTERM.
@@ -46,6 +50,12 @@ fn State.contents(self) -> Text { saved.encode(@app.editor.items, @app.editor.cl
 
 // A failure is left in the app's warning, so that work can go on while the save is tried again.
 fn State.save_changes(edit self, path: Path, overwrites: Bool = false) {
+  // **The notes only count as saved once they've been written,** and otherwise there's a warning.
+  claim before notes_file.save(_, _, text, _) { text == (old self).contents() }
+  claim if @is_saved() { (old self).is_saved() or notes_file.save returned _ }
+  claim @is_saved() or not @app.warning.is_empty()
+  claim identical(@app.editor, old @app.editor)
+
   if @is_saved() { return }
   notes_file.save(path, edit @known, @contents(), overwrites) catch e {
     @app.warning = match e {

@@ -3,10 +3,12 @@ import tasks
 import extra/tui
 import server/scenarios {
   CommandResult, HostProcess, becomes_true, main_host, read_file, run_command, start_command,
+  write_file,
 }
-import ./helpers { written }
+import ./helpers { page_of, written }
 
 const quit = "\x11"
+const save = "\x13"
 const leave_full_screen = "\x1b[?1049l"
 
 fn with_program(scene: fn()) {
@@ -31,7 +33,11 @@ fn open_notes() -> HostProcess {
   program
 }
 
-fn on_disk() -> Text { written(saved.decode(read_file("notes.json") else "").items) }
+fn put_on_disk(notes: Str) { write_file("notes.json", saved.encode(page_of(notes), [])) }
+
+fn notes_on_disk() -> Notes { saved.decode(read_file("notes.json") else "") }
+
+fn on_disk() -> Text { written(notes_on_disk().items) }
 
 test "notes are saved at Ctrl-Q, and can be printed" with scenarios {
   with_program(() => {
@@ -54,6 +60,49 @@ test "they're saved after Ctrl-C or a signal too" with scenarios {
     second.signal(each(:term, :hup))
     _ = second.wait_for_exit(1s)
     expect on_disk() == "two one" and second.terminal_output().contains(leave_full_screen)
+  })
+}
+
+// The keys of each kind of change to "a [b]", and the notes and the clipboard that they leave.
+// Those `before` are saved first, so that the change is the only thing left to save.
+table Change | before: Str  | keys: Str | notes: Str | clipboard: Str {
+  typing     | ""           | "x"       | "xa [b]"   | ""
+  deleting   | ""           | "\x1b[3~" | " [b]"     | ""
+  rewriting  | "\x1b[F\x7f" | "x"       | "a [bx]"   | ""
+  marking    | ""           | "\x0b"    | "[a] [b]"  | ""
+  unmarking  | "\x1b[F"     | "\x15"    | "a b"      | ""
+  copying    | "\x01"       | "\x03"    | "a [b]"    | "a [b]"
+  cutting    | "\x01"       | "\x18"    | ""         | "a [b]"
+  pasting    | "\x01\x18"   | "\x16"    | "a [b]"    | "a [b]"
+  undoing    | "x"          | "\x1a"    | "a [b]"    | ""
+  redoing    | "x\x1a"      | "\x19"    | "xa [b]"   | ""
+  answering  | "\x12"       | "b\r"     | "a [b:y]"  | ""
+  missing    | "\x12"       | "?\r"     | "a [b:n]"  | ""
+}
+
+test "each kind of change is saved at Ctrl-Q, at Ctrl-S, or within a second" with scenarios {
+  (change, last_key) = (each(Change.all), each(quit, save, ""))
+  with_program(() => {
+    put_on_disk("a [b]")
+    program = open_notes()
+    program.type_text(change.before)
+    _ = tasks.sleep(1s)
+    program.type_text(change.keys + last_key)
+    _ = tasks.sleep(if last_key.is_empty() { 1s } else { 100ms })
+    scenarios.power_loss()
+    expect on_disk() == change.notes and written(notes_on_disk().clipboard) == change.clipboard
+  })
+}
+
+test "typing without a pause doesn't put saving off" with scenarios {
+  with_program(() => {
+    program = open_notes()
+    for _ in 0..30 {
+      program.type_text("a")
+      _ = tasks.sleep(100ms)
+    }
+
+    expect on_disk().size >= 20
   })
 }
 
@@ -89,6 +138,40 @@ test "on a full disk, Ctrl-Q warns first and then prints the notes" with scenari
     press(program, quit, "Ctrl-Q again")
     press(program, quit, `{"text":"foam"}`)
     expect program.wait_for_exit(1s) == 1
+  })
+}
+
+test "a save that failed is tried again, and the next failure is warned of too" with scenarios {
+  with_program(() => {
+    program = open_notes()
+    for word in ["foam", "sand"] {
+      main_host().edit_disk(disk => disk.free_bytes = 0)
+      press(program, word, "Not saved")
+      press(program, quit, "Ctrl-Q again")
+      main_host().edit_disk(disk => disk.free_bytes = 1_000_000)
+      press(program, "", "^K mark")
+      expect on_disk().ends_with(word) and program.exit_code() is none
+    }
+  })
+}
+
+test "only Ctrl-O overwrites what another program has written" with scenarios {
+  with_program(() => {
+    program = open_notes()
+    write_file("notes.json", "shopping list")
+    program.type_text("\x0ffoam\x0f")
+    press(program, save, "another program changed the file")
+    press(program, each(quit + quit, "\x03"), `{"text":"foam"}`)
+    expect program.wait_for_exit(1s) == 1 and read_file("notes.json") == "shopping list"
+  })
+}
+
+test "a file that can't be read isn't taken for a new one" with scenarios {
+  with_program(() => {
+    put_on_disk("foam")
+    main_host().edit_disk(disk => disk.denied.push("notes.json"))
+    result = run_command("notes.json --print")
+    expect result.exit_code == 1 and result.stderr.contains("can't read the notes")
   })
 }
 

@@ -12,11 +12,21 @@ const max_wait = 2s
 
 // A file that's missing holds no notes yet.
 pub fn load(path: Path) -> (Notes, Known) {
+  claim if succeeds {
+    io.read returned _ or io.read failed io.Error { reason: :missing, .. }
+  }
+
+  claim every io.read(_, _) returned contents {
+    if succeeds { saved.decode(contents) returns notes and notes == result.0 }
+  }
+
   contents = io.read(path) catch io.Error { reason: :missing, .. } { [] }
   (saved.decode(contents), Known { contents: Frozen.of(contents) })
 }
 
 pub fn save(path: Path, edit known: Known, text: Str, overwrites: Bool) {
+  claim if succeeds { io.update returned _ and known.contents.value == text.bytes }
+
   contents = Frozen.of(copy text.bytes)
   io.update(path, wait: max_wait, f: found => {
     if found is some(bytes) and bytes != known.contents.value {
