@@ -1,5 +1,6 @@
 // These tests run the real main on a simulated machine, where waiting takes no time.
 import tasks
+import time
 import extra/tui
 import server/scenarios {
   CommandResult, HostProcess, becomes_true, main_host, read_file, run_command, start_command,
@@ -11,8 +12,9 @@ const quit = "\x11"
 const save = "\x13"
 const leave_full_screen = "\x1b[?1049l"
 
-fn with_program(scene: fn()) {
-  scenarios.run(main, autostart: false, files: [("list.txt", "shopping list")], scene)
+fn with_program(time_zone: Str = "UTC", scene: fn()) {
+  settings = ["TZ={time_zone}"]
+  scenarios.run(main, autostart: false, settings, files: [("list.txt", "shopping list")], scene)
 }
 
 fn screen(program: HostProcess) -> Text {
@@ -203,5 +205,38 @@ test "results outlast the program, and a miss comes back first" with scenarios {
     _ = tasks.sleep(24h)
     press(second, "", "1 due")
     press(second, "\x12", "foam ________")
+  })
+}
+
+// Each zone's setting, and the moment at which 3 March begins there.
+table Midnight | time_zone: Str | at: Str {
+  london       | "UTC"          | "2027-03-03T00:00:00Z"
+  tokyo        | "JST-9"        | "2027-03-02T15:00:00Z"
+  honolulu     | "HST10"        | "2027-03-03T10:00:00Z"
+}
+
+fn dates_on_disk() -> List<Text> {
+  marked = page.phrase_at(notes_on_disk().items, 0) else panic("the notes start with a phrase")
+  marked.results().map(result => "{result.date}")
+}
+
+test "the day changes at local midnight, even in the middle of a review" with scenarios {
+  midnight = each(Midnight.all)
+  with_program(midnight.time_zone, () => {
+    scenarios.move_clock((time.parse(midnight.at) else panic("it's a time")) - Clock.now() - 30s)
+    put_on_disk("[foam] [sand]")
+    program = open_notes()
+    press(program, "\x12?\r\r", "foam ________")
+    _ = tasks.sleep(1m)
+    press(program, "?\r\r", "2 phrases · 1 due")
+    press(program, "\x12foam\r" + save, "Right")
+    expect dates_on_disk() == ["2027-03-02", "2027-03-03"]
+  })
+}
+
+test "it doesn't guess the date in a time zone that it doesn't know" with scenarios {
+  with_program("Nowhere/Land", () => {
+    result = run_command("notes.json", has_terminal: true)
+    expect result.exit_code == 1 and (result.stdout + result.stderr).contains("Nowhere/Land")
   })
 }
