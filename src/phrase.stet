@@ -37,7 +37,11 @@ pub fn Phrase.days_until_due(self, today: Date) -> Size {
   schedule.days_until_due(@results(), today)
 }
 
-pub fn Phrase.is_due(self, today: Date) -> Bool { not @is_blank() and @days_until_due(today) == 0 }
+pub fn Phrase.is_due(self, today: Date) -> Bool {
+  claim result == (not @answer().is_empty() and schedule.days_until_due(@results(), today) == 0)
+
+  not @is_blank() and @days_until_due(today) == 0
+}
 
 pub fn Phrase.strength(self) -> Strength? {
   if @is_blank() { none } else { schedule.strength(@results()) }
@@ -68,4 +72,20 @@ pub fn Phrase.reviewed(self, outcome: Result) -> Phrase {
 pub proof fn a_miss_returns_sooner(phrase: Phrase, date: Date) {
   claim phrase.reviewed(Result { date, is_correct: false }).days_until_due(date)
     < phrase.reviewed(Result { date, is_correct: true }).days_until_due(date)
+}
+
+// The same in days of the calendar: a miss is due from the next day on, and a correct answer isn't
+// until the third.
+pub proof fn a_miss_is_due_first(phrase: Phrase, date: Date, later: Date) {
+  require not phrase.is_blank(), date.day_number() <= later.day_number()
+
+  spec passed = later.day_number() - date.day_number()
+  claim phrase.reviewed(Result { date, is_correct: false }).is_due(later) == (passed >= 1)
+  claim if passed < 3 {
+    not phrase.reviewed(Result { date, is_correct: true }).is_due(later)
+  }
+
+  claim if passed >= 240 {
+    phrase.reviewed(Result { date, is_correct: true }).is_due(later)
+  }
 }

@@ -27,7 +27,7 @@ fn streak(results: [Result]) -> Streak {
 
 // Returns how many days there are until the next review, which is 0 if it's due.
 pub fn days_until_due(results: [Result], today: Date) -> Size {
-  // **Nothing is put off for ever,** whatever dates a wrong clock has recorded.
+  // The wait is limited, whatever dates a wrong clock has recorded.
   claim result <= 241
   claim if results.is_empty() { result == 0 }
 
@@ -46,6 +46,17 @@ pub fn days_until_due(results: [Result], today: Date) -> Size {
   // A result from the future means that a clock was wrong, so its date can't be trusted.
   if days_since < -max_days_back { return 0 }
   max(waits[streak(results)] - days_since, 0)
+}
+
+// **Nothing is put off for ever.** The wait goes down by one each day, and stays at 0.
+pub proof fn a_wait_counts_down(results: [Result], today: Date, later: Date) {
+  require today.day_number() <= later.day_number()
+
+  spec (wait, passed) = (days_until_due(results, today), later.day_number() - today.day_number())
+  claim if wait > 0 { days_until_due(results, later) == max(wait - passed, 0) }
+  claim if wait == 0 and every past in results { past.date.day_number() <= today.day_number() } {
+    days_until_due(results, later) == 0
+  }
 }
 
 pub fn strength(results: [Result]) -> Strength {
