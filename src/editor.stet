@@ -72,8 +72,28 @@ pub fn Editor.redo(edit self) {
   @revision += 1
 }
 
+// Whether the only change to the page is that `text` has replaced the bytes in `from..to` of the
+// phrase that the cursor was in. The cursor is still in it, after that text.
+spec fn Editor.is_rewrite_of(self, earlier: Editor, from: Int, to: Int, text: [u8]) -> Bool {
+  at = earlier.cursor.at
+  at < earlier.items.size == @items.size
+    and @items == earlier.items.with_item_at(at, @items[at])
+    and earlier.items[at] is :phrase(was)
+    and @items[at] is :phrase(now)
+    and now.is_rewrite_of(was)
+    and 0 <= from <= was.text.size
+    and 0 <= to <= was.text.size
+    and now.text.bytes == was.text.bytes[..from] + text + was.text.bytes[to..]
+    and @cursor.at == at
+    and @cursor.inside is some(offset)
+    and offset == from + text.size
+    and @anchor is none
+}
+
 // Replaces the bytes in `from..to` of the phrase that the cursor is in.
 fn Editor.rewrite_phrase(edit self, from: Size, to: Size, text: Str) {
+  claim @is_rewrite_of(old self, from, to, text)
+
   at = @cursor.at
   marked = page.phrase_at(@items, at) else panic("the cursor is only ever inside a phrase")
   rewritten = marked.rewritten("{marked.text[..from]}{text}{marked.text[to..]}")
@@ -86,6 +106,10 @@ fn Editor.rewrite_phrase(edit self, from: Size, to: Size, text: Str) {
 fn Editor.insert(edit self, items: [Item]) {
   claim if (old self).is_among_plain_text() and every item in items { item is :char(_) } {
     phrases(@items) == phrases(old @items)
+  }
+
+  claim if (old self).offset_in_phrase() is some(offset) and fits_in_phrase(items) {
+    @is_rewrite_of(old self, offset, offset, page.bytes_of(items))
   }
 
   if @selection() is none and @cursor.inside is some(offset) and fits_in_phrase(items) {
@@ -122,22 +146,58 @@ spec fn Editor.is_among_plain_text(self) -> Bool {
   }
 }
 
+// Where typing would go in a phrase's text, if it would go in one.
+spec fn Editor.offset_in_phrase(self) -> Size? {
+  if @selection() is none { @cursor.inside } else { none }
+}
+
 pub fn Editor.type_text(edit self, text: Str) {
   // **Rewording keeps every history.**
   claim if (old self).is_among_plain_text() { phrases(@items) == phrases(old @items) }
+
+  // **Typing in a phrase rewrites it,** so its results count only while it has the same answer.
+  claim if (old self).offset_in_phrase() is some(offset)
+      and not text.has('\n')
+      and not text.has('\r') {
+    @is_rewrite_of(old self, offset, offset, text)
+  }
 
   // A word is undone together with the space before it.
   if text.char_count() > 1 or text.is_blank() { @steps.close() }
   @insert(page.items_of(text.replace("\r\n", "\n").replace("\r", "\n")))
 }
 
-pub fn Editor.delete_back(edit self) { @delete_to(page.step_back(@items, @cursor)) }
+// The page's phrases, apart from those that have no text.
+spec fn filled_phrases(items: [Item]) -> [Item] {
+  items.filter(item => item is :phrase(phrase) and not phrase.text.is_empty())
+}
 
-pub fn Editor.delete_on(edit self) { @delete_to(page.step_on(@items, @cursor)) }
+// **Deleting in a phrase rewrites it,** or else leaves each phrase that has text as it was.
+spec fn Editor.is_safe_deletion_from(self, earlier: Editor) -> Bool {
+  if earlier.offset_in_phrase() is some(offset) {
+    filled_phrases(@items) == filled_phrases(earlier.items)
+      or (@cursor.inside is some(from) and @is_rewrite_of(earlier, from, offset, []))
+      or any to: Size { @is_rewrite_of(earlier, offset, to, []) }
+  }
+}
+
+pub fn Editor.delete_back(edit self) {
+  claim @is_safe_deletion_from(old self)
+
+  @delete_to(page.step_back(@items, @cursor))
+}
+
+pub fn Editor.delete_on(edit self) {
+  claim @is_safe_deletion_from(old self)
+
+  @delete_to(page.step_on(@items, @cursor))
+}
 
 // Deletes the selection, or else the symbol between the cursor and `neighbor`. A bracket is only
 // stepped over, until its phrase is empty.
 fn Editor.delete_to(edit self, neighbor: Cursor) {
+  claim @is_safe_deletion_from(old self)
+
   if @selection() is some(span) { return @delete(span) }
 
   (first, last) = if neighbor.is_before(@cursor) {
@@ -180,6 +240,12 @@ pub fn Editor.paste(edit self) {
   claim if (old self).selection() is none and @clipboard.any(item => item is :phrase(_)) {
     at = if (old @cursor).inside is none { (old @cursor).at } else { (old @cursor).at + 1 }
     @items == (old @items)[..at] + @clipboard + (old @items)[at..]
+  }
+
+  claim if (old self).offset_in_phrase() is some(offset)
+      and not @clipboard.is_empty()
+      and fits_in_phrase(@clipboard) {
+    @is_rewrite_of(old self, offset, offset, page.bytes_of(@clipboard))
   }
 
   claim @clipboard == old @clipboard

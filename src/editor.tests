@@ -24,6 +24,19 @@ test "typing next to a phrase keeps its history, and typing in it doesn't" {
   expect after_typing("[30:y] days", 4, "1") == "[30:y]1 days"
 }
 
+test "a changed answer stays fresh as more is typed, pasted or deleted" {
+  var editor = editor_at("x[30:y]", 0), pages = List<Text>()
+  editor.select_on(1)
+  editor.cut()
+  editor.move_to(Cursor { at: 0, inside: 1 })
+  for action in [Action.letter, :letter, :paste, :backspace, :delete] {
+    editor.act(action)
+    pages.push(written(editor.items))
+  }
+
+  expect pages == ["[3é0]", "[3éé0]", "[3ééx0]", "[3éé0]", "[3éé]"]
+}
+
 test "a line break goes after the phrase that it's typed in" {
   expect after_typing("[30:y] days", 2, "a\r\nb\rc") == "[30:y]a\nb\nc days"
 }

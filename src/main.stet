@@ -13,6 +13,8 @@ import ./app { App }
 import ./editor { Editor }
 import ./notes_file { ChangedElsewhere, Known }
 import ./page
+import ./phrase
+import ./review
 import ./saved { Notes }
 import ./view
 
@@ -27,6 +29,9 @@ Options is cli.Cli { file as "FILE" }
 // **A file that can't be read as notes is never written.**
 claim before notes_file.save(_, _, _, _) { notes_file.load returned _ }
 claim never uses files except [files.read, notes_file.save]
+
+// **A history only grows when an answer is checked.**
+claim never uses phrase.Phrase.reviewed except [review.Review.submit]
 
 const save_interval = 500ms
 

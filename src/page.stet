@@ -20,9 +20,20 @@ pub fn Cursor.is_before(self, other: Cursor) -> Bool {
 }
 
 pub fn items_of(text: Str) -> List<Item> {
-  claim every item in result { item is :char(_) }
+  claim every item in result { item is :char(char) and (char != '\n' or text.has('\n')) }
+  claim bytes_of(result) == text.bytes
 
-  text.char_list().map(char => Item.char(char))
+  items = text.char_list().map(char => Item.char(char))
+  proof unicode.utf8_round_trips_text(text)
+  proof plain_items_are_utf8(items, utf8_chars(text))
+  items
+}
+
+proof fn plain_items_are_utf8(items: [Item], points: [Int]) {
+  require items.size == points.size
+  require every at, item in items { item is :char(char) and Int(char) == points[at] }
+
+  claim bytes_of(items) == unicode.utf8_of_chars(points)
 }
 
 pub fn item_of(take phrase: Phrase) -> Item { :phrase(Frozen.of(phrase)) }
@@ -31,8 +42,17 @@ pub fn phrase_at(items: [Item], at: Size) -> Frozen<Phrase>? {
   if at < items.size and items[at] is :phrase(phrase) { phrase } else { none }
 }
 
+pub spec fn bytes_of(items: [Item]) -> [u8] {
+  items.flat_map(item => match item {
+    :char(char) => utf8_of(Int(char))
+    :phrase(phrase) => phrase.text.bytes
+  })
+}
+
 // Returns the text without its marks.
 pub fn text_of(items: [Item]) -> Text {
+  claim result.bytes == bytes_of(items)
+
   var text = ""
   for item in items {
     match item {

@@ -47,8 +47,11 @@ pub fn Phrase.strength(self) -> Strength? {
   if @is_blank() { none } else { schedule.strength(@results()) }
 }
 
+// Whether only the text has been changed since `earlier`, in any number of edits.
+pub spec fn Phrase.is_rewrite_of(self, earlier: Phrase) -> Bool { @history == earlier.history }
+
 pub fn Phrase.rewritten(self, text: OneLine) -> Phrase {
-  claim result.text == text
+  claim result.text == text and result.is_rewrite_of(self)
 
   // **A new answer starts afresh.** The old answer's results never count for it.
   claim if not answer.is_same(text, @text) and not @results().is_empty() {
@@ -66,6 +69,24 @@ pub fn Phrase.reviewed(self, outcome: Result) -> Phrase {
   var results = copy @results()
   results.push(outcome)
   Phrase { text: @text, history: History { answer: @text, results } }
+}
+
+// **Changing an answer starts it afresh,** however many edits that takes. A phrase has its results
+// exactly when it has the answer that it was last asked for.
+pub proof fn results_belong_to_one_answer(asked: Phrase, outcome: Result, now: Phrase) {
+  require now.is_rewrite_of(asked.reviewed(outcome))
+
+  claim if answer.key(now.text) == answer.key(asked.text) {
+    now.results() == asked.results() + [outcome]
+  } else {
+    now.results().is_empty()
+  }
+}
+
+pub proof fn rewriting_earns_no_results(text: OneLine, now: Phrase) {
+  require now.is_rewrite_of(Phrase.new(text))
+
+  claim now.results().is_empty()
 }
 
 // **A missed phrase returns sooner** than it would have if it had been answered correctly.
