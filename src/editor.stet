@@ -141,7 +141,7 @@ spec fn phrases(items: [Item]) -> [Item] { items.filter(item => item is :phrase(
 // Whether typing here can only reword the surroundings of phrases.
 spec fn Editor.is_among_plain_text(self) -> Bool {
   match @selection() {
-    some(span) => phrases(@items[span.from..span.to]).is_empty()
+    some(span) => span.to <= @items.size and phrases(@items[span.from..span.to]).is_empty()
     none => @cursor.inside is none
   }
 }
@@ -168,14 +168,17 @@ pub fn Editor.type_text(edit self, text: Str) {
 }
 
 // The page's phrases, apart from those that have no text.
-spec fn filled_phrases(items: [Item]) -> [Item] {
-  items.filter(item => item is :phrase(phrase) and not phrase.text.is_empty())
-}
+spec fn filled_phrases(items: [Item]) -> [Item] { items.filter(item => is_filled(item)) }
 
-// **Deleting in a phrase rewrites it,** or else leaves each phrase that has text as it was.
+spec fn is_filled(item: Item) -> Bool { item is :phrase(phrase) and not phrase.text.is_empty() }
+
+// **Deleting among plain text keeps every phrase that has text,** with its history. Deleting in a
+// phrase does too, or else rewrites it.
 spec fn Editor.is_safe_deletion_from(self, earlier: Editor) -> Bool {
-  if earlier.offset_in_phrase() is some(offset) {
-    filled_phrases(@items) == filled_phrases(earlier.items)
+  keeps_phrases = filled_phrases(@items) == filled_phrases(earlier.items)
+  match earlier.offset_in_phrase() {
+    none => keeps_phrases or not earlier.is_among_plain_text()
+    some(offset) => keeps_phrases
       or (@cursor.inside is some(from) and @is_rewrite_of(earlier, from, offset, []))
       or any to: Size { @is_rewrite_of(earlier, offset, to, []) }
   }
@@ -196,6 +199,7 @@ pub fn Editor.delete_on(edit self) {
 // Deletes the selection, or else the symbol between the cursor and `neighbor`. A bracket is only
 // stepped over, until its phrase is empty.
 fn Editor.delete_to(edit self, neighbor: Cursor) {
+  proved require page.skips_no_phrase(@items, @cursor, neighbor)
   claim @is_safe_deletion_from(old self)
 
   if @selection() is some(span) { return @delete(span) }
@@ -216,7 +220,17 @@ fn Editor.delete_to(edit self, neighbor: Cursor) {
   }
 }
 
-fn Editor.delete(edit self, span: Span) { @replace(span, [], Cursor { at: span.from }) }
+fn Editor.delete(edit self, span: Span) {
+  claim @items == (old @items)[..span.from] + (old @items)[span.to..]
+    and @clipboard == old @clipboard
+  claim if every item in (old @items)[span.from..span.to] { not is_filled(item) } {
+    filled_phrases(@items) == filled_phrases(old @items)
+  }
+
+  @replace(span, [], Cursor { at: span.from })
+  prove old @items
+    == (old @items)[..span.from] + (old @items)[span.from..span.to] + (old @items)[span.to..]
+}
 
 pub fn Editor.copy_selection(edit self) {
   span = @selection() else return
@@ -246,6 +260,16 @@ pub fn Editor.paste(edit self) {
       and not @clipboard.is_empty()
       and fits_in_phrase(@clipboard) {
     @is_rewrite_of(old self, offset, offset, page.bytes_of(@clipboard))
+  }
+
+  // In place of a selection, they replace just that.
+  claim if (old self).selection() is some(span) and not @clipboard.is_empty() {
+    @items == (old @items)[..span.from] + @clipboard + (old @items)[span.to..]
+  }
+
+  // Pasting plain text is rewording.
+  claim if (old self).is_among_plain_text() and every item in @clipboard { item is :char(_) } {
+    phrases(@items) == phrases(old @items)
   }
 
   claim @clipboard == old @clipboard

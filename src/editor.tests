@@ -82,6 +82,16 @@ test "a selection that begins inside a phrase takes all of it" {
   expect written(editor.clipboard) == "[foam:y]"
 }
 
+test "pasting replaces the selection, and leaves the phrases beside it" {
+  var editor = editor_at("a[b:y]cd[e:n]", 0)
+  editor.select_on(each(1, 2))
+  editor.copy_selection()
+  editor.move_to(Cursor { at: 2 })
+  editor.select_on(2)
+  editor.paste()
+  expect written(editor.items) == "a[b:y]{written(editor.clipboard)}[e:n]"
+}
+
 test "a phrase that's pasted inside another goes after it" {
   var editor = editor_at("[a:y][bc:n]", 0)
   editor.select_on(1)

@@ -1,5 +1,7 @@
 // A page of notes is a list of items. A marked phrase is a single item, so an edit to its
 // surroundings can't split it or part it from its history.
+part proofs/page
+
 import unicode
 import ./phrase { Phrase }
 import ./schedule { Strength }
@@ -27,13 +29,6 @@ pub fn items_of(text: Str) -> List<Item> {
   proof unicode.utf8_round_trips_text(text)
   proof plain_items_are_utf8(items, utf8_chars(text))
   items
-}
-
-proof fn plain_items_are_utf8(items: [Item], points: [Int]) {
-  require items.size == points.size
-  require every at, item in items { item is :char(char) and Int(char) == points[at] }
-
-  claim bytes_of(items) == unicode.utf8_of_chars(points)
 }
 
 pub fn item_of(take phrase: Phrase) -> Item { :phrase(Frozen.of(phrase)) }
@@ -74,11 +69,36 @@ pub fn line_end(items: [Item], at: Size) -> Size {
   at + length
 }
 
+spec fn are_in_order(found: [Symbol]) -> Bool {
+  every later in 0..found.size {
+    every earlier in 0..later { not found[later].cursor.is_before(found[earlier].cursor) }
+  }
+}
+
+// Whether the cursor has a place to stop inside each phrase in `from..to`.
+spec fn enter_each_phrase(found: [Symbol], items: [Item], from: Size, to: Size) -> Bool {
+  to <= items.size and every at in from..to {
+    if items[at] is :phrase(_) {
+      any symbol in found { symbol.cursor.at == at and symbol.cursor.inside is not none }
+    }
+  }
+}
+
 // Returns the symbols of the line that `within` is on. The last one is the line's end.
 pub fn symbols(items: [Item], within: Size) -> List<Symbol> {
+  spec from = line_start(items, within)
+  spec to = line_end(items, within)
+  claim are_in_order(result) and enter_each_phrase(result, items, from, to)
+  claim every symbol in result { from <= symbol.cursor.at <= to }
+
   end = line_end(items, within)
   var found = List<Symbol>(), at = line_start(items, within)
   while at < end {
+    invariant from <= at <= end
+      and are_in_order(found)
+      and enter_each_phrase(found, items, from, at)
+    invariant every symbol in found { from <= symbol.cursor.at < at }
+
     if items[at] is :phrase(phrase) {
       found.append(phrase_symbols(phrase, at))
       at += 1
@@ -86,18 +106,39 @@ pub fn symbols(items: [Item], within: Size) -> List<Symbol> {
     }
 
     run_size = items[at..end].find_where(item => item is :phrase(_)) else (end - at)
-    run = text_of(items[at..at + run_size])
-    for grapheme in unicode.graphemes(run) {
-      found.push(Symbol { text: grapheme, kind: :plain, cursor: Cursor { at } })
-      at += grapheme.char_count()
-    }
+    found.append(plain_symbols(items[at..at + run_size], at))
+    at += run_size
   }
 
   found.push(Symbol { text: " ", kind: :line_end, cursor: Cursor { at: end } })
   found
 }
 
+// `run` is the plain text that begins at the item `start`.
+fn plain_symbols(run: [Item], start: Size) -> List<Symbol> {
+  proved require every item in run { item is :char(_) }
+  claim are_in_order(result)
+  claim every symbol in result { start <= symbol.cursor.at < start + run.size }
+
+  text = text_of(run)
+  var found = List<Symbol>(), done = 0
+  for grapheme in unicode.graphemes(text) {
+    invariant 0 <= done <= run.size and _rest.rest.bytes == bytes_of(run[done..])
+    invariant are_in_order(found)
+      and every symbol in found { start <= symbol.cursor.at < start + done }
+
+    proof a_prefix_is_whole_items(run[done..], grapheme)
+    found.push(Symbol { text: grapheme, kind: :plain, cursor: Cursor { at: start + done } })
+    done += grapheme.char_count()
+  }
+
+  found
+}
+
 fn phrase_symbols(phrase: Phrase, at: Size) -> List<Symbol> {
+  claim are_in_order(result) and every symbol in result { symbol.cursor.at == at }
+  claim result.last() is some(closing) and closing.cursor.inside is not none
+
   opening = Symbol { text: "[", kind: :bracket, cursor: Cursor { at }, strength: phrase.strength() }
   var found: List<Symbol> = [opening], offset = 0
   for grapheme in unicode.graphemes(phrase.text) {
@@ -110,8 +151,17 @@ fn phrase_symbols(phrase: Phrase, at: Size) -> List<Symbol> {
   found
 }
 
+// Whether there's no whole phrase between two places that are both outside phrases.
+pub spec fn skips_no_phrase(items: [Item], a: Cursor, b: Cursor) -> Bool {
+  if a.inside is none and b.inside is none {
+    every at in min(a.at, b.at)..max(a.at, b.at) { items.get(at) is not some(:phrase(_)) }
+  }
+}
+
 // Returns the place one symbol back, or the same place at the start of the page.
 pub fn step_back(items: [Item], from: Cursor) -> Cursor {
+  claim skips_no_phrase(items, from, result)
+
   line = symbols(items, from.at)
   if line.last_where(symbol => symbol.cursor.is_before(from)) is some(found) { return found.cursor }
   if from.at == 0 { from } else { Cursor { at: from.at - 1 } }
@@ -119,6 +169,8 @@ pub fn step_back(items: [Item], from: Cursor) -> Cursor {
 
 // Returns the place one symbol on, or the same place at the end of the page.
 pub fn step_on(items: [Item], from: Cursor) -> Cursor {
+  claim skips_no_phrase(items, from, result)
+
   line = symbols(items, from.at)
   if line.first_where(symbol => from.is_before(symbol.cursor)) is some(found) {
     return found.cursor
