@@ -19,6 +19,11 @@ pub data App {
   wanted_column: Int? = none,
 }
 
+// Whether any review that's under way is of the page as it now is.
+pub spec fn App.is_in_step(self) -> Bool {
+  if @quiz is some(quiz) { quiz.review.is_of(@editor.items) }
+}
+
 pub data Quiz {
   review: Review,
   // What has been typed in the current blank.

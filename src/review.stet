@@ -23,14 +23,45 @@ pub type Review {
   hidden: Frozen<List<Bool>>,
 }
   claim every question in @questions { @veil.knows(question.answer) }
+  claim @current < @questions.size
+
+  // **Each phrase is asked once.** No two questions share one, and none is opened again.
+  claim every i in 1..@questions.size { @questions[i - 1].at < @questions[i].at }
+  claim every method {
+    @questions.size == old @questions.size and every i, was in old @questions {
+      @questions[i].at == was.at and (was.state is :open or @questions[i] == was)
+    }
+  }
 
   // **No exact copy of an open answer is left uncovered,** anywhere in the notes.
   claim every question in @questions {
     if question.state is :open { hides_copies(@hidden.value, @veil.text, question.answer) }
   }
 
+// Whether each question asks for the answer of its phrase in this page.
+pub spec fn Review.is_of(self, items: [Item]) -> Bool {
+  every question in @questions {
+    question.at < items.size
+      and items[question.at] is :phrase(phrase)
+      and question.answer == phrase.answer()
+  }
+}
+
+// Whether the one change to the page is a result for the phrase at `at`, which is dated today, and
+// is correct exactly when `typed` is that phrase's answer.
+pub spec fn is_marked(before: [Item], after: [Item], at: Size, typed: Str, today: Date) -> Bool {
+  at < before.size == after.size
+    and after == before.with_item_at(at, after[at])
+    and before[at] is :phrase(was)
+    and after[at] is :phrase(now)
+    and now.text == was.text
+    and now.results()
+      == was.results()
+        + [Result { date: today, is_correct: answer.key(typed) == answer.key(was.answer()) }]
+}
+
 // There's one open question for each phrase that's due, in order, and no other.
-spec fn asks_what_is_due(questions: [Question], items: [Item], today: Date) -> Bool {
+pub spec fn asks_what_is_due(questions: [Question], items: [Item], today: Date) -> Bool {
   every at in 0..items.size {
     if items[at] is :phrase(phrase) and phrase.is_due(today) {
       any question in questions { question.at == at }
@@ -66,6 +97,8 @@ pub fn Review.start(items: [Item], today: Date) -> Review? {
       asks_what_is_due(started.questions, items, today) and started.veil.text == page.text_of(items)
     none => asks_what_is_due([], items, today)
   }
+
+  claim if result is some(started) { started.is_of(items) }
 
   questions = due_questions(items, today)
   if questions.is_empty() { return none }
@@ -130,6 +163,19 @@ pub fn Review.hides(self, place: Cursor, size: Size) -> Bool {
 // Marks the current question, and adds the result to its phrase's history.
 pub fn Review.submit(edit self, typed: Str, edit editor: Editor, today: Date) {
   require @question().state is :open
+  proved require @question().state is :open
+
+  // **A wrong answer is a miss for that very phrase,** and a right one is correct.
+  claim if (old self).is_of(old editor.items) {
+    is_marked(old editor.items, editor.items, @question().at, typed, today) and @is_of(editor.items)
+  }
+
+  spec asked = (old self).question()
+  claim @current == old @current
+    and @questions == (old @questions).with_item_at(@current, Question {
+      ..asked,
+      state: if answer.is_same(typed, asked.answer) { :correct } else { :missed },
+    })
 
   edit question = @questions[@current]
   is_correct = answer.is_same(typed, question.answer)
@@ -141,8 +187,18 @@ pub fn Review.submit(edit self, typed: Str, edit editor: Editor, today: Date) {
 // Goes to the next open question, or to the previous one, round the ends of the page. Returns false
 // if none is open.
 pub fn Review.go_on(edit self, is_backward: Bool = false) -> ignorable Bool {
+  // **No question is passed over for good.** It only returns false once they're all answered.
+  claim result == any question in @questions { question.state is :open }
+  claim if result { @question().state is :open }
+  claim identical(self, Review { ..old self, current: @current })
+
   size = @questions.size
   for distance in 1..=size {
+    invariant every i, question in @questions {
+      ahead = if is_backward { @current - i } else { i - @current }
+      question.state is not :open or distance <= if ahead > 0 { ahead } else { ahead + size }
+    }
+
     next = (@current + if is_backward { size - distance } else { distance }) % size
     if @questions[next].state is :open {
       @current = next

@@ -2,9 +2,11 @@
 import time { Date }
 import extra/term_ui as ui
 import extra/tui { Event, Style }
+import ./answer
 import ./app { App }
 import ./layout { Row }
 import ./quiz
+import ./review { asks_what_is_due, is_marked }
 import ./screen { Area }
 import ./writing
 
@@ -41,6 +43,33 @@ fn screen_rows(edit state: App, area: Area, today: Date) -> List<Row> {
 }
 
 fn handle(edit state: App, event: Event, area: Area, today: Date) -> Bool {
+  claim if (old state).is_in_step() { state.is_in_step() }
+
+  // **Ctrl-R asks what's due.**
+  claim if old state.quiz is none and event is :key(:char('r'), :ctrl) {
+    state.editor.items == old state.editor.items and match state.quiz {
+      some(started) => asks_what_is_due(started.review.questions, state.editor.items, today)
+      none => asks_what_is_due([], state.editor.items, today)
+    }
+  }
+
+  // **Enter marks all that's been typed in an open blank.** No other key of a review changes the
+  // page.
+  claim if old state.quiz is some(was) and (old state).is_in_step() {
+    (question, typed) = (was.review.question(), was.typed.text())
+    if event is :key(:enter, _) and question.state is :open and not answer.key(typed).is_empty() {
+      is_marked(old state.editor.items, state.editor.items, question.at, typed, today)
+    } else {
+      state.editor.items == old state.editor.items
+    }
+  }
+
+  // **Unless it's stopped, a review goes on until every question is answered.**
+  claim if old state.quiz is some(was) and state.quiz is none {
+    event is :key(:escape, _) | :key(:char('r'), :ctrl)
+      or every question in was.review.questions { question.state is not :open }
+  }
+
   state.notice.clear()
   if state.quiz is not none { return quiz.handle(edit state, event, area, today) }
   if event is not :key(:char('r'), :ctrl) { return writing.handle(edit state, event, area) }

@@ -6,6 +6,7 @@ import ./helpers { page_of, today, written }
 const up = "\x1b[A"
 const down = "\x1b[B"
 const right = "\x1b[C"
+const left = "\x1b[D"
 const end = "\x1b[F"
 const select_word = "\x1b[1;6C"
 const mark = "\x0b"
@@ -81,12 +82,12 @@ test "pasted text can't send codes to the terminal" {
   expect desk.press("\x1b[200~a\x07\tb\r\nc\x1b[201~").text().contains("│ a?    b\n      │ c\n")
 }
 
-const review = "\x12"
+const ask = "\x12"
 const escape = "\x1b"
 
 test "a review asks in place, shows each result and then updates the margin" {
   var desk = desk_with("Use [foam] on [oil fires].\nFoam smothers a fire: no [air:y].", (50, 6))
-  expect desk.press(review + "fo").text().trim_end() == """
+  expect desk.press(ask + "fo").text().trim_end() == """
      review                                        ○○
       new ┃ Use fo______ on ________.
     shaky ┃ ░░░ smothers a ░░░: no air.
@@ -105,19 +106,25 @@ test "a review asks in place, shows each result and then updates the margin" {
     """
   expect desk.press("\r").text().contains("1 right, 1 missed")
   expect desk.notes() == "Use [foam:y] on [oil fires:n].\nFoam smothers a fire: no [air:y]."
-  expect desk.press(review).text().contains("The next review is tomorrow.")
+  expect desk.press(ask).text().contains("The next review is tomorrow.")
+}
+
+test "all of an answer is checked, wherever the cursor is in it" {
+  var desk = desk_with("[foam] [sand]")
+  desk.press(ask + "fam" + left + left + "o\r\r" + "sands" + left + "\r")
+  expect desk.notes() == "[foam:y] [sand:n]"
 }
 
 test "an empty answer, a skip and a stop record nothing" {
   var desk = desk_with("[foam] [sand]")
-  expect desk.press(review + "\r").text().contains("or ? if you don't know")
+  expect desk.press(ask + "\r").text().contains("or ? if you don't know")
   expect not desk.press("foam\t").text().contains("foam")
   expect desk.press(escape).text().contains("2 still due") and desk.notes() == "[foam] [sand]"
 }
 
 test "the page scrolls during a question, and typing comes back to the blank" {
   var desk = desk_with("Heading" + "\n".repeat(8) + "Use [foam]")
-  expect not desk.press(review).text().contains("Heading")
+  expect not desk.press(ask).text().contains("Heading")
   expect desk.press(up.repeat(9)).text().contains("Heading")
   expect desk.press("f").text().contains("Use f___")
 }
@@ -125,19 +132,19 @@ test "the page scrolls during a question, and typing comes back to the blank" {
 test "only the next day's review has the phrase that was missed" {
   var desk = desk_with("[foam:y] [sand:n]")
   desk.date = today.plus_days(1) else panic("it's a date")
-  expect desk.press(review).text().contains("foam ________")
+  expect desk.press(ask).text().contains("foam ________")
 }
 
 test "the program's own words don't show an answer, but what's typed does" {
   answer = each("review", "new", "skip", "type", "Not saved", "┃", "_", "░", "e")
   var desk = desk_with("[{answer}] {answer} [other]")
   desk.state.warning = "Not saved"
-  expect not desk.press(review + "\r").text().contains(answer)
+  expect not desk.press(ask + "\r").text().contains(answer)
   expect desk.press(answer).text().count(answer) == 1
 }
 
 test "an accent with no letter doesn't vanish, and so join two halves of an answer" {
-  expect desk_with("[ab:y]\u{301}aa [aba]").press(review).text().contains("ab◌aa")
+  expect desk_with("[ab:y]\u{301}aa [aba]").press(ask).text().contains("ab◌aa")
 }
 
 // Few and overlapping, so that answers often hold each other, and run on into the text.
@@ -174,7 +181,7 @@ test "no question ever has its answer on the screen" (
   columns: u8,
 ) {
   var desk = desk_with(scraps.map(scrap => scrap.text).join(""), (Int(columns % 60), 12))
-  for keys in [review] + moves.map(move => move.keys) {
+  for keys in [ask] + moves.map(move => move.keys) {
     frame = desk.press(keys)
     question = (desk.state.quiz else return).review.question()
     expect question.state is :open and not frame.text().contains(question.answer)
@@ -185,7 +192,7 @@ test "no question ever has its answer on the screen" (
 test "the page itself covers every open answer, not just the current one" (scraps: List<Scrap>) {
   notes = scraps.filter(scrap => scrap is not :marked_underscore).first_items(12)
   var desk = desk_with("[first]\n" + notes.map(scrap => scrap.text).join(""), (120, 20))
-  shown = desk.press(review).text().replace("┃", "│")
+  shown = desk.press(ask).text().replace("┃", "│")
   page_rows = shown.lines().filter_map(row => row.cut_text("│ ").1)
   for question in (desk.state.quiz else panic("one is due")).review.questions {
     expect not page_rows.any(row => row.contains(question.answer))
@@ -196,7 +203,7 @@ const any_keys: [Str; 24] = [
   up,
   down,
   right,
-  "\x1b[D",
+  left,
   end,
   "\x1b[6~",
   select_word,
@@ -209,7 +216,7 @@ const any_keys: [Str; 24] = [
   "\x19",
   "\x15",
   "\x01",
-  review,
+  ask,
   escape,
   "\r",
   "\t",
