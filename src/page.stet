@@ -44,6 +44,11 @@ pub spec fn bytes_of(items: [Item]) -> [u8] {
   })
 }
 
+// How many bytes of the page's text come before a place.
+pub spec fn offset_of(items: [Item], place: Cursor) -> Int {
+  bytes_of(items[..min(place.at, items.size)]).size + (place.inside else 0)
+}
+
 // Returns the text without its marks.
 pub fn text_of(items: [Item]) -> Text {
   claim result.bytes == bytes_of(items)
@@ -84,12 +89,19 @@ spec fn enter_each_phrase(found: [Symbol], items: [Item], from: Size, to: Size) 
   }
 }
 
+// Whether a letter is the page's own text at its place.
+pub spec fn Symbol.is_in(self, items: [Item]) -> Bool {
+  if @kind is :plain | :marked {
+    @cursor.at < items.size and appears_at(bytes_of(items), @text, offset_of(items, @cursor))
+  }
+}
+
 // Returns the symbols of the line that `within` is on. The last one is the line's end.
 pub fn symbols(items: [Item], within: Size) -> List<Symbol> {
   spec from = line_start(items, within)
   spec to = line_end(items, within)
   claim are_in_order(result) and enter_each_phrase(result, items, from, to)
-  claim every symbol in result { from <= symbol.cursor.at <= to }
+  claim every symbol in result { from <= symbol.cursor.at <= to and symbol.is_in(items) }
 
   end = line_end(items, within)
   var found = List<Symbol>(), at = line_start(items, within)
@@ -97,16 +109,17 @@ pub fn symbols(items: [Item], within: Size) -> List<Symbol> {
     invariant from <= at <= end
       and are_in_order(found)
       and enter_each_phrase(found, items, from, at)
-    invariant every symbol in found { from <= symbol.cursor.at < at }
+    invariant every symbol in found { from <= symbol.cursor.at < at and symbol.is_in(items) }
 
     if items[at] is :phrase(phrase) {
+      proof a_part_appears(items, at, at + 1)
       found.append(phrase_symbols(phrase, at))
       at += 1
       continue
     }
 
     run_size = items[at..end].find_where(item => item is :phrase(_)) else (end - at)
-    found.append(plain_symbols(items[at..at + run_size], at))
+    found.append(plain_symbols(items, at, at + run_size))
     at += run_size
   }
 
@@ -114,22 +127,23 @@ pub fn symbols(items: [Item], within: Size) -> List<Symbol> {
   found
 }
 
-// `run` is the plain text that begins at the item `start`.
-fn plain_symbols(run: [Item], start: Size) -> List<Symbol> {
-  proved require every item in run { item is :char(_) }
+// The items in `from..to` are all plain text.
+fn plain_symbols(items: [Item], from: Size, to: Size) -> List<Symbol> {
+  proved require from <= to <= items.size and every item in items[from..to] { item is :char(_) }
   claim are_in_order(result)
-  claim every symbol in result { start <= symbol.cursor.at < start + run.size }
+  claim every symbol in result { from <= symbol.cursor.at < to and symbol.is_in(items) }
 
-  text = text_of(run)
-  var found = List<Symbol>(), done = 0
-  for grapheme in unicode.graphemes(text) {
-    invariant 0 <= done <= run.size and _rest.rest.bytes == bytes_of(run[done..])
+  run = text_of(items[from..to])
+  var found = List<Symbol>(), at = from
+  for grapheme in unicode.graphemes(run) {
+    invariant from <= at <= to and _rest.rest.bytes == bytes_of(items[at..to])
     invariant are_in_order(found)
-      and every symbol in found { start <= symbol.cursor.at < start + done }
+    invariant every symbol in found { from <= symbol.cursor.at < at and symbol.is_in(items) }
 
-    proof a_prefix_is_whole_items(run[done..], grapheme)
-    found.push(Symbol { text: grapheme, kind: :plain, cursor: Cursor { at: start + done } })
-    done += grapheme.char_count()
+    proof a_prefix_is_whole_items(items[at..to], grapheme)
+    proof a_part_appears(items, at, to)
+    found.push(Symbol { text: grapheme, kind: :plain, cursor: Cursor { at } })
+    at += grapheme.char_count()
   }
 
   found
@@ -138,10 +152,15 @@ fn plain_symbols(run: [Item], start: Size) -> List<Symbol> {
 fn phrase_symbols(phrase: Phrase, at: Size) -> List<Symbol> {
   claim are_in_order(result) and every symbol in result { symbol.cursor.at == at }
   claim result.last() is some(closing) and closing.cursor.inside is not none
+  claim every symbol in result {
+    symbol.kind is :bracket or appears_at(phrase.text, symbol.text, symbol.cursor.inside else 0)
+  }
 
   opening = Symbol { text: "[", kind: :bracket, cursor: Cursor { at }, strength: phrase.strength() }
   var found: List<Symbol> = [opening], offset = 0
   for grapheme in unicode.graphemes(phrase.text) {
+    invariant 0 <= offset <= phrase.text.size and _rest.rest.bytes == phrase.text.bytes[offset..]
+
     cursor = Cursor { at, inside: offset }
     found.push(Symbol { ..opening, text: grapheme, kind: :marked, cursor })
     offset += grapheme.size

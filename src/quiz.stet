@@ -94,26 +94,60 @@ fn style_of(question: Question) -> Style {
   }
 }
 
+// What's drawn in a symbol's place.
+type Look = blank(Question) | nothing | cover | itself(Style)
+
+fn look_of(symbol: Symbol, review: Review) -> Look {
+  // An open question's phrase is a blank. No other is, while a question is being asked.
+  claim every open in review.questions {
+    if open.state is :open and open.at == symbol.cursor.at {
+      result == if symbol.cursor.inside is none { Look.blank(open) } else { :nothing }
+    }
+  }
+
+  claim if review.question().state is :open and result is :blank(asked) { asked.state is :open }
+
+  at = symbol.cursor.at
+  question = review.question_at(at)
+  if question is some(asked) and (asked.state is :open or at == review.question().at) {
+    // The whole of it is drawn for its opening bracket.
+    return if symbol.cursor.inside is none { :blank(asked) } else { :nothing }
+  }
+
+  if symbol.kind is :bracket { return :nothing }
+  if symbol.kind is not :line_end and review.hides(symbol.cursor, symbol.text.size) {
+    return :cover
+  }
+
+  style = if question is some(asked) { style_of(asked) } else { Style {} }
+  :itself(Style { ..style, underline: symbol.kind is :marked })
+}
+
+// **No letter of a copy of an open answer is drawn as itself,** whichever row it falls on.
+pub proof fn copies_are_covered(items: [Item], review: Review, line: Size) {
+  require review.is_of(items), line <= items.size
+
+  claim every symbol in page.symbols(items, line) {
+    offset = page.offset_of(items, symbol.cursor)
+    if look_of(symbol, review) is :itself(_) and symbol.kind is not :line_end {
+      appears_at(page.bytes_of(items), symbol.text, offset)
+        and not review.is_in_copy(page.bytes_of(items), offset, offset + symbol.text.size)
+    }
+  }
+}
+
 fn rows_of(items: [Item], quiz: Quiz, line: Size, area: Area) -> List<Row> {
   var glyphs = Row(), is_covering = false
   for symbol in page.symbols(items, line) {
-    at = symbol.cursor.at
-    question = quiz.review.question_at(at)
-    was_covering = replace(edit is_covering, false)
-    var added = Row()
-    if question is some(asked) and (asked.state is :open or at == quiz.review.question().at) {
-      // The whole of it is drawn for its opening bracket.
-      if symbol.cursor.inside is none { added = blank_glyphs(asked, quiz) }
-    } else if symbol.kind is :bracket {
-      is_covering = was_covering
-    } else if symbol.kind is not :line_end and quiz.review.hides(symbol.cursor, symbol.text.size) {
-      is_covering = true
-      if not was_covering { added = screen.label(cover, screen.muted) }
-    } else {
-      style = if question is some(asked) { style_of(asked) } else { Style {} }
-      added = screen.label(symbol.text, Style { ..style, underline: symbol.kind is :marked })
+    look = look_of(symbol, quiz.review)
+    added = match look {
+      :blank(question) => blank_glyphs(question, quiz)
+      :nothing => []
+      :cover => if is_covering { [] } else { screen.label(cover, screen.muted) }
+      :itself(style) => screen.label(symbol.text, style)
     }
 
+    if look is not :nothing { is_covering = look is :cover }
     for glyph in added { glyphs.push(Glyph { ..glyph, strength: symbol.strength }) }
   }
 
@@ -137,6 +171,13 @@ fn blank_glyphs(question: Question, quiz: Quiz) -> Row {
   glyphs.append(screen.label("_".repeat(max(blank.size - layout.width_of(glyphs), 1)), style))
   glyphs[before.size].has_caret = true
   glyphs
+}
+
+// **An open blank says nothing about its answer,** not even its length.
+pub proof fn a_blank_is_no_hint(question: Question, other: Text, quiz: Quiz) {
+  require question.state is :open
+
+  claim blank_glyphs(question, quiz) == blank_glyphs(Question { ..question, answer: other }, quiz)
 }
 
 // Returns false if the event means nothing here.

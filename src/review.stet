@@ -38,13 +38,15 @@ pub type Review {
     if question.state is :open { hides_copies(@hidden.value, @veil.text, question.answer) }
   }
 
-// Whether each question asks for the answer of its phrase in this page.
+// Whether it has this page's text, and each question asks for the answer of its phrase there.
 pub spec fn Review.is_of(self, items: [Item]) -> Bool {
-  every question in @questions {
-    question.at < items.size
-      and items[question.at] is :phrase(phrase)
-      and question.answer == phrase.answer()
-  }
+  @veil.text.bytes == page.bytes_of(items)
+    and are_offsets(@offsets.value, items)
+    and every question in @questions {
+      question.at < items.size
+        and items[question.at] is :phrase(phrase)
+        and question.answer == phrase.answer()
+    }
 }
 
 // Whether the one change to the page is a result for the phrase at `at`, which is dated today, and
@@ -121,7 +123,14 @@ pub fn Review.start(items: [Item], today: Date) -> Review? {
   }
 }
 
+spec fn are_offsets(offsets: [Size], items: [Item]) -> Bool {
+  offsets.size == items.size
+    and every at, offset in offsets { offset == page.bytes_of(items[..at]).size }
+}
+
 fn offsets_of(items: [Item]) -> List<Size> {
+  claim are_offsets(result, items)
+
   var offsets = List<Size>(), offset = 0
   for item in items {
     offsets.push(offset)
@@ -146,6 +155,11 @@ pub fn Review.question(self) -> read Question { @questions[@current] }
 
 // Returns the question for an item, if it has one.
 pub fn Review.question_at(self, at: Size) -> read Question? {
+  claim if result is some(found) { found.at == at and @questions.has(found) }
+  claim every question in @questions {
+    if question.at == at { result is some(found) and found == question }
+  }
+
   found = try @questions.get(@questions.partition_point(question => question.at < at))
   if found.at == at { found } else { none }
 }
@@ -154,8 +168,22 @@ pub fn Review.count(self, state: State) -> Size {
   @questions.count(question => question.state == state)
 }
 
+// Whether any of the bytes in `from..to` is part of an exact copy of an answer that's still open.
+pub spec fn Review.is_in_copy(self, text: [u8], from: Int, to: Int) -> Bool {
+  any question in @questions {
+    question.state is :open and any at in 0..text.size {
+      appears_at(text, question.answer, at) and max(from, at) < min(to, at + question.answer.size)
+    }
+  }
+}
+
 // Whether any of the `size` bytes after a place would give away an answer that's still open.
 pub fn Review.hides(self, place: Cursor, size: Size) -> Bool {
+  claim every items: List<Item> {
+    offset = page.offset_of(items, place)
+    if @is_of(items) and @is_in_copy(page.bytes_of(items), offset, offset + size) { result }
+  }
+
   from = @offsets.value[place.at] + (place.inside else 0)
   @hidden.value[from..from + size].has(true)
 }

@@ -26,3 +26,12 @@ proof fn a_prefix_is_whole_items(run: [Item], prefix: Str) {
   plain_items_are_utf8(run[..count], points[..count])
   prove run == run[..count] + run[count..]
 }
+
+proof fn a_part_appears(items: [Item], from: Size, to: Size) {
+  require from <= to <= items.size
+
+  claim bytes_of(items)
+    == bytes_of(items[..from]) + bytes_of(items[from..to]) + bytes_of(items[to..])
+
+  prove items == items[..from] + items[from..to] + items[to..]
+}
