@@ -151,6 +151,10 @@ fn rows_of(items: [Item], quiz: Quiz, line: Size, area: Area) -> List<Row> {
     for glyph in added { glyphs.push(Glyph { ..glyph, strength: symbol.strength }) }
   }
 
+  // Drawing can make a copy that the notes don't have, as when a tab becomes spaces. It's erased
+  // before wrapping, since a search of each row would miss it if it ran on into the next.
+  current = quiz.review.question()
+  if current.state is :open { glyphs = screen.without_copies(glyphs, current.answer) }
   layout.wrap(glyphs, area.text_width())
 }
 

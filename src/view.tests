@@ -199,6 +199,41 @@ test "the page itself covers every open answer, not just the current one" (scrap
   }
 }
 
+// Returns the page as it reads from row to row, without its margin.
+fn Desk.read_through(edit self, columns: Size) -> Text {
+  rows = screen_rows(edit @state, Area { columns, rows: 200 }, @date)
+  rows[1..rows.size - 2]
+    .flat_map(row => row.last_items(max(row.size - 8, 0)).map(glyph => glyph.text))
+    .join("")
+}
+
+test "a copy that wraps onto the next row is covered" {
+  var desk = desk_with("[fire exit] is the fire exit, not a misfire exit")
+  desk.press(ask)
+  expect desk.read_through(each(10..60)) == "________ is the ░░░, not a ░░░ "
+}
+
+test "so is one that only the drawing makes, from a tab, a blank or a control character" {
+  (notes, answer) = each(("[a    b] xa\tbx", "a    b"), ("[a_] xa[b]", "a_"), ("[<?] <\x07", "<?"))
+  var desk = desk_with(notes)
+  desk.press(ask)
+  expect not desk.read_through(each(10..30)).contains(answer)
+}
+
+test "no question's answer can be read across the rows of a line" (
+  scraps: List<Scrap>,
+  misses: List<Bool>,
+  width: u8,
+) {
+  line = scraps.filter(scrap => scrap is not :line_break).first_items(20)
+  var desk = desk_with(line.map(scrap => scrap.text).join(""))
+  for keys in [ask] + misses.map(is_miss => if is_miss { Move.miss.keys } else { Move.skip.keys }) {
+    desk.press(keys)
+    answer = (desk.state.quiz else return).review.question().answer
+    expect not desk.read_through(10 + Int(width % 12)).contains(answer)
+  }
+}
+
 const any_keys: [Str; 24] = [
   up,
   down,
