@@ -26,6 +26,7 @@ pub fn erased(row: [u8], answer: [u8]) -> List<u8> {
   // **No copy is left,** not even one that the spaces have helped to make.
   claim every at in 0..row.size { not appears_at(result, answer, at) }
   claim result.size == row.size
+  claim every at, byte in result { byte == row[at] or (byte == ' ' and answer.has(row[at])) }
   claim if every at in 0..row.size { not appears_at(row, answer, at) } { result == row }
 
   var left = copy row

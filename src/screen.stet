@@ -65,21 +65,78 @@ pub fn Screen.rows(self, area: Area) -> List<Row> {
   rows + [@status, @keys]
 }
 
+// How a row reads. No answer has a line break, so one can stand for what the reader has typed.
+pub spec fn reading(row: [Glyph]) -> [u8] {
+  row.flat_map(glyph => if glyph.is_typed { "\n".bytes } else { glyph.text.bytes })
+}
+
 // Erases every copy of an answer from a row, apart from what the reader has typed.
 pub fn without_copies(row: Row, answer: Str) -> Row {
-  // No answer has a line break, so one can stand for what's typed.
-  texts = row.map(glyph => if glyph.is_typed { "\n" } else { glyph.text[..] })
-  left = copies.erased(texts.join(""), answer)
-  var cleared = copy row, at = 0
-  for index, text in texts {
-    if left[at..at + text.size] != text.bytes {
-      cleared[index].text = " ".repeat(max(row[index].width(), 1))
-    }
+  require not answer.has('\n')
 
-    at += text.size
+  // **No copy is left,** not even one that the erasing has helped to make.
+  claim not reading(result).contains(answer)
+  claim reading(row).contains(answer) or result == row
+  claim result.size == row.size and every i, was in row {
+    result[i] == Glyph { ..was, text: if was.is_typed { was.text } else { result[i].text } }
+  }
+
+  claim terminates
+
+  var cleared = copy row
+  while text_of(cleared).contains(answer) {
+    decreases cleared.count(glyph => has_ink(glyph))
+
+    erase(edit cleared, answer)
   }
 
   cleared
+}
+
+spec fn has_ink(glyph: Glyph) -> Bool {
+  any byte in glyph.text.bytes { byte != ' ' }
+}
+
+fn searched_text(glyph: Glyph) -> Str {
+  if glyph.is_typed { "\n" } else { glyph.text }
+}
+
+fn text_of(row: Row) -> Text {
+  claim result.bytes == reading(row)
+
+  var text = ""
+  for glyph in row { text.add(searched_text(glyph)) }
+  text
+}
+
+// Turns each glyph of a copy into spaces. They have its width and not its size in bytes, so what
+// `copies.erased` promises doesn't carry over, and the caller has to look again.
+fn erase(edit row: Row, answer: Str) {
+  proved require reading(row).contains(answer) and not answer.has('\n')
+  claim row.count(glyph => has_ink(glyph)) < (old row).count(glyph => has_ink(glyph))
+  claim row.size == old row.size and every i, was in old row {
+    row[i] == Glyph { ..was, text: if was.is_typed { was.text } else { row[i].text } }
+  }
+
+  text = text_of(row)
+  left = copies.erased(text, answer)
+  var at = 0
+  for index, edit glyph in row {
+    invariant row.size == old row.size and row[index..] == (old row)[index..]
+    invariant at == reading((old row)[..index]).size
+    invariant row.count(each => has_ink(each)) + Int(left[..at] != text.bytes[..at])
+      <= (old row).count(each => has_ink(each))
+
+    prove old row == (old row)[..index] + [glyph] + (old row)[index + 1..]
+    prove text.bytes
+      == reading((old row)[..index]) + searched_text(glyph).bytes + reading((old row)[index + 1..])
+    size = searched_text(glyph).size
+    if left[at..at + size] != searched_text(glyph).bytes {
+      glyph.text = " ".repeat(max(glyph.width(), 1))
+    }
+
+    at += size
+  }
 }
 
 pub fn paint(edit frame: Frame, rows: [Row]) {

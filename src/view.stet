@@ -21,6 +21,15 @@ pub fn show(edit state: App, today: Date) {
 }
 
 fn screen_rows(edit state: App, area: Area, today: Date) -> List<Row> {
+  // **While a question is open, no row has its answer,** apart from what the reader has typed.
+  claim if state.quiz is some(current) and current.review.question().state is :open {
+    every row in result {
+      not screen.reading(row).contains(current.review.question().answer)
+    }
+  }
+
+  claim identical(state, App { ..old state, top: state.top })
+
   var shown = match state.quiz {
     some(current) => quiz.show(state.editor.items, current, edit state.top, area, today)
     none => writing.show(edit state, area, today)
