@@ -2,7 +2,7 @@
 import ./page { Cursor, Item }
 import ./phrase { OneLine, Phrase }
 import ./schedule { Result }
-import ./undo { Steps }
+import ./undo { Page, Steps }
 import ./words
 
 pub type Editor {
@@ -22,7 +22,22 @@ pub type Editor {
       or (@revision == old @revision and @items == old @items and @clipboard == old @clipboard)
   }
 
+  // **Undo and redo only go to pages that there have been.** An edit either adds the page before it
+  // to those that undo goes through, or shares the last edit's step.
+  claim every method except [undo, redo, record] {
+    (@earlier() == (old self).earlier()
+        or @earlier() == (old self).earlier() + [Page { items: old @items }])
+      and (@later().is_empty() or (@later() == (old self).later() and @items == old @items))
+  }
+
+// The pages that undo would go through, and those that redo would. The nearest is last.
+spec fn Editor.earlier(self) -> [Page] { @steps.earlier(@items) }
+
+spec fn Editor.later(self) -> [Page] { @steps.later(@items) }
+
 pub fn Editor.new(take items: List<Item>, take clipboard: List<Item> = []) -> Editor {
+  claim result.earlier().is_empty() and result.later().is_empty()
+
   Editor { items, clipboard }
 }
 
@@ -31,6 +46,15 @@ pub data Span { from: Size, to: Size } where from <= to
 
 // A selection takes in the whole of any phrase that it touches.
 pub fn Editor.selection(self) -> Span? {
+  claim (result is none) == (@anchor is none or @anchor == @cursor)
+  claim if result is some(span) and @anchor is some(other) {
+    span.from == min(other.at, @cursor.at)
+      and span.to == max(
+        other.at + Int(other.inside is not none),
+        @cursor.at + Int(@cursor.inside is not none),
+      )
+  }
+
   anchor = try @anchor
   (first, last) = if anchor.is_before(@cursor) { (anchor, @cursor) } else { (@cursor, anchor) }
   end = if last.inside is none { last.at } else { last.at + 1 }
@@ -63,11 +87,25 @@ fn Editor.replace(edit self, span: Span, take items: List<Item>, cursor: Cursor)
 }
 
 pub fn Editor.undo(edit self) {
+  claim if (old self).earlier().is_empty() {
+    self == old self
+  } else {
+    @earlier() + [Page { items: @items }] == (old self).earlier()
+      and @later() == (old self).later() + [Page { items: old @items }]
+  }
+
   @move_to(@steps.undo(edit @items, @cursor) else return)
   @revision += 1
 }
 
 pub fn Editor.redo(edit self) {
+  claim if (old self).later().is_empty() {
+    self == old self
+  } else {
+    @later() + [Page { items: @items }] == (old self).later()
+      and @earlier() == (old self).earlier() + [Page { items: old @items }]
+  }
+
   @move_to(@steps.redo(edit @items, @cursor) else return)
   @revision += 1
 }
@@ -286,6 +324,14 @@ pub table CantMark | message: Str {
 // Marks the selection, or else the word at the cursor. With neither, it opens an empty phrase to
 // type in, and inside a phrase it steps out.
 pub fn Editor.mark(edit self) {
+  // It changes no text, and no phrase that's already there. A new one has no results.
+  claim page.bytes_of(@items) == page.bytes_of(old @items)
+  claim @items == old @items or any at in 0..@items.size {
+    @items[at] is :phrase(added)
+      and added.value == Phrase.new(added.text)
+      and phrases(@items[..at] + @items[at + 1..]) == phrases(old @items)
+  }
+
   if @selection() is none and @cursor.inside is not none {
     return @move_to(Cursor { at: @cursor.at + 1 })
   }
@@ -333,6 +379,8 @@ fn trimmed(items: [Item], span: Span) -> Span {
 // Turns the selected phrases, or else the one at the cursor, back into plain text. Returns false if
 // there are none.
 pub fn Editor.unmark(edit self) -> Bool {
+  claim page.bytes_of(@items) == page.bytes_of(old @items)
+
   span = @selection() else @phrase_at_cursor() else return false
   items = @items[span.from..span.to]
   if not items.any(item => item is :phrase(_)) { return false }
@@ -360,6 +408,9 @@ pub fn Editor.record(edit self, at: Size, outcome: Result) {
     and @items[at] is :phrase(after)
     and after.text == before.text
     and after.results() == before.results() + [outcome]
+
+  // **Undo never takes back a result.**
+  claim @earlier().is_empty() and @later().is_empty()
 
   marked = page.phrase_at(@items, at) else panic("only a phrase is asked")
   @items[at] = page.item_of(marked.reviewed(outcome))

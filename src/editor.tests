@@ -151,6 +151,15 @@ test "undo goes back a word at a time, and redo forward" {
   expect written(editor.items) == "one two" and editor.cursor == Cursor { at: 7 }
 }
 
+test "an edit after an undo leaves nothing to redo" {
+  var editor = editor_at("[a:y]", 0)
+  editor.type_text("one")
+  editor.undo()
+  editor.type_text("2")
+  editor.redo()
+  expect written(editor.items) == "2[a:y]"
+}
+
 test "undo brings back the history of a phrase that was unmarked" {
   var editor = editor_at("[foam:ny]", 0)
   expect editor.unmark()

@@ -11,6 +11,24 @@ pub type Steps {
   is_open: Bool = false,
 }
 
+// The page that a step leads to.
+spec fn Step.page_from(self, items: [Item]) -> [Item] {
+  items[..min(@from, items.size)] + @items + items[min(@to, items.size)..]
+}
+
+pub spec data Page { items: List<Item> }
+
+// The pages that taking these steps, from the last one back, would go through. The nearest is last.
+spec fn pages(steps: [Step], items: [Item]) -> [Page] {
+  last = steps.last() else return []
+  next = last.page_from(items)
+  pages(steps[..steps.size - 1], next) + [Page { items: next }]
+}
+
+pub spec fn Steps.earlier(self, items: [Item]) -> [Page] { pages(@past, items) }
+
+pub spec fn Steps.later(self, items: [Item]) -> [Page] { pages(@future, items) }
+
 pub fn Steps.new() -> Steps { Steps {} }
 
 // Notes that `removed`, which starts at `from`, is about to be replaced by `added` items.
