@@ -108,6 +108,13 @@ test "typing replaces the selection" {
   expect written(editor.items) == "1 [two:y]"
 }
 
+test "Backspace and Delete take the whole selection, with its phrases" {
+  var editor = editor_at("ab[c:y]d[e:n]", 1)
+  editor.select_on(3)
+  editor.act(each(Action.backspace, :delete))
+  expect written(editor.items) == "a[e:n]"
+}
+
 fn after_marking(text: Str, steps: Int, selected: Int) -> Text {
   var editor = editor_at(text, steps)
   editor.select_on(selected)
@@ -140,6 +147,27 @@ test "unmarking keeps the text" {
   var editor = editor_at("a [bc:y] d", each(2..=6))
   expect editor.unmark() and written(editor.items) == "a bc d"
   expect not editor.unmark()
+}
+
+test "unmarking does nothing to a selection of plain text" {
+  var editor = editor_at("ab[c:y]", 0)
+  editor.select_on(2)
+  expect not editor.unmark() and editor.revision == 0
+}
+
+test "a move, a paste, a mark and an unmark each begin a step of undo" {
+  (actions, left) = each(
+    ([Action.letter, :left, :right, :letter][..], "é"),
+    ([Action.letter, :select_left, :letter][..], "é"),
+    ([Action.letter, :select_left, :cut, :letter, :paste][..], "é"),
+    ([Action.letter, :mark][..], "é"),
+    ([Action.letter, :mark, :unmark][..], "[é]"),
+    ([Action.letter, :backspace, :letter][..], ""),
+  )
+  var editor = editor_at("", 0)
+  for action in actions { editor.act(action) }
+  editor.undo()
+  expect written(editor.items) == left
 }
 
 test "undo goes back a word at a time, and redo forward" {

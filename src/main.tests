@@ -1,6 +1,7 @@
 // These tests run the real main on a simulated machine, where waiting takes no time.
 import tasks
 import time
+import unix
 import extra/tui
 import server/scenarios {
   CommandResult, HostProcess, becomes_true, main_host, read_file, run_command, start_command,
@@ -59,8 +60,9 @@ test "they're saved after Ctrl-C or a signal too" with scenarios {
 
     second = open_notes()
     press(second, "two ", "two one")
-    second.signal(each(:term, :hup))
-    _ = second.wait_for_exit(1s)
+    (signal, code) = each((unix.SignalKind.term, 143), (unix.SignalKind.hup, 129))
+    second.signal(signal)
+    expect second.wait_for_exit(1s) == code
     expect on_disk() == "two one" and second.terminal_output().contains(leave_full_screen)
   })
 }
@@ -105,6 +107,25 @@ test "typing without a pause doesn't put saving off" with scenarios {
     }
 
     expect on_disk().size >= 20
+  })
+}
+
+test "quitting while a blank is open keeps the results so far" with scenarios {
+  (key, code) = each((quit, 0), ("\x03", 130))
+  with_program(() => {
+    put_on_disk("[foam] [sand]")
+    program = open_notes()
+    program.type_text("\x12foam\r\rsa" + key)
+    expect program.wait_for_exit(1s) == code and on_disk() == "[foam:y] [sand]"
+  })
+}
+
+test "a sitting that changes nothing doesn't write the file" with scenarios {
+  with_program(() => {
+    write_file("notes.json", `{ "notes": [] }`)
+    program = open_notes()
+    program.type_text("\x7f\x1a" + save + quit)
+    expect program.wait_for_exit(1s) == 0 and read_file("notes.json") == `{ "notes": [] }`
   })
 }
 

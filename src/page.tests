@@ -34,3 +34,9 @@ test "the cursor moves by words, into phrases and across lines" {
   expect word_back(items, Cursor { at: 6 }) == Cursor { at: 5, inside: 0 }
   expect word_back(items, Cursor { at: 5, inside: 0 }) == Cursor { at: 0 }
 }
+
+test "a move by words stops at the end of a line that has none" {
+  items = page_of("a\n- -\nb")
+  expect word_on(items, Cursor { at: 2 }) == Cursor { at: 5 }
+  expect word_back(items, Cursor { at: 5 }) == Cursor { at: 2 }
+}

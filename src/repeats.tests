@@ -27,6 +27,11 @@ test "an echo is a telling word of the answer, with any short ending" {
   expect echoes_of("contact", " can contain it").is_empty()
 }
 
+test "a word of three letters can be an echo, and a stem of four can have an ending of four" {
+  expect echoes_of("the gas", " is the gas") == ["gas"]
+  expect echoes_of("burn", " burning burnable burnisher") == ["burning", "burnable"]
+}
+
 test "an echo has to be near" {
   expect echoes_of("fire exit", " x".repeat(24) + " fire fire") == ["fire"]
 }

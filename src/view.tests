@@ -71,6 +71,31 @@ test "Up and Down keep their column across a short row" {
   expect desk.notes() == "2abcdef\nab\nabcdef1"
 }
 
+test "after a move along the row, Up and Down aim for the new column" {
+  var desk = desk_with("abcd\nefgh\nijkl")
+  desk.press(right + down + right + down + "1" + "\x1b[H2\x1b[1;5H3")
+  expect desk.notes() == "3abcd\nefgh\n2ij1kl"
+}
+
+test "the view stays where it is while the cursor moves within it" {
+  var desk = desk_with(List.filled_by(40, number => "row {number}").join("\n"), (50, 15))
+  before = desk.press(down.repeat(20)).text()
+  expect desk.press(up).text() == before
+}
+
+test "Ctrl-A selects everything, wherever the cursor is" {
+  var desk = desk_with("a [b:y]\nc")
+  desk.press(down + "\x01" + cut + "1" + paste)
+  expect desk.notes() == "1a [b:y]\nc"
+}
+
+test "what's highlighted is what would be cut" {
+  var desk = desk_with("a [b:y] c")
+  desk.press(right + "\x1b[1;2C".repeat(2))
+  row = screen_rows(edit desk.state, Area { columns: 50, rows: 9 }, today)[1]
+  expect row.filter(glyph => glyph.style.reverse).map(glyph => glyph.text).join("") == " [b]"
+}
+
 test "Ctrl-W goes round the weak phrases, however far away" {
   var desk = desk_with("a [one:n]" + "\n".repeat(50) + "[ok:y] [two:n]")
   expect desk.press(next_weak + next_weak).text().contains("[two]")
@@ -120,6 +145,13 @@ test "an empty answer, a skip and a stop record nothing" {
   expect desk.press(ask + "\r").text().contains("or ? if you don't know")
   expect not desk.press("foam\t").text().contains("foam")
   expect desk.press(escape).text().contains("2 still due") and desk.notes() == "[foam] [sand]"
+}
+
+test "writing goes on at the last blank" {
+  var desk = desk_with("[foam] or [sand]")
+  expect desk.press(ask + "foam\r\rsand\r\r").text().contains("2 right, 0 missed\n")
+  desk.press("dry ")
+  expect desk.notes() == "[foam:y] or dry [sand:y]"
 }
 
 test "the page scrolls during a question, and typing comes back to the blank" {
