@@ -26,8 +26,8 @@
   between.
 - A phrase is on one line, and can't hold another. A line break that's typed in one goes after it.
 - A selection takes the whole of any phrase that it touches.
-- Backspace and Delete step over a phrase's bracket, and remove the phrase once it's empty. An empty
-  phrase is never asked.
+- Backspace and Delete step over a phrase's bracket, and remove the phrase once it's empty. A phrase
+  that's empty, or has only spaces and invisible characters, is never asked.
 - A copy of a phrase starts with the history that the original had when it was copied, and has its
   own from then on. Unmarking a phrase ends its history, unless that's undone.
 - The clipboard is the program's own, and is saved with the notes, so a phrase can be cut in one

@@ -25,8 +25,15 @@ pub fn Phrase.new(text: OneLine) -> Phrase {
 // What has to be typed in the phrase's blank.
 pub fn Phrase.answer(self) -> Str { unicode.trim(@text) }
 
-// A phrase whose text has been deleted has nothing to ask.
-pub fn Phrase.is_blank(self) -> Bool { @answer().is_empty() }
+// A phrase whose text has been deleted has nothing to ask. Nor has one that's left with only
+// invisible characters, such as a soft hyphen, since an answer's key leaves those out.
+pub fn Phrase.is_blank(self) -> Bool {
+  claim result == every char in @answer().char_list() { is_unseen(char) }
+
+  @answer().chars.all(char => is_unseen(char))
+}
+
+fn is_unseen(char: Char) -> Bool { char.is_space() or unicode.is_default_ignorable(char) }
 
 // The results for the answer as it's now written, oldest first.
 pub fn Phrase.results(self) -> [Result] {
@@ -38,7 +45,7 @@ pub fn Phrase.days_until_due(self, today: Date) -> Size {
 }
 
 pub fn Phrase.is_due(self, today: Date) -> Bool {
-  claim result == (not @answer().is_empty() and schedule.days_until_due(@results(), today) == 0)
+  claim result == (not @is_blank() and schedule.days_until_due(@results(), today) == 0)
 
   not @is_blank() and @days_until_due(today) == 0
 }

@@ -33,3 +33,16 @@ test "from day to day, a miss is due whenever a correct answer would be" (
   expect phrase.reviewed(missed).is_due(later) == (days_later >= 1)
   expect days_later >= 3 or not phrase.reviewed(correct).is_due(later)
 }
+
+// A review refuses an answer whose key is empty, and takes any other that has the phrase's key.
+test "a phrase is blank exactly when it couldn't be answered" (text: OneLine) {
+  phrase = Phrase.new(text)
+  expect phrase.is_blank() == answer.key(phrase.answer()).is_empty()
+}
+
+test "a character is unseen exactly when a key leaves it out" {
+  for code in 0..0x11_0000 {
+    char = Char.of(u32(code)) else continue
+    expect (code, is_unseen(char)) == (code, answer.key("{char}").is_empty())
+  }
+}

@@ -134,6 +134,13 @@ test "a review asks in place, shows each result and then updates the margin" {
   expect desk.press(ask).text().contains("The next review is tomorrow.")
 }
 
+test "a phrase with nothing to see in it isn't asked, since no answer could be right" {
+  expect desk_with("a[\u{ad}]b [\u{200b} \u{200b}]")
+    .press(ask)
+    .text()
+    .contains("nothing to ask yet")
+}
+
 test "all of an answer is checked, wherever the cursor is in it" {
   var desk = desk_with("[foam] [sand]")
   desk.press(ask + "fam" + left + left + "o\r\r" + "sands" + left + "\r")
