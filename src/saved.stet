@@ -23,9 +23,27 @@ pub fn decode(bytes: [u8]) -> Notes {
   Notes { items: items_of(saved.notes), clipboard: items_of(saved.clipboard) }
 }
 
+// **What's saved reads back as it was,** with every history.
+pub proof fn notes_read_back(items: [Item], clipboard: [Item]) {
+  claim decode(encode(items, clipboard)) returns notes
+    and notes.items == items
+    and notes.clipboard == clipboard
+}
+
+spec fn contents_of(pieces: [Piece]) -> [Item] {
+  pieces.flat_map(piece => match piece {
+    :text(text) => text.chars.remaining().map(char => Item.char(char))
+    :phrase(phrase) => [page.item_of(phrase)]
+  })
+}
+
 fn pieces_of(items: [Item]) -> List<Piece> {
+  claim contents_of(result) == items
+
   var pieces = List<Piece>()
-  for item in items {
+  for at, item in items {
+    invariant contents_of(pieces) == items[..at]
+
     match item {
       :phrase(phrase) => pieces.push(:phrase(phrase.value))
       :char(char) => if edit pieces.last() is some(:text(text)) {
@@ -40,6 +58,8 @@ fn pieces_of(items: [Item]) -> List<Piece> {
 }
 
 fn items_of(pieces: [Piece]) -> List<Item> {
+  claim result == contents_of(pieces)
+
   var items = List<Item>()
   for piece in pieces {
     match piece {
