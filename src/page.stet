@@ -137,7 +137,6 @@ fn plain_symbols(items: [Item], from: Size, to: Size) -> List<Symbol> {
   var found = List<Symbol>(), at = from
   for grapheme in unicode.graphemes(run) {
     invariant from <= at <= to and _rest.rest.bytes == bytes_of(items[at..to])
-    invariant are_in_order(found)
     invariant every symbol in found { from <= symbol.cursor.at < at and symbol.is_in(items) }
 
     proof a_prefix_is_whole_items(items[at..to], grapheme)

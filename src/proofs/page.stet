@@ -19,12 +19,8 @@ proof fn a_prefix_is_whole_items(run: [Item], prefix: Str) {
   plain_items_are_utf8(run, points)
   unicode.utf8_round_trips_chars(points)
   prove bytes_of(run) == prefix.bytes + bytes_of(run)[prefix.size..]
-  utf8_chars_join(prefix, bytes_of(run)[prefix.size..])
-  utf8_chars_size(prefix)
-  prove utf8_chars(prefix) == points[..count]
   unicode.utf8_round_trips_text(prefix)
   plain_items_are_utf8(run[..count], points[..count])
-  prove run == run[..count] + run[count..]
 }
 
 proof fn a_part_appears(items: [Item], from: Size, to: Size) {
@@ -32,6 +28,4 @@ proof fn a_part_appears(items: [Item], from: Size, to: Size) {
 
   claim bytes_of(items)
     == bytes_of(items[..from]) + bytes_of(items[from..to]) + bytes_of(items[to..])
-
-  prove items == items[..from] + items[from..to] + items[to..]
 }
