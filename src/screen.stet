@@ -71,19 +71,19 @@ pub spec fn reading(row: [Glyph]) -> [u8] {
 }
 
 // Erases every copy of an answer from a row, apart from what the reader has typed.
-pub fn without_copies(row: Row, answer: Str) -> Row {
+pub fn without_copies(take row: Row, answer: Str) -> Row {
   require not answer.has('\n')
 
   // **No copy is left,** not even one that the erasing has helped to make.
   claim not reading(result).contains(answer)
-  claim reading(row).contains(answer) or result == row
-  claim result.size == row.size and every i, was in row {
+  claim reading(old row).contains(answer) or result == old row
+  claim result.size == old row.size and every i, was in old row {
     result[i] == Glyph { ..was, text: if was.is_typed { was.text } else { result[i].text } }
   }
 
   claim terminates
 
-  var cleared = copy row
+  var cleared = row
   while text_of(cleared).contains(answer) {
     decreases cleared.count(glyph => has_ink(glyph))
 
