@@ -56,7 +56,10 @@ fn State.contents(self) -> Text { saved.encode(@app.editor.items, @app.editor.cl
 // A failure is left in the app's warning, so that work can go on while the save is tried again.
 fn State.save_changes(edit self, path: Path, overwrites: Bool = false) {
   // **The notes only count as saved once they've been written,** and otherwise there's a warning.
-  claim before notes_file.save(_, _, text, _) { text == (old self).contents() }
+  claim before notes_file.save(_, _, text, _) {
+    text == saved.encode(old @app.editor.items, old @app.editor.clipboard)
+  }
+
   claim if @is_saved() { (old self).is_saved() or notes_file.save returned _ }
   claim @is_saved() or not @app.warning.is_empty()
   claim identical(@app.editor, old @app.editor)

@@ -89,10 +89,13 @@ spec fn enter_each_phrase(found: [Symbol], items: [Item], from: Size, to: Size) 
   }
 }
 
-// Whether a letter is the page's own text at its place.
+// Whether a letter is the page's own text at its place, and a line's end has no text of the page.
 pub spec fn Symbol.is_in(self, items: [Item]) -> Bool {
-  if @kind is :plain | :marked {
-    @cursor.at < items.size and appears_at(bytes_of(items), @text, offset_of(items, @cursor))
+  match @kind {
+    :plain | :marked =>
+      @cursor.at < items.size and appears_at(bytes_of(items), @text, offset_of(items, @cursor))
+    :line_end => @text == " "
+    :bracket => true
   }
 }
 
@@ -152,7 +155,9 @@ fn phrase_symbols(phrase: Phrase, at: Size) -> List<Symbol> {
   claim are_in_order(result) and every symbol in result { symbol.cursor.at == at }
   claim result.last() is some(closing) and closing.cursor.inside is not none
   claim every symbol in result {
-    symbol.kind is :bracket or appears_at(phrase.text, symbol.text, symbol.cursor.inside else 0)
+    symbol.kind is :bracket
+      or (symbol.kind is :marked
+        and appears_at(phrase.text, symbol.text, symbol.cursor.inside else 0))
   }
 
   opening = Symbol { text: "[", kind: :bracket, cursor: Cursor { at }, strength: phrase.strength() }

@@ -129,7 +129,8 @@ pub proof fn copies_are_covered(items: [Item], review: Review, line: Size) {
 
   claim every symbol in page.symbols(items, line) {
     offset = page.offset_of(items, symbol.cursor)
-    if look_of(symbol, review) is :itself(_) and symbol.kind is not :line_end {
+    if look_of(symbol, review) is :itself(_)
+        and (symbol.kind is not :line_end or symbol.text != " ") {
       appears_at(page.bytes_of(items), symbol.text, offset)
         and not review.is_in_copy(page.bytes_of(items), offset, offset + symbol.text.size)
     }

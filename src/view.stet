@@ -73,6 +73,17 @@ fn handle(edit state: App, event: Event, area: Area, today: Date) -> Bool {
     }
   }
 
+  // **No key opens a question again,** and a question whose result is recorded is closed.
+  claim if old state.quiz is some(was) and state.quiz is some(now) {
+    (before, after) = (was.review.questions, now.review.questions)
+    after.size == before.size
+      and every i, question in before {
+        after[i].at == question.at and (question.state is :open or after[i] == question)
+      }
+      and (state.editor.items == old state.editor.items
+        or after[was.review.current].state is not :open)
+  }
+
   // **Unless it's stopped, a review goes on until every question is answered.**
   claim if old state.quiz is some(was) and state.quiz is none {
     event is :key(:escape, _) | :key(:char('r'), :ctrl)
