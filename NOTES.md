@@ -9,6 +9,9 @@
   questions, and a new fact shouldn't inherit an old one's long wait.
 - **Is "art" in "start" an exact copy?** Here it is, so the whole word is hidden. An answer of one
   common letter therefore hides much of the page.
+- **May Ctrl-O overwrite a file that the program can't read?** Here it may, if another program wrote
+  that file during the sitting, since the warning has said what Ctrl-O does. It's the one exception
+  to rule 6.
 
 ## Rules that must always hold
 1. Moving a phrase, or rewording what's around it, keeps its history.
@@ -39,7 +42,8 @@
   accents, hyphens or line breaks. So are an answer's telling words, with any short ending, within 25
   words of its blank.
 - A checked answer is shown in full until Enter is pressed, even if another blank shares it.
-- If the current answer appears in the margin, the keys or a message, it's left out of them.
+- If the current answer appears in the margin, the keys or a message, it's left out of them. It's
+  also left out where the way that the page is drawn would spell it, as with a tab's spaces.
 - Enter on an empty blank records nothing, and skipping a blank drops what was typed in it.
 - If a save fails, the bottom row says why and it's tried again. Ctrl-Q then has to be pressed twice.
   If the program ends unsaved, it prints the file's contents and exits with 1.

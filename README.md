@@ -49,24 +49,67 @@ The margin names each row's weakest phrase: **weak** (missed last time), **new**
 two correct in a row) or **solid**.
 
 ## What's proved
-- A missed phrase is due the next day, which is always sooner than if it had been answered
-  correctly. No phrase waits more than 241 days, whatever dates its history has.
-- Typing among plain text leaves every phrase and its history as it was. Cutting puts the selected
-  phrases on the clipboard as they are, and pasting them at the cursor puts them in the page as they
-  are.
-- When a phrase that has results is rewritten to a different answer, those results no longer count.
-  Rewritten to the same answer, it keeps them.
-- A review starts with one question for each phrase that's due, and no others. Recording a result
-  adds it to that phrase's history, and changes nothing else in the page.
-- Throughout a review, every exact copy in the notes of every open answer is listed as hidden. The
-  last pass over each row of the screen leaves no copy in the text that it's given.
+Each part says where its proofs stop. What lies beyond that is only tested.
 
-## What's only tested
-Which answers count as the same, and whether a typed one is right. Deleting, marking and undo, and
-which key does what. Drawing what's hidden, and passing each row to that last pass: generated pages
-check that the answer is nowhere on the screen. Finding loose copies and nearby words. Saving,
-including a failing disk, a crash and two copies at once. A script runs the built program on a
-megabyte of notes with 10,000 phrases.
+**Moving and rewording**
+- Typing or pasting plain text among plain text leaves every phrase and its history as it was. So do
+  Backspace and Delete there, except that they may remove an empty phrase.
+- Cutting puts the selected phrases on the clipboard as they are, and pasting puts them in the page
+  as they are, at the cursor or in place of a selection.
+- Marking and unmarking change no text. Marking changes no other phrase, and a new one has no
+  results.
+- Undo and redo only go to pages that there have been since the last answer was checked.
+
+Only tested: which key does what while writing, where the cursor goes, which letters are deleted or
+marked, and how much one undo takes back.
+
+**Changing an answer**
+- Typing or pasting plain text with no line break in a phrase changes just that phrase's text, at
+  the cursor. Deleting there does too, unless it only steps over a bracket or removes an empty
+  phrase.
+- After any number of such edits, a phrase has its results if its answer is the one that it was last
+  asked for, and otherwise has none.
+
+Only tested: which two answers count as the same.
+
+**Reviewing**
+- Ctrl-R makes one question for each phrase that's due, and no others. None can be answered twice,
+  and the review goes on until they're all answered or it's stopped.
+- Enter compares all that's typed in the blank with that phrase's answer, and adds the result to
+  that phrase's history, dated today. No other key of a review changes the page, and nothing else
+  records a result.
+- A missed phrase is due from the next day on, which is always sooner than the 3 to 240 days that a
+  correct answer earns. Whatever dates a history has, its wait is at most 241 days, and goes down by
+  one each day.
+
+Only tested: the exact waits, the margin, editing what's typed in a blank, and that today is the
+local date.
+
+**Hiding an answer**
+- Throughout a review, each phrase with an open question is chosen to be a blank, and no letter of
+  an exact copy of its answer is chosen to be drawn, whichever row it falls on. An open blank looks
+  the same whatever its answer is.
+- While a question is open, no row that's passed to the terminal has its answer, apart from what's
+  been typed. That includes the margin, the keys and messages. It holds because the last pass
+  searches each row, and erases until there's no copy left, which is proved to end.
+
+Only tested: turning those choices into rows and painting them, telling typed letters from the rest,
+finding loose copies and nearby words, and that nothing else is hidden. So is erasing a copy that
+only the drawing makes, such as from a tab's spaces, if it wraps. Generated pages check that the
+answer is neither on a row of the screen nor across the rows of a line.
+
+**Saving**
+- Every edit, undo, copy or result that changes the notes or the clipboard marks them as unsaved.
+  Trying to save them leaves a warning, unless a save of exactly those notes succeeds.
+- What's saved reads back as the same notes, clipboard and histories.
+- Nothing is written unless the file was missing at the start, or was read as notes.
+
+Only tested: when a save is tried, what quitting does, and what reaches the disk. The tests have
+each kind of change, a failing disk, a crash, a power loss and two copies at once.
+
+The proofs don't rule out a panic. Indexes and the cursor's place are checked as the program runs,
+and a panic takes back just the key that caused it. Generated keys and window sizes test for one,
+and a script runs the built program on a megabyte of notes with 10,000 phrases.
 
 ## The code
 | In src/ | |
@@ -77,3 +120,4 @@ megabyte of notes with 10,000 phrases.
 | review | One sitting's questions and results |
 | layout, screen, app, writing, quiz, view | The screen and its keys |
 | saved, notes_file, main | The file, and starting and stopping |
+| proofs/page | Lemmas about a page's bytes |
