@@ -159,7 +159,7 @@ test "a move, a paste, a mark and an unmark each begin a step of undo" {
   (actions, left) = each(
     ([Action.letter, :left, :right, :letter][..], "é"),
     ([Action.letter, :select_left, :letter][..], "é"),
-    ([Action.letter, :select_left, :cut, :letter, :paste][..], "é"),
+    ([Action.letter, :select_left, :cut, :letter, :letter, :paste][..], "éé"),
     ([Action.letter, :mark][..], "é"),
     ([Action.letter, :mark, :unmark][..], "[é]"),
     ([Action.letter, :backspace, :letter][..], ""),
