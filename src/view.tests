@@ -259,6 +259,14 @@ test "so is one that only the drawing makes, from a tab, a blank or a control ch
   expect not desk.read_through(each(10..30)).contains(answer)
 }
 
+test "so is one in a longer word that reads the same, but has other bytes" {
+  (answer, lookalike) =
+    each(("fire exit", "fire\u{a0}exits"), ("café", "cafe\u{301}s"), ("fire", "ﬁrefighter"))
+  var desk = desk_with("[{answer}]" + " x".repeat(30) + " {lookalike}.")
+  desk.press(ask)
+  expect desk.read_through(100).ends_with("x ░░░. ")
+}
+
 test "no question's answer can be read across the rows of a line" (
   scraps: List<Scrap>,
   misses: List<Bool>,
