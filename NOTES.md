@@ -38,9 +38,9 @@
 - Undo goes back as far as the last answer that was checked, so it never takes back a result.
 - A new phrase is due at once. Days are those of the local time zone, and a wait counts from the day
   of the answer. If the last result is dated two or more days ahead, the phrase is due.
-- Copies of every open answer are covered, not just the current one's, whatever their capitals,
-  accents, hyphens or line breaks. So are an answer's telling words, with any short ending, within 25
-  words of its blank.
+- Copies of every open answer are covered, not just the current one's, whatever their typography,
+  spaces or line breaks. A copy that's whole words may also differ in capitals, accents and hyphens.
+- An answer's telling words are covered, with any short ending, within 25 words of its blank.
 - A checked answer is shown in full until Enter is pressed, even if another blank shares it.
 - If the current answer appears in the margin, the keys or a message, it's left out of them. It's
   also left out where the way that the page is drawn would spell it, as with a tab's spaces.

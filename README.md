@@ -94,7 +94,7 @@ local date.
   searches each row, and erases until there's no copy left, which is proved to end.
 
 Only tested: turning those choices into rows and painting them, telling typed letters from the rest,
-finding loose copies and nearby words, and that nothing else is hidden. So is erasing a copy that
+finding copies that are spelled another way and nearby words, and that nothing else is hidden. So is erasing a copy that
 only the drawing makes, such as from a tab's spaces, if it wraps. Generated pages check that the
 answer is neither on a row of the screen nor across the rows of a line.
 
@@ -116,7 +116,7 @@ and a script runs the built program on a megabyte of notes with 10,000 phrases.
 |-|-|
 | schedule, answer, phrase | Review dates, what counts as the same answer, and a phrase with its history |
 | page, editor, undo | The notes, and every way to change them |
-| words, copies, repeats, veil | What gives an answer away |
+| words, copies, lookalikes, repeats, veil | What gives an answer away |
 | review | One sitting's questions and results |
 | layout, screen, app, writing, quiz, view | The screen and its keys |
 | saved, notes_file, main | The file, and starting and stopping |

@@ -10,15 +10,20 @@ table as_typed(char: Char) -> Char {
   else                     => char
 }
 
+// Returns the text without its typography.
+pub fn plain(text: Str) -> Text {
+  var typed = ""
+  for char in unicode.nfkc(text).chars {
+    if not unicode.is_default_ignorable(char) { typed.push_char(as_typed(char)) }
+  }
+
+  typed
+}
+
 // Two answers are the same if their keys are. A key ignores capitals, extra spaces and typography,
 // but not accents or punctuation.
 pub fn key(text: Str) -> Text {
-  var plain = ""
-  for char in unicode.fold_full(unicode.nfkc(text)).chars {
-    if not unicode.is_default_ignorable(char) { plain.push_char(as_typed(char)) }
-  }
-
-  unicode.words(plain).list().join(" ")
+  unicode.words(unicode.fold_full(plain(text))).list().join(" ")
 }
 
 pub fn is_same(a: Str, b: Str) -> Bool {

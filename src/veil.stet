@@ -1,6 +1,7 @@
 // Decides which bytes of the notes are hidden while some of their phrases are blanks. The search is
 // done once for a review, and what's hidden is worked out again as each blank is filled.
 import ./copies
+import ./lookalikes { Reading }
 import ./repeats { Extent, Index }
 
 // What gives one answer away: its copies, and then the echoes near each of its blanks.
@@ -38,9 +39,11 @@ pub fn Veil.new(take text: Text, blanks: [Blank]) -> Veil {
   claim every blank in blanks { result.knows(blank.answer) }
 
   index = Index.new(text, blanks.map(blank => blank.extent))
+  reading = Reading.of(text)
   var secrets = List<Secret>()
   for answer, places in blanks.group_by(blank => blank.answer) {
     var extents = exact_copies(text, answer, index)
+    extents.append(reading.copies_of(answer).map(found => index.whole_words(found)))
     extents.append(index.loose_copies(answer))
     for place in places { extents.append(index.echoes(place.extent)) }
     secrets.push(Secret { answer, extents })
