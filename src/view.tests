@@ -134,6 +134,15 @@ test "a review asks in place, shows each result and then updates the margin" {
   expect desk.press(ask).text().contains("The next review is tomorrow.")
 }
 
+test "a nearby word doesn't give the answer away by a capital or a plural" {
+  (notes, shown) = each(
+    ("Gases sink, like this [gas].", "░░░ sink, like this ________."),
+    ("Firefighters put out a [fire].", "░░░ put out a ________."),
+    ("Of her duties, this [duty] is first.", "Of her ░░░, this ________ is first."),
+  )
+  expect desk_with(notes).press(ask).text().contains(shown)
+}
+
 test "a phrase with nothing to see in it isn't asked, since no answer could be right" {
   expect desk_with("a[\u{ad}]b [\u{200b} \u{200b}]")
     .press(ask)
