@@ -1,3 +1,5 @@
+import unicode
+
 fn texts(text: Str, extents: [Extent]) -> List<Text> {
   extents.map(extent => "{text[extent.from..extent.to]}")
 }
@@ -30,6 +32,34 @@ test "an echo is a telling word of the answer, with any short ending" {
 test "a word of three letters can be an echo, and a stem of four can have an ending of four" {
   expect echoes_of("the gas", " is the gas") == ["gas"]
   expect echoes_of("burn", " burning burnable burnisher") == ["burning", "burnable"]
+}
+
+// Each has the forms of one word, as a dictionary lists them.
+const families: [Str; 9] = [
+  "gas gases gassed gassing",
+  "fix fixes fixed fixing",
+  "use uses used using",
+  "dry dries dried drying",
+  "cut cuts cutting",
+  "duty duties",
+  "fire fires fired firing",
+  "injury injuries injured",
+  "evacuate evacuated evacuating evacuation",
+]
+
+test "every form of a word is an echo of every other, and of no other word" {
+  (family, other) = (each(families), each(families))
+  near = each(other, unicode.upper(other))
+  for form in family.split(' ') {
+    expected = if family == other { near } else { "" }
+    expect (form, echoes_of("the {form} kit", " {near}").join(" ")) == (form, expected)
+  }
+}
+
+test "a longer word that begins with one of the answer's is an echo" {
+  (word, rest) = (each("gas", "fire", "safety"), each("", "ly", "fighters"))
+  near = unicode.upper(word + rest)
+  expect echoes_of("the {word} kit", " {near}") == [near]
 }
 
 test "an echo has to be near" {
