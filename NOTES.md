@@ -40,7 +40,9 @@
   of the answer. If the last result is dated two or more days ahead, the phrase is due.
 - Copies of every open answer are covered, not just the current one's, whatever their typography,
   spaces or line breaks. A copy that's whole words may also differ in capitals, accents and hyphens.
-- An answer's telling words are covered, with any short ending, within 25 words of its blank.
+- Within 25 words of a blank, its answer's telling words are covered too, as are their other forms
+  ("duties" for "duty") and longer words that begin with them. Common words such as "the" aren't
+  telling, and nor are those of one or two letters.
 - A checked answer is shown in full until Enter is pressed, even if another blank shares it.
 - If the current answer appears in the margin, the keys or a message, it's left out of them. It's
   also left out where the way that the page is drawn would spell it, as with a tab's spaces.

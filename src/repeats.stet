@@ -72,7 +72,7 @@ pub fn Index.echoes(self, blank: Extent) -> List<Extent> {
   telling = @words[first..end].filter(word => is_telling(word.folded))
   near = @words[..first].last_items(nearby_words) + @words[end..].first_items(nearby_words)
   near
-    .filter(word => telling.any(own => are_related(word.folded, own.folded)))
+    .filter(word => telling.any(own => is_echo(word.folded, own.folded)))
     .map(word => Extent { from: word.from, to: word.to })
 }
 
@@ -80,10 +80,43 @@ fn is_telling(word: Str) -> Bool {
   word.bytes.any(byte => byte.is_digit()) or (word.size >= 3 and not common_words.has(word))
 }
 
+fn is_echo(word: Str, own: Str) -> Bool {
+  begins_with(word, own) or are_related(word, own) or (is_telling(word) and share_a_root(word, own))
+}
+
+// "Firefighter" begins with "fire", and "5kg" with "5", but "50" doesn't.
+fn begins_with(word: Str, own: Str) -> Bool {
+  rest = word.strip_prefix(own) else return false
+  rest.is_empty() or not (own[own.size - 1].is_digit() and rest[0].is_digit())
+}
+
 // Whether two words differ at most in a short ending, as "evacuate" and "evacuation" do.
 fn are_related(a: Str, b: Str) -> Bool {
   (shorter, longer) = if a.size <= b.size { (a, b) } else { (b, a) }
-  if shorter == longer or longer.strip_suffix("s") == some(shorter) { return true }
+  if longer.strip_suffix("s") == some(shorter) { return true }
   stem = shorter.bytes.common_prefix(longer.bytes).size
   stem >= 4 and shorter.size - stem <= 1 and longer.size - stem <= 4 and not shorter[0].is_digit()
+}
+
+// Whether they're forms of one word, as "duty" and "duties" are. A stem that short only counts with
+// the commonest endings, or "exist" would be taken for a form of "exit".
+fn share_a_root(a: Str, b: Str) -> Bool {
+  if a.bytes.common_prefix(b.bytes).size < 2 { return false }
+  roots(a).any(root => root.size >= 2 and roots(b).has(root))
+}
+
+// What looks like an ending may not be one, as in "gas", so there's a root with it and one without.
+fn roots(word: Str) -> [Str; 2] {
+  for ending in ["ing", "ion", "ed", "es", "s"] {
+    if word.strip_suffix(ending) is some(stem) { return [root_of(word), root_of(stem)] }
+  }
+
+  [root_of(word); 2]
+}
+
+// Leaves out a last letter that an ending may drop, change or double.
+fn root_of(stem: Str) -> Str {
+  [.., before, last] = stem.bytes else return stem
+  is_loose = last is 'e' | 'i' | 'y' or (last == before and last.is_letter())
+  if is_loose { stem[..stem.size - 1] } else { stem }
 }

@@ -31,7 +31,11 @@ test "an echo is a telling word of the answer, with any short ending" {
 
 test "a word of three letters can be an echo, and a stem of four can have an ending of four" {
   expect echoes_of("the gas", " is the gas") == ["gas"]
-  expect echoes_of("burn", " burning burnable burnisher") == ["burning", "burnable"]
+  expect echoes_of("burnt", " burning burnable burnisher") == ["burning", "burnable"]
+}
+
+test "another number isn't an echo, and nor is a common word that looks like a form" {
+  expect echoes_of("100 things", " the 10 1000 100kg") == ["100kg"]
 }
 
 // Each has the forms of one word, as a dictionary lists them.

@@ -192,7 +192,10 @@ test "the program's own words don't show an answer, but what's typed does" {
 }
 
 test "an accent with no letter doesn't vanish, and so join two halves of an answer" {
-  expect desk_with("[ab:y]\u{301}aa [aba]").press(ask).text().contains("ab◌aa")
+  expect desk_with("[ab:y]\u{301}aa" + " x".repeat(25) + " [aba]")
+    .press(ask)
+    .text()
+    .contains("ab◌aa")
 }
 
 // Few and overlapping, so that answers often hold each other, and run on into the text.
