@@ -65,6 +65,11 @@ test "changing an answer starts it afresh, and Ctrl-Z takes that back" {
   expect desk.press(undo).text().contains("History ✓✓✓")
 }
 
+test "changing a power or a fraction to plain digits changes the answer" {
+  (notes, digits) = each(("[10⁵:yyy]", "5"), ("[1½:yyy]", "1/2"))
+  expect desk_with(notes).press(end + left + "\x7f" + digits).text().contains("Not asked yet")
+}
+
 test "Up and Down keep their column across a short row" {
   var desk = desk_with("abcdef\nab\nabcdef")
   desk.press(end + down + down + "1" + up + up + up + "2")
@@ -154,6 +159,12 @@ test "all of an answer is checked, wherever the cursor is in it" {
   var desk = desk_with("[foam] [sand]")
   desk.press(ask + "fam" + left + left + "o\r\r" + "sands" + left + "\r")
   expect desk.notes() == "[foam:y] [sand:n]"
+}
+
+test "a power or a fraction is right as it's typed, and not as other digits" {
+  var desk = desk_with("[10⁵] [10⁵] [1½ hours] [1½ hours]")
+  desk.press(ask + "105\r\r" + "10^5\r\r" + "11/2 hours\r\r" + "1 1/2 hours\r")
+  expect desk.notes() == "[10⁵:n] [10⁵:y] [1½ hours:n] [1½ hours:y]"
 }
 
 test "an empty answer, a skip and a stop record nothing" {
