@@ -24,7 +24,8 @@
 
 ## Other rules that a user would notice
 - An answer is right whatever its capitals, extra spaces or typography (’ for ', – for -, ² for 2).
-  Accents, punctuation and spelling count.
+  Accents, punctuation and spelling count. After a digit, a power or a fraction is typed as in 10^5
+  and 1 1/2, and a lowered digit as in 101_2.
 - An answer that's changed and then changed back has its history again, unless it was reviewed in
   between.
 - A phrase is on one line, and can't hold another. A line break that's typed in one goes after it.

@@ -20,10 +20,32 @@ pub fn plain(text: Str) -> Text {
   typed
 }
 
+// Without its typography 10⁵ would be 105, and 1½ would be 11/2. This adds what a person would type
+// between a number's parts, as in 10^5 and 1 1/2.
+fn with_numbers_apart(text: Str) -> Text {
+  var apart = "", follows_digit = false
+  for char in text.chars {
+    if follows_digit { apart.add(after_digit(char)) }
+    apart.push_char(char)
+    follows_digit = unicode.is_digit(char)
+  }
+
+  apart
+}
+
+fn after_digit(char: Char) -> Str {
+  match char {
+    '⁰' | '¹' | '²' | '³' | '⁴'..='⁻' => "^"
+    '₀'..='₉' => "_"
+    _ if unicode.is_digit(char) => ""
+    else => if plain("{char}").get(0) is some('0'..='9') { " " } else { "" }
+  }
+}
+
 // Two answers are the same if their keys are. A key ignores capitals, extra spaces and typography,
 // but not accents or punctuation.
 pub fn key(text: Str) -> Text {
-  unicode.words(unicode.fold_full(plain(text))).list().join(" ")
+  unicode.words(unicode.fold_full(plain(with_numbers_apart(text)))).list().join(" ")
 }
 
 pub fn is_same(a: Str, b: Str) -> Bool {

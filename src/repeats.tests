@@ -18,6 +18,7 @@ test "a loose copy is whole words, however they're written" {
   expect loose("Fire-fighter, FIRE\nFIGHTER, firefighter", "fire fighter")
     == ["Fire-fighter", "FIRE\nFIGHTER", "firefighter"]
   expect loose("1,000 or 10000", "1000") == ["1,000"]
+  expect loose("10^5 or 1 1/2", each("10⁵", "1½")).size == 1
   expect loose("A fire has a cause", "A") == ["A", "a"]
   expect loose("50% more", "%").is_empty()
 }
