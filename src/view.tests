@@ -148,6 +148,10 @@ test "a nearby word doesn't give the answer away by a capital or a plural" {
   expect desk_with(notes).press(ask).text().contains(shown)
 }
 
+test "a weak phrase shows in the margin while it's covered" {
+  expect desk_with("fire [exit:n]\n[fire exit]").press(ask).text().contains(" weak ┃ ░░░\n")
+}
+
 test "a phrase with nothing to see in it isn't asked, since no answer could be right" {
   expect desk_with("a[\u{ad}]b [\u{200b} \u{200b}]")
     .press(ask)
