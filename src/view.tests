@@ -265,6 +265,21 @@ test "the page itself covers every open answer, not just the current one" (scrap
   }
 }
 
+fn margins(frame: Frame) -> List<Text> {
+  frame.text()
+    .lines()
+    .filter(row => row.contains("┃") or row.contains("│"))
+    .map(row => "{row.first_bytes(6)}")
+}
+
+// No line is long enough to wrap, and no answer is part of a margin's word.
+test "a review has the same margin as the page that it's of" (choices: List<u8>) {
+  parts: [Str; 7] = ["x", " ", "\n", "[xx]", "[x:n]", "[x:y]", "[x:yyy]"]
+  notes = choices.first_items(10).map(choice => parts[Int(choice) % parts.size]).join("")
+  var desk = desk_with(notes, (120, 30))
+  expect margins(desk.press("")) == margins(desk.press(ask))
+}
+
 // Returns the page as it reads from row to row, without its margin.
 fn Desk.read_through(edit self, columns: Size) -> Text {
   rows = screen_rows(edit @state, Area { columns, rows: 200 }, @date)
