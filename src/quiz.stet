@@ -7,6 +7,7 @@ import ./app { App, Quiz }
 import ./layout { Glyph, Row }
 import ./page { Cursor, Item, Symbol }
 import ./review { Question, Review }
+import ./schedule
 import ./screen { Area, Screen }
 
 // Every blank and every hidden stretch looks the same, so its length is no hint.
@@ -146,6 +147,11 @@ fn rows_of(items: [Item], quiz: Quiz, line: Size, area: Area) -> List<Row> {
       :nothing => []
       :cover => if is_covering { [] } else { screen.label(cover, screen.muted) }
       :itself(style) => screen.label(symbol.text, style)
+    }
+
+    // One cover stands for a whole stretch, which may have several phrases in it.
+    if look is :cover and is_covering and edit glyphs.last() is some(last) {
+      last.strength = schedule.weakest([last.strength, symbol.strength])
     }
 
     if look is not :nothing { is_covering = look is :cover }

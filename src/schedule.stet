@@ -16,6 +16,10 @@ const max_days_back = 1
 // From the one that needs the most work to the one that needs the least.
 pub type Strength = weak | new | shaky | solid
 
+pub fn weakest(strengths: [Strength?]) -> Strength? {
+  strengths.filter_map(known => known).min_by(known => Int(known))
+}
+
 // Counts the correct answers since the last miss, as far as they lengthen the wait.
 fn streak(results: [Result]) -> Streak {
   claim (result == 0) == (results.is_empty() or not results[results.size - 1].is_correct)

@@ -49,8 +49,7 @@ pub fn title_bar(left: Str, right: Str, area: Area) -> Row {
 
 // Names the weakest of the row's phrases.
 fn margin(row: Row) -> Row {
-  weakest = row.filter_map(glyph => glyph.strength).min_by(strength => Int(strength))
-    else return label("      │ ", muted)
+  weakest = schedule.weakest(row.map(glyph => glyph.strength)) else return label("      │ ", muted)
   label("{weakest.name.pad_start(5)} ┃ ", Style {
     color: color_of(weakest),
     bold: weakest is :weak,
