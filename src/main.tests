@@ -120,6 +120,17 @@ test "quitting while a blank is open keeps the results so far" with scenarios {
   })
 }
 
+test "Ctrl-Z after an answer doesn't stop the program before it has saved" with scenarios {
+  with_program(() => {
+    put_on_disk("[foam] [sand]")
+    program = open_notes()
+    program.type_text("\x12wood\r\x1a")
+    _ = tasks.sleep(1s)
+    expect not program.terminal_output().contains(leave_full_screen)
+    expect on_disk() == "[foam:n] [sand]"
+  })
+}
+
 test "a sitting that changes nothing doesn't write the file" with scenarios {
   with_program(() => {
     write_file("notes.json", `{ "notes": [] }`)
