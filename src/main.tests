@@ -131,6 +131,20 @@ test "Ctrl-Z after an answer doesn't stop the program before it has saved" with 
   })
 }
 
+test "no key but those that quit leaves the screen, or holds up a save" with scenarios {
+  // These stay at the result, go on to the next blank, and go back to writing.
+  (keys, key) = (each("", "\r", "\r\x12"), "{Char(u8(each(0..32)))}")
+  if key == quit or key == "\x03" { return }
+  with_program(() => {
+    put_on_disk("[foam] [sand]")
+    program = open_notes()
+    program.type_text("\x12wood\r" + keys + key)
+    _ = tasks.sleep(1s)
+    expect not program.terminal_output().contains(leave_full_screen)
+    expect on_disk().starts_with("[foam:n]")
+  })
+}
+
 test "a sitting that changes nothing doesn't write the file" with scenarios {
   with_program(() => {
     write_file("notes.json", `{ "notes": [] }`)
