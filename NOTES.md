@@ -37,6 +37,7 @@
 - The clipboard is the program's own, and is saved with the notes, so a phrase can be cut in one
   sitting and pasted in the next. Text from the terminal's paste is plain.
 - Undo goes back as far as the last answer that was checked, so it never takes back a result.
+  Ctrl-Z does nothing in a review, and never suspends the program.
 - A new phrase is due at once. Days are those of the local time zone, and a wait counts from the day
   of the answer. If the last result is dated two or more days ahead, the phrase is due.
 - Copies of every open answer are covered, not just the current one's, whatever their typography,

@@ -215,6 +215,8 @@ pub fn handle(edit state: App, event: Event, area: Area, today: Date) -> Bool {
       quiz.typed = tui.Editor.new([])
       if not quiz.review.go_on(is_backward: mods.has_shift) { stop(edit state) }
     }
+    // A result can't be undone, and if this were passed on it would suspend the program.
+    :key(:char('z'), :ctrl) => {}
     else => return is_open and quiz.typed.handle_event(event)
   }
 
