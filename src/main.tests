@@ -214,6 +214,20 @@ test "only Ctrl-O overwrites what another program has written" with scenarios {
   })
 }
 
+test "Ctrl-O overwrites nothing while the warning is about something else" with scenarios {
+  with_program(() => {
+    program = open_notes()
+    main_host().edit_disk(disk => disk.free_bytes = 0)
+    press(program, "foam", "Not saved")
+    main_host().edit_disk(disk => disk.free_bytes = 1_000_000)
+    write_file("notes.json", "shopping list")
+    program.type_text("\x0f")
+    _ = tasks.sleep(1s)
+    expect read_file("notes.json") == "shopping list"
+    expect screen(program).contains("^O overwrites it")
+  })
+}
+
 test "a file that can't be read isn't taken for a new one" with scenarios {
   with_program(() => {
     put_on_disk("foam")
