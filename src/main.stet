@@ -29,11 +29,14 @@ Options is cli.Cli { file as "FILE" }
 // **A file that can't be read as notes is never written.**
 claim before notes_file.save(_, _, _, _) { notes_file.load returned _ }
 claim never uses files except [files.read, notes_file.save]
+claim never uses notes_file.save except [State.save_changes]
 
 // **A history only grows when an answer is checked.**
 claim never uses phrase.Phrase.reviewed except [review.Review.submit]
 
 const save_interval = 500ms
+
+const offer_to_overwrite = "Not saved: another program changed the file. ^O overwrites it."
 
 // How long the program has to finish after a signal such as SIGTERM.
 const time_to_stop = 5s
@@ -55,6 +58,10 @@ fn State.contents(self) -> Text { saved.encode(@app.editor.items, @app.editor.cl
 
 // A failure is left in the app's warning, so that work can go on while the save is tried again.
 fn State.save_changes(edit self, path: Path, overwrites: Bool = false) {
+  // **Another program's change is only overwritten while the warning offers that.**
+  proved require not overwrites or @app.warning == offer_to_overwrite
+  claim before notes_file.save(_, _, _, is_forced) { is_forced == overwrites }
+
   // **The notes only count as saved once they've been written,** and otherwise there's a warning.
   claim before notes_file.save(_, _, text, _) {
     text == saved.encode(old @app.editor.items, old @app.editor.clipboard)
@@ -67,7 +74,7 @@ fn State.save_changes(edit self, path: Path, overwrites: Bool = false) {
   if @is_saved() { return }
   notes_file.save(path, edit @known, @contents(), overwrites) catch e {
     @app.warning = match e {
-      ChangedElsewhere(_) => "Not saved: another program changed the file. ^O overwrites it."
+      ChangedElsewhere(_) => offer_to_overwrite
       io.Error(problem) => "Not saved: {problem.unquoted()}"
     }
 
