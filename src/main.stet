@@ -89,7 +89,7 @@ fn State.save_changes(edit self, path: Path, overwrites: Bool = false) {
 fn save_and_quit_keys(edit state: State, path: Path) {
   if not state.is_saved() and ui.every("save", save_interval) { state.save_changes(path) }
   if ui.is_pressed(:char('s'), mods: :ctrl) { state.save_changes(path) }
-  if not state.app.warning.is_empty() and ui.is_pressed(:char('o'), mods: :ctrl) {
+  if state.app.warning == offer_to_overwrite and ui.is_pressed(:char('o'), mods: :ctrl) {
     state.save_changes(path, overwrites: true)
   }
 
