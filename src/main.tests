@@ -4,8 +4,8 @@ import time
 import unix
 import extra/tui
 import server/scenarios {
-  CommandResult, HostProcess, becomes_true, main_host, read_file, run_command, start_command,
-  write_file,
+  CommandResult, HostProcess, becomes_true, main_host, read_file, remove_file, run_command,
+  start_command, write_file,
 }
 import ./helpers { page_of, written }
 
@@ -225,6 +225,17 @@ test "Ctrl-O overwrites nothing while the warning is about something else" with 
     _ = tasks.sleep(1s)
     expect read_file("notes.json") == "shopping list"
     expect screen(program).contains("^O overwrites it")
+  })
+}
+
+test "Ctrl-S writes the notes again if their file has gone" with scenarios {
+  with_program(() => {
+    program = open_notes()
+    program.type_text("foam")
+    _ = tasks.sleep(1s)
+    remove_file("notes.json")
+    program.type_text(save + quit)
+    expect program.wait_for_exit(1s) == 0 and on_disk() == "foam"
   })
 }
 
