@@ -239,6 +239,31 @@ test "Ctrl-S writes the notes again if their file has gone" with scenarios {
   })
 }
 
+// What another program may leave in the file's place.
+const replacements: [Str?; 4] = [none, "", "shopping list", `{"notes":[{"text":"older"}]}`]
+
+test "after Ctrl-S the file has the notes, or it's left alone and there's a warning"
+    with scenarios {
+  (keys, notes) = each(("", "[a]"), ("x", "x[a]"), ("\x12a\r", "[a:y]"))
+  (pause, replacement) = (each(100ms, 1s), each(replacements))
+  with_program(() => {
+    put_on_disk("[a]")
+    program = open_notes()
+    program.type_text(keys)
+    _ = tasks.sleep(pause)
+    if replacement is some(other) {
+      write_file("notes.json", other)
+    } else {
+      remove_file("notes.json")
+    }
+
+    program.type_text(save)
+    _ = tasks.sleep(100ms)
+    expect screen(program).contains("another program changed") == (replacement is not none)
+    expect read_file("notes.json") == (replacement else saved.encode(page_of(notes), []))
+  })
+}
+
 test "a file that can't be read isn't taken for a new one" with scenarios {
   with_program(() => {
     put_on_disk("foam")
