@@ -51,5 +51,6 @@
 - Enter on an empty blank records nothing, and skipping a blank drops what was typed in it.
 - If a save fails, the bottom row says why and it's tried again. Ctrl-Q then has to be pressed twice.
   If the program ends unsaved, it prints the file's contents and exits with 1.
-- If another program changes the file, nothing more is saved until Ctrl-O overwrites it.
+- If another program changes the file, nothing more is saved until Ctrl-O overwrites it. That's
+  noticed at the next change, or at Ctrl-S. A file that has been removed is then written again.
 - Ctrl-C with nothing selected saves and quits, with the exit code 130.

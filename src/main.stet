@@ -46,8 +46,8 @@ type Failure { message: LogLine }
 type State {
   app: App,
   known: Known,
-  // The editor's revision when it was last saved.
-  saved_revision: Int = 0,
+  // The editor's revision when it was last saved, or none if the file has lost that since.
+  saved_revision: Int? = 0,
   // Whether Ctrl-Q has been refused since the last save.
   has_tried_to_quit: Bool = false,
 }
@@ -88,7 +88,11 @@ fn State.save_changes(edit self, path: Path, overwrites: Bool = false) {
 
 fn save_and_quit_keys(edit state: State, path: Path) {
   if not state.is_saved() and ui.every("save", save_interval) { state.save_changes(path) }
-  if ui.is_pressed(:char('s'), mods: :ctrl) { state.save_changes(path) }
+  if ui.is_pressed(:char('s'), mods: :ctrl) {
+    if not notes_file.is_unchanged(path, state.known) { state.saved_revision = none }
+    state.save_changes(path)
+  }
+
   if state.app.warning == offer_to_overwrite and ui.is_pressed(:char('o'), mods: :ctrl) {
     state.save_changes(path, overwrites: true)
   }

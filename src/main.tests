@@ -260,7 +260,11 @@ test "after Ctrl-S the file has the notes, or it's left alone and there's a warn
     program.type_text(save)
     _ = tasks.sleep(100ms)
     expect screen(program).contains("another program changed") == (replacement is not none)
-    expect read_file("notes.json") == (replacement else saved.encode(page_of(notes), []))
+    expect if replacement is none {
+      on_disk() == notes
+    } else {
+      read_file("notes.json") == replacement
+    }
   })
 }
 

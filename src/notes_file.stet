@@ -24,6 +24,12 @@ pub fn load(path: Path) -> (Notes, Known) {
   (saved.decode(contents), Known { contents: Frozen.of(contents) })
 }
 
+// Whether the file can be read, and is as this run last found it or left it.
+pub fn is_unchanged(path: Path, known: Known) -> Bool {
+  contents = io.read(path) catch e { return e.reason is :missing and known.contents.is_empty() }
+  contents == known.contents.value
+}
+
 pub fn save(path: Path, edit known: Known, text: Str, overwrites: Bool) {
   claim if succeeds { io.update returned _ and known.contents.value == text.bytes }
 
