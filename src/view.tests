@@ -82,6 +82,12 @@ test "after a move along the row, Up and Down aim for the new column" {
   expect desk.notes() == "3abcd\nefgh\n2ij1kl"
 }
 
+test "so they do after a paste" {
+  var desk = desk_with("a\nb\ncdefgh")
+  desk.press(down + "\x1b[200~123\x1b[201~" + down + "|")
+  expect desk.notes() == "a\n123b\ncde|fgh"
+}
+
 test "the view stays where it is while the cursor moves within it" {
   var desk = desk_with(List.filled_by(40, number => "row {number}").join("\n"), (50, 15))
   before = desk.press(down.repeat(20)).text()
