@@ -88,6 +88,13 @@ test "so they do after a paste" {
   expect desk.notes() == "a\n123b\ncde|fgh"
 }
 
+test "however the cursor came to a column, Down goes straight down from it" {
+  var desk = desk_with("a\nbc de [f]\n" + "g".repeat(30))
+  ways = ["x", "\x1b[200~xy\x1b[201~", right, end, select_word + cut + paste, mark, ask + ask]
+  (column, row) = desk.press(down + each(ways) + each(ways)).cursor else panic("there's a cursor")
+  expect desk.press(down).cursor == (column, row + 1)
+}
+
 test "the view stays where it is while the cursor moves within it" {
   var desk = desk_with(List.filled_by(40, number => "row {number}").join("\n"), (50, 15))
   before = desk.press(down.repeat(20)).text()
