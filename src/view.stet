@@ -91,6 +91,9 @@ fn handle(edit state: App, event: Event, area: Area, today: Date) -> Bool {
   }
 
   state.notice.clear()
+  is_up_or_down = event is :key(key, _) and screen.rows_moved(key, area) is not none
+  if not is_up_or_down { state.wanted_column = none }
+
   if state.quiz is not none { return quiz.handle(edit state, event, area, today) }
   if event is not :key(:char('r'), :ctrl) { return writing.handle(edit state, event, area) }
   quiz.start(edit state, today)

@@ -89,7 +89,7 @@ test "so they do after a paste" {
 }
 
 test "however the cursor came to a column, Down goes straight down from it" {
-  var desk = desk_with("a\nbc de [f]\n" + "g".repeat(30))
+  var desk = desk_with("a\nbc de [f]" + ("\n" + "g".repeat(30)).repeat(2))
   ways = ["x", "\x1b[200~xy\x1b[201~", right, end, select_word + cut + paste, mark, ask + ask]
   (column, row) = desk.press(down + each(ways) + each(ways)).cursor else panic("there's a cursor")
   expect desk.press(down).cursor == (column, row + 1)

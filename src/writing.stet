@@ -152,7 +152,6 @@ fn next_weak(items: [Item], from: Size) -> Size? {
 fn destination(edit state: App, key: Key, mods: Mods, area: Area) -> Cursor? {
   if screen.rows_moved(key, area) is some(count) { return rows_away(edit state, count, area) }
 
-  state.wanted_column = none
   (items, cursor) = (state.editor.items[..], state.editor.cursor)
   is_far = mods.has_ctrl or mods.has_alt
   match key {
