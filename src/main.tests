@@ -277,6 +277,15 @@ test "a file that can't be read isn't taken for a new one" with scenarios {
   })
 }
 
+test "a file that's missing isn't printed as if it had no notes" with scenarios {
+  with_program(() => {
+    result = run_command("typo.json --print")
+    expect result.exit_code == 1
+      and result.stdout.is_empty()
+      and result.stderr.contains("typo.json")
+  })
+}
+
 test "a file that isn't notes is left alone" with scenarios {
   with_program(() => {
     result = run_command("list.txt")
