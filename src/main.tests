@@ -286,6 +286,24 @@ test "a file that's missing isn't printed as if it had no notes" with scenarios 
   })
 }
 
+test "printing succeeds exactly when the file holds notes" with scenarios {
+  (name, printed) = each(
+    ("notes.json", some("foam\n")),
+    ("empty.json", some("\n")),
+    ("list.txt", none),
+    ("folder", none),
+    ("folder/missing.json", none),
+    ("missing/notes.json", none),
+    ("notes.json/notes.json", none),
+  )
+  with_program(() => {
+    put_on_disk("[foam]")
+    for empty in ["empty.json", "folder/empty.json"] { write_file(empty, "") }
+    result = run_command("{name} --print")
+    expect (result.exit_code, result.stdout) == (Int(printed is none), "{printed else ""}")
+  })
+}
+
 test "a file that isn't notes is left alone" with scenarios {
   with_program(() => {
     result = run_command("list.txt")
