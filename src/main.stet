@@ -129,7 +129,7 @@ fn run_on_screen(edit state: State, path: Path) -> ui.Ending {
 
 fn run(options: Options) -> u8 {
   path = options.file.path()
-  (notes, known) = notes_file.load(path) catch e {
+  (notes, known) = notes_file.load(path, must_exist: options.print) catch e {
     fail Failure {
       message: match e {
         io.Error(problem) => "can't read the notes: {problem}"

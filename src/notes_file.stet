@@ -10,17 +10,21 @@ pub data ChangedElsewhere {}
 // A save freezes the screen, so it doesn't wait long for another program's.
 const max_wait = 2s
 
-// A file that's missing holds no notes yet.
-pub fn load(path: Path) -> (Notes, Known) {
+// A file that's missing holds no notes yet, unless it has to exist.
+pub fn load(path: Path, must_exist: Bool = false) -> (Notes, Known) {
   claim if succeeds {
-    io.read returned _ or io.read failed io.Error { reason: :missing, .. }
+    io.read returned _ or (not must_exist and io.read failed io.Error { reason: :missing, .. })
   }
 
   claim every io.read(_, _) returned contents {
     if succeeds { saved.decode(contents) returns notes and notes == result.0 }
   }
 
-  contents = io.read(path) catch io.Error { reason: :missing, .. } { [] }
+  contents = io.read(path) catch e {
+    if must_exist or e.reason is not :missing { fail e }
+    []
+  }
+
   (saved.decode(contents), Known { contents: Frozen.of(contents) })
 }
 
