@@ -304,6 +304,13 @@ test "printing succeeds exactly when the file holds notes" with scenarios {
   })
 }
 
+test "printed notes can't send codes to the terminal" with scenarios {
+  with_program(() => {
+    write_file("notes.json", `{"notes":[{"text":"a\u001b[2Jb"}]}`)
+    expect run_command("notes.json --print", has_terminal: true).stdout.trim_end() == "a?[2Jb"
+  })
+}
+
 test "a file that isn't notes is left alone" with scenarios {
   with_program(() => {
     result = run_command("list.txt")
