@@ -311,6 +311,21 @@ test "printed notes can't send codes to the terminal" with scenarios {
   })
 }
 
+test "a terminal is only sent what's safe to print, and a pipe gets the exact text" with scenarios {
+  var text = ""
+  for code in 0..0x2100 {
+    text.push_char(Char.of(u32(code)) else panic("it's a character"))
+  }
+
+  with_program(() => {
+    write_file("notes.json", saved.encode(page.items_of(text), []))
+    shown = run_command("notes.json --print", has_terminal: true).stdout
+    expect shown.lines().size == 2 and shown.contains("0123456789")
+    expect shown.lines().all(line => not line.chars.any(char => char.is_unsafe_to_print()))
+    expect run_command("notes.json --print").stdout == text + "\n"
+  })
+}
+
 test "a file that isn't notes is left alone" with scenarios {
   with_program(() => {
     result = run_command("list.txt")
