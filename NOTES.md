@@ -53,4 +53,6 @@
   If the program ends unsaved, it prints the file's contents and exits with 1.
 - If another program changes the file, nothing more is saved until Ctrl-O overwrites it. That's
   noticed at the next change, or at Ctrl-S. A file that has been removed is then written again.
+- `--print` fails if the file is missing. On a terminal it shows a control character as ?, as the
+  screen does, and otherwise it prints the exact text.
 - Ctrl-C with nothing selected saves and quits, with the exit code 130.

@@ -7,10 +7,12 @@ import json
 import screen_io { ScreenIo }
 import system
 import terminal
+import unicode
 import zone
 import extra/term_ui as ui
 import ./app { App }
 import ./editor { Editor }
+import ./layout
 import ./notes_file { ChangedElsewhere, Known }
 import ./page
 import ./phrase
@@ -127,6 +129,14 @@ fn run_on_screen(edit state: State, path: Path) -> ui.Ending {
   ending
 }
 
+// A terminal would obey a control character, so it gets what the screen would show.
+fn print_notes(text: Str) {
+  if not Terminal.is_terminal(:output) { return Console.print(text) }
+  for line in text.split('\n') {
+    Console.print(unicode.graphemes(line).map(grapheme => layout.printable(grapheme)).join(""))
+  }
+}
+
 fn run(options: Options) -> u8 {
   path = options.file.path()
   (notes, known) = notes_file.load(path, must_exist: options.print) catch e {
@@ -139,7 +149,7 @@ fn run(options: Options) -> u8 {
   }
 
   if options.print {
-    Console.print(page.text_of(notes.items))
+    print_notes(page.text_of(notes.items))
     return 0
   }
 
