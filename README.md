@@ -56,12 +56,13 @@ Each part says where its proofs stop. What lies beyond that is only tested.
   Backspace and Delete there, except that they may remove an empty phrase.
 - Cutting puts the selected phrases on the clipboard as they are, and pasting puts them in the page
   as they are, at the cursor or in place of a selection.
+- Typing over a selection, or deleting it, changes nothing outside it.
 - Marking and unmarking change no text. Marking changes no other phrase, and a new one has no
-  results.
+  results. Unmarking changes only the selection, or else one phrase beside the cursor.
 - Undo and redo only go to pages that there have been since the last answer was checked.
 
 Only tested: which key does what while writing, where the cursor goes, which letters are deleted or
-marked, and how much one undo takes back.
+marked, that a line break in a phrase goes after it, and how much one undo takes back.
 
 **Changing an answer**
 - Typing or pasting plain text with no line break in a phrase changes just that phrase's text, at

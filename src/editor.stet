@@ -189,9 +189,21 @@ spec fn Editor.offset_in_phrase(self) -> Size? {
   if @selection() is none { @cursor.inside } else { none }
 }
 
+// Whether the page has changed nowhere but in this span of the earlier one.
+spec fn Editor.differs_only_in(self, span: Span, earlier: Editor) -> Bool {
+  rest = @items.size - (earlier.items.size - span.to)
+  span.to <= earlier.items.size
+    and span.from <= rest
+    and @items[..span.from] == earlier.items[..span.from]
+    and @items[rest..] == earlier.items[span.to..]
+}
+
 pub fn Editor.type_text(edit self, text: Str) {
   // **Rewording keeps every history.**
   claim if (old self).is_among_plain_text() { phrases(@items) == phrases(old @items) }
+
+  // **Typing over a selection leaves the phrases outside it,** whatever it holds.
+  claim if (old self).selection() is some(span) { @differs_only_in(span, old self) }
 
   // **Typing in a phrase rewrites it,** so its results count only while it has the same answer.
   claim if (old self).offset_in_phrase() is some(offset)
@@ -224,12 +236,14 @@ spec fn Editor.is_safe_deletion_from(self, earlier: Editor) -> Bool {
 
 pub fn Editor.delete_back(edit self) {
   claim @is_safe_deletion_from(old self)
+  claim if (old self).selection() is some(span) { @differs_only_in(span, old self) }
 
   @delete_to(page.step_back(@items, @cursor))
 }
 
 pub fn Editor.delete_on(edit self) {
   claim @is_safe_deletion_from(old self)
+  claim if (old self).selection() is some(span) { @differs_only_in(span, old self) }
 
   @delete_to(page.step_on(@items, @cursor))
 }
@@ -380,6 +394,14 @@ fn trimmed(items: [Item], span: Span) -> Span {
 // there are none.
 pub fn Editor.unmark(edit self) -> Bool {
   claim page.bytes_of(@items) == page.bytes_of(old @items)
+
+  // **No other phrase loses its history.**
+  spec at = (old @cursor).at
+  claim @items == old @items or match (old self).selection() {
+    some(span) => @differs_only_in(span, old self)
+    none => @differs_only_in(Span { from: at, to: at + 1 }, old self)
+      or (at > 0 and @differs_only_in(Span { from: at - 1, to: at }, old self))
+  }
 
   span = @selection() else @phrase_at_cursor() else return false
   items = @items[span.from..span.to]
