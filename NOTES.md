@@ -3,15 +3,26 @@
 ## Open questions
 - **Is a change of capitals a change of answer?** Here it isn't. A review accepts "co" for "CO", so
   rewriting one as the other keeps the history. That suits a phrase that moves to the start of a
-  sentence, but can't tell mW from MW.
+  sentence, but can't tell mW from MW. The alternative is for capitals to count in both places.
 - **Does deleting a phrase and typing it again elsewhere count as moving it?** Here it doesn't: a
   phrase moves by cut and paste. The same words, such as "30 days", often answer different
-  questions, and a new fact shouldn't inherit an old one's long wait.
+  questions, and a new fact shouldn't inherit an old one's long wait. The alternative is to keep the
+  histories of deleted phrases, and give one to the next phrase with that answer.
 - **Is "art" in "start" an exact copy?** Here it is, so the whole word is hidden. An answer of one
-  common letter therefore hides much of the page.
+  common letter therefore hides much of the page. The alternative is to hide only whole words.
 - **May Ctrl-O overwrite a file that the program can't read?** Here it may, if another program wrote
   that file during the sitting, since the warning has said what Ctrl-O does. It's the one exception
-  to rule 6.
+  to rule 6. The alternative is to keep their file beside the notes, under another name.
+- **Should a checked answer be shown if a later blank shares it?** Here it's shown in full until
+  Enter is pressed, so that a miss can be learned from. So "fire exit" gives away a later "exit".
+  The alternative is to put that later question off to another sitting.
+- **May an answer that's one of the program's own words leave a gap?** Here it does. If the answer is
+  "stop", the keys read "esc" and then nothing, which is a hint. The alternative is to show no keys,
+  title or margin words during any question.
+- **Should a sign that a keyboard lacks have a typed form?** Here only the usual quotes, dashes,
+  powers and fractions do. So "2x4" is a miss for "2×4", as is 5' for 5′.
+- **Should quitting warn if the file was removed or replaced after the last save?** Here it doesn't,
+  though Ctrl-S notices. The file may hold newer work, which a warning would offer to overwrite.
 
 ## Rules that must always hold
 1. Moving a phrase, or rewording what's around it, keeps its history.
@@ -45,7 +56,6 @@
 - Within 25 words of a blank, its answer's telling words are covered too, as are their other forms
   ("duties" for "duty") and longer words that begin with them. Common words such as "the" aren't
   telling, and nor are those of one or two letters.
-- A checked answer is shown in full until Enter is pressed, even if another blank shares it.
 - If the current answer appears in the margin, the keys or a message, it's left out of them. It's
   also left out where the way that the page is drawn would spell it, as with a tab's spaces.
 - Enter on an empty blank records nothing, and skipping a blank drops what was typed in it.

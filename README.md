@@ -95,18 +95,20 @@ local date.
   searches each row, and erases until there's no copy left, which is proved to end.
 
 Only tested: turning those choices into rows and painting them, telling typed letters from the rest,
-finding copies that are spelled another way and nearby words, and that nothing else is hidden. So is erasing a copy that
-only the drawing makes, such as from a tab's spaces, if it wraps. Generated pages check that the
-answer is neither on a row of the screen nor across the rows of a line.
+finding nearby words and copies that aren't the same bytes, and that nothing else is hidden. So is
+erasing a copy that only the drawing makes, such as from a tab's spaces, if it wraps. Generated
+pages check that the answer is neither on a row of the screen nor across the rows of a line.
 
 **Saving**
 - Every edit, undo, copy or result that changes the notes or the clipboard marks them as unsaved.
   Trying to save them leaves a warning, unless a save of exactly those notes succeeds.
 - What's saved reads back as the same notes, clipboard and histories.
 - Nothing is written unless the file was missing at the start, or was read as notes.
+- A save is only told to overwrite another program's change while the warning offers that.
 
-Only tested: when a save is tried, what quitting does, and what reaches the disk. The tests have
-each kind of change, a failing disk, a crash, a power loss and two copies at once.
+Only tested: when a save is tried, noticing that change, what quitting does, and what reaches the
+disk. The tests have each kind of change, a failing disk, a crash, a power loss and two copies at
+once.
 
 The proofs don't rule out a panic. Indexes and the cursor's place are checked as the program runs,
 and a panic takes back just the key that caused it. Generated keys and window sizes test for one,
