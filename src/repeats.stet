@@ -101,7 +101,6 @@ fn are_related(a: Str, b: Str) -> Bool {
 // Whether they're forms of one word, as "duty" and "duties" are. A stem that short only counts with
 // the commonest endings, or "exist" would be taken for a form of "exit".
 fn share_a_root(a: Str, b: Str) -> Bool {
-  if a.bytes.common_prefix(b.bytes).size < 2 { return false }
   roots(a).any(root => root.size >= 2 and roots(b).has(root))
 }
 
