@@ -1,4 +1,5 @@
 // A Session runs the view with no terminal.
+import unicode
 import extra/tui { Frame }
 import ./editor { Editor }
 import ./helpers { page_of, today, written }
@@ -369,4 +370,33 @@ test "no keys or changes of size make it panic" (steps: List<(u8, u8?)>) {
     if resize is some(size) { desk.session.resize((Int(size % 32), Int(size / 32))) }
     desk.press(any_keys[Int(choice) % any_keys.size])
   }
+}
+
+// Reviews notes that have one phrase, and returns whether what's typed is marked right.
+fn is_right(notes: Str, typed: Str) -> Bool {
+  var desk = desk_with(notes)
+  desk.press(ask + typed + "\r")
+  expect desk.notes().contains(":y]") != desk.notes().contains(":n]")
+  desk.notes().contains(":y]")
+}
+
+// Replaces the text of the phrase that ends the notes, a key at a time.
+fn Desk.rewrite(edit self, was: Str, now: Str) -> ignorable Frame {
+  @press(end + left + "\x7f".repeat(unicode.grapheme_count(was)) + now)
+}
+
+test "correcting a unit's m or M starts it afresh, and changing it back restores its history" {
+  var desk = desk_with("[1 mΩ:yyyy]")
+  desk.date = today.plus_days(1) else panic("it's a date")
+  corrected = desk.rewrite("1 mΩ", "1 MΩ").text()
+  expect corrected.contains("new ┃ [1 MΩ]") and corrected.contains("Not asked yet · due today")
+  restored = desk.rewrite("1 MΩ", "1 mΩ").text()
+  expect restored.contains("solid ┃ [1 mΩ]") and restored.contains("due in 29 days")
+}
+
+test "a review tells a unit's m from its M, and minds no other capital" {
+  expect is_right("[30 mA]", "30 ma") and not is_right("[30 mA]", "30 MA")
+  expect not is_right("5 [MW]", "mW")
+  expect is_right("[5 minutes]", "5 MINUTES")
+  expect is_right("[230 V]", "230 v") and is_right("[CO]", "co")
 }
