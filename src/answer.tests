@@ -28,3 +28,45 @@ test "only a digit makes a number longer" {
     expect (code, is_longer and not unicode.is_digit(char)) == (code, false)
   }
 }
+
+// Returns every way to write the letters in small letters and capitals.
+fn capitalized(letters: Str) -> List<Text> {
+  var ways: List<Text> = [""]
+  for char in letters.chars {
+    ways = ways.flat_map(way => ["{way}{char}", "{way}{unicode.upper_char(char)}"])
+  }
+
+  ways
+}
+
+const units: [Str; 7] = ["ma", "mv", "mw", "mwh", "mj", "mω", "mohm"]
+
+const not_units: [Str; 11] = [
+  "m",
+  "mm",
+  "mg",
+  "mah",
+  "max",
+  "mwhh",
+  "mohms",
+  "ama",
+  "éma",
+  "ma\u{331}",
+  "kwh",
+]
+
+test "a capital counts exactly when it's the M that begins a unit" {
+  letters = each(units[..] + not_units[..])
+  (before, after) = each(("", ""), ("5", "2"), ("5 ", " peak"), ("(V/", ")"), ("mA or ", "."))
+  for one in capitalized(letters) {
+    for other in capitalized(letters) {
+      expect (one, other, is_same(before + one + after, before + other + after))
+        == (one, other, not units.has(letters) or one[0] == other[0])
+    }
+  }
+}
+
+test "a unit's M counts whatever its typography" {
+  (mega, milli) = each(("㎿", "㎽"), ("Ｍ\u{2126}", "ｍ\u{2126}"), ("M\u{ad}V", "m\u{ad}V"))
+  expect not is_same(mega, milli) and is_same(mega, plain(mega)) and is_same(milli, plain(milli))
+}

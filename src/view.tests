@@ -400,3 +400,13 @@ test "a review tells a unit's m from its M, and minds no other capital" {
   expect is_right("[5 minutes]", "5 MINUTES")
   expect is_right("[230 V]", "230 v") and is_right("[CO]", "co")
 }
+
+// Some of these are the same answer, and others nearly so.
+const near_answers: [Str; 8] = ["1 mΩ", "1 MΩ", " 1 mω ", "MW", "mW", "Mw", "max", "MAX"]
+
+test "a rewrite keeps the history exactly when a review would accept the new text" {
+  (was, now) = (each(near_answers), each(near_answers))
+  var desk = desk_with("[{was}:yyy]")
+  desk.rewrite(was, now)
+  expect desk.notes() == if is_right("[{was}]", now) { "[{now}:yyy]" } else { "[{now}]" }
+}
