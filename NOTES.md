@@ -1,9 +1,6 @@
 # Notes
 
 ## Open questions
-- **Is a change of capitals a change of answer?** Here it isn't. A review accepts "co" for "CO", so
-  rewriting one as the other keeps the history. That suits a phrase that moves to the start of a
-  sentence, but can't tell mW from MW. The alternative is for capitals to count in both places.
 - **Does deleting a phrase and typing it again elsewhere count as moving it?** Here it doesn't: a
   phrase moves by cut and paste. The same words, such as "30 days", often answer different
   questions, and a new fact shouldn't inherit an old one's long wait. The alternative is to keep the
@@ -26,7 +23,8 @@
 
 ## Rules that must always hold
 1. Moving a phrase, or rewording what's around it, keeps its history.
-2. Changing an answer starts it afresh.
+2. Changing an answer starts it afresh. A rewrite keeps a phrase's history exactly when a review
+   would accept the new text for the old.
 3. While I'm asked for an answer, no exact copy of it is on the screen, except what I type.
 4. A phrase that I miss comes back sooner than if I'd got it right.
 5. A review asks every phrase that's due, once, and no others. No phrase is put off for ever.
@@ -34,9 +32,9 @@
    is never overwritten.
 
 ## Other rules that a user would notice
-- An answer is right whatever its capitals, extra spaces or typography (’ for ', – for -, ² for 2).
-  Accents, punctuation and spelling count. After a digit, a power or a fraction is typed as in 10^5
-  and 1 1/2, and a lowered digit as in 101_2.
+- An answer is right whatever its capitals (but for a unit's m or M), extra spaces or typography
+  (’ for ', – for -, ² for 2). Accents, punctuation and spelling count. After a digit, a power or a
+  fraction is typed as in 10^5 and 1 1/2, and a lowered digit as in 101_2.
 - An answer that's changed and then changed back has its history again, unless it was reviewed in
   between.
 - A phrase is on one line, and can't hold another. A line break that's typed in one goes after it.

@@ -48,6 +48,13 @@ A miss comes back tomorrow. Correct answers in a row wait 3, 7, 14, 30, 60, 120 
 The margin names each row's weakest phrase: **weak** (missed last time), **new**, **shaky** (one or
 two correct in a row) or **solid**.
 
+## The same answer
+A review marks an answer right, and a rewrite keeps its history, by the same rules.
+
+Capitals don't count, except for the m or M that begins a unit, so `30 MA` is a miss for `30 mA`. A
+unit is a whole run of letters: m or M, and then A, V, W, Wh, J, Ω or ohm, in any capitals. No other
+capital counts, so `mPa` and `MPa` are the same answer, as are `mAh` and `MAh`.
+
 ## What's proved
 Each part says where its proofs stop. What lies beyond that is only tested.
 

@@ -42,10 +42,38 @@ fn after_digit(char: Char) -> Str {
   }
 }
 
-// Two answers are the same if their keys are. A key ignores capitals, extra spaces and typography,
-// but not accents or punctuation.
+// The units whose m (milli) and M (mega) are told apart, without that letter or any capitals.
+const base_units: [Str; 7] = ["a", "v", "w", "wh", "j", "ω", "ohm"]
+
+// An accent is part of its letter.
+fn is_letter(char: Char) -> Bool {
+  unicode.is_letter(char) or unicode.category(char) is :nonspacing_mark | :spacing_mark
+}
+
+// Whether an M between these two texts begins a unit, which is a whole run of letters.
+fn begins_unit(before: Str, after: Str) -> Bool {
+  if before.chars.next_back() is some(char) and is_letter(char) { return false }
+  (letters, _) = unicode.split_prefix_where(after, char => is_letter(char))
+  base_units.has(unicode.fold_full(letters))
+}
+
+// Only the M that begins a unit stays a capital.
+fn without_capitals(text: Str) -> Text {
+  var folded = "", from = 0
+  for at, byte in text.bytes {
+    if byte == 'M' and begins_unit(text[..at], text[at + 1..]) {
+      folded.add(unicode.fold_full(text[from..at]) + "M")
+      from = at + 1
+    }
+  }
+
+  folded + unicode.fold_full(text[from..])
+}
+
+// Two answers are the same if their keys are. A key ignores extra spaces, typography and all
+// capitals but a unit's M. It doesn't ignore accents or punctuation.
 pub fn key(text: Str) -> Text {
-  unicode.words(unicode.fold_full(plain(with_numbers_apart(text)))).list().join(" ")
+  unicode.words(without_capitals(plain(with_numbers_apart(text)))).list().join(" ")
 }
 
 pub fn is_same(a: Str, b: Str) -> Bool {
