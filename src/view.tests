@@ -392,6 +392,7 @@ test "correcting a unit's m or M starts it afresh, and changing it back restores
   expect corrected.contains("new ┃ [1 MΩ]") and corrected.contains("Not asked yet · due today")
   restored = desk.rewrite("1 MΩ", "1 mΩ").text()
   expect restored.contains("solid ┃ [1 mΩ]") and restored.contains("due in 29 days")
+  expect desk.rewrite("1 mΩ", "1mohm").text().contains("solid ┃ [1mohm]")
 }
 
 test "a review tells a unit's m from its M, and minds no other capital" {
@@ -409,4 +410,37 @@ test "a rewrite keeps the history exactly when a review would accept the new tex
   var desk = desk_with("[{was}:yyy]")
   desk.rewrite(was, now)
   expect desk.notes() == if is_right("[{was}]", now) { "[{now}:yyy]" } else { "[{now}]" }
+}
+
+test "a sign is right as it's typed, with or without a space beside a digit" {
+  (notes, typed) = each(
+    ("[30 mA]", "30mA"),
+    ("[1 MΩ]", "1 Mohm"),
+    ("[1 MΩ]", "1MOHM"),
+    ("[≤ 8°C]", "<=8C"),
+    ("[≤ 8°C]", "<= 8 c"),
+    ("[≤ 8°C]", "≤ 8 °C"),
+    ("[2×4]", "2 x 4"),
+    ("[10 µm]", "10 um"),
+    ("[±5%]", "+/-5 %"),
+    ("[5′ 6\u{2033}]", "5'6\""),
+    ("[12°30′]", "12 30'"),
+    ("[°]", "°"),
+  )
+  expect is_right(notes, typed)
+}
+
+test "another sign is a miss, and so is leaving out a space between digits or between words" {
+  (notes, typed) = each(
+    ("[1 MΩ]", "1 mohm"),
+    ("[≤ 8°C]", "8C"),
+    ("[≤ 8°C]", "<8C"),
+    ("[≤ 8°C]", "<=8F"),
+    ("[12°30′]", "1230'"),
+    ("[1½]", "11/2"),
+    ("[10⁵]", "105"),
+    ("[fire exit]", "fireexit"),
+    ("[foam]", "°"),
+  )
+  expect not is_right(notes, typed)
 }
