@@ -70,3 +70,87 @@ test "a unit's M counts whatever its typography" {
   (mega, milli) = each(("㎿", "㎽"), ("Ｍ\u{2126}", "ｍ\u{2126}"), ("M\u{ad}V", "m\u{ad}V"))
   expect not is_same(mega, milli) and is_same(mega, plain(mega)) and is_same(milli, plain(milli))
 }
+
+// What an answer may be made of, as it's printed and as it's typed.
+table Part     | printed: Str | typed: Str {
+  times        | "×"          | "x"
+  micro        | "\u{b5}"     | "u"
+  mu           | "\u{3bc}"    | "u"
+  ohm          | "\u{2126}"   | "ohm"
+  omega        | "\u{3a9}"    | "OHM"
+  prime        | "\u{2032}"   | "'"
+  double_prime | "\u{2033}"   | "\""
+  at_most      | "≤"          | "<="
+  at_least     | "≥"          | ">="
+  tolerance    | "±"          | "+/-"
+  degree       | "°"          | " "
+  celsius      | "℃"          | " C"
+  space        | "\u{a0}"     | "  "
+  digit        | "1"          | "1"
+  milli        | "m"          | "m"
+  mega         | "M"          | "M"
+  watt         | "W"          | "w"
+  less         | "<"          | "<"
+}
+
+fn printed(parts: [Part]) -> Text { parts.map(part => part.printed).join("") }
+
+fn typed(parts: [Part]) -> Text { parts.map(part => part.typed).join("") }
+
+test "any answer is right with some or all of its signs typed" (parts: List<(Part, Bool)>) {
+  mixed = parts.map(((part, is_typed)) => if is_typed { part.typed } else { part.printed }).join("")
+  original = printed(parts.map(((part, _)) => part))
+  if original.chars.all(char => char == '°' or char.is_space()) { return }
+  expect is_same(mixed, original)
+}
+
+// A slow model of what matters in an answer that's all ASCII. A double prime is two single ones.
+fn gist(text: Str) -> Text {
+  chars = text.replace("\"", "''").words().list().join(" ").into_bytes()
+  var kept = ""
+  for at, char in chars {
+    if char == ' ' and chars[at - 1].is_digit() != chars[at + 1].is_digit() { continue }
+    run = text_of_letters(chars[at..]).lower_ascii()
+    starts_unit = units.has(run) and (at == 0 or not chars[at - 1].is_letter())
+    kept.push_char(Char(if starts_unit { char } else { char.lower_ascii() }))
+  }
+
+  kept
+}
+
+fn text_of_letters(chars: [u8]) -> Text {
+  chars[..chars.find_where(char => not char.is_letter()) else chars.size].utf8_lossy()
+}
+
+test "two short answers are the same exactly when the model says so" {
+  var gists = Map<Text, Text>(), keys = Map<Text, Text>()
+  for first in Part.all {
+    for second in Part.all {
+      for third in Part.all {
+        parts = [first, second, third]
+        wanted = gist(typed(parts))
+        if wanted.is_empty() { continue }
+        for text in [printed(parts), typed(parts)] {
+          expect (text, gists.get_or_insert(key(text), wanted)) == (text, wanted)
+          expect (text, keys.get_or_insert(wanted, key(text))) == (text, key(text))
+        }
+      }
+    }
+  }
+}
+
+test "a degree sign counts if there's nothing else" {
+  expect is_same("°", " ° ") and not is_same("°", " ") and not is_same("°", "°°")
+}
+
+// A sign's typed form mustn't part it from its own other spellings, as Ω from ω.
+test "every character is the same answer without its capitals or its typography" {
+  for code in 0..0x2_0000 {
+    char = Char.of(u32(code)) else continue
+    simple = unicode.fold_full(plain("{char}"))
+
+    // Folding may leave an accent apart from its letter, and a sign such as ㎿ may be a unit.
+    if simple == "{char}" or simple != plain(simple) or units.has(simple) { continue }
+    expect (code, is_same("{char}", simple)) == (code, true)
+  }
+}

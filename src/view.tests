@@ -403,7 +403,9 @@ test "a review tells a unit's m from its M, and minds no other capital" {
 }
 
 // Some of these are the same answer, and others nearly so.
-const near_answers: [Str; 8] = ["1 mΩ", "1 MΩ", " 1 mω ", "MW", "mW", "Mw", "max", "MAX"]
+const near_answers: [Str; 12] = [
+  "1 mΩ", "1 MΩ", " 1 mω ", "1mohm", "MW", "mW", "Mw", "max", "MAX", "°", " ° ", "°max",
+]
 
 test "a rewrite keeps the history exactly when a review would accept the new text" {
   (was, now) = (each(near_answers), each(near_answers))
