@@ -1,6 +1,9 @@
 # Notes
 
 ## Open questions
+- **Is the MW in "5 MW×2" a unit?** Here it isn't, so "5 mW×2" is the same answer. × is the same as
+  x, and "MWx" isn't a unit, so the two rules can't both hold there. "5 MW × 2" and "2×5 MW" are
+  told from mW. The alternative is for × to end a unit, and then "5 MWx2" is a miss for "5 MW×2".
 - **Does deleting a phrase and typing it again elsewhere count as moving it?** Here it doesn't: a
   phrase moves by cut and paste. The same words, such as "30 days", often answer different
   questions, and a new fact shouldn't inherit an old one's long wait. The alternative is to keep the
@@ -16,8 +19,6 @@
 - **May an answer that's one of the program's own words leave a gap?** Here it does. If the answer is
   "stop", the keys read "esc" and then nothing, which is a hint. The alternative is to show no keys,
   title or margin words during any question.
-- **Should a sign that a keyboard lacks have a typed form?** Here only the usual quotes, dashes,
-  powers and fractions do. So "2x4" is a miss for "2×4", as is 5' for 5′.
 - **Should quitting warn if the file was removed or replaced after the last save?** Here it doesn't,
   though Ctrl-S notices. The file may hold newer work, which a warning would offer to overwrite.
 
@@ -35,6 +36,8 @@
 - An answer is right whatever its capitals (but for a unit's m or M), extra spaces or typography
   (’ for ', – for -, ² for 2). Accents, punctuation and spelling count. After a digit, a power or a
   fraction is typed as in 10^5 and 1 1/2, and a lowered digit as in 101_2.
+- A sign's typed form, which README.md lists, goes for all its spellings: "ohm" for ω as well as Ω,
+  and "u" for a Greek mu. Two single quotes are the same as a double one, since ′′ is the same as ″.
 - An answer that's changed and then changed back has its history again, unless it was reviewed in
   between.
 - A phrase is on one line, and can't hold another. A line break that's typed in one goes after it.

@@ -55,6 +55,15 @@ Capitals don't count, except for the m or M that begins a unit, so `30 MA` is a 
 unit is a whole run of letters: m or M, and then A, V, W, Wh, J, Ω or ohm, in any capitals. No other
 capital counts, so `mPa` and `MPa` are the same answer, as are `mAh` and `MAh`.
 
+A sign that a keyboard lacks is the same as its typed form.
+
+| Sign | × | µ | Ω | ′ | ″ | ≤ | ≥ | ± | ° |
+|-|-|-|-|-|-|-|-|-|-|
+| Typed | `x` | `u` | `ohm` | `'` | `"` | `<=` | `>=` | `+/-` | a space, unless the answer has nothing else |
+
+A space beside a digit only counts if there's a digit on its other side too. So `30mA` is `30 mA`
+and `8C` is `8°C`, but `11/2` isn't `1 1/2`, which is how `1½` is typed. `10⁵` is typed `10^5`.
+
 ## What's proved
 Each part says where its proofs stop. What lies beyond that is only tested.
 

@@ -45,9 +45,11 @@ fn after_digit(char: Char) -> Str {
 // The units whose m (milli) and M (mega) are told apart, without that letter or any capitals.
 const base_units: [Str; 7] = ["a", "v", "w", "wh", "j", "ω", "ohm"]
 
-// An accent is part of its letter.
+// An accent is part of its letter, and × is the same as x.
 fn is_letter(char: Char) -> Bool {
-  unicode.is_letter(char) or unicode.category(char) is :nonspacing_mark | :spacing_mark
+  unicode.is_letter(char)
+    or char == '×'
+    or unicode.category(char) is :nonspacing_mark | :spacing_mark
 }
 
 // Whether an M between these two texts begins a unit, which is a whole run of letters.
@@ -70,10 +72,52 @@ fn without_capitals(text: Str) -> Text {
   folded + unicode.fold_full(text[from..])
 }
 
-// Two answers are the same if their keys are. A key ignores extra spaces, typography and all
-// capitals but a unit's M. It doesn't ignore accents or punctuation.
+// Spells out the signs that a keyboard lacks, in a text with no typography or capitals. There a
+// double prime is already two single ones, so the quote that's typed for it has to be two as well.
+fn with_signs_typed(text: Str) -> Text {
+  var typed = ""
+  for char in text.chars {
+    match char {
+      '×' => typed.add("x")
+      'μ' => typed.add("u")
+      'ω' => typed.add("ohm")
+      '\u{2032}' => typed.add("'")
+      '"' => typed.add("''")
+      '≤' => typed.add("<=")
+      '≥' => typed.add(">=")
+      '±' => typed.add("+/-")
+      else => typed.push_char(char)
+    }
+  }
+
+  typed
+}
+
+// Leaves one space for each gap, but none for a gap that has a digit on just one side.
+fn without_spare_spaces(text: Str) -> Text {
+  var spaced = ""
+  for word in unicode.words(text) {
+    if spaced.chars.next_back() is some(before)
+        and word.chars.next() is some(after)
+        and unicode.is_digit(before) == unicode.is_digit(after) {
+      spaced.push(' ')
+    }
+
+    spaced.add(word)
+  }
+
+  spaced
+}
+
+// Two answers are the same if their keys are. A key ignores spare spaces, typography, whether a
+// sign is printed or typed, and all capitals but a unit's M. It doesn't ignore accents or
+// punctuation.
 pub fn key(text: Str) -> Text {
-  unicode.words(without_capitals(plain(with_numbers_apart(text)))).list().join(" ")
+  typed = with_signs_typed(without_capitals(plain(with_numbers_apart(text))))
+
+  // A degree sign is a space, unless the answer has nothing else.
+  spaced = without_spare_spaces(typed.replace("°", " "))
+  if spaced.is_empty() { without_spare_spaces(typed) } else { spaced }
 }
 
 pub fn is_same(a: Str, b: Str) -> Bool {

@@ -154,3 +154,7 @@ test "every character is the same answer without its capitals or its typography"
     expect (code, is_same("{char}", simple)) == (code, true)
   }
 }
+
+test "× is a letter as x is, so a unit has to be apart from it" {
+  expect is_same("5 MW×2", "5 MWx2") and not is_same("5 MW × 2", "5 mW × 2")
+}

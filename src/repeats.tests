@@ -67,6 +67,10 @@ test "a longer word that begins with one of the answer's is an echo" {
   expect echoes_of("the {word} kit", " {near}") == [near]
 }
 
+test "a unit with a sign is an echo, though its typed form is too short to be" {
+  expect echoes_of("10 µm", " is in µm") == ["µm"]
+}
+
 test "an echo has to be near" {
   expect echoes_of("fire exit", " x".repeat(24) + " fire fire") == ["fire"]
 }

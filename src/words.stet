@@ -46,8 +46,8 @@ pub fn split(text: Str, breaks: Set<Size> = Set()) -> List<Word> {
   }
 
   for edit word in found {
-    for char in text_search.fold(answer.key(text[word.from..word.to])).chars {
-      // A key may have punctuation that the word doesn't, as 1½ has in 1 1/2.
+    for char in text_search.fold(unicode.fold_full(answer.plain(text[word.from..word.to]))).chars {
+      // Plain text may have punctuation that the word doesn't, as ½ has in 1/2.
       if is_letter_or_digit(char) { word.folded.push_char(char) }
     }
   }
