@@ -446,3 +446,9 @@ test "another sign is a miss, and so is leaving out a space between digits or be
   )
   expect not is_right(notes, typed)
 }
+
+test "a copy whose signs are typed is covered, however far away" {
+  notes = "Studs are [2×4]. Dust is under [10 µm].\n{"so ".repeat(40)}\n"
+  var desk = desk_with(notes + "Order 2x4 timber and a 10um filter.")
+  expect desk.press(ask).text().contains("Order ░░░ timber and a ░░░ filter.")
+}
