@@ -1,4 +1,5 @@
 import unicode
+import ./answer
 
 // Each answer's first place in the text is a blank. The first `open` of them are still hidden.
 fn veiled(text: Str, answers: [Text], open: Size) -> Text {
@@ -50,4 +51,61 @@ test "whatever reads as the answer is hidden, however far away, and even inside 
   (before, after) = each(("", ""), ("un", ""), ("", "ly"))
   shown = veiled(answer + " x".repeat(30) + " {before}{lookalike}{after}", [answer], 1)
   expect shown.cut_last('x').1 is some(rest) and rest.contains("#".repeat(lookalike.char_count()))
+}
+
+// Pairs of spellings that a review takes for the same, at least beside a digit.
+table Form     | printed: Str | typed: Str {
+  times        | "×"          | "X"
+  micro        | "µ"          | "u"
+  ohm          | "\u{2126}"   | "ohm"
+  prime        | "\u{2032}"   | "'"
+  double_prime | "\u{2033}"   | "\""
+  at_most      | "≤"          | "<="
+  at_least     | "≥"          | ">="
+  tolerance    | "±"          | "+/-"
+  degree       | "°"          | " "
+  celsius      | "℃"          | " c"
+  square_unit  | "㎛"         | "um"
+  gap          | " "          | ""
+  digit        | "1"          | "1"
+  power        | "1⁻²"        | "1^-2"
+  base         | "1₂"         | "1_2"
+  half         | "1½"         | "1 1/2"
+  accent       | "É"          | "e\u{301}"
+  unequal      | "≠"          | "=\u{338}"
+  percent      | "%"          | "％"
+}
+
+fn Form.text(self, is_typed: Bool) -> Str {
+  if is_typed { @typed } else { @printed }
+}
+
+// If a review would accept `other`, expects just that to be hidden, far from the blank.
+fn expect_hidden_if_right(asked: Str, other: Str) {
+  if answer.key(asked).is_empty() or not answer.is_same(other, asked) { return }
+  shown = veiled(asked + "; z".repeat(30) + ";get;{other};too", [unicode.trim(asked)], 1)
+  left = shown.cut_last('z').1 else panic("the filler shows")
+  expect (asked, other, left.chars.filter(char => char is not '#' | ' ' | '°'))
+    == (asked, other, ";get;;too".char_list())
+}
+
+test "whole words that would be marked right are hidden, however far away" (
+  parts: List<(Form, Bool, Bool)>,
+) {
+  expect_hidden_if_right(
+    parts.map(((part, is_typed, _)) => part.text(is_typed)).join(""),
+    parts.map(((part, _, is_typed)) => part.text(is_typed)).join(""),
+  )
+}
+
+test "so is each pair of forms, written each way" {
+  (first, second) = (each(Form.all), each(Form.all))
+  ways = [false, true].flat_map(a => [false, true].map(b => first.text(a) + second.text(b)))
+  for asked in ways {
+    for other in ways { expect_hidden_if_right(asked, other) }
+  }
+}
+
+test "a sign's typed form isn't hidden inside a word" {
+  expect veiled("× µ, x u, six cups", ["×", "µ"], 2) == "# #, # #, six cups"
 }
