@@ -54,6 +54,7 @@
   of the answer. If the last result is dated two or more days ahead, the phrase is due.
 - Copies of every open answer are covered, not just the current one's, whatever their typography,
   spaces or line breaks. A copy that's whole words may also differ in capitals, accents and hyphens.
+  Whole words that would be marked right are copies too, with their signs: "+/-5 %" for "±5%".
 - Within 25 words of a blank, its answer's telling words are covered too, as are their other forms
   ("duties" for "duty") and longer words that begin with them. Common words such as "the" aren't
   telling, and nor are those of one or two letters.

@@ -25,7 +25,11 @@ const common_words = Set.of(
 // A blank may be part of a word, whose other parts are then words of their own.
 pub fn Index.new(text: Str, blanks: [Extent]) -> Index {
   edges: List<Size> = blanks.flat_map(blank => [blank.from, blank.to])
-  var index = Index { words: words.split(text, Set.of(edges)), joined: "", starts: [0] }
+  Index.of(words.split(text, Set.of(edges)))
+}
+
+fn Index.of(take found: List<Word>) -> Index {
+  var index = Index { words: found, joined: "", starts: [0] }
   for word in index.words {
     index.joined.add(word.folded)
     index.starts.push(index.joined.size)
@@ -51,8 +55,24 @@ pub fn Index.whole_words(self, extent: Extent) -> Extent {
 
 // Finds the answer's words anywhere in the text, whatever their capitals and accents, and whatever
 // spaces, punctuation or line breaks are between them.
-pub fn Index.loose_copies(self, answer: Str) -> List<Extent> {
-  wanted = words.split(answer).map(word => word.folded).join("")
+pub fn Index.loose_copies(self, answer: Str) -> List<Extent> { @runs_of(words.split(answer)) }
+
+// A text's words and signs, as they'd be typed.
+pub type TypedIndex { index: Index }
+
+pub fn TypedIndex.new(text: Str, index: Index) -> TypedIndex {
+  TypedIndex { index: Index.of(words.with_signs(text, index.words)) }
+}
+
+// Finds every run of whole words and signs that a review would mark right, and those that are only
+// wrong by a gap or a unit's M.
+pub fn TypedIndex.copies_of(self, answer: Str) -> List<Extent> {
+  @index.runs_of(words.with_signs(answer, words.split(answer)))
+}
+
+// Finds the runs of words that join up into the same text as these do.
+fn Index.runs_of(self, run: [Word]) -> List<Extent> {
+  wanted = run.map(word => word.folded).join("")
   if wanted.is_empty() { return [] }
   copies.find_all(@joined, wanted).filter_map(at => {
     first = try @word_starting_at(at)

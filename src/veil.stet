@@ -2,7 +2,7 @@
 // done once for a review, and what's hidden is worked out again as each blank is filled.
 import ./copies
 import ./lookalikes { Reading }
-import ./repeats { Extent, Index }
+import ./repeats { Extent, Index, TypedIndex }
 
 // What gives one answer away: its copies, and then the echoes near each of its blanks.
 data Secret { answer: Text, extents: List<Extent> }
@@ -39,12 +39,13 @@ pub fn Veil.new(take text: Text, blanks: [Blank]) -> Veil {
   claim every blank in blanks { result.knows(blank.answer) }
 
   index = Index.new(text, blanks.map(blank => blank.extent))
-  reading = Reading.of(text)
+  (reading, typed) = (Reading.of(text), TypedIndex.new(text, index))
   var secrets = List<Secret>()
   for answer, places in blanks.group_by(blank => blank.answer) {
     var extents = exact_copies(text, answer, index)
     extents.append(reading.copies_of(answer).map(found => index.whole_words(found)))
     extents.append(index.loose_copies(answer))
+    extents.append(typed.copies_of(answer))
     for place in places { extents.append(index.echoes(place.extent)) }
     secrets.push(Secret { answer, extents })
   }

@@ -13,7 +13,7 @@ pub fn is_in_word(symbol: Str) -> Bool {
   symbol.chars.first() is some(char) and is_letter_or_digit(char)
 }
 
-// The word in the bytes `from..to`. `folded` has no capitals or accents.
+// The word in the bytes `from..to`. `folded` is the form that it's searched in.
 pub data Word { from: Size, to: Size, folded: Text }
 
 // These scripts put no spaces between words, so each letter is taken as one.
@@ -22,7 +22,8 @@ fn stands_alone(char: Char) -> Bool {
     and unicode.script(char) is :han | :hiragana | :katakana | :thai | :lao | :khmer | :myanmar
 }
 
-// A word also ends at each of the offsets in `breaks`.
+// Each word is folded to have no capitals or accents. A word also ends at each of the offsets in
+// `breaks`.
 pub fn split(text: Str, breaks: Set<Size> = Set()) -> List<Word> {
   var found = List<Word>(), can_grow = false
   for (at, char) in unicode.char_indices(text) {
@@ -53,6 +54,32 @@ pub fn split(text: Str, breaks: Set<Size> = Set()) -> List<Word> {
   }
 
   found
+}
+
+// Returns the text's words, and each sign between them as a word of its own. They're folded so that
+// two runs of them that are the same answer join up into the same text.
+pub fn with_signs(text: Str, words: [Word]) -> List<Word> {
+  var found = List<Word>(), from = 0, next = 0
+  while text[from..].chars.next() is some(char) {
+    var to = from + char.utf8_size()
+    if words.get(next) is some(word) and word.from == from { (to, next) = (word.to, next + 1) }
+    folded = typed_form(text[from..to])
+    if not folded.is_empty() { found.push(Word { from, to, folded }) }
+    from = to
+  }
+
+  found
+}
+
+// A key without what depends on the neighbors: gaps, a unit's M, the ^ or _ after a digit, and
+// whether an accent is joined to its letter.
+fn typed_form(piece: Str) -> Text {
+  var typed = ""
+  for char in unicode.nfd(answer.key(piece)).chars {
+    if char is not ' ' | '°' | '^' | '_' { typed.push_char(char.lower_ascii()) }
+  }
+
+  typed
 }
 
 test "words are split at punctuation and at breaks, and folded" {
