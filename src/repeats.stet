@@ -1,13 +1,16 @@
 // Finds the words that would give an answer away without being an exact copy of it.
-import ./copies
 import ./words { Word }
 
 // The bytes in `from..to`.
 pub data Extent { from: Size, to: Size }
 
 // A text's words. `joined` has them folded and with nothing between, and `starts` says where each
-// begins in it, with one more entry for the end.
-pub type Index { words: List<Word>, joined: Text, starts: List<Size> }
+// begins in it, with one more entry for the end. `sorted` has those starts in the order of the text
+// after them, so that a search needn't read it all.
+pub type Index { words: List<Word>, joined: Text, starts: List<Size>, sorted: List<Size> }
+
+// Sorting compares no more than this many bytes, or notes that repeat themselves would be slow.
+const sorted_bytes = 256
 
 // How many words on each side of a blank are near it.
 const nearby_words = 25
@@ -29,13 +32,14 @@ pub fn Index.new(text: Str, blanks: [Extent]) -> Index {
 }
 
 fn Index.of(take found: List<Word>) -> Index {
-  var index = Index { words: found, joined: "", starts: [0] }
-  for word in index.words {
-    index.joined.add(word.folded)
-    index.starts.push(index.joined.size)
+  var joined = "", starts: List<Size> = [0]
+  for word in found {
+    joined.add(word.folded)
+    starts.push(joined.size)
   }
 
-  index
+  sorted = starts.sorted_by(at => joined.bytes[at..].first_items(sorted_bytes))
+  Index { words: found, joined, starts, sorted }
 }
 
 // Returns the positions of the first word that overlaps the extent, and of the one after the last.
@@ -74,11 +78,19 @@ pub fn TypedIndex.copies_of(self, answer: Str) -> List<Extent> {
 fn Index.runs_of(self, run: [Word]) -> List<Extent> {
   wanted = run.map(word => word.folded).join("")
   if wanted.is_empty() { return [] }
-  copies.find_all(@joined, wanted).filter_map(at => {
+  @starts_of(wanted).filter_map(at => {
     first = try @word_starting_at(at)
     end = try @word_starting_at(at + wanted.size)
     some(Extent { from: @words[first].from, to: @words[end - 1].to })
   })
+}
+
+// Returns the starts that `wanted` follows, in order.
+fn Index.starts_of(self, wanted: [u8]) -> List<Size> {
+  (text, head) = (@joined.bytes, wanted.first_items(sorted_bytes))
+  first = @sorted.partition_point(at => text[at..].first_items(head.size) < head)
+  end = @sorted.partition_point(at => text[at..].first_items(head.size) <= head)
+  @sorted[first..end].filter(at => text[at..].starts_with(wanted)).sorted()
 }
 
 fn Index.word_starting_at(self, at: Int) -> Size? {

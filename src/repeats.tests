@@ -1,4 +1,5 @@
 import unicode
+import ./copies
 
 fn texts(text: Str, extents: [Extent]) -> List<Text> {
   extents.map(extent => "{text[extent.from..extent.to]}")
@@ -21,6 +22,15 @@ test "a loose copy is whole words, however they're written" {
   expect loose("10^5 or 1 1/2", each("10⁵", "1½")).size == 1
   expect loose("A fire has a cause", "A") == ["A", "a"]
   expect loose("50% more", "%").is_empty()
+}
+
+test "the sorted search finds what reading all the text does" (choices: List<u8>, taken: u8) {
+  parts: List<Text> = ["a", "b", "ab", "火", "a".repeat(sorted_bytes - 1)]
+  picked = choices.map(choice => parts[Int(choice) % parts.size])
+  index = Index.new(picked.join(" "), [])
+  wanted = picked.first_items(Int(taken % 4)).join("") + each("a", "b")
+  expect index.starts_of(wanted)
+    == copies.find_all(index.joined, wanted).filter(at => index.starts.has(at))
 }
 
 test "an echo is a telling word of the answer, with any short ending" {
