@@ -452,3 +452,23 @@ test "a copy whose signs are typed is covered, however far away" {
   var desk = desk_with(notes + "Order 2x4 timber and a 10um filter.")
   expect desk.press(ask).text().contains("Order ░░░ timber and a ░░░ filter.")
 }
+
+test "an answer that's one of the program's own words leaves no gap among them" {
+  var desk = desk_with("First [check] the guard.\nClass A fires burn [solid] fuel.\nUse [foam].")
+  for (typed, dots) in [("check", "○○○"), ("solid", "●○○")] {
+    asked = desk.press(if typed == "check" { ask } else { "\r" }).text()
+    expect asked.lines()[0].trim() == dots and asked.count("\n      ┃ ") == 3
+    expect asked.trim_end().ends_with("Use ________.")
+    result = desk.press(typed + "\r").text()
+    expect result.contains("review") and result.contains("shaky ┃") and result.contains("go on")
+  }
+
+  foam = desk.press("\r").text()
+  expect foam.contains("review") and foam.contains("new ┃") and foam.contains("enter check")
+}
+
+test "nor does one letter of them, and the keys still work" {
+  var desk = desk_with("Vitamin [e] is fat soluble.")
+  expect desk.press(ask).text().words().list().join(" ") == "○ ┃ Vitamin ________ is fat ░░░."
+  expect desk.press(escape).text().contains("1 still due")
+}
