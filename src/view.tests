@@ -472,3 +472,50 @@ test "nor does one letter of them, and the keys still work" {
   expect desk.press(ask).text().words().list().join(" ") == "○ ┃ Vitamin ________ is fat ░░░."
   expect desk.press(escape).text().contains("1 still due")
 }
+
+// These notes have a row of each strength, and no letter that the program's own words have.
+const other_rows = "\n[1:n]\n[2]\n[3:y]\n[4:yyy]"
+
+const title_text = "review"
+const keys_text = "enter check  tab skip  ↑↓ scroll  esc stop"
+const margin_texts: [Str; 4] = ["weak", "new", "shaky", "solid"]
+const hint_text = "type the answer, or ? if you don't know it"
+
+// Returns each stretch of the text that could be an answer, up to this many characters.
+fn stretches(text: Str, longest: Size) -> List<Text> {
+  chars = text.char_list().map(char => "{char}")
+  var found = Set<Text>()
+  for from in 0..chars.size {
+    for size in 1..=longest { found.add(chars[from..].first_items(size).join("").trim()) }
+  }
+
+  found.keys().filter(stretch => not stretch.is_empty())
+}
+
+test "the program's own words are shown whole or not at all, whatever the answer" {
+  own = [title_text, keys_text] + margin_texts[..]
+  for asked in stretches(each(own + [hint_text, "Check foam"]), 7) {
+    var desk = desk_with("[{asked}]" + other_rows, (60, 9))
+    rows = desk.press(ask + "\r").text().split('\n').map(row => "{row.trim()}")
+    margins = rows[1..6].map(row => "{row.cut_text("┃").0.trim()}")
+    shown = [rows[0].replace("○", "").trim_end(), margins.join(" ").trim(), rows[8]].join("|")
+    clashes = own.any(text => text.contains(asked))
+    expect (asked, shown)
+      == (asked, if clashes { "||" } else { "review|new weak new shaky solid|{keys_text}" })
+    expect (asked, rows[7]) == (asked, if hint_text.contains(asked) { "" } else { hint_text })
+  }
+}
+
+test "a word that isn't on the screen clashes too, and the bars keep their colors" {
+  var desk = desk_with("[solid]\n[1:n]\n[2:y]")
+  expect not desk.press(ask).text().contains("review")
+  rows = screen_rows(edit desk.state, Area { columns: 50, rows: 9 }, today)
+  expect rows[1..4].map(row => (row[6].text, row[6].style.color))
+    == [("┃", :cyan), ("┃", :red), ("┃", :yellow)]
+}
+
+test "a warning still shows when the keys don't, without the answer" {
+  var desk = desk_with("[e]")
+  desk.state.warning = "Not saved"
+  expect desk.press(ask).text().trim_end().ends_with("\n Not sav d")
+}
