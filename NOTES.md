@@ -16,9 +16,6 @@
 - **Should a checked answer be shown if a later blank shares it?** Here it's shown in full until
   Enter is pressed, so that a miss can be learned from. So "fire exit" gives away a later "exit".
   The alternative is to put that later question off to another sitting.
-- **May an answer that's one of the program's own words leave a gap?** Here it does. If the answer is
-  "stop", the keys read "esc" and then nothing, which is a hint. The alternative is to show no keys,
-  title or margin words during any question.
 - **Should quitting warn if the file was removed or replaced after the last save?** Here it doesn't,
   though Ctrl-S notices. The file may hold newer work, which a warning would offer to overwrite.
 
@@ -58,8 +55,12 @@
 - Within 25 words of a blank, its answer's telling words are covered too, as are their other forms
   ("duties" for "duty") and longer words that begin with them. Common words such as "the" aren't
   telling, and nor are those of one or two letters.
-- If the current answer appears in the margin, the keys or a message, it's left out of them. It's
-  also left out where the way that the page is drawn would spell it, as with a tab's spaces.
+- If an exact copy of the current answer is in the review's title, its row of keys or any of the four
+  margin words, on the screen or not, none of those shows while its question is open. The dots and
+  the colored bars stay, and every key works.
+- The hint after Enter on an empty blank isn't shown if it has the current answer.
+- A warning about saving always shows, with the current answer left out. The answer is also left out
+  where the way that the screen is drawn would spell it, as with a tab's spaces, a dot or a bar.
 - Enter on an empty blank records nothing, and skipping a blank drops what was typed in it.
 - If a save fails, the bottom row says why and it's tried again. Ctrl-Q then has to be pressed twice.
   If the program ends unsaved, it prints the file's contents and exits with 1.

@@ -44,6 +44,7 @@ Typing inside them changes its answer, which starts it afresh.
 | Esc | Stop. What you haven't answered stays due |
 
 `░░░` covers what would give an answer away: its copies anywhere in the notes, and its words nearby.
+If the answer is in the title, the keys or a margin word, all of those go until it has been checked.
 A miss comes back tomorrow. Correct answers in a row wait 3, 7, 14, 30, 60, 120 and then 240 days.
 The margin names each row's weakest phrase: **weak** (missed last time), **new**, **shaky** (one or
 two correct in a row) or **solid**.
@@ -111,9 +112,10 @@ local date.
   searches each row, and erases until there's no copy left, which is proved to end.
 
 Only tested: turning those choices into rows and painting them, telling typed letters from the rest,
-finding nearby words and copies that aren't the same bytes, and that nothing else is hidden. So is
-erasing a copy that only the drawing makes, such as from a tab's spaces, if it wraps. Generated
-pages check that the answer is neither on a row of the screen nor across the rows of a line.
+finding nearby words and copies that aren't the same bytes, leaving out the program's own words whole,
+and that nothing else is hidden. So is erasing a copy that only the drawing makes, such as from a
+tab's spaces, if it wraps. Generated pages check that the answer is neither on a row of the screen
+nor across the rows of a line.
 
 **Saving**
 - Every edit, undo, copy or result that changes the notes or the clipboard marks them as unsaved.

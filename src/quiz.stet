@@ -7,7 +7,7 @@ import ./app { App, Quiz }
 import ./layout { Glyph, Row }
 import ./page { Cursor, Item, Symbol }
 import ./review { Question, Review }
-import ./schedule
+import ./schedule { Strength }
 import ./screen { Area, Screen }
 
 // Every blank and every hidden stretch looks the same, so its length is no hint.
@@ -15,6 +15,10 @@ const blank = "________"
 const cover = "░░░"
 
 const progress_width = 20
+
+const title_word = "review"
+
+const empty_blank_hint = "type the answer, or ? if you don't know it"
 
 const question_keys: [(Str, Str); 4] = [
   ("enter", "check"),
@@ -54,8 +58,10 @@ pub fn show(items: [Item], quiz: Quiz, edit top: layout.Place, area: Area, today
   }
 
   is_open = review.question().state is :open
+  has_words = not (is_open and is_in_own_words(review.question().answer))
+  keys = if is_open { screen.key_help(question_keys) } else { screen.key_help(result_keys) }
   Screen {
-    title: screen.title_bar("review", progress(review), area),
+    title: screen.title_bar(if has_words { title_word } else { "" }, progress(review), area),
     page: layout.rows_from(
       items,
       top,
@@ -63,8 +69,17 @@ pub fn show(items: [Item], quiz: Quiz, edit top: layout.Place, area: Area, today
       line => rows_of(items, quiz, line, area),
     ),
     status: if is_open { [] } else { verdict(items, quiz, today) },
-    keys: if is_open { screen.key_help(question_keys) } else { screen.key_help(result_keys) },
+    keys: if has_words { keys } else { [] },
+    has_margin_words: has_words,
   }
+}
+
+// Erasing an answer from one of these would leave a gap that gives it away, and so would leaving
+// out just the one that has it.
+fn is_in_own_words(text: Str) -> Bool {
+  title_word.contains(text)
+    or screen.text_of(screen.key_help(question_keys)).contains(text)
+    or Strength.all.any(strength => strength.name.contains(text))
 }
 
 fn progress(review: Review) -> Text {
@@ -206,8 +221,10 @@ pub fn handle(edit state: App, event: Event, area: Area, today: Date) -> Bool {
   match event {
     :key(:escape, _) | :key(:char('r'), :ctrl) => stop(edit state)
     :key(:enter, _) if is_open => if answer.key(quiz.typed.text()).is_empty() {
-      // One Enter too many mustn't count as a miss.
-      state.notice = "type the answer, or ? if you don't know it"
+      // One Enter too many mustn't count as a miss. A hint with a gap would give the answer away.
+      if not empty_blank_hint.contains(quiz.review.question().answer) {
+        state.notice = empty_blank_hint
+      }
     } else {
       quiz.review.submit(quiz.typed.text(), edit state.editor, today)
     }

@@ -5,7 +5,13 @@ import ./copies
 import ./layout { Glyph, Row }
 import ./schedule { Strength }
 
-pub data Screen { title: Row, page: List<Row>, status: Row, keys: Row }
+pub data Screen {
+  title: Row,
+  page: List<Row>,
+  status: Row,
+  keys: Row,
+  has_margin_words: Bool = true,
+}
 
 // The size of the terminal.
 pub data Area { columns: Size, rows: Size }
@@ -47,19 +53,17 @@ pub fn title_bar(left: Str, right: Str, area: Area) -> Row {
   label(" {unicode.fit(left, room)} {right} ", Style { reverse: true })
 }
 
-// Names the weakest of the row's phrases.
-fn margin(row: Row) -> Row {
+// Has a bar in the color of the row's weakest phrase, and may name its strength.
+fn margin(row: Row, has_word: Bool) -> Row {
   weakest = schedule.weakest(row.map(glyph => glyph.strength)) else return label("      │ ", muted)
-  label("{weakest.name.pad_start(5)} ┃ ", Style {
-    color: color_of(weakest),
-    bold: weakest is :weak,
-  })
+  word = if has_word { weakest.name } else { "" }
+  label("{word.pad_start(5)} ┃ ", Style { color: color_of(weakest), bold: weakest is :weak })
 }
 
 // Returns every row of the terminal, from the top.
 pub fn Screen.rows(self, area: Area) -> List<Row> {
   var rows: List<Row> = [@title]
-  for row in @page { rows.push(margin(row) + row) }
+  for row in @page { rows.push(margin(row, @has_margin_words) + row) }
   rows.grow_to(1 + area.page_height(), [])
   rows + [@status, @keys]
 }
@@ -100,7 +104,7 @@ fn searched_text(glyph: Glyph) -> Str {
   if glyph.is_typed { "\n" } else { glyph.text }
 }
 
-fn text_of(row: Row) -> Text {
+pub fn text_of(row: Row) -> Text {
   claim result.bytes == reading(row)
 
   var text = ""

@@ -43,8 +43,8 @@ fn screen_rows(edit state: App, area: Area, today: Date) -> List<Row> {
     shown.keys = screen.label(" {state.warning}", Style { color: :red, bold: true })
   }
 
-  // The page's copies are already covered. But the answer may also be a word of the margin, the
-  // keys or a message, so this comes last, and looks at everything.
+  // The page's copies are already covered, and the review's own words left out if they clash. But
+  // the answer may also be in a warning or a bar, so this comes last, and looks at everything.
   rows = shown.rows(area)
   question = (state.quiz else return rows).review.question()
   if question.state is not :open { return rows }

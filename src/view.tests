@@ -473,7 +473,7 @@ test "nor does one letter of them, and the keys still work" {
   expect desk.press(escape).text().contains("1 still due")
 }
 
-// These notes have a row of each strength, and no letter that the program's own words have.
+// A row of each strength, with no letter that the program's own words have.
 const other_rows = "\n[1:n]\n[2]\n[3:y]\n[4:yyy]"
 
 const title_text = "review"
