@@ -389,3 +389,37 @@ test "it doesn't guess the date in a time zone that it doesn't know" with scenar
     expect result.exit_code == 1 and (result.stdout + result.stderr).contains("Nowhere/Land")
   })
 }
+
+// Each key that quits, and its exit code.
+const quitting_keys: [(Str, Int); 2] = [(quit, 0), ("\x03", 130)]
+
+test "quitting writes the notes again if their file has gone" with scenarios {
+  (key, code) = each(quitting_keys)
+  with_program(() => {
+    put_on_disk("[foam:ny]")
+    program = open_notes()
+    program.type_text("x")
+    _ = tasks.sleep(1s)
+    before = read_file("notes.json")
+    remove_file("notes.json")
+    program.type_text(key)
+    expect program.wait_for_exit(1s) == code
+    expect on_disk() == "x[foam:ny]" and read_file("notes.json") == before
+  })
+}
+
+test "if their folder has gone too, Ctrl-Q warns first and then prints them" with scenarios {
+  with_program(() => {
+    write_file("study/notes.json", "")
+    program = start_command("study/notes.json", has_terminal: true)
+    press(program, "", "notes.json")
+    program.type_text("x")
+    _ = tasks.sleep(1s)
+    remove_file("study/notes.json")
+    main_host().edit_disk(disk => disk.folders.retain((name, _) => not name.ends_with("study")))
+    press(program, quit, "Ctrl-Q again")
+    expect screen(program).contains("Not saved")
+    press(program, quit, `{"text":"x"}`)
+    expect program.wait_for_exit(1s) == 1
+  })
+}
