@@ -423,3 +423,69 @@ test "if their folder has gone too, Ctrl-Q warns first and then prints them" wit
     expect program.wait_for_exit(1s) == 1
   })
 }
+
+// Every way to end the program that lets it save.
+table Exit  | code: Int {
+  ctrl_q    | 0
+  ctrl_c    | 130
+  terminate | 143
+  hang_up   | 129
+}
+
+fn Exit.use_on(self, program: HostProcess) {
+  match self {
+    :ctrl_q => program.type_text(quit)
+    :ctrl_c => program.type_text("\x03")
+    :terminate => program.signal(:term)
+    :hang_up => program.signal(:hup)
+  }
+}
+
+test "however it ends, a removed file has the notes again, and a replaced one is left alone"
+    with scenarios {
+  (keys, notes) = each(("", "[a]"), ("x", "x[a]"), ("\x12a\r", "[a:y]"))
+  (exit, replacement) = (each(Exit.all), each(replacements))
+  with_program(() => {
+    put_on_disk("[a]")
+    program = open_notes()
+    program.type_text(keys)
+    _ = tasks.sleep(1s)
+    if replacement is some(other) {
+      write_file("notes.json", other)
+    } else {
+      remove_file("notes.json")
+    }
+
+    exit.use_on(program)
+    expect program.wait_for_exit(1s) == exit.code
+    expect not program.terminal_output().contains("Not saved")
+    expect if replacement is none {
+      on_disk() == notes
+    } else {
+      read_file("notes.json") == replacement
+    }
+  })
+}
+
+test "however it ends, notes that can't be written again are printed" with scenarios {
+  exit = each(Exit.all)
+  with_program(() => {
+    put_on_disk("foam")
+    program = open_notes()
+    remove_file("notes.json")
+    main_host().edit_disk(disk => disk.free_bytes = 0)
+    if exit is :ctrl_q { press(program, quit, "Ctrl-Q again") }
+    exit.use_on(program)
+    expect program.wait_for_exit(1s) == if exit is :ctrl_q | :ctrl_c { 1 } else { exit.code }
+    expect program.terminal_output().contains(`{"text":"foam"}`)
+  })
+}
+
+test "however it ends, new notes that weren't changed make no file" with scenarios {
+  exit = each(Exit.all)
+  with_program(() => {
+    program = open_notes()
+    exit.use_on(program)
+    expect program.wait_for_exit(1s) == exit.code and read_file("notes.json") is none
+  })
+}
