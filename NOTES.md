@@ -16,8 +16,6 @@
 - **Should a checked answer be shown if a later blank shares it?** Here it's shown in full until
   Enter is pressed, so that a miss can be learned from. So "fire exit" gives away a later "exit".
   The alternative is to put that later question off to another sitting.
-- **Should quitting warn if the file was removed or replaced after the last save?** Here it doesn't,
-  though Ctrl-S notices. The file may hold newer work, which a warning would offer to overwrite.
 
 ## Rules that must always hold
 1. Moving a phrase, or rewording what's around it, keeps its history.
@@ -66,6 +64,9 @@
   If the program ends unsaved, it prints the file's contents and exits with 1.
 - If another program changes the file, nothing more is saved until Ctrl-O overwrites it. That's
   noticed at the next change, or at Ctrl-S. A file that has been removed is then written again.
+- Quitting, by Ctrl-Q, Ctrl-C or a signal, writes a removed file again too, and if it can't, that's a
+  failed save. With nothing unsaved, it leaves alone a file that was replaced or can't be looked at,
+  with no warning. New notes that weren't changed make no file.
 - `--print` fails if the file is missing. On a terminal it shows a control character as ?, as the
   screen does, and otherwise it prints the exact text.
 - Ctrl-C with nothing selected saves and quits, with the exit code 130.

@@ -124,9 +124,9 @@ nor across the rows of a line.
 - Nothing is written unless the file was missing at the start, or was read as notes.
 - A save is only told to overwrite another program's change while the warning offers that.
 
-Only tested: when a save is tried, noticing that change, what quitting does, and what reaches the
-disk. The tests have each kind of change, a failing disk, a crash, a power loss and two copies at
-once.
+Only tested: when a save is tried, noticing that change or a removed file, what quitting does, and
+what reaches the disk. The tests have each kind of change, each way to quit, a failing disk, a crash,
+a power loss and two copies at once.
 
 The proofs don't rule out a panic. Indexes and the cursor's place are checked as the program runs,
 and a panic takes back just the key that caused it. Generated keys and window sizes test for one,

@@ -88,6 +88,12 @@ fn State.save_changes(edit self, path: Path, overwrites: Bool = false) {
   @has_tried_to_quit = false
 }
 
+// A file that has been replaced may hold newer work, so only one that has gone counts as unsaved.
+fn State.save_before_quitting(edit self, path: Path) {
+  if notes_file.is_removed(path, @known) { @saved_revision = none }
+  @save_changes(path)
+}
+
 fn save_and_quit_keys(edit state: State, path: Path) {
   if not state.is_saved() and ui.every("save", save_interval) { state.save_changes(path) }
   if ui.is_pressed(:char('s'), mods: :ctrl) {
@@ -100,7 +106,7 @@ fn save_and_quit_keys(edit state: State, path: Path) {
   }
 
   if ui.is_pressed(:char('q'), mods: :ctrl) {
-    state.save_changes(path)
+    state.save_before_quitting(path)
     if state.is_saved() or state.has_tried_to_quit { return ui.quit() }
     state.has_tried_to_quit = true
     state.app.notice = "Ctrl-Q again quits, and prints what couldn't be saved."
@@ -156,7 +162,7 @@ fn run(options: Options) -> u8 {
   editor = Editor.new(notes.items, notes.clipboard)
   var state = State { app: App { name: "{path.display()}", editor }, known }
   ending = run_on_screen(edit state, path)
-  state.save_changes(path)
+  state.save_before_quitting(path)
   if not state.is_saved() {
     Console.print(state.contents().trim_end())
     fail Failure { message: "can't save the notes, so the file's contents are printed above" }

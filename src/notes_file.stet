@@ -34,6 +34,12 @@ pub fn is_unchanged(path: Path, known: Known) -> Bool {
   contents == known.contents.value
 }
 
+// Whether the file held notes and has gone. One that can't be looked at isn't known to have gone.
+pub fn is_removed(path: Path, known: Known) -> Bool {
+  found = io.stat(path) catch _ { return false }
+  found is none and not known.contents.is_empty()
+}
+
 pub fn save(path: Path, edit known: Known, text: Str, overwrites: Bool) {
   claim if succeeds { io.update returned _ and known.contents.value == text.bytes }
 
