@@ -4,18 +4,6 @@
 - **Is the MW in "5 MW×2" a unit?** Here it isn't, so "5 mW×2" is the same answer. × is the same as
   x, and "MWx" isn't a unit, so the two rules can't both hold there. "5 MW × 2" and "2×5 MW" are
   told from mW. The alternative is for × to end a unit, and then "5 MWx2" is a miss for "5 MW×2".
-- **Does deleting a phrase and typing it again elsewhere count as moving it?** Here it doesn't: a
-  phrase moves by cut and paste. The same words, such as "30 days", often answer different
-  questions, and a new fact shouldn't inherit an old one's long wait. The alternative is to keep the
-  histories of deleted phrases, and give one to the next phrase with that answer.
-- **Is "art" in "start" an exact copy?** Here it is, so the whole word is hidden. An answer of one
-  common letter therefore hides much of the page. The alternative is to hide only whole words.
-- **May Ctrl-O overwrite a file that the program can't read?** Here it may, if another program wrote
-  that file during the sitting, since the warning has said what Ctrl-O does. It's the one exception
-  to rule 6. The alternative is to keep their file beside the notes, under another name.
-- **Should a checked answer be shown if a later blank shares it?** Here it's shown in full until
-  Enter is pressed, so that a miss can be learned from. So "fire exit" gives away a later "exit".
-  The alternative is to put that later question off to another sitting.
 
 ## Rules that must always hold
 1. Moving a phrase, or rewording what's around it, keeps its history.
@@ -25,7 +13,7 @@
 4. A phrase that I miss comes back sooner than if I'd got it right.
 5. A review asks every phrase that's due, once, and no others. No phrase is put off for ever.
 6. What I've written and answered is never lost silently, and a file that the program can't read
-   is never overwritten.
+   is never overwritten, except by Ctrl-O once the warning has offered that.
 
 ## Other rules that a user would notice
 - An answer is right whatever its capitals (but for a unit's m or M), extra spaces or typography
@@ -35,6 +23,7 @@
   and "u" for a Greek mu. Two single quotes are the same as a double one, since ′′ is the same as ″.
 - An answer that's changed and then changed back has its history again, unless it was reviewed in
   between.
+- A phrase that's deleted and typed again starts afresh. It moves by cut and paste.
 - A phrase is on one line, and can't hold another. A line break that's typed in one goes after it.
 - A selection takes the whole of any phrase that it touches.
 - Backspace and Delete step over a phrase's bracket, and remove the phrase once it's empty. A phrase
@@ -47,6 +36,8 @@
   Ctrl-Z does nothing in a review, and never suspends the program.
 - A new phrase is due at once. Days are those of the local time zone, and a wait counts from the day
   of the answer. If the last result is dated two or more days ahead, the phrase is due.
+- An exact copy counts inside a word too, as "art" does in "start", and the whole word is covered.
+- A checked answer is shown in full, even if a later blank shares it.
 - Copies of every open answer are covered, not just the current one's, whatever their typography,
   spaces or line breaks. A copy that's whole words may also differ in capitals, accents and hyphens.
   Whole words that would be marked right are copies too, with their signs: "+/-5 %" for "±5%".
