@@ -44,20 +44,20 @@
 - Within 25 words of a blank, its answer's telling words are covered too, as are their other forms
   ("duties" for "duty") and longer words that begin with them. Common words such as "the" aren't
   telling, and nor are those of one or two letters.
-- If an exact copy of the current answer is in the review's title, its row of keys or any of the four
-  margin words, on the screen or not, none of those shows while its question is open. The dots and
-  the colored bars stay, and every key works.
+- If an exact copy of the current answer is in the review's title, its row of keys or any of the
+  four margin words, on the screen or not, none of those shows while its question is open. The dots
+  and the colored bars stay, and every key works.
 - The hint after Enter on an empty blank isn't shown if it has the current answer.
 - A warning about saving always shows, with the current answer left out. The answer is also left out
   where the way that the screen is drawn would spell it, as with a tab's spaces, a dot or a bar.
 - Enter on an empty blank records nothing, and skipping a blank drops what was typed in it.
 - If a save fails, the bottom row says why and it's tried again. Ctrl-Q then has to be pressed twice.
-  If the program ends unsaved, it prints the file's contents and exits with 1.
+  If the program ends unsaved, it prints the file's contents and exits with 1, or by its signal.
 - If another program changes the file, nothing more is saved until Ctrl-O overwrites it. That's
   noticed at the next change, or at Ctrl-S. A file that has been removed is then written again.
-- Quitting, by Ctrl-Q, Ctrl-C or a signal, writes a removed file again too, and if it can't, that's a
-  failed save. With nothing unsaved, it leaves alone a file that was replaced or can't be looked at,
-  with no warning. New notes that weren't changed make no file.
+- Quitting, by Ctrl-Q, Ctrl-C or a signal, writes a removed file again too, and if it can't, that's
+  a failed save. With nothing unsaved, it leaves alone a file that was replaced or can't be looked
+  at, with no warning. New notes that weren't changed make no file.
 - `--print` fails if the file is missing. On a terminal it shows a control character as ?, as the
   screen does, and otherwise it prints the exact text.
 - Ctrl-C with nothing selected saves and quits, with the exit code 130.

@@ -88,7 +88,7 @@ marked, that a line break in a phrase goes after it, and how much one undo takes
 - After any number of such edits, a phrase has its results if its answer is the one that it was last
   asked for, and otherwise has none.
 
-Only tested: which two answers count as the same.
+Only tested: which two answers count as the same, and that a rewrite and a review agree on that.
 
 **Reviewing**
 - Ctrl-R makes one question for each phrase that's due, and no others. None can be answered twice,
@@ -112,10 +112,10 @@ local date.
   searches each row, and erases until there's no copy left, which is proved to end.
 
 Only tested: turning those choices into rows and painting them, telling typed letters from the rest,
-finding nearby words and copies that aren't the same bytes, leaving out the program's own words whole,
-and that nothing else is hidden. So is erasing a copy that only the drawing makes, such as from a
-tab's spaces, if it wraps. Generated pages check that the answer is neither on a row of the screen
-nor across the rows of a line.
+finding nearby words and copies that aren't the same bytes, leaving out the program's own words
+whole, and that nothing else is hidden. So is erasing a copy that only the drawing makes, such as
+from a tab's spaces, if it wraps. Generated pages check that the answer is neither on a row of the
+screen nor across the rows of a line.
 
 **Saving**
 - Every edit, undo, copy or result that changes the notes or the clipboard marks them as unsaved.
@@ -125,8 +125,8 @@ nor across the rows of a line.
 - A save is only told to overwrite another program's change while the warning offers that.
 
 Only tested: when a save is tried, noticing that change or a removed file, what quitting does, and
-what reaches the disk. The tests have each kind of change, each way to quit, a failing disk, a crash,
-a power loss and two copies at once.
+what reaches the disk. The tests have each kind of change, each way to quit, a failing disk, a
+crash, a power loss and two copies at once.
 
 The proofs don't rule out a panic. Indexes and the cursor's place are checked as the program runs,
 and a panic takes back just the key that caused it. Generated keys and window sizes test for one,
