@@ -1,17 +1,23 @@
 # Notes
 
 ## Open questions
-- **Is the MW in "5 MW×2" a unit?** Here it isn't, so "5 mW×2" is the same answer. × is the same as
-  x, and "MWx" isn't a unit, so the two rules can't both hold there. "5 MW × 2" and "2×5 MW" are
-  told from mW. The alternative is for × to end a unit, and then "5 MWx2" is a miss for "5 MW×2".
+- **Does the "solid" in the margin give away [Solid]?** Here it does, since it would be marked
+  right, so the title, keys and margin words go. That takes whole words, so [E] leaves "review"
+  alone. The alternative is that only an exact copy clashes, as it was before other answers.
+- **Does a review draw braces around a grouped phrase that isn't an open blank?** Here it doesn't,
+  just as it draws no brackets, so the braces show which blanks are left to fill. The alternative is
+  to draw them always.
 
 ## Rules that must always hold
 1. Moving a phrase, or rewording what's around it, keeps its history.
-2. Changing an answer starts it afresh. A rewrite keeps a phrase's history exactly when a review
-   would accept the new text for the old.
-3. While I'm asked for an answer, no exact copy of it is on the screen, except what I type.
-4. A phrase that I miss comes back sooner than if I'd got it right.
-5. A review asks every phrase that's due, once, and no others. No phrase is put off for ever.
+2. A rewrite keeps a phrase's history exactly when the new text is that phrase's answer or one of
+   its other answers. Any other change of answer starts it afresh, with no other answers.
+3. While I'm asked, the screen has no exact copy of an answer that this blank accepts, its own,
+   another or its list's, except what I type.
+4. A miss that stands comes back sooner than a right answer would.
+5. A review asks every phrase that's due, and no others. Each answer that I check gives exactly one
+   phrase exactly one result, and overruling changes only that result. No phrase gets two results in
+   a review, or is put off for ever.
 6. What I've written and answered is never lost silently, and a file that the program can't read
    is never overwritten, except by Ctrl-O once the warning has offered that.
 
@@ -21,8 +27,19 @@
   fraction is typed as in 10^5 and 1 1/2, and a lowered digit as in 101_2.
 - A sign's typed form, which README.md lists, goes for all its spellings: "ohm" for ω as well as Ω,
   and "u" for a Greek mu. Two single quotes are the same as a double one, since ′′ is the same as ″.
-- An answer that's changed and then changed back has its history again, unless it was reviewed in
-  between.
+- An answer that's changed and then changed back, to any wording that it accepted, has its history
+  and its other answers again, unless it was reviewed or given another answer in between.
+- The old wording that a rewrite makes another answer is spelled as it was when the phrase was last
+  reviewed, or its other answers were last changed.
+- Other answers go wherever the history does. A line break in one is a space. A phrase that's empty
+  can't be given one.
+- An answer that Ctrl-E refuses is cleared, and one that's typed but not added is dropped. While the
+  other answers are open, Ctrl-Z only takes back what was changed there.
+- An overruled result keeps the date of the miss, even after midnight.
+- Ctrl-G keeps the selection. An empty phrase can be grouped, and a grouped phrase counts toward its
+  line's list whether or not it's due.
+- After an answer fills another blank of its list, Tab and Shift-Tab go back to mine, as Enter does.
+- A message, such as a review's totals, takes the status row until the next key.
 - A phrase that's deleted and typed again starts afresh. It moves by cut and paste.
 - A phrase is on one line, and can't hold another. A line break that's typed in one goes after it.
 - A selection takes the whole of any phrase that it touches.
@@ -32,8 +49,8 @@
   own from then on. Unmarking a phrase ends its history, unless that's undone.
 - The clipboard is the program's own, and is saved with the notes, so a phrase can be cut in one
   sitting and pasted in the next. Text from the terminal's paste is plain.
-- Undo goes back as far as the last answer that was checked, so it never takes back a result.
-  Ctrl-Z does nothing in a review, and never suspends the program.
+- Undo goes back as far as the last answer that was checked, so it never takes back a result. In a
+  review Ctrl-Z only takes back an overruling, and it never suspends the program.
 - A new phrase is due at once. Days are those of the local time zone, and a wait counts from the day
   of the answer. If the last result is dated two or more days ahead, the phrase is due.
 - An exact copy counts inside a word too, as "art" does in "start", and the whole word is covered.
@@ -41,15 +58,19 @@
 - Copies of every open answer are covered, not just the current one's, whatever their typography,
   spaces or line breaks. A copy that's whole words may also differ in capitals, accents and hyphens.
   Whole words that would be marked right are copies too, with their signs: "+/-5 %" for "±5%".
+- An open question's other answers are covered as its own is, in all of these ways.
 - Within 25 words of a blank, its answer's telling words are covered too, as are their other forms
   ("duties" for "duty") and longer words that begin with them. Common words such as "the" aren't
   telling, and nor are those of one or two letters.
-- If an exact copy of the current answer is in the review's title, its row of keys or any of the
-  four margin words, on the screen or not, none of those shows while its question is open. The dots
-  and the colored bars stay, and every key works.
-- The hint after Enter on an empty blank isn't shown if it has the current answer.
-- A warning about saving always shows, with the current answer left out. The answer is also left out
-  where the way that the screen is drawn would spell it, as with a tab's spaces, a dot or a bar.
+- The current answers are all that the current blank accepts: its own, its other answers, and those
+  of its list's open blanks. In the program's own words, an exact copy of one counts, and so do
+  whole words that would be marked right.
+- If a current answer is in the review's title, its row of keys or any of the four margin words, on
+  the screen or not, none of those shows while its question is open. The dots and the colored bars
+  stay, and every key works.
+- The hint after Enter on an empty blank isn't shown if it has a current answer.
+- A warning about saving always shows, with the current answers left out. They're also left out
+  where the way that the screen is drawn would spell one, as with a tab's spaces, a dot or a brace.
 - Enter on an empty blank records nothing, and skipping a blank drops what was typed in it.
 - If a save fails, the bottom row says why and it's tried again. Ctrl-Q then has to be pressed twice.
   If the program ends unsaved, it prints the file's contents and exits with 1, or by its signal.

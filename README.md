@@ -54,7 +54,9 @@ A review marks an answer right, and a rewrite keeps its history, by the same rul
 
 Capitals don't count, except for the m or M that begins a unit, so `30 MA` is a miss for `30 mA`. A
 unit is a whole run of letters: m or M, and then A, V, W, Wh, J, Ω or ohm, in any capitals. No other
-capital counts, so `mPa` and `MPa` are the same answer, as are `mAh` and `MAh`.
+capital counts, so `mPa` and `MPa` are the same answer, as are `mAh` and `MAh`. Since ×
+is the letter x, a unit that touches one isn't a unit: `5 mW×2` is the same answer as `5 MW×2`, but
+`5 mW × 2` isn't `5 MW × 2`.
 
 A sign that a keyboard lacks is the same as its typed form.
 
