@@ -126,6 +126,9 @@ pub fn is_same(a: Str, b: Str) -> Bool {
   a == b or key(a) == key(b)
 }
 
+// Whether it's what the reader types for an answer that she doesn't know.
+pub fn is_dont_know(typed: Str) -> Bool { is_same(typed, "?") }
+
 test "capitals, spacing and typography don't matter" {
   expect is_same("  Duty of\u{a0} CARE ", "duty of care")
   expect is_same("workers’ 5–10 m²", "workers' 5-10 m2")

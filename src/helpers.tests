@@ -7,7 +7,7 @@ import ./schedule { Result }
 pub const today = Date { year: 2027, month: 1, day: 9 }
 
 // After a colon, a phrase has a y (correct) or an n (missed) for each of today's results, as in
-// "[foam:ny]".
+// "[foam:ny]". Each of its other answers follows a bar, as in "[foam|AFFF:ny]".
 pub fn page_of(written: Str) -> List<Item> {
   var items = List<Item>()
   for part in written.split('[') {
@@ -16,8 +16,13 @@ pub fn page_of(written: Str) -> List<Item> {
       continue
     }
 
-    (text, letters) = inside.cut(':')
+    (answers, letters) = inside.cut(':')
+    (text, others) = answers.cut('|')
     var marked = Phrase.new(text)
+    if others is some(listed) {
+      marked = marked.with_other_answers(listed.split('|').map(other => "{other}"))
+    }
+
     for letter in (letters else "").chars {
       marked = marked.reviewed(Result { date: today, is_correct: letter == 'y' })
     }
@@ -35,7 +40,8 @@ pub fn written(items: [Item]) -> Text {
     :char(char) => "{char}"
     :phrase(marked) => {
       letters = marked.results().map(result => if result.is_correct { "y" } else { "n" }).join("")
-      if letters.is_empty() { "[{marked.text}]" } else { "[{marked.text}:{letters}]" }
+      answers = marked.text + marked.other_answers().map(other => "|{other}").join("")
+      if letters.is_empty() { "[{answers}]" } else { "[{answers}:{letters}]" }
     }
   })
 

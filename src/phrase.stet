@@ -7,17 +7,22 @@ import ./schedule { Result, Strength }
 
 pub type OneLine = Text where not it.has('\n'), "a phrase has to be on one line"
 
-// The results of asking for `answer`.
-data History is Json { answer: Text, results: List<Result> }
+// The results of asking for `answer`, and the `others` that are right for it too.
+data History { answer: Text, results: List<Result>, others: List<Text> = [] }
+History is Json { omits_defaults = true }
 
-// `history` only counts while `text` is still its answer. It's kept until the new answer's first
-// review, so that a slip of the finger can be taken back.
+fn History.is_for(self, text: Str) -> Bool {
+  answer.is_same(@answer, text) or @others.any(other => answer.is_same(other, text))
+}
+
+// `history` only counts while `text` is one of its answers. It's kept until a new answer is
+// reviewed or given another answer, so that a slip of the finger can be taken back.
 pub type Phrase { pub readonly text: OneLine, history: History? = none }
 pub Phrase is Json
 pub Phrase is Equal
 
 pub fn Phrase.new(text: OneLine) -> Phrase {
-  claim result.text == text and result.results().is_empty()
+  claim result.text == text and result.results().is_empty() and result.other_answers().is_empty()
 
   Phrase { text }
 }
@@ -37,7 +42,46 @@ fn is_unseen(char: Char) -> Bool { char.is_space() or unicode.is_default_ignorab
 
 // The results for the answer as it's now written, oldest first.
 pub fn Phrase.results(self) -> [Result] {
-  if @history is some(past) and answer.is_same(past.answer, @text) { past.results } else { [] }
+  if @history is some(past) and past.is_for(@text) { past.results } else { [] }
+}
+
+// These are the history's answers but for the one that's written. So a rewrite as another answer
+// trades places with it, however many keys that takes.
+pub fn Phrase.other_answers(self) -> List<Text> {
+  claim every other in result { not answer.is_same(other, @text) }
+
+  past = @history else return []
+  if not past.is_for(@text) { return [] }
+  ([past.answer] + past.others).filter(other => not answer.is_same(other, @text))
+}
+
+// Whether the text is the phrase's answer or one of its other answers.
+pub fn Phrase.accepts(self, text: Str) -> Bool {
+  claim result
+    == (answer.key(text) == answer.key(@text)
+      or any other in @other_answers() { answer.key(text) == answer.key(other) })
+
+  answer.is_same(text, @text) or @other_answers().any(other => answer.is_same(text, other))
+}
+
+pub table Refusal | message: Str {
+  empty           | "An answer can't be empty."
+  dont_know       | "? can't be an answer. It's what you type when you don't know."
+  accepted        | "The phrase already accepts that."
+}
+
+// Returns why the text can't be added as another answer, or none if it can.
+pub fn Phrase.refusal(self, text: Str) -> Refusal? {
+  if answer.key(text).is_empty() { return :empty }
+  if answer.is_dont_know(text) { return :dont_know }
+  if @accepts(text) { :accepted } else { none }
+}
+
+pub fn Phrase.with_other_answers(self, others: [Text]) -> Phrase {
+  claim result.text == @text and result.results() == @results()
+  claim result.other_answers() == others.filter(other => not answer.is_same(other, @text))
+
+  Phrase { ..self, history: History { answer: @text, results: @results(), others } }
 }
 
 pub fn Phrase.days_until_due(self, today: Date) -> Size {
@@ -60,34 +104,42 @@ pub spec fn Phrase.is_rewrite_of(self, earlier: Phrase) -> Bool { @history == ea
 pub fn Phrase.rewritten(self, text: OneLine) -> Phrase {
   claim result.text == text and result.is_rewrite_of(self)
 
-  // **A new answer starts afresh.** The old answer's results never count for it.
-  claim if not answer.is_same(text, @text) and not @results().is_empty() {
-    result.results().is_empty()
+  // **A new answer starts afresh.** The old answer's results and other answers never count for it.
+  claim if not @accepts(text) and not (@results().is_empty() and @other_answers().is_empty()) {
+    result.results().is_empty() and result.other_answers().is_empty()
   }
 
-  claim if answer.is_same(text, @text) { result.results() == @results() }
+  claim if @accepts(text) { result.results() == @results() }
 
   Phrase { ..self, text }
 }
 
 pub fn Phrase.reviewed(self, outcome: Result) -> Phrase {
   claim result.text == @text and result.results() == @results() + [outcome]
+  claim result.other_answers() == @other_answers()
 
   var results = copy @results()
   results.push(outcome)
-  Phrase { text: @text, history: History { answer: @text, results } }
+  Phrase { ..self, history: History { answer: @text, results, others: @other_answers() } }
 }
 
 // **Changing an answer starts it afresh,** however many edits that takes. A phrase has its results
-// exactly when it has the answer that it was last asked for.
+// exactly when it has one of the answers that it accepted when it was last asked.
 pub proof fn results_belong_to_one_answer(asked: Phrase, outcome: Result, now: Phrase) {
   require now.is_rewrite_of(asked.reviewed(outcome))
 
-  claim if answer.key(now.text) == answer.key(asked.text) {
+  claim if asked.accepts(now.text) {
     now.results() == asked.results() + [outcome]
   } else {
-    now.results().is_empty()
+    now.results().is_empty() and now.other_answers().is_empty()
   }
+}
+
+// **Rewriting a phrase as one of its answers loses none of them,** and gains none.
+pub proof fn a_rewrite_accepts_the_same(was: Phrase, now: Phrase, typed: Str) {
+  require now.is_rewrite_of(was), was.accepts(now.text)
+
+  claim now.accepts(typed) == was.accepts(typed) and now.results() == was.results()
 }
 
 pub proof fn rewriting_earns_no_results(text: OneLine, now: Phrase) {

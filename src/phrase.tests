@@ -23,6 +23,81 @@ test "a capital letter doesn't change the answer" {
   expect Phrase.new("foam").reviewed(correct).rewritten("Foam").results() == [correct]
 }
 
+fn officer() -> Phrase {
+  Phrase.new("Officer").reviewed(correct).with_other_answers(["EHO"])
+}
+
+test "a rewrite as another answer keeps the history, and the old wording becomes another answer" {
+  short = officer().rewritten("").rewritten("e").rewritten("eho")
+  expect short.results() == [correct] and short.other_answers() == ["Officer"]
+  expect short.reviewed(missed).rewritten("Officer").other_answers() == ["eho"]
+}
+
+test "any other rewrite has no other answers, until it's changed back" {
+  changed = officer().rewritten("Inspector")
+  expect changed.results().is_empty() and changed.other_answers().is_empty()
+  expect not changed.accepts("EHO") and changed.rewritten("Officer") == officer()
+}
+
+test "a review or another answer in between ends the old history" {
+  changed = officer().rewritten("Inspector")
+  back = each(changed.reviewed(missed), changed.with_other_answers(["HSE"])).rewritten("Officer")
+  expect back.results().is_empty() and back.other_answers().is_empty()
+}
+
+test "an answer is refused if it's empty, a question mark or already accepted" {
+  expect officer().refusal(each("", " ", "\u{ad}")) == :empty
+  expect officer().refusal(each("?", " ？ ")) == :dont_know
+  expect officer().refusal(each("OFFICER", " eho")) == :accepted
+  expect officer().refusal("EHO?") is none
+}
+
+type Wording = a | b | c | d
+type Change = rewrite(Wording) | add(Wording) | remove(Wording) | review(Bool)
+
+// The ticket's rules, with the old wording moved by hand.
+type Model { text: Text, others: Set<Text> = Set(), results: List<Result> = [] }
+
+test "other answers follow a slow model" (changes: List<Change>) {
+  var phrase = Phrase.new("a"), model = Model { text: "a" }, left: Model? = none
+  for change in changes {
+    match change {
+      :rewrite(wording) => {
+        phrase = phrase.rewritten(wording.name)
+        known = left.take() else model
+        all = known.others.union(Set.of([known.text]))
+        model = Model { text: wording.name }
+        if all.has(wording.name) {
+          model = Model {
+            ..model,
+            others: all.difference(Set.of([model.text])),
+            results: known.results,
+          }
+        } else {
+          left = known
+        }
+      }
+      :add(wording) => if phrase.refusal(wording.name) is none {
+        phrase = phrase.with_other_answers(phrase.other_answers() + ["{wording.name}"])
+        model.others.add(wording.name)
+        left = none
+      }
+      :remove(wording) => if model.others.has(wording.name) {
+        phrase = phrase.with_other_answers(phrase.other_answers().filter(it => it != wording.name))
+        model.others.retain(other => other != wording.name)
+      }
+      :review(is_correct) => {
+        phrase = phrase.reviewed(Result { date: today, is_correct })
+        model.results.push(Result { date: today, is_correct })
+        left = none
+      }
+    }
+
+    expect phrase.results() == model.results
+    expect phrase.other_answers().sorted() == model.others.keys().sorted()
+  }
+}
+
 test "from day to day, a miss is due whenever a correct answer would be" (
   past: List<Result>,
   days_later: u8,

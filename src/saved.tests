@@ -10,6 +10,11 @@ test "the file is JSON, with each phrase's history beside it" {
       + `[{"date":"2027-01-09","is_correct":true}]}}},{"text":"\n"}],"clipboard":[]}`
 }
 
+test "other answers are saved with the history, even if that has no results" {
+  expect encode(page_of("[foam|AFFF]"), [])
+    .contains(`{"answer":"foam","results":[],"others":["AFFF"]}`)
+}
+
 test "an answer that's changed by hand in the file starts afresh" {
   edited = encode(page_of("[foam:y]"), []).replace(`"text":"foam"`, `"text":"water"`)
   expect helpers.written(decode(edited).items) == "[water]"
