@@ -126,6 +126,9 @@ pub fn is_same(a: Str, b: Str) -> Bool {
   a == b or key(a) == key(b)
 }
 
+// Returns an answer as it's shown and searched for. One that was pasted may have line breaks.
+pub fn on_one_line(text: Str) -> Text { unicode.trim(text.replace("\n", " ")) }
+
 // Whether it's what the reader types for an answer that she doesn't know.
 pub fn is_dont_know(typed: Str) -> Bool { is_same(typed, "?") }
 

@@ -429,6 +429,7 @@ pub fn Editor.record(edit self, at: Size, outcome: Result) {
   claim (old @items)[at] is :phrase(before)
     and @items[at] is :phrase(after)
     and after.text == before.text
+    and after.other_answers() == before.other_answers()
     and after.results() == before.results() + [outcome]
 
   // **Undo never takes back a result.**

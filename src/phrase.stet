@@ -55,6 +55,18 @@ pub fn Phrase.other_answers(self) -> List<Text> {
   ([past.answer] + past.others).filter(other => not answer.is_same(other, @text))
 }
 
+// All that's right in the phrase's blank, as it would be shown. Its own answer is first.
+pub fn Phrase.answers(self) -> List<Text> {
+  claim result.has(@answer())
+  claim every other in @other_answers() {
+    answer.on_one_line(other).is_empty() or result.has(answer.on_one_line(other))
+  }
+
+  // Only a file that was edited by hand can have an empty one.
+  others = @other_answers().map(other => answer.on_one_line(other))
+  ["{@answer()}"] + others.filter(other => not other.is_empty())
+}
+
 // Whether the text is the phrase's answer or one of its other answers.
 pub fn Phrase.accepts(self, text: Str) -> Bool {
   claim result

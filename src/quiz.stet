@@ -48,17 +48,26 @@ pub fn start(edit state: App, today: Date) {
 
 // Scrolls to the current blank, and returns what to draw.
 pub fn show(items: [Item], quiz: Quiz, edit top: layout.Place, area: Area, today: Date) -> Screen {
-  review = quiz.review
+  (review, answers) = (quiz.review, quiz.review.current_answers())
   top = if quiz.scrolled_to is some(place) {
-    layout.refitted(items, place, line => rows_of(items, quiz, line, area))
+    layout.refitted(items, place, line => rows_of(items, quiz, answers, line, area))
   } else {
-    focus =
-      layout.caret_place(items, review.question().at, line => rows_of(items, quiz, line, area))
-    layout.scrolled(items, top, focus, area.page_height(), line => rows_of(items, quiz, line, area))
+    focus = layout.caret_place(
+      items,
+      review.question().at,
+      line => rows_of(items, quiz, answers, line, area),
+    )
+    layout.scrolled(
+      items,
+      top,
+      focus,
+      area.page_height(),
+      line => rows_of(items, quiz, answers, line, area),
+    )
   }
 
   is_open = review.question().state is :open
-  has_words = not (is_open and is_in_own_words(review.question().answer))
+  has_words = not are_in_own_words(answers)
   keys = if is_open { screen.key_help(question_keys) } else { screen.key_help(result_keys) }
   Screen {
     title: screen.title_bar(if has_words { title_word } else { "" }, progress(review), area),
@@ -66,7 +75,7 @@ pub fn show(items: [Item], quiz: Quiz, edit top: layout.Place, area: Area, today
       items,
       top,
       area.page_height(),
-      line => rows_of(items, quiz, line, area),
+      line => rows_of(items, quiz, answers, line, area),
     ),
     status: if is_open { [] } else { verdict(items, quiz, today) },
     keys: if has_words { keys } else { [] },
@@ -76,11 +85,13 @@ pub fn show(items: [Item], quiz: Quiz, edit top: layout.Place, area: Area, today
 
 // Erasing an answer from one of these would leave a gap that gives it away, and so would leaving
 // out just the one that has it.
-fn is_in_own_words(text: Str) -> Bool {
-  title_word.contains(text)
-    or screen.text_of(screen.key_help(question_keys)).contains(text)
-    or Strength.all.any(strength => strength.name.contains(text))
+fn are_in_own_words(answers: [Text]) -> Bool {
+  gives_away(title_word, answers)
+    or gives_away(screen.text_of(screen.key_help(question_keys)), answers)
+    or Strength.all.any(strength => gives_away(strength.name, answers))
 }
+
+fn gives_away(text: Str, answers: [Text]) -> Bool { screen.first_in(text, answers) is not none }
 
 fn progress(review: Review) -> Text {
   total = review.questions.size
@@ -153,7 +164,8 @@ pub proof fn copies_are_covered(items: [Item], review: Review, line: Size) {
   }
 }
 
-fn rows_of(items: [Item], quiz: Quiz, line: Size, area: Area) -> List<Row> {
+// `answers` are those that the current blank accepts.
+fn rows_of(items: [Item], quiz: Quiz, answers: [Text], line: Size, area: Area) -> List<Row> {
   var glyphs = Row(), is_covering = false
   for symbol in page.symbols(items, line) {
     look = look_of(symbol, quiz.review)
@@ -175,9 +187,7 @@ fn rows_of(items: [Item], quiz: Quiz, line: Size, area: Area) -> List<Row> {
 
   // Drawing can make a copy that the notes don't have, as when a tab becomes spaces. It's erased
   // before wrapping, since a search of each row would miss it if it ran on into the next.
-  current = quiz.review.question()
-  if current.state is :open { glyphs = screen.without_copies(glyphs, current.answer) }
-  layout.wrap(glyphs, area.text_width())
+  layout.wrap(screen.without_copies(glyphs, answers), area.text_width())
 }
 
 // Draws an open blank, or the answer whose result is being shown.
@@ -199,20 +209,21 @@ fn blank_glyphs(question: Question, quiz: Quiz) -> Row {
   glyphs
 }
 
-// **An open blank says nothing about its answer,** not even its length.
-pub proof fn a_blank_is_no_hint(question: Question, other: Text, quiz: Quiz) {
+// **An open blank says nothing about its answers,** not even their length.
+pub proof fn a_blank_is_no_hint(question: Question, other: Text, others: List<Text>, quiz: Quiz) {
   require question.state is :open
 
-  claim blank_glyphs(question, quiz) == blank_glyphs(Question { ..question, answer: other }, quiz)
+  claim blank_glyphs(question, quiz)
+    == blank_glyphs(Question { ..question, answer: other, answers: others }, quiz)
 }
 
 // Returns false if the event means nothing here.
 pub fn handle(edit state: App, event: Event, area: Area, today: Date) -> Bool {
   edit quiz = state.quiz else return false
   if event is :key(key, _) and screen.rows_moved(key, area) is some(count) {
-    items = state.editor.items[..]
+    (items, answers) = (state.editor.items[..], quiz.review.current_answers())
     quiz.scrolled_to =
-      layout.step(items, state.top, count, line => rows_of(items, quiz, line, area))
+      layout.step(items, state.top, count, line => rows_of(items, quiz, answers, line, area))
     return true
   }
 
@@ -222,7 +233,7 @@ pub fn handle(edit state: App, event: Event, area: Area, today: Date) -> Bool {
     :key(:escape, _) | :key(:char('r'), :ctrl) => stop(edit state)
     :key(:enter, _) if is_open => if answer.key(quiz.typed.text()).is_empty() {
       // One Enter too many mustn't count as a miss. A hint with a gap would give the answer away.
-      if not empty_blank_hint.contains(quiz.review.question().answer) {
+      if not gives_away(empty_blank_hint, quiz.review.current_answers()) {
         state.notice = empty_blank_hint
       }
     } else {

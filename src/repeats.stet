@@ -98,10 +98,10 @@ fn Index.word_starting_at(self, at: Int) -> Size? {
   if @starts.get(position) == some(at) { position } else { none }
 }
 
-// Finds the words near a blank that repeat one of its own.
-pub fn Index.echoes(self, blank: Extent) -> List<Extent> {
+// Finds the words near a blank that repeat one of an answer's.
+pub fn Index.echoes(self, blank: Extent, answer: Str) -> List<Extent> {
   (first, end) = @overlapping(blank)
-  telling = @words[first..end].filter(word => is_telling(word.folded))
+  telling = words.split(answer).filter(word => is_telling(word.folded))
   near = @words[..first].last_items(nearby_words) + @words[end..].first_items(nearby_words)
   near
     .filter(word => telling.any(own => is_echo(word.folded, own.folded)))

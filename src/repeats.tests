@@ -12,7 +12,7 @@ fn loose(text: Str, answer: Str) -> List<Text> {
 // The blank is at the start of the text.
 fn echoes_of(answer: Str, rest: Str) -> List<Text> {
   (text, blank) = (answer + rest, Extent { from: 0, to: answer.size })
-  texts(text, Index.new(text, [blank]).echoes(blank))
+  texts(text, Index.new(text, [blank]).echoes(blank, answer))
 }
 
 test "a loose copy is whole words, however they're written" {

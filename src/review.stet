@@ -1,16 +1,19 @@
 // One sitting of review: the phrases that are due, and how each has gone. It knows nothing about
 // the screen. The page mustn't be edited meanwhile, except by `submit`.
 import time { Date }
-import ./answer
 import ./editor { Editor }
 import ./page { Cursor, Item }
 import ./repeats { Extent }
 import ./schedule { Result }
 import ./veil { Blank, Veil, hides_copies }
 
-// A blank for the phrase that's the item at `at`.
-pub data Question { at: Size, answer: Text, state: State = :open }
+// A blank for the phrase that's the item at `at`. `answers` has its `answer` and its other answers.
+pub data Question { at: Size, answer: Text, answers: List<Text>, state: State = :open }
 pub type State = open | correct | missed
+
+fn Question.accepts(self, typed: Str, items: [Item]) -> Bool {
+  page.phrase_at(items, @at) is some(phrase) and phrase.accepts(typed)
+}
 
 pub type Review {
   // In the order of the page.
@@ -22,7 +25,10 @@ pub type Review {
   offsets: Frozen<List<Size>>,
   hidden: Frozen<List<Bool>>,
 }
-  claim every question in @questions { @veil.knows(question.answer) }
+  claim every question in @questions {
+    question.answers.has(question.answer) and every text in question.answers { @veil.knows(text) }
+  }
+
   claim @current < @questions.size
 
   // **Each phrase is asked once.** No two questions share one, and none is opened again.
@@ -35,10 +41,12 @@ pub type Review {
 
   // **No exact copy of an open answer is left uncovered,** anywhere in the notes.
   claim every question in @questions {
-    if question.state is :open { hides_copies(@hidden.value, @veil.text, question.answer) }
+    if question.state is :open {
+      every text in question.answers { hides_copies(@hidden.value, @veil.text, text) }
+    }
   }
 
-// Whether it has this page's text, and each question asks for the answer of its phrase there.
+// Whether it has this page's text, and each question asks for the answers of its phrase there.
 pub spec fn Review.is_of(self, items: [Item]) -> Bool {
   @veil.text.bytes == page.bytes_of(items)
     and are_offsets(@offsets.value, items)
@@ -46,20 +54,20 @@ pub spec fn Review.is_of(self, items: [Item]) -> Bool {
       question.at < items.size
         and items[question.at] is :phrase(phrase)
         and question.answer == phrase.answer()
+        and (question.state is not :open or question.answers == phrase.answers())
     }
 }
 
 // Whether the one change to the page is a result for the phrase at `at`, which is dated today, and
-// is correct exactly when `typed` is that phrase's answer.
+// is correct exactly when that phrase accepts `typed`.
 pub spec fn is_marked(before: [Item], after: [Item], at: Size, typed: Str, today: Date) -> Bool {
   at < before.size == after.size
     and after == before.with_item_at(at, after[at])
     and before[at] is :phrase(was)
     and after[at] is :phrase(now)
     and now.text == was.text
-    and now.results()
-      == was.results()
-        + [Result { date: today, is_correct: answer.key(typed) == answer.key(was.answer()) }]
+    and now.other_answers() == was.other_answers()
+    and now.results() == was.results() + [Result { date: today, is_correct: was.accepts(typed) }]
 }
 
 // There's one open question for each phrase that's due, in order, and no other.
@@ -74,6 +82,7 @@ pub spec fn asks_what_is_due(questions: [Question], items: [Item], today: Date) 
         and items[question.at] is :phrase(phrase)
         and phrase.is_due(today)
         and question.answer == phrase.answer()
+        and question.answers == phrase.answers()
         and question.state is :open
     }
     and every i in 1..questions.size { questions[i - 1].at < questions[i].at }
@@ -85,7 +94,7 @@ fn due_questions(items: [Item], today: Date) -> List<Question> {
   var questions = List<Question>()
   for at, item in items {
     if item is :phrase(phrase) and phrase.is_due(today) {
-      questions.push(Question { at, answer: phrase.answer() })
+      questions.push(Question { at, answer: phrase.answer(), answers: phrase.answers() })
     }
   }
 
@@ -106,11 +115,11 @@ pub fn Review.start(items: [Item], today: Date) -> Review? {
   if questions.is_empty() { return none }
 
   (text, offsets) = (page.text_of(items), offsets_of(items))
-  blanks = questions.map(question => {
+  blanks = questions.flat_map(question => {
     start = offsets[question.at]
     spaces = text[start..].find_bytes(question.answer) else panic("a phrase holds its answer")
     extent = Extent { from: start + spaces, to: start + spaces + question.answer.size }
-    Blank { answer: question.answer, extent }
+    question.answers.map(each => Blank { answer: each, extent })
   })
 
   veil = Veil.new(text, blanks)
@@ -145,13 +154,22 @@ fn offsets_of(items: [Item]) -> List<Size> {
 
 fn open_answers(questions: [Question]) -> Set<Text> {
   claim every question in questions {
-    if question.state is :open { result.has(question.answer) }
+    if question.state is :open {
+      every text in question.answers { result.has(text) }
+    }
   }
 
-  Set.of(questions.filter(question => question.state is :open).map(question => question.answer))
+  Set.of(
+    questions.filter(question => question.state is :open).flat_map(question => question.answers)
+  )
 }
 
 pub fn Review.question(self) -> read Question { @questions[@current] }
+
+// All that would be marked right in the current blank, or nothing if a result is being shown.
+pub fn Review.current_answers(self) -> List<Text> {
+  if @question().state is :open { @question().answers } else { [] }
+}
 
 // Returns the question for an item, if it has one.
 pub fn Review.question_at(self, at: Size) -> read Question? {
@@ -171,8 +189,10 @@ pub fn Review.count(self, state: State) -> Size {
 // Whether any of the bytes in `from..to` is part of an exact copy of an answer that's still open.
 pub spec fn Review.is_in_copy(self, text: [u8], from: Int, to: Int) -> Bool {
   any question in @questions {
-    question.state is :open and any at in 0..text.size {
-      appears_at(text, question.answer, at) and max(from, at) < min(to, at + question.answer.size)
+    question.state is :open and any hidden in question.answers {
+      any at in 0..text.size {
+        appears_at(text, hidden, at) and max(from, at) < min(to, at + hidden.size)
+      }
     }
   }
 }
@@ -202,11 +222,11 @@ pub fn Review.submit(edit self, typed: Str, edit editor: Editor, today: Date) {
   claim @current == old @current
     and @questions == (old @questions).with_item_at(@current, Question {
       ..asked,
-      state: if answer.is_same(typed, asked.answer) { :correct } else { :missed },
+      state: if asked.accepts(typed, old editor.items) { :correct } else { :missed },
     })
 
   edit question = @questions[@current]
-  is_correct = answer.is_same(typed, question.answer)
+  is_correct = question.accepts(typed, editor.items)
   question.state = if is_correct { :correct } else { :missed }
   editor.record(question.at, Result { date: today, is_correct })
   @hidden = Frozen.of(@veil.hidden(open_answers(@questions)))

@@ -73,13 +73,13 @@ pub spec fn reading(row: [Glyph]) -> [u8] {
   row.flat_map(glyph => if glyph.is_typed { "\n".bytes } else { glyph.text.bytes })
 }
 
-// Erases every copy of an answer from a row, apart from what the reader has typed.
-pub fn without_copies(take row: Row, answer: Str) -> Row {
-  require not answer.has('\n')
+// Erases every copy of the answers from a row, apart from what the reader has typed.
+pub fn without_copies(take row: Row, answers: [Text]) -> Row {
+  require answers.all(answer => not answer.has('\n'))
 
   // **No copy is left,** not even one that the erasing has helped to make.
-  claim not reading(result).contains(answer)
-  claim reading(old row).contains(answer) or result == old row
+  claim every answer in answers { not reading(result).contains(answer) }
+  claim result == old row or any answer in answers { reading(old row).contains(answer) }
   claim result.size == old row.size and every i, was in old row {
     result[i] == Glyph { ..was, text: if was.is_typed { was.text } else { result[i].text } }
   }
@@ -87,13 +87,18 @@ pub fn without_copies(take row: Row, answer: Str) -> Row {
   claim terminates
 
   var cleared = row
-  while text_of(cleared).contains(answer) {
+  while first_in(text_of(cleared), answers) is some(answer) {
     decreases cleared.count(glyph => has_ink(glyph))
 
     erase(edit cleared, answer)
   }
 
   cleared
+}
+
+// Returns the first of the answers that the text has an exact copy of.
+pub fn first_in(text: Str, answers: [Text]) -> Text? {
+  answers.first_where(answer => text.contains(answer))
 }
 
 spec fn has_ink(glyph: Glyph) -> Bool {

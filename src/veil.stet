@@ -31,7 +31,7 @@ pub spec fn hides_copies(is_hidden: [Bool], text: [u8], answer: [u8]) -> Bool {
   }
 }
 
-// An answer, and where it is in the text.
+// An answer, and where the blank that accepts it is in the text.
 pub data Blank { answer: Text, extent: Extent }
 
 pub fn Veil.new(take text: Text, blanks: [Blank]) -> Veil {
@@ -46,7 +46,7 @@ pub fn Veil.new(take text: Text, blanks: [Blank]) -> Veil {
     extents.append(reading.copies_of(answer).map(found => index.whole_words(found)))
     extents.append(index.loose_copies(answer))
     extents.append(typed.copies_of(answer))
-    for place in places { extents.append(index.echoes(place.extent)) }
+    for place in places { extents.append(index.echoes(place.extent, answer)) }
     secrets.push(Secret { answer, extents })
   }
 

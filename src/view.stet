@@ -21,10 +21,10 @@ pub fn show(edit state: App, today: Date) {
 }
 
 fn screen_rows(edit state: App, area: Area, today: Date) -> List<Row> {
-  // **While a question is open, no row has its answer,** apart from what the reader has typed.
+  // **While a question is open, no row has any of its answers,** apart from what's been typed.
   claim if state.quiz is some(current) and current.review.question().state is :open {
     every row in result {
-      not screen.reading(row).contains(current.review.question().answer)
+      every text in current.review.question().answers { not screen.reading(row).contains(text) }
     }
   }
 
@@ -46,9 +46,8 @@ fn screen_rows(edit state: App, area: Area, today: Date) -> List<Row> {
   // The page's copies are already covered, and the review's own words left out if they clash. But
   // the answer may also be in a warning or a bar, so this comes last, and looks at everything.
   rows = shown.rows(area)
-  question = (state.quiz else return rows).review.question()
-  if question.state is not :open { return rows }
-  rows.map(row => screen.without_copies(row, question.answer))
+  answers = (state.quiz else return rows).review.current_answers()
+  rows.map(row => screen.without_copies(row, answers))
 }
 
 fn handle(edit state: App, event: Event, area: Area, today: Date) -> Bool {

@@ -245,6 +245,7 @@ table Scrap         | text: Str {
   marked_underscore | "[a_]"
   marked_keys_word  | "[stop]"
   not_due           | "[ab:y]"
+  with_others       | "[b a|ba|a火|skip]"
 }
 
 table Move    | keys: Str {
@@ -265,6 +266,7 @@ test "no question ever has its answer on the screen" (
     frame = desk.press(keys)
     question = (desk.state.quiz else return).review.question()
     expect question.state is :open and not frame.text().contains(question.answer)
+    expect not question.answers.any(text => frame.text().contains(text))
   }
 }
 
@@ -276,6 +278,7 @@ test "the page itself covers every open answer, not just the current one" (scrap
   page_rows = shown.lines().filter_map(row => row.cut_text("│ ").1)
   for question in (desk.state.quiz else panic("one is due")).review.questions {
     expect not page_rows.any(row => row.contains(question.answer))
+    expect not page_rows.any(row => question.answers.any(text => row.contains(text)))
   }
 }
 
@@ -518,4 +521,54 @@ test "a warning still shows when the keys don't, without the answer" {
   var desk = desk_with("[e]")
   desk.state.warning = "Not saved"
   expect desk.press(ask).text().trim_end().ends_with("\n Not sav d")
+}
+
+const officer = "Environmental Health Officer"
+
+test "another answer is right by the same rules, and the phrase is then shown as written" {
+  var desk = desk_with("[{officer}|EHO]")
+  shown = desk.press(ask + "eho\r").text()
+  expect shown.contains("✓ Right. Back in 3 days.") and shown.contains("shaky ┃ {officer}\n")
+  expect desk.notes() == "[{officer}|EHO:y]"
+  expect is_right("[90 minutes|1½ hours]", "1 1/2 hours")
+  expect not is_right("[90 minutes|1½ hours]", "90") and not is_right("[tiny|1 mA]", "1 MA")
+}
+
+test "a rewrite keeps the history exactly when a review would accept it as another answer" {
+  (other, now) = (each(near_answers), each(near_answers))
+  var desk = desk_with("[a|{other}:yyy]")
+  desk.rewrite("a", now)
+  expect desk.notes() == if is_right("[a|{other}]", now) { "[{now}|a:yyy]" } else { "[{now}]" }
+}
+
+test "a copy of another answer is covered, however far away, until its question is checked" {
+  far = each("EHO", "eho", "E.H.O", "BEHOLD")
+  notes = "The [{officer}|EHO] inspects.\n{"so ".repeat(40)}\nCall the {far} first."
+  var desk = desk_with(notes, (80, 24))
+  expect desk.press(ask).text().contains("Call the ░░░ first.")
+  expect desk.press("?\r").text().contains("Call the {far} first.")
+}
+
+test "another answer's words are covered near its blank, and only there" {
+  var desk = desk_with("Duties: [task|legal duty] by law" + " x".repeat(25) + " legal", (100, 9))
+  shown = desk.press(ask).text()
+  expect shown.contains("░░░: ________ by law") and shown.contains("x legal")
+}
+
+test "the other answers of a phrase that isn't due aren't covered" {
+  expect desk_with("[foam] [halt|stop:y] stop").press(ask).text().contains("________ halt stop")
+}
+
+test "another answer clashes with the program's own words, and is left out of its messages" {
+  expect desk_with("[halt|stop]").press(ask).text().words().list().join(" ") == "○ ┃ ________"
+  expect not desk_with("[kind|type]").press(ask + "\r").text().contains("the answer")
+  var desk = desk_with("[kept|saved]")
+  desk.state.warning = "Not saved: full"
+  expect desk.press(ask).text().contains("Not      : full")
+}
+
+test "other answers that were put in the file by hand can be empty, or have line breaks" {
+  var desk = desk_with("[foam|| |a\nb ] a b")
+  expect desk.press(ask).text().contains("________ ░░░")
+  expect desk.press("a b\r").text().contains("✓ Right.")
 }
