@@ -9,6 +9,8 @@ pub data App {
   editor: Editor,
   // The review that's under way, during which the notes can't be edited.
   quiz: Quiz? = none,
+  // The other answers of the phrase at the cursor, while they're open in place of the page.
+  panel: AnswerPanel? = none,
   // The first row in view.
   top: Place = Place {},
   // Shown on the status line until the next key.
@@ -30,4 +32,13 @@ pub data Quiz {
   typed: tui.Editor = tui.Editor.new([]),
   // The first row in view, while the reader is looking away from the current blank.
   scrolled_to: Place? = none,
+}
+
+pub data AnswerPanel {
+  // The answer that Enter would add.
+  typed: tui.Editor = tui.Editor.new([]),
+  // The position of the answer that Delete would remove.
+  chosen: Size? = none,
+  // How many steps of undo have been made here.
+  changes: Size = 0,
 }

@@ -421,6 +421,32 @@ pub fn Editor.phrase_at_cursor(self) -> Span? {
   none
 }
 
+// Replaces the items in a span with as many others, in a step of its own. The cursor and the
+// selection stay.
+fn Editor.revise(edit self, span: Span, take items: List<Item>) {
+  claim @items == (old @items)[..span.from] + old items + (old @items)[span.to..]
+
+  anchor = @anchor
+  @steps.close()
+  @replace(span, items, @cursor)
+  @steps.close()
+  @anchor = anchor
+}
+
+// Gives the phrase at `at` these other answers, in place of those that it has.
+pub fn Editor.set_other_answers(edit self, at: Size, others: [Text]) {
+  // **It changes no result,** and it's one step of undo.
+  claim (old @items)[at] is :phrase(before)
+    and @items[at] is :phrase(after)
+    and @items == (old @items).with_item_at(at, @items[at])
+    and after.value == before.with_other_answers(others)
+    and after.results() == before.results()
+  claim @earlier() == (old self).earlier() + [Page { items: old @items }]
+
+  marked = page.phrase_at(@items, at) else panic("only a phrase has other answers")
+  @revise(Span { from: at, to: at + 1 }, [page.item_of(marked.with_other_answers(others))])
+}
+
 // Adds a result to the phrase at `at`. Undo can't go back past this, since its steps hold phrases
 // as they were before the result.
 pub fn Editor.record(edit self, at: Size, outcome: Result) {

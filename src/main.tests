@@ -69,19 +69,21 @@ test "they're saved after Ctrl-C or a signal too" with scenarios {
 
 // The keys of each kind of change to "a [b]", and the notes and the clipboard that they leave.
 // Those `before` are saved first, so that the change is the only thing left to save.
-table Change | before: Str  | keys: Str | notes: Str | clipboard: Str {
-  typing     | ""           | "x"       | "xa [b]"   | ""
-  deleting   | ""           | "\x1b[3~" | " [b]"     | ""
-  rewriting  | "\x1b[F\x7f" | "x"       | "a [bx]"   | ""
-  marking    | ""           | "\x0b"    | "[a] [b]"  | ""
-  unmarking  | "\x1b[F"     | "\x15"    | "a b"      | ""
-  copying    | "\x01"       | "\x03"    | "a [b]"    | "a [b]"
-  cutting    | "\x01"       | "\x18"    | ""         | "a [b]"
-  pasting    | "\x01\x18"   | "\x16"    | "a [b]"    | "a [b]"
-  undoing    | "x"          | "\x1a"    | "a [b]"    | ""
-  redoing    | "x\x1a"      | "\x19"    | "xa [b]"   | ""
-  answering  | "\x12"       | "b\r"     | "a [b:y]"  | ""
-  missing    | "\x12"       | "?\r"     | "a [b:n]"  | ""
+table Change | before: Str     | keys: Str    | notes: Str | clipboard: Str {
+  typing     | ""              | "x"          | "xa [b]"   | ""
+  deleting   | ""              | "\x1b[3~"    | " [b]"     | ""
+  rewriting  | "\x1b[F\x7f"    | "x"          | "a [bx]"   | ""
+  marking    | ""              | "\x0b"       | "[a] [b]"  | ""
+  unmarking  | "\x1b[F"        | "\x15"       | "a b"      | ""
+  copying    | "\x01"          | "\x03"       | "a [b]"    | "a [b]"
+  cutting    | "\x01"          | "\x18"       | ""         | "a [b]"
+  pasting    | "\x01\x18"      | "\x16"       | "a [b]"    | "a [b]"
+  undoing    | "x"             | "\x1a"       | "a [b]"    | ""
+  redoing    | "x\x1a"         | "\x19"       | "xa [b]"   | ""
+  adding     | "\x1b[F\x05"    | "c\r"        | "a [b|c]"  | ""
+  removing   | "\x1b[F\x05c\r" | "\x1b[A\x7f" | "a [b]"    | ""
+  answering  | "\x12"          | "b\r"        | "a [b:y]"  | ""
+  missing    | "\x12"          | "?\r"        | "a [b:n]"  | ""
 }
 
 test "each kind of change is saved at Ctrl-Q, at Ctrl-S, or within a second" with scenarios {
@@ -132,8 +134,8 @@ test "Ctrl-Z after an answer doesn't stop the program before it has saved" with 
 }
 
 test "no key but those that quit leaves the screen, or holds up a save" with scenarios {
-  // These stay at the result, go on to the next blank, and go back to writing.
-  (keys, key) = (each("", "\r", "\r\x12"), "{Char(u8(each(0..32)))}")
+  // These stay at the result, go on to the next blank, go back to writing, and open other answers.
+  (keys, key) = (each("", "\r", "\r\x12", "\r\x12\x05"), "{Char(u8(each(0..32)))}")
   if key == quit or key == "\x03" { return }
   with_program(() => {
     put_on_disk("[foam] [sand]")

@@ -5,6 +5,7 @@ import extra/tui { Event, Style }
 import ./answer
 import ./app { App }
 import ./layout { Row }
+import ./other_answers
 import ./quiz
 import ./review { asks_what_is_due, is_marked }
 import ./screen { Area }
@@ -32,6 +33,7 @@ fn screen_rows(edit state: App, area: Area, today: Date) -> List<Row> {
 
   var shown = match state.quiz {
     some(current) => quiz.show(state.editor.items, current, edit state.top, area, today)
+    none if state.panel is some(panel) => other_answers.show(state.editor, panel, area)
     none => writing.show(edit state, area, today)
   }
 
@@ -94,7 +96,12 @@ fn handle(edit state: App, event: Event, area: Area, today: Date) -> Bool {
   if not is_up_or_down { state.wanted_column = none }
 
   if state.quiz is not none { return quiz.handle(edit state, event, area, today) }
-  if event is not :key(:char('r'), :ctrl) { return writing.handle(edit state, event, area) }
-  quiz.start(edit state, today)
-  true
+  if event is :key(:char('r'), :ctrl) {
+    state.panel = none
+    quiz.start(edit state, today)
+    return true
+  }
+
+  if state.panel is not none { return other_answers.handle(edit state, event, area) }
+  writing.handle(edit state, event, area)
 }

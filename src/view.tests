@@ -15,6 +15,9 @@ const next_weak = "\x17"
 const cut = "\x18"
 const paste = "\x16"
 const undo = "\x1a"
+const redo = "\x19"
+const delete = "\x1b[3~"
+const open_answers = "\x05"
 
 type Desk { state: App, session: ui.Session, date: Date = today }
 
@@ -44,7 +47,7 @@ test "the margin names the weakest phrase on each row" {
     shaky ┃ [a]
     solid ┃ [b]
      History ✓✓✓ · due in 14 days
-     ^K mark  ^U unmark  ^R review  ^W weak  ^X cut  ^
+     ^K mark  ^U unmark  ^E answers  ^R review  ^W wea
     """
 }
 
@@ -340,7 +343,9 @@ test "no question's answer can be read across the rows of a line" (
   }
 }
 
-const any_keys: [Str; 24] = [
+const any_keys: [Str; 26] = [
+  open_answers,
+  delete,
   up,
   down,
   right,
@@ -571,4 +576,89 @@ test "other answers that were put in the file by hand can be empty, or have line
   var desk = desk_with("[foam|| |a\nb ] a b")
   expect desk.press(ask).text().contains("________ ░░░")
   expect desk.press("a b\r").text().contains("✓ Right.")
+}
+
+test "Ctrl-E adds and removes other answers, even if the phrase was never asked" {
+  var desk = desk_with("[90 minutes]", (80, 7))
+  expect desk.press(open_answers + "90 mins\r1½ hours\rlon").text().trim_end() == """
+     other answers for 90 minutes
+          │ • 90 mins
+          │ • 1½ hours
+          │ + lon
+
+    
+     enter add  ↑↓ choose  del remove  ^Z undo  esc done
+    """
+  desk.press(up + up + each(delete, "\x7f"))
+  expect desk.press(escape).text().contains("Not asked yet · due today · also 1½ hours\n")
+  expect desk.press(undo).text().contains("Not asked yet · due today · also 90 mins | 1½ hours\n")
+  expect desk.press(ask + "1 1/2 hours\r").text().contains("✓ Right.")
+}
+
+test "an answer that's empty, a question mark or already accepted is refused with a message" {
+  (typed, message) = each(
+    ("90MINS", "already accepts"),
+    ("90 Minutes", "already accepts"),
+    ("?", "? can't be an answer"),
+    ("", "can't be empty"),
+  )
+  var desk = desk_with("[90 minutes|90 mins]")
+  expect desk.press(open_answers + typed + "\r").text().contains(message)
+  expect desk.state.editor.revision == 0
+  desk.press("1½ hours\r")
+  expect desk.notes() == "[90 minutes|90 mins|1½ hours]"
+}
+
+test "Ctrl-E says so away from any phrase, or in one that's empty" {
+  expect desk_with("a [b]").press(open_answers).text().contains("There's no phrase here.")
+  expect desk_with("[ ]").press(open_answers).text().contains("Type the phrase before")
+}
+
+test "each change of other answers is one step of undo, apart from the typing around it" {
+  var desk = desk_with("[a:yn]"), pages = List<Text>()
+  desk.press(right + "x\x7f" + open_answers + "b\rc\r" + up + up + delete + open_answers + "y")
+  for _ in 0..4 {
+    desk.press(undo)
+    pages.push(desk.notes())
+  }
+
+  expect pages == ["[a|c:yn]", "[a|b|c:yn]", "[a|b:yn]", "[a:yn]"]
+  desk.press(redo)
+  expect desk.notes() == "[a|b:yn]"
+}
+
+test "while the other answers are open, Ctrl-Z only takes back what was changed there" {
+  var desk = desk_with("")
+  desk.press("a" + mark + open_answers + "b\rc\r" + undo)
+  expect desk.notes() == "[a|b]"
+  expect desk.press(undo.repeat(3)).text().contains("other answers for a") and desk.notes() == "[a]"
+}
+
+test "every other answer can be reached, however many there are" {
+  others = List.filled_by(30, number => "|answer {number}.").join("")
+  var desk = desk_with("[a{others}]")
+  expect desk.press("").text().contains("also answer 0. | ans…\n")
+  desk.press(open_answers)
+  for number in reverse 0..30 { expect desk.press(up).text().contains("answer {number}.") }
+  desk.press(up + delete)
+  expect desk.notes().starts_with("[a|answer 1.|")
+}
+
+test "Ctrl-R goes from the other answers to a review, and then back to the page" {
+  var desk = desk_with("[a]")
+  expect desk.press(open_answers + "b\r" + ask + "b\r\r").text().contains("[a]")
+  expect desk.notes() == "[a|b:y]"
+}
+
+test "other answers go wherever the history goes" {
+  var desk = desk_with("[{officer}|EHO:yyyy]", (80, 9))
+  desk.press("\x01" + cut + paste + "\x15" + undo)
+  shown = desk.rewrite(officer, "EHO").text()
+  expect shown.contains("solid ┃ [EHO]") and shown.contains("due in 30 days · also {officer}\n")
+  expect desk.rewrite("EHO", "Trading Standards").text().contains("Not asked yet · due today\n")
+  desk.rewrite("Trading Standards", officer)
+  desk.press(end + paste)
+  expect desk.notes() == "[{officer}|EHO:yyyy][{officer}|EHO:yyyy]"
+  desk.press(open_answers + up + delete)
+  expect desk.notes() == "[{officer}|EHO:yyyy][{officer}:yyyy]"
 }

@@ -1,22 +1,27 @@
 // What the screen shows while the notes are being written, and what each key does there.
 import time { Date }
+import unicode
 import extra/tui { Event, Key, Mods, Style }
 import ./app { App }
 import ./editor { Editor }
 import ./layout { Glyph, Row }
+import ./other_answers
 import ./page { Cursor, Item, Symbol }
 import ./screen { Area, Screen }
 
-const keys: [(Str, Str); 8] = [
+// These fit in 80 columns.
+const keys: [(Str, Str); 7] = [
   ("^K", "mark"),
   ("^U", "unmark"),
+  ("^E", "answers"),
   ("^R", "review"),
   ("^W", "weak"),
-  ("^X", "cut"),
-  ("^V", "paste"),
   ("^Z", "undo"),
   ("^Q", "quit"),
 ]
+
+// The status line has these while it has nothing else to say.
+const more_keys: [(Str, Str); 2] = [("^X", "cut"), ("^V", "paste")]
 
 // Scrolls to the cursor, and returns what to draw.
 pub fn show(edit state: App, area: Area, today: Date) -> Screen {
@@ -39,7 +44,7 @@ pub fn show(edit state: App, area: Area, today: Date) -> Screen {
       area.page_height(),
       line => rows_of(editor, line, area),
     ),
-    status: status(editor, today),
+    status: status(editor, area, today),
     keys: screen.key_help(keys),
   }
 }
@@ -79,14 +84,14 @@ fn totals(items: [Item], today: Date) -> Text {
   "{count.with_noun("phrase", "phrases")} · {due} due · {weak} weak"
 }
 
-fn status(editor: Editor, today: Date) -> Row {
+fn status(editor: Editor, area: Area, today: Date) -> Row {
   if editor.items.is_empty() {
     return screen.label(
       " Type your notes. Shift and the arrows select a phrase, and Ctrl-K marks it."
     )
   }
 
-  span = editor.phrase_at_cursor() else return []
+  span = editor.phrase_at_cursor() else return screen.key_help(more_keys)
   phrase = page.phrase_at(editor.items, span.from) else panic("there's a phrase at the cursor")
   if phrase.is_blank() {
     return screen.label(" Type the phrase, and then Ctrl-K to close it.")
@@ -94,7 +99,11 @@ fn status(editor: Editor, today: Date) -> Row {
 
   latest = phrase.results().last_items(12).map(result => if result.is_correct { "✓" } else { "✗" })
   history = if latest.is_empty() { "Not asked yet" } else { "History {latest.join("")}" }
-  screen.label(" {history} · due {screen.in_days(phrase.days_until_due(today))}")
+  text = " {history} · due {screen.in_days(phrase.days_until_due(today))}"
+  others = phrase.answers()[1..].join(" | ")
+  screen.label(
+    if others.is_empty() { text } else { unicode.fit("{text} · also {others}", area.columns) }
+  )
 }
 
 // Returns false if the event means nothing here.
@@ -128,6 +137,7 @@ pub fn handle(edit state: App, event: Event, area: Area) -> Bool {
     } else {
       "There's no phrase here."
     }
+    :key(:char('e'), :ctrl) => other_answers.open(edit state)
     :key(:char('w'), :ctrl) => match next_weak(editor.items, editor.cursor.at) {
       some(at) => editor.move_to(Cursor { at })
       none => state.notice = "No phrase is weak."
