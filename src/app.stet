@@ -1,5 +1,6 @@
 // The state of the interface.
 import extra/tui
+import ./answer
 import ./editor { Editor }
 import ./layout { Place }
 import ./review { Review }
@@ -32,6 +33,11 @@ pub data Quiz {
   typed: tui.Editor = tui.Editor.new([]),
   // The first row in view, while the reader is looking away from the current blank.
   scrolled_to: Place? = none,
+}
+
+// Whether a miss is being shown, and wasn't for an answer that the reader didn't know.
+pub fn Quiz.can_overrule(self) -> Bool {
+  @review.question().state is :missed and not answer.is_dont_know(@typed.text())
 }
 
 pub data AnswerPanel {

@@ -24,7 +24,7 @@ pub type Editor {
 
   // **Undo and redo only go to pages that there have been.** An edit either adds the page before it
   // to those that undo goes through, or shares the last edit's step.
-  claim every method except [undo, redo, record] {
+  claim every method except [undo, redo, record, remark] {
     (@earlier() == (old self).earlier()
         or @earlier() == (old self).earlier() + [Page { items: old @items }])
       and (@later().is_empty() or (@later() == (old self).later() and @items == old @items))
@@ -463,6 +463,21 @@ pub fn Editor.record(edit self, at: Size, outcome: Result) {
 
   marked = page.phrase_at(@items, at) else panic("only a phrase is asked")
   @items[at] = page.item_of(marked.reviewed(outcome))
+  @steps = Steps.new()
+  @revision += 1
+}
+
+// Marks the last result of the phrase at `at` again, and gives it these other answers. Undo can't
+// go back past this either.
+pub fn Editor.remark(edit self, at: Size, is_correct: Bool, others: [Text]) {
+  claim (old @items)[at] is :phrase(before)
+    and @items[at] is :phrase(after)
+    and @items == (old @items).with_item_at(at, @items[at])
+    and after.value == before.remarked(is_correct, others)
+  claim @earlier().is_empty() and @later().is_empty()
+
+  marked = page.phrase_at(@items, at) else panic("only a phrase is asked")
+  @items[at] = page.item_of(marked.remarked(is_correct, others))
   @steps = Steps.new()
   @revision += 1
 }

@@ -36,6 +36,9 @@ claim never uses notes_file.save except [State.save_changes]
 // **A history only grows when an answer is checked.**
 claim never uses phrase.Phrase.reviewed except [review.Review.submit]
 
+// **A result only changes when a miss is overruled, or that's taken back.**
+claim never uses phrase.Phrase.remarked except [review.Review.overrule, review.Review.take_back]
+
 const save_interval = 500ms
 
 const offer_to_overwrite = "Not saved: another program changed the file. ^O overwrites it."

@@ -69,21 +69,24 @@ test "they're saved after Ctrl-C or a signal too" with scenarios {
 
 // The keys of each kind of change to "a [b]", and the notes and the clipboard that they leave.
 // Those `before` are saved first, so that the change is the only thing left to save.
-table Change | before: Str     | keys: Str    | notes: Str | clipboard: Str {
-  typing     | ""              | "x"          | "xa [b]"   | ""
-  deleting   | ""              | "\x1b[3~"    | " [b]"     | ""
-  rewriting  | "\x1b[F\x7f"    | "x"          | "a [bx]"   | ""
-  marking    | ""              | "\x0b"       | "[a] [b]"  | ""
-  unmarking  | "\x1b[F"        | "\x15"       | "a b"      | ""
-  copying    | "\x01"          | "\x03"       | "a [b]"    | "a [b]"
-  cutting    | "\x01"          | "\x18"       | ""         | "a [b]"
-  pasting    | "\x01\x18"      | "\x16"       | "a [b]"    | "a [b]"
-  undoing    | "x"             | "\x1a"       | "a [b]"    | ""
-  redoing    | "x\x1a"         | "\x19"       | "xa [b]"   | ""
-  adding     | "\x1b[F\x05"    | "c\r"        | "a [b|c]"  | ""
-  removing   | "\x1b[F\x05c\r" | "\x1b[A\x7f" | "a [b]"    | ""
-  answering  | "\x12"          | "b\r"        | "a [b:y]"  | ""
-  missing    | "\x12"          | "?\r"        | "a [b:n]"  | ""
+table Change  | before: Str     | keys: Str    | notes: Str  | clipboard: Str {
+  typing      | ""              | "x"          | "xa [b]"    | ""
+  deleting    | ""              | "\x1b[3~"    | " [b]"      | ""
+  rewriting   | "\x1b[F\x7f"    | "x"          | "a [bx]"    | ""
+  marking     | ""              | "\x0b"       | "[a] [b]"   | ""
+  unmarking   | "\x1b[F"        | "\x15"       | "a b"       | ""
+  copying     | "\x01"          | "\x03"       | "a [b]"     | "a [b]"
+  cutting     | "\x01"          | "\x18"       | ""          | "a [b]"
+  pasting     | "\x01\x18"      | "\x16"       | "a [b]"     | "a [b]"
+  undoing     | "x"             | "\x1a"       | "a [b]"     | ""
+  redoing     | "x\x1a"         | "\x19"       | "xa [b]"    | ""
+  adding      | "\x1b[F\x05"    | "c\r"        | "a [b|c]"   | ""
+  removing    | "\x1b[F\x05c\r" | "\x1b[A\x7f" | "a [b]"     | ""
+  overruling  | "\x12c\r"       | "\x14"       | "a [b:y]"   | ""
+  accepting   | "\x12c\r"       | "\x01"       | "a [b|c:y]" | ""
+  taking_back | "\x12c\r\x01"   | "\x1a"       | "a [b:n]"   | ""
+  answering   | "\x12"          | "b\r"        | "a [b:y]"   | ""
+  missing     | "\x12"          | "?\r"        | "a [b:n]"   | ""
 }
 
 test "each kind of change is saved at Ctrl-Q, at Ctrl-S, or within a second" with scenarios {
@@ -143,7 +146,11 @@ test "no key but those that quit leaves the screen, or holds up a save" with sce
     program.type_text("\x12wood\r" + keys + key)
     _ = tasks.sleep(1s)
     expect not program.terminal_output().contains(leave_full_screen)
-    expect on_disk().starts_with("[foam:n]")
+    expect on_disk().starts_with(match (keys[..], key[..]) {
+      ("", "\x14") => "[foam:y]"
+      ("", "\x01") => "[foam|wood:y]"
+      else => "[foam:n]"
+    })
   })
 }
 
@@ -356,6 +363,19 @@ test "results outlast the program, and a miss comes back first" with scenarios {
     _ = tasks.sleep(24h)
     press(second, "", "1 due")
     press(second, "\x12", "foam ________")
+  })
+}
+
+test "an accepted answer goes with a phrase that's pasted in the next sitting" with scenarios {
+  with_program(() => {
+    put_on_disk("[Environmental Health Officer]")
+    first = open_notes()
+    press(first, "\x12EHO\r\x01\r", "1 right, 0 missed")
+    first.type_text("\x01\x18" + quit)
+    expect first.wait_for_exit(1s) == 0 and on_disk() == ""
+
+    second = open_notes()
+    press(second, "\x16", "History ✓ · due in 3 days · also EHO")
   })
 }
 

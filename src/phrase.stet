@@ -135,6 +135,36 @@ pub fn Phrase.reviewed(self, outcome: Result) -> Phrase {
   Phrase { ..self, history: History { answer: @text, results, others: @other_answers() } }
 }
 
+// The same results, but with the last one marked correct or not. It keeps its date.
+pub spec fn with_last_marked(results: [Result], is_correct: Bool) -> [Result] {
+  last = results.last() else return []
+  results[..results.size - 1] + [Result { date: last.date, is_correct }]
+}
+
+// Marks the last result again, and gives the phrase these other answers.
+pub fn Phrase.remarked(self, is_correct: Bool, others: [Text]) -> Phrase {
+  claim result.text == @text and result.results() == with_last_marked(@results(), is_correct)
+  claim result.other_answers() == others.filter(other => not answer.is_same(other, @text))
+
+  var results = copy @results()
+  edit last = results.last() else panic("only a phrase that has been asked is marked again")
+  last.is_correct = is_correct
+  Phrase { ..self, history: History { answer: @text, results, others } }
+}
+
+// **An overruled miss is a right answer,** with nothing left of the miss.
+pub proof fn overruling_is_answering_right(phrase: Phrase, date: Date) {
+  spec missed = phrase.reviewed(Result { date, is_correct: false })
+  claim missed.remarked(true, missed.other_answers())
+    == phrase.reviewed(Result { date, is_correct: true })
+}
+
+// **Taking an overruling back leaves the miss as it was,** whatever answers were added.
+pub proof fn taking_back_restores_the_miss(phrase: Phrase, date: Date, others: [Text]) {
+  spec missed = phrase.reviewed(Result { date, is_correct: false })
+  claim missed.remarked(true, others).remarked(false, missed.other_answers()) == missed
+}
+
 // **Changing an answer starts it afresh,** however many edits that takes. A phrase has its results
 // exactly when it has one of the answers that it accepted when it was last asked.
 pub proof fn results_belong_to_one_answer(asked: Phrase, outcome: Result, now: Phrase) {

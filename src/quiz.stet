@@ -27,8 +27,6 @@ const question_keys: [(Str, Str); 4] = [
   ("esc", "stop"),
 ]
 
-const result_keys: [(Str, Str); 3] = [("enter", "go on"), ("↑↓", "scroll"), ("esc", "stop")]
-
 pub fn start(edit state: App, today: Date) {
   if Review.start(state.editor.items, today) is some(review) {
     state.quiz = Quiz { review }
@@ -68,7 +66,7 @@ pub fn show(items: [Item], quiz: Quiz, edit top: layout.Place, area: Area, today
 
   is_open = review.question().state is :open
   has_words = not are_in_own_words(answers)
-  keys = if is_open { screen.key_help(question_keys) } else { screen.key_help(result_keys) }
+  keys = if is_open { screen.key_help(question_keys) } else { result_keys(quiz) }
   Screen {
     title: screen.title_bar(if has_words { title_word } else { "" }, progress(review), area),
     page: layout.rows_from(
@@ -81,6 +79,14 @@ pub fn show(items: [Item], quiz: Quiz, edit top: layout.Place, area: Area, today
     keys: if has_words { keys } else { [] },
     has_margin_words: has_words,
   }
+}
+
+fn result_keys(quiz: Quiz) -> Row {
+  var keys: List<(Str, Str)> = [("enter", "go on")]
+  if quiz.can_overrule() { keys.extend([("^T", "typo"), ("^A", "accept")]) }
+  if quiz.review.overruled is not none { keys.push(("^Z", "undo")) }
+  keys.extend([("↑↓", "scroll"), ("esc", "stop")])
+  screen.key_help(keys)
 }
 
 // Erasing an answer from one of these would leave a gap that gives it away, and so would leaving
@@ -243,8 +249,11 @@ pub fn handle(edit state: App, event: Event, area: Area, today: Date) -> Bool {
       quiz.typed = tui.Editor.new([])
       if not quiz.review.go_on(is_backward: mods.has_shift) { stop(edit state) }
     }
-    // A result can't be undone, and if this were passed on it would suspend the program.
-    :key(:char('z'), :ctrl) => {}
+    :key(:char('t'), :ctrl) if quiz.can_overrule() => quiz.review.overrule([], edit state.editor)
+    :key(:char('a'), :ctrl) if quiz.can_overrule() =>
+      quiz.review.overrule([quiz.typed.text()], edit state.editor)
+    // This is never passed on, since it would suspend the program.
+    :key(:char('z'), :ctrl) => quiz.review.take_back(edit state.editor)
     else => return is_open and quiz.typed.handle_event(event)
   }
 

@@ -1,5 +1,5 @@
 // One sitting of review: the phrases that are due, and how each has gone. It knows nothing about
-// the screen. The page mustn't be edited meanwhile, except by `submit`.
+// the screen. The page mustn't be edited meanwhile, except by its own methods.
 import time { Date }
 import ./editor { Editor }
 import ./page { Cursor, Item }
@@ -20,6 +20,8 @@ pub type Review {
   pub readonly questions: List<Question>,
   // The question that's being asked, or whose result is being shown.
   pub readonly current: Size = 0,
+  // While the current result is an overruled miss, the other answers that its phrase had before.
+  pub readonly overruled: List<Text>? = none,
   veil: Frozen<Veil>,
   // Where each item starts in the veil's text, and whether each byte of that is hidden.
   offsets: Frozen<List<Size>>,
@@ -30,13 +32,18 @@ pub type Review {
   }
 
   claim @current < @questions.size
+  claim @overruled is none or @questions[@current].state is :correct
 
   // **Each phrase is asked once.** No two questions share one, and none is opened again.
   claim every i in 1..@questions.size { @questions[i - 1].at < @questions[i].at }
   claim every method {
     @questions.size == old @questions.size and every i, was in old @questions {
-      @questions[i].at == was.at and (was.state is :open or @questions[i] == was)
+      @questions[i].at == was.at and (was.state is :open or @questions[i].state is not :open)
     }
+  }
+
+  claim every method except [overrule, take_back] {
+    every i, was in old @questions { was.state is :open or @questions[i] == was }
   }
 
   // **No exact copy of an open answer is left uncovered,** anywhere in the notes.
@@ -68,6 +75,22 @@ pub spec fn is_marked(before: [Item], after: [Item], at: Size, typed: Str, today
     and now.text == was.text
     and now.other_answers() == was.other_answers()
     and now.results() == was.results() + [Result { date: today, is_correct: was.accepts(typed) }]
+}
+
+// Whether the one change to the page is that the last result of the phrase at `at` is marked again,
+// and that it has these other answers.
+pub spec fn is_remarked(
+  before: [Item],
+  after: [Item],
+  at: Size,
+  is_correct: Bool,
+  others: [Text],
+) -> Bool {
+  at < before.size == after.size
+    and after == before.with_item_at(at, after[at])
+    and before[at] is :phrase(was)
+    and after[at] is :phrase(now)
+    and now.value == was.remarked(is_correct, others)
 }
 
 // There's one open question for each phrase that's due, in order, and no other.
@@ -232,14 +255,55 @@ pub fn Review.submit(edit self, typed: Str, edit editor: Editor, today: Date) {
   @hidden = Frozen.of(@veil.hidden(open_answers(@questions)))
 }
 
+// Makes the miss that's being shown correct, and adds these to its phrase's other answers.
+pub fn Review.overrule(edit self, added: [Text], edit editor: Editor) {
+  require @question().state is :missed
+  proved require @question().state is :missed
+
+  spec asked = (old self).question()
+  spec before = old editor.items
+  claim page.phrase_at(before, asked.at) is some(was)
+    and is_remarked(before, editor.items, asked.at, true, was.other_answers() + added)
+    and @overruled == some(was.other_answers())
+  claim @current == old @current
+    and @questions == (old @questions).with_item_at(@current, Question { ..asked, state: :correct })
+  claim if (old self).is_of(before) { @is_of(editor.items) }
+
+  at = @question().at
+  others = (page.phrase_at(editor.items, at) else panic("only a phrase is asked")).other_answers()
+  editor.remark(at, true, others + added)
+  @questions[@current].state = :correct
+  @overruled = others
+}
+
+// Makes an overruled result a miss again, without any answer that was added.
+pub fn Review.take_back(edit self, edit editor: Editor) {
+  spec asked = (old self).question()
+  spec before = old editor.items
+  claim match old @overruled {
+    some(others) => is_remarked(before, editor.items, asked.at, false, others)
+      and @questions
+        == (old @questions).with_item_at(@current, Question { ..asked, state: :missed })
+    none => editor.items == before and @questions == old @questions
+  }
+
+  claim @current == old @current and @overruled is none
+  claim if (old self).is_of(before) { @is_of(editor.items) }
+
+  others = @overruled.take() else return
+  editor.remark(@question().at, false, others)
+  @questions[@current].state = :missed
+}
+
 // Goes to the next open question, or to the previous one, round the ends of the page. Returns false
 // if none is open.
 pub fn Review.go_on(edit self, is_backward: Bool = false) -> ignorable Bool {
   // **No question is passed over for good.** It only returns false once they're all answered.
   claim result == any question in @questions { question.state is :open }
   claim if result { @question().state is :open }
-  claim identical(self, Review { ..old self, current: @current })
+  claim identical(self, Review { ..old self, current: @current, overruled: none })
 
+  @overruled = none
   size = @questions.size
   for distance in 1..=size {
     invariant every i, question in @questions {

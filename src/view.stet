@@ -3,11 +3,12 @@ import time { Date }
 import extra/term_ui as ui
 import extra/tui { Event, Style }
 import ./answer
-import ./app { App }
+import ./app { App, Quiz }
 import ./layout { Row }
 import ./other_answers
+import ./page { Item }
 import ./quiz
-import ./review { asks_what_is_due, is_marked }
+import ./review { asks_what_is_due, is_marked, is_remarked }
 import ./screen { Area }
 import ./writing
 
@@ -52,6 +53,25 @@ fn screen_rows(edit state: App, area: Area, today: Date) -> List<Row> {
   rows.map(row => screen.without_copies(row, answers))
 }
 
+// **Enter marks all that's been typed in an open blank.** Ctrl-T and Ctrl-A overrule a miss, and
+// Ctrl-Z takes that back. No other key of a review changes the page.
+spec fn is_effect_of(event: Event, was: Quiz, before: [Item], after: [Item], today: Date) -> Bool {
+  (question, typed) = (was.review.question(), was.typed.text())
+  phrase = page.phrase_at(before, question.at) else return false
+  can_overrule = question.state is :missed and answer.key(typed) != answer.key("?")
+  match event {
+    :key(:enter, _) if question.state is :open and not answer.key(typed).is_empty() =>
+      is_marked(before, after, question.at, typed, today)
+    :key(:char('t'), :ctrl) if can_overrule =>
+      is_remarked(before, after, question.at, true, phrase.other_answers())
+    :key(:char('a'), :ctrl) if can_overrule =>
+      is_remarked(before, after, question.at, true, phrase.other_answers() + [typed])
+    :key(:char('z'), :ctrl) if was.review.overruled is some(others) =>
+      is_remarked(before, after, question.at, false, others)
+    else => after == before
+  }
+}
+
 fn handle(edit state: App, event: Event, area: Area, today: Date) -> Bool {
   claim if (old state).is_in_step() { state.is_in_step() }
 
@@ -63,26 +83,31 @@ fn handle(edit state: App, event: Event, area: Area, today: Date) -> Bool {
     }
   }
 
-  // **Enter marks all that's been typed in an open blank.** No other key of a review changes the
-  // page.
   claim if old state.quiz is some(was) and (old state).is_in_step() {
-    (question, typed) = (was.review.question(), was.typed.text())
-    if event is :key(:enter, _) and question.state is :open and not answer.key(typed).is_empty() {
-      is_marked(old state.editor.items, state.editor.items, question.at, typed, today)
-    } else {
-      state.editor.items == old state.editor.items
-    }
+    is_effect_of(event, was, old state.editor.items, state.editor.items, today)
   }
 
-  // **No key opens a question again,** and a question whose result is recorded is closed.
+  // **No key opens a question again,** and a question whose result is recorded is closed. Only the
+  // result that's being shown can change.
   claim if old state.quiz is some(was) and state.quiz is some(now) {
     (before, after) = (was.review.questions, now.review.questions)
     after.size == before.size
       and every i, question in before {
-        after[i].at == question.at and (question.state is :open or after[i] == question)
+        after[i].at == question.at
+          and (question.state is :open
+            or after[i] == question
+            or (i == was.review.current and after[i].state is not :open))
       }
       and (state.editor.items == old state.editor.items
         or after[was.review.current].state is not :open)
+  }
+
+  // **Going on makes a result final.** The question that's then current is an open one.
+  claim if old state.quiz is some(was)
+      and was.review.question().state is not :open
+      and event is :key(:enter | :tab, _)
+      and state.quiz is some(now) {
+    now.review.question().state is :open
   }
 
   // **Unless it's stopped, a review goes on until every question is answered.**

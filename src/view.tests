@@ -18,6 +18,8 @@ const undo = "\x1a"
 const redo = "\x19"
 const delete = "\x1b[3~"
 const open_answers = "\x05"
+const typo = "\x14"
+const accept = "\x01"
 
 type Desk { state: App, session: ui.Session, date: Date = today }
 
@@ -149,7 +151,7 @@ test "a review asks in place, shows each result and then updates the margin" {
     shaky ┃ Foam smothers a fire: no air.
 
      ✗ Missed. Back tomorrow. You typed: wood
-     enter go on  ↑↓ scroll  esc stop
+     enter go on  ^T typo  ^A accept  ↑↓ scroll  esc s
     """
   expect desk.press("\r").text().contains("1 right, 1 missed")
   expect desk.notes() == "Use [foam:y] on [oil fires:n].\nFoam smothers a fire: no [air:y]."
@@ -343,7 +345,8 @@ test "no question's answer can be read across the rows of a line" (
   }
 }
 
-const any_keys: [Str; 26] = [
+const any_keys: [Str; 27] = [
+  typo,
   open_answers,
   delete,
   up,
@@ -661,4 +664,72 @@ test "other answers go wherever the history goes" {
   expect desk.notes() == "[{officer}|EHO:yyyy][{officer}|EHO:yyyy]"
   desk.press(open_answers + up + delete)
   expect desk.notes() == "[{officer}|EHO:yyyy][{officer}:yyyy]"
+}
+
+fn Desk.wait(edit self, days: Int) { @date = @date.plus_days(days) else panic("it's a date") }
+
+test "Ctrl-A makes a miss right, and keeps what was typed as another answer" {
+  var desk = desk_with("[{officer}:yyy]", (80, 9))
+  desk.wait(14)
+  missed = desk.press(ask + "EHO\r").text()
+  expect missed.contains("Missed. Back tomorrow.") and missed.contains("^T typo  ^A accept")
+  overruled = desk.press(accept).text()
+  expect overruled.contains("✓ Right. Back in 30 days.") and overruled.contains("solid ┃")
+  expect overruled.contains("enter go on  ^Z undo  ↑↓ scroll")
+  expect desk.press(escape).text().contains("1 right, 0 missed\n")
+  expect desk.press(escape).text().contains("History ✓✓✓✓ · due in 30 days · also EHO\n")
+
+  desk.wait(30)
+  shown = desk.press(ask + "eho\r").text()
+  expect shown.contains("✓ Right. Back in 60 days.") and shown.contains(officer)
+}
+
+test "Ctrl-T only makes it right, and Ctrl-Z takes either back" {
+  var desk = desk_with("[diarrhoea:yyyyy]")
+  desk.wait(60)
+  desk.press(ask + "diarhoea\r")
+  missed = desk.state.editor.items
+  expect desk.press(typo + accept).text().contains("✓ Right. Back in 120 days.")
+  expect desk.notes() == "[diarrhoea:yyyyyy]"
+  expect desk.press(undo).text().contains("✗ Missed. Back tomorrow. You typed: diarhoea")
+  expect desk.notes() == "[diarrhoea:yyyyyn]"
+  desk.press(accept + typo)
+  expect desk.notes() == "[diarrhoea|diarhoea:yyyyyy]"
+  desk.press(undo + undo)
+  expect desk.state.editor.items == missed
+}
+
+test "a result is final once the review has gone on or stopped" {
+  var desk = desk_with(each("[foam]", "[foam] [sand]"))
+  desk.press(ask + "fom\r" + each("", typo, accept))
+  notes = desk.notes()
+  desk.press(each("\r", "\t", "\x1b[Z", escape))
+  desk.press(undo + typo + accept + undo + redo)
+  expect desk.notes() == notes
+}
+
+test "neither key is offered or works on a correct result, or after a question mark" {
+  var desk = desk_with("[foam]")
+  shown = desk.press(ask + each("foam", "?", " ？") + "\r").text()
+  notes = desk.notes()
+  expect shown.contains(" enter go on  ↑↓ scroll  esc stop")
+  expect desk.press(each(typo, accept, undo)).text() == shown and desk.notes() == notes
+}
+
+test "a miss that's overruled after midnight keeps its date, and scrolling doesn't make it final" {
+  var desk = desk_with("[foam]")
+  desk.press(ask + "fom\r" + up)
+  desk.wait(1)
+  expect desk.press(typo + down).text().contains("Back in 2 days.")
+  expect desk.state.editor.items == page_of("[foam:y]")
+  expect desk.press(undo).text().contains("Back today.")
+}
+
+test "an accepted answer that was pasted with a line break is right and covered next time" {
+  var desk = desk_with("[exit] way out")
+  desk.press(ask + "\x1b[200~ way\nout\n\x1b[201~\r" + accept + "\r")
+  expect desk.press(escape).text().contains("also way out\n")
+  desk.wait(3)
+  expect desk.press(ask).text().contains("________ ░░░")
+  expect desk.press("way out\r").text().contains("✓ Right.")
 }
