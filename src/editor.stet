@@ -447,6 +447,43 @@ pub fn Editor.set_other_answers(edit self, at: Size, others: [Text]) {
   @revise(Span { from: at, to: at + 1 }, [page.item_of(marked.with_other_answers(others))])
 }
 
+// The selection, or else the cursor's line.
+fn Editor.selection_or_line(self) -> Span {
+  @selection()
+    else Span { from: page.line_start(@items, @cursor.at), to: page.line_end(@items, @cursor.at) }
+}
+
+fn grouped(item: Item, is_grouped: Bool) -> Item {
+  if item is :phrase(marked) { page.item_of(marked.grouped(is_grouped)) } else { item }
+}
+
+// Groups the selected phrases, or else those on the cursor's line. If they're all grouped already,
+// it ungroups them. Returns false if there are none.
+pub fn Editor.group(edit self) -> Bool {
+  // **It changes no text and no history,** and it's one step of undo.
+  spec within = (old self).selection_or_line()
+  spec chosen = (old @items)[within.from..within.to]
+  spec is_grouping = chosen.any(item => item is :phrase(marked) and not marked.is_grouped)
+  claim result == chosen.any(item => item is :phrase(_))
+  claim if result {
+    @items
+        == (old @items)[..within.from]
+          + chosen.map(item => grouped(item, is_grouping))
+          + (old @items)[within.to..]
+      and @earlier() == (old self).earlier() + [Page { items: old @items }]
+  } else {
+    self == old self
+  }
+
+  span = @selection_or_line()
+  items = @items[span.from..span.to]
+  if not items.any(item => item is :phrase(_)) { return false }
+
+  is_grouped = items.any(item => item is :phrase(marked) and not marked.is_grouped)
+  @revise(span, items.map(item => grouped(item, is_grouped)))
+  true
+}
+
 // Adds a result to the phrase at `at`. Undo can't go back past this, since its steps hold phrases
 // as they were before the result.
 pub fn Editor.record(edit self, at: Size, outcome: Result) {
@@ -455,6 +492,7 @@ pub fn Editor.record(edit self, at: Size, outcome: Result) {
   claim (old @items)[at] is :phrase(before)
     and @items[at] is :phrase(after)
     and after.text == before.text
+    and after.is_grouped == before.is_grouped
     and after.other_answers() == before.other_answers()
     and after.results() == before.results() + [outcome]
 

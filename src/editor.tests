@@ -211,6 +211,7 @@ table Action   | typed: Str {
   paste        | ""
   mark         | ""
   unmark       | ""
+  group        | ""
   undo         | ""
   redo         | ""
 }
@@ -229,6 +230,7 @@ fn Editor.act(edit self, action: Action) {
     :paste => @paste()
     :mark => @mark() catch _ {}
     :unmark => _ = @unmark()
+    :group => _ = @group()
     :undo => @undo()
     :redo => @redo()
   }

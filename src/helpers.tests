@@ -1,4 +1,4 @@
-// Tests write a page as text, with each phrase in brackets.
+// Tests write a page as text, with each phrase in brackets, or in braces if it's grouped.
 import time { Date }
 import ./page { Item }
 import ./phrase { Phrase }
@@ -10,15 +10,15 @@ pub const today = Date { year: 2027, month: 1, day: 9 }
 // "[foam:ny]". Each of its other answers follows a bar, as in "[foam|AFFF:ny]".
 pub fn page_of(written: Str) -> List<Item> {
   var items = List<Item>()
-  for part in written.split('[') {
+  for part in written.replace(`{`, "[*").replace(`}`, "]").split('[') {
     (inside, some(after)) = part.cut(']') else {
       items.append(page.items_of(part))
       continue
     }
 
-    (answers, letters) = inside.cut(':')
+    (answers, letters) = inside.trim_prefix("*").cut(':')
     (text, others) = answers.cut('|')
-    var marked = Phrase.new(text)
+    var marked = Phrase.new(text).grouped(inside.starts_with("*"))
     if others is some(listed) {
       marked = marked.with_other_answers(listed.split('|').map(other => "{other}"))
     }
@@ -41,7 +41,8 @@ pub fn written(items: [Item]) -> Text {
     :phrase(marked) => {
       letters = marked.results().map(result => if result.is_correct { "y" } else { "n" }).join("")
       answers = marked.text + marked.other_answers().map(other => "|{other}").join("")
-      if letters.is_empty() { "[{answers}]" } else { "[{answers}:{letters}]" }
+      inside = if letters.is_empty() { answers } else { "{answers}:{letters}" }
+      if marked.is_grouped { "\{{inside}}" } else { "[{inside}]" }
     }
   })
 

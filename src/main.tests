@@ -82,6 +82,7 @@ table Change  | before: Str     | keys: Str    | notes: Str  | clipboard: Str {
   redoing     | "x\x1a"         | "\x19"       | "xa [b]"    | ""
   adding      | "\x1b[F\x05"    | "c\r"        | "a [b|c]"   | ""
   removing    | "\x1b[F\x05c\r" | "\x1b[A\x7f" | "a [b]"     | ""
+  grouping    | ""              | "\x07"       | `a {b}`     | ""
   overruling  | "\x12c\r"       | "\x14"       | "a [b:y]"   | ""
   accepting   | "\x12c\r"       | "\x01"       | "a [b|c:y]" | ""
   taking_back | "\x12c\r\x01"   | "\x1a"       | "a [b:n]"   | ""
@@ -149,6 +150,7 @@ test "no key but those that quit leaves the screen, or holds up a save" with sce
     expect on_disk().starts_with(match (keys[..], key[..]) {
       ("", "\x14") => "[foam:y]"
       ("", "\x01") => "[foam|wood:y]"
+      ("\r\x12", "\x07") => `{foam:n}`
       else => "[foam:n]"
     })
   })
@@ -376,6 +378,40 @@ test "an accepted answer goes with a phrase that's pasted in the next sitting" w
 
     second = open_notes()
     press(second, "\x16", "History ✓ · due in 3 days · also EHO")
+  })
+}
+
+test "a file from before there were lists opens with its histories, and can be grouped"
+    with scenarios {
+  results = List.filled(3, `{"date":"2027-01-09","is_correct":true}`).join(",")
+  [foam, powder] = ["foam", "powder"].map(
+    text => `{"phrase":{"text":"`
+      + text
+      + `","history":{"answer":"`
+      + text
+      + `","results":[`
+      + results
+      + "]}}}"
+  ) else panic("there are two")
+  with_program(() => {
+    write_file(
+      "notes.json",
+      `{"notes":[{"text":"Use "},`
+        + foam
+        + `,{"text":" or "},`
+        + powder
+        + `,{"text":"."}],"clipboard":[]}`,
+    )
+    first = open_notes()
+    press(first, "", "solid ┃ Use [foam] or [powder].")
+    first.type_text("\x07" + quit)
+    expect first.wait_for_exit(1s) == 0
+    expect notes_on_disk().items == page_of(`Use {foam:yyy} or {powder:yyy}.`)
+
+    second = open_notes()
+    press(second, "", `solid ┃ Use {foam} or {powder}.`)
+    press(second, "\x07", "solid ┃ Use [foam] or [powder].")
+    press(second, "\x1a", `solid ┃ Use {foam} or {powder}.`)
   })
 }
 

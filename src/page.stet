@@ -17,6 +17,9 @@ pub data Cursor { at: Size, inside: Size? = none }
 pub data Symbol { text: Text, kind: SymbolKind, cursor: Cursor, strength: Strength? = none }
 pub type SymbolKind = plain | bracket | marked | line_end
 
+// A grouped phrase has these for its brackets.
+pub const braces = ("\{", "}")
+
 pub fn Cursor.is_before(self, other: Cursor) -> Bool {
   (@at, @inside else -1) < (other.at, other.inside else -1)
 }
@@ -160,7 +163,14 @@ fn phrase_symbols(phrase: Phrase, at: Size) -> List<Symbol> {
         and appears_at(phrase.text, symbol.text, symbol.cursor.inside else 0))
   }
 
-  opening = Symbol { text: "[", kind: :bracket, cursor: Cursor { at }, strength: phrase.strength() }
+  (left, right) = if phrase.is_grouped { braces } else { ("[", "]") }
+  opening = Symbol {
+    text: left,
+    kind: :bracket,
+    cursor: Cursor { at },
+    strength: phrase.strength(),
+  }
+
   var found: List<Symbol> = [opening], offset = 0
   for grapheme in unicode.graphemes(phrase.text) {
     invariant 0 <= offset <= phrase.text.size and _rest.rest.bytes == phrase.text.bytes[offset..]
@@ -170,7 +180,7 @@ fn phrase_symbols(phrase: Phrase, at: Size) -> List<Symbol> {
     offset += grapheme.size
   }
 
-  found.push(Symbol { ..opening, text: "]", cursor: Cursor { at, inside: offset } })
+  found.push(Symbol { ..opening, text: right, cursor: Cursor { at, inside: offset } })
   found
 }
 

@@ -17,8 +17,14 @@ fn History.is_for(self, text: Str) -> Bool {
 
 // `history` only counts while `text` is one of its answers. It's kept until a new answer is
 // reviewed or given another answer, so that a slip of the finger can be taken back.
-pub type Phrase { pub readonly text: OneLine, history: History? = none }
-pub Phrase is Json
+pub type Phrase {
+  pub readonly text: OneLine,
+  history: History? = none,
+  // Whether it's part of a list, which can be answered in any order.
+  pub readonly is_grouped: Bool = false,
+}
+
+pub Phrase is Json { omits_defaults = true }
 pub Phrase is Equal
 
 pub fn Phrase.new(text: OneLine) -> Phrase {
@@ -90,7 +96,7 @@ pub fn Phrase.refusal(self, text: Str) -> Refusal? {
 }
 
 pub fn Phrase.with_other_answers(self, others: [Text]) -> Phrase {
-  claim result.text == @text and result.results() == @results()
+  claim result.text == @text and result.is_grouped == @is_grouped and result.results() == @results()
   claim result.other_answers() == others.filter(other => not answer.is_same(other, @text))
 
   Phrase { ..self, history: History { answer: @text, results: @results(), others } }
@@ -111,7 +117,16 @@ pub fn Phrase.strength(self) -> Strength? {
 }
 
 // Whether only the text has been changed since `earlier`, in any number of edits.
-pub spec fn Phrase.is_rewrite_of(self, earlier: Phrase) -> Bool { @history == earlier.history }
+pub spec fn Phrase.is_rewrite_of(self, earlier: Phrase) -> Bool {
+  @history == earlier.history and @is_grouped == earlier.is_grouped
+}
+
+pub fn Phrase.grouped(self, is_grouped: Bool) -> Phrase {
+  claim result.text == @text and result.is_grouped == is_grouped
+  claim result.results() == @results() and result.other_answers() == @other_answers()
+
+  Phrase { ..self, is_grouped }
+}
 
 pub fn Phrase.rewritten(self, text: OneLine) -> Phrase {
   claim result.text == text and result.is_rewrite_of(self)
@@ -128,7 +143,7 @@ pub fn Phrase.rewritten(self, text: OneLine) -> Phrase {
 
 pub fn Phrase.reviewed(self, outcome: Result) -> Phrase {
   claim result.text == @text and result.results() == @results() + [outcome]
-  claim result.other_answers() == @other_answers()
+  claim result.other_answers() == @other_answers() and result.is_grouped == @is_grouped
 
   var results = copy @results()
   results.push(outcome)
@@ -144,6 +159,7 @@ pub spec fn with_last_marked(results: [Result], is_correct: Bool) -> [Result] {
 // Marks the last result again, and gives the phrase these other answers.
 pub fn Phrase.remarked(self, is_correct: Bool, others: [Text]) -> Phrase {
   claim result.text == @text and result.results() == with_last_marked(@results(), is_correct)
+  claim result.is_grouped == @is_grouped
   claim result.other_answers() == others.filter(other => not answer.is_same(other, @text))
 
   var results = copy @results()

@@ -73,6 +73,7 @@ pub spec fn is_marked(before: [Item], after: [Item], at: Size, typed: Str, today
     and before[at] is :phrase(was)
     and after[at] is :phrase(now)
     and now.text == was.text
+    and now.is_grouped == was.is_grouped
     and now.other_answers() == was.other_answers()
     and now.results() == was.results() + [Result { date: today, is_correct: was.accepts(typed) }]
 }

@@ -15,6 +15,10 @@ test "other answers are saved with the history, even if that has no results" {
     .contains(`{"answer":"foam","results":[],"others":["AFFF"]}`)
 }
 
+test "a phrase that was saved with no history may say so" {
+  expect decode(`{"notes":[{"phrase":{"text":"foam","history":null}}]}`).items == page_of("[foam]")
+}
+
 test "an answer that's changed by hand in the file starts afresh" {
   edited = encode(page_of("[foam:y]"), []).replace(`"text":"foam"`, `"text":"water"`)
   expect helpers.written(decode(edited).items) == "[water]"

@@ -18,6 +18,7 @@ const undo = "\x1a"
 const redo = "\x19"
 const delete = "\x1b[3~"
 const open_answers = "\x05"
+const group = "\x07"
 const typo = "\x14"
 const accept = "\x01"
 
@@ -49,7 +50,7 @@ test "the margin names the weakest phrase on each row" {
     shaky ┃ [a]
     solid ┃ [b]
      History ✓✓✓ · due in 14 days
-     ^K mark  ^U unmark  ^E answers  ^R review  ^W wea
+     ^K mark  ^U unmark  ^E answers  ^G group  ^R revi
     """
 }
 
@@ -345,7 +346,8 @@ test "no question's answer can be read across the rows of a line" (
   }
 }
 
-const any_keys: [Str; 27] = [
+const any_keys: [Str; 28] = [
+  group,
   typo,
   open_answers,
   delete,
@@ -732,4 +734,54 @@ test "an accepted answer that was pasted with a line break is right and covered 
   desk.wait(3)
   expect desk.press(ask).text().contains("________ ░░░")
   expect desk.press("way out\r").text().contains("✓ Right.")
+}
+
+test "every key that's offered while writing fits in 80 columns" {
+  expect desk_with("a", (80, 5)).press("").text().trim_end().lines()[3..] == [
+    " ^X cut  ^V paste",
+    " ^K mark  ^U unmark  ^E answers  ^G group  ^R review  ^W weak  ^Z undo  ^Q quit",
+  ]
+}
+
+test "Ctrl-G groups the phrases on the cursor's line, or ungroups them if they all are" {
+  var desk = desk_with("[a]\nUse [foam|AFFF:yyy] or \{powder:yn}.\n[b]")
+  expect desk.press(down + group).text().contains(`Use {foam} or {powder}.`)
+  expect desk.notes().lines() == ["[a]", `Use {foam|AFFF:yyy} or {powder:yn}.`, "[b]"]
+  desk.press(group)
+  expect desk.notes().lines() == ["[a]", "Use [foam|AFFF:yyy] or [powder:yn].", "[b]"]
+  expect desk.press(undo).text().contains(`Use {foam} or {powder}.`)
+  expect desk.press(undo).text().contains(`Use [foam] or {powder}.`)
+}
+
+test "with a selection it takes the phrases in that, which stays" {
+  var desk = desk_with("[a] [b]\n[c] [d]")
+  desk.press(end + left + "\x1b[1;2C".repeat(3) + group)
+  expect desk.notes().lines() == [`[a] {b}`, `{c} [d]`]
+  desk.press(group)
+  expect desk.notes() == "[a] [b]\n[c] [d]"
+}
+
+test "with no phrase to group, it says so and changes nothing" {
+  (notes, keys) = each(("a\n[b]", ""), ("a [b]", select_word), ("", ""))
+  var desk = desk_with(notes)
+  expect desk.press(keys + group).text().contains("There's no phrase here to group.")
+  expect desk.notes() == notes and desk.state.editor.revision == 0
+}
+
+test "grouping is a step of undo apart from the typing around it, and leaves the cursor" {
+  var desk = desk_with("[a]"), pages = List<Text>()
+  for keys in [right + "x" + group + "y", undo, undo] {
+    desk.press(keys)
+    pages.push(desk.notes())
+  }
+
+  expect pages == [`{xya}`, `{xa}`, "[xa]"]
+}
+
+test "a phrase stays grouped when it's moved, copied, rewritten, given an answer or reviewed" {
+  var desk = desk_with(`{a:y}`)
+  desk.press("\x01" + cut + paste + paste)
+  desk.rewrite("a", "b")
+  desk.press(open_answers + "c\r" + ask + "d\r" + typo + escape)
+  expect desk.notes() == `{a:y}{b|c:y}`
 }

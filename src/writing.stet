@@ -10,10 +10,11 @@ import ./page { Cursor, Item, Symbol }
 import ./screen { Area, Screen }
 
 // These fit in 80 columns.
-const keys: [(Str, Str); 7] = [
+const keys: [(Str, Str); 8] = [
   ("^K", "mark"),
   ("^U", "unmark"),
   ("^E", "answers"),
+  ("^G", "group"),
   ("^R", "review"),
   ("^W", "weak"),
   ("^Z", "undo"),
@@ -138,6 +139,9 @@ pub fn handle(edit state: App, event: Event, area: Area) -> Bool {
       "There's no phrase here."
     }
     :key(:char('e'), :ctrl) => other_answers.open(edit state)
+    :key(:char('g'), :ctrl) => if not editor.group() {
+      state.notice = "There's no phrase here to group."
+    }
     :key(:char('w'), :ctrl) => match next_weak(editor.items, editor.cursor.at) {
       some(at) => editor.move_to(Cursor { at })
       none => state.notice = "No phrase is weak."
