@@ -198,6 +198,13 @@ fn rows_of(items: [Item], quiz: Quiz, answers: [Text], line: Size, area: Area) -
 
 // Draws an open blank, or the answer whose result is being shown.
 fn blank_glyphs(question: Question, quiz: Quiz) -> Row {
+  inside = blank_contents(question, quiz)
+  if question.list is none or question.state is not :open { return inside }
+  style = style_of(question)
+  screen.label(page.braces.0, style) + inside + screen.label(page.braces.1, style)
+}
+
+fn blank_contents(question: Question, quiz: Quiz) -> Row {
   if question.at != quiz.review.question().at { return screen.label(blank, style_of(question)) }
 
   style = Style { ..style_of(question), reverse: true }

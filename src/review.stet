@@ -2,17 +2,31 @@
 // the screen. The page mustn't be edited meanwhile, except by its own methods.
 import time { Date }
 import ./editor { Editor }
+import ./lists
 import ./page { Cursor, Item }
 import ./repeats { Extent }
 import ./schedule { Result }
 import ./veil { Blank, Veil, hides_copies }
 
 // A blank for the phrase that's the item at `at`. `answers` has its `answer` and its other answers.
-pub data Question { at: Size, answer: Text, answers: List<Text>, state: State = :open }
+pub data Question {
+  at: Size,
+  answer: Text,
+  answers: List<Text>,
+  // If the phrase is grouped, the place of the first one in its list.
+  list: Size? = none,
+  state: State = :open,
+}
+
 pub type State = open | correct | missed
 
 fn Question.accepts(self, typed: Str, items: [Item]) -> Bool {
   page.phrase_at(items, @at) is some(phrase) and phrase.accepts(typed)
+}
+
+// Whether what's typed in the blank of `asked` may fill this one.
+pub fn Question.is_open_to(self, asked: Question) -> Bool {
+  @state is :open and (@at == asked.at or (@list is not none and @list == asked.list))
 }
 
 pub type Review {
@@ -20,6 +34,8 @@ pub type Review {
   pub readonly questions: List<Question>,
   // The question that's being asked, or whose result is being shown.
   pub readonly current: Size = 0,
+  // While a result is being shown, the question whose blank it was typed in.
+  typed_in: Size? = none,
   // While the current result is an overruled miss, the other answers that its phrase had before.
   pub readonly overruled: List<Text>? = none,
   veil: Frozen<Veil>,
@@ -31,7 +47,7 @@ pub type Review {
     question.answers.has(question.answer) and every text in question.answers { @veil.knows(text) }
   }
 
-  claim @current < @questions.size
+  claim @current < @questions.size and (@typed_in else 0) < @questions.size
   claim @overruled is none or @questions[@current].state is :correct
 
   // **Each phrase is asked once.** No two questions share one, and none is opened again.
@@ -115,10 +131,16 @@ pub spec fn asks_what_is_due(questions: [Question], items: [Item], today: Date) 
 fn due_questions(items: [Item], today: Date) -> List<Question> {
   claim asks_what_is_due(result, items, today)
 
+  firsts = lists.find(items)
   var questions = List<Question>()
   for at, item in items {
     if item is :phrase(phrase) and phrase.is_due(today) {
-      questions.push(Question { at, answer: phrase.answer(), answers: phrase.answers() })
+      questions.push(Question {
+        at,
+        answer: phrase.answer(),
+        answers: phrase.answers(),
+        list: firsts.get(at),
+      })
     }
   }
 
@@ -192,7 +214,20 @@ pub fn Review.question(self) -> read Question { @questions[@current] }
 
 // All that would be marked right in the current blank, or nothing if a result is being shown.
 pub fn Review.current_answers(self) -> List<Text> {
-  if @question().state is :open { @question().answers } else { [] }
+  claim every question in @questions {
+    if @question().state is :open and question.is_open_to(@question()) {
+      every text in question.answers { result.has(text) }
+    }
+  }
+
+  asked = @question()
+  if asked.state is not :open { return [] }
+  var answers = List<Text>()
+  for question in @questions {
+    if question.is_open_to(asked) { answers.extend(question.answers) }
+  }
+
+  answers
 }
 
 // Returns the question for an item, if it has one.
@@ -232,23 +267,59 @@ pub fn Review.hides(self, place: Cursor, size: Size) -> Bool {
   @hidden.value[from..from + size].has(true)
 }
 
-// Marks the current question, and adds the result to its phrase's history.
+// Whether the question at `index` is one that the current blank's answer may fill, and accepts it.
+spec fn Review.would_take(self, index: Int, typed: Str, items: [Item]) -> Bool {
+  0 <= index < @questions.size
+    and @questions[index].is_open_to(@question())
+    and page.phrase_at(items, @questions[index].at) is some(phrase)
+    and phrase.accepts(typed)
+}
+
+// **An answer is tried against its own blank, and then its list's other open ones in page order.**
+// The first that accepts it gets the result. If none does, its own blank gets it.
+pub spec fn Review.gives_result_to(self, index: Int, typed: Str, items: [Item]) -> Bool {
+  if index == @current {
+    @would_take(index, typed, items)
+      or every other in 0..@questions.size { not @would_take(other, typed, items) }
+  } else {
+    @would_take(index, typed, items)
+      and not @would_take(@current, typed, items)
+      and every earlier in 0..index { not @would_take(earlier, typed, items) }
+  }
+}
+
+fn Review.taker_of(self, typed: Str, items: [Item]) -> Size {
+  proved require @question().state is :open
+  claim result < @questions.size and @questions[result].state is :open
+  claim @gives_result_to(result, typed, items)
+
+  asked = @question()
+  if asked.accepts(typed, items) { return @current }
+  @questions.find_where(question => question.is_open_to(asked) and question.accepts(typed, items))
+    else @current
+}
+
+// Marks what's typed in the current blank, and adds the result to one phrase's history. That
+// phrase's question becomes the current one.
 pub fn Review.submit(edit self, typed: Str, edit editor: Editor, today: Date) {
   require @question().state is :open
   proved require @question().state is :open
 
   // **A wrong answer is a miss for that very phrase,** and a right one is correct.
+  claim (old self).gives_result_to(@current, typed, old editor.items)
   claim if (old self).is_of(old editor.items) {
     is_marked(old editor.items, editor.items, @question().at, typed, today) and @is_of(editor.items)
   }
 
-  spec asked = (old self).question()
-  claim @current == old @current
-    and @questions == (old @questions).with_item_at(@current, Question {
-      ..asked,
-      state: if asked.accepts(typed, old editor.items) { :correct } else { :missed },
+  claim @current < old @questions.size and @typed_in == some(old @current)
+  spec before = old @questions
+  claim before[@current].state is :open
+    and @questions == before.with_item_at(@current, Question {
+      ..before[@current],
+      state: if before[@current].accepts(typed, old editor.items) { :correct } else { :missed },
     })
 
+  (@typed_in, @current) = (@current, @taker_of(typed, editor.items))
   edit question = @questions[@current]
   is_correct = question.accepts(typed, editor.items)
   question.state = if is_correct { :correct } else { :missed }
@@ -296,15 +367,22 @@ pub fn Review.take_back(edit self, edit editor: Editor) {
   @questions[@current].state = :missed
 }
 
-// Goes to the next open question, or to the previous one, round the ends of the page. Returns false
-// if none is open.
+// Goes to the next open question, or to the previous one, round the ends of the page. But if the
+// last answer filled another blank, it goes back to the one that it was typed in. Returns false if
+// none is open.
 pub fn Review.go_on(edit self, is_backward: Bool = false) -> ignorable Bool {
   // **No question is passed over for good.** It only returns false once they're all answered.
   claim result == any question in @questions { question.state is :open }
   claim if result { @question().state is :open }
-  claim identical(self, Review { ..old self, current: @current, overruled: none })
+  claim identical(self, Review { ..old self, current: @current, typed_in: none, overruled: none })
+  claim if old @typed_in is some(mine) and @questions[mine].state is :open { @current == mine }
 
   @overruled = none
+  if @typed_in.take() is some(mine) and @questions[mine].state is :open {
+    @current = mine
+    return true
+  }
+
   size = @questions.size
   for distance in 1..=size {
     invariant every i, question in @questions {

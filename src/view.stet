@@ -23,10 +23,19 @@ pub fn show(edit state: App, today: Date) {
 }
 
 fn screen_rows(edit state: App, area: Area, today: Date) -> List<Row> {
-  // **While a question is open, no row has any of its answers,** apart from what's been typed.
+  // **While a question is open, no row has an answer that its blank accepts,** whether that's its
+  // own, another or its list's, apart from what the reader has typed.
   claim if state.quiz is some(current) and current.review.question().state is :open {
-    every row in result {
-      every text in current.review.question().answers { not screen.reading(row).contains(text) }
+    asked = current.review.question()
+    every question in current.review.questions {
+      if question == asked
+          or (question.state is :open
+            and question.list is not none
+            and question.list == asked.list) {
+        every row in result {
+          every text in question.answers { not screen.reading(row).contains(text) }
+        }
+      }
     }
   }
 
@@ -55,13 +64,22 @@ fn screen_rows(edit state: App, area: Area, today: Date) -> List<Row> {
 
 // **Enter marks all that's been typed in an open blank.** Ctrl-T and Ctrl-A overrule a miss, and
 // Ctrl-Z takes that back. No other key of a review changes the page.
-spec fn is_effect_of(event: Event, was: Quiz, before: [Item], after: [Item], today: Date) -> Bool {
+spec fn is_effect_of(
+  event: Event,
+  was: Quiz,
+  now: Quiz?,
+  before: [Item],
+  after: [Item],
+  today: Date,
+) -> Bool {
   (question, typed) = (was.review.question(), was.typed.text())
   phrase = page.phrase_at(before, question.at) else return false
   can_overrule = question.state is :missed and answer.key(typed) != answer.key("?")
   match event {
-    :key(:enter, _) if question.state is :open and not answer.key(typed).is_empty() =>
-      is_marked(before, after, question.at, typed, today)
+    :key(:enter, _) if question.state is :open and not answer.key(typed).is_empty() => now
+        is some(quiz)
+      and was.review.gives_result_to(quiz.review.current, typed, before)
+      and is_marked(before, after, quiz.review.question().at, typed, today)
     :key(:char('t'), :ctrl) if can_overrule =>
       is_remarked(before, after, question.at, true, phrase.other_answers())
     :key(:char('a'), :ctrl) if can_overrule =>
@@ -84,7 +102,7 @@ fn handle(edit state: App, event: Event, area: Area, today: Date) -> Bool {
   }
 
   claim if old state.quiz is some(was) and (old state).is_in_step() {
-    is_effect_of(event, was, old state.editor.items, state.editor.items, today)
+    is_effect_of(event, was, state.quiz, old state.editor.items, state.editor.items, today)
   }
 
   // **No key opens a question again,** and a question whose result is recorded is closed. Only the
@@ -99,7 +117,7 @@ fn handle(edit state: App, event: Event, area: Area, today: Date) -> Bool {
             or (i == was.review.current and after[i].state is not :open))
       }
       and (state.editor.items == old state.editor.items
-        or after[was.review.current].state is not :open)
+        or after[now.review.current].state is not :open)
   }
 
   // **Going on makes a result final.** The question that's then current is an open one.

@@ -251,6 +251,8 @@ table Scrap         | text: Str {
   marked_underscore | "[a_]"
   marked_keys_word  | "[stop]"
   not_due           | "[ab:y]"
+  grouped           | `{aa}`
+  grouped_others    | `{Aa|weak|_a}`
   with_others       | "[b a|ba|a火|skip]"
 }
 
@@ -258,6 +260,7 @@ table Move    | keys: Str {
   skip        | "\t"
   skip_back   | "\x1b[Z"
   miss        | "?\r\r"
+  answer      | "aa\r\r"
   scroll_down | "\x1b[B"
   scroll_up   | "\x1b[5~"
 }
@@ -272,7 +275,12 @@ test "no question ever has its answer on the screen" (
     frame = desk.press(keys)
     question = (desk.state.quiz else return).review.question()
     expect question.state is :open and not frame.text().contains(question.answer)
-    expect not question.answers.any(text => frame.text().contains(text))
+    for other in (desk.state.quiz else return).review.questions {
+      is_in_list = other.state is :open and other.list is not none and other.list == question.list
+      if other == question or is_in_list {
+        expect not other.answers.any(text => frame.text().contains(text))
+      }
+    }
   }
 }
 
@@ -378,7 +386,7 @@ const any_keys: [Str; 28] = [
 ]
 
 test "no keys or changes of size make it panic" (steps: List<(u8, u8?)>) {
-  var desk = desk_with("Use [foam:n] on [oil fires] at\nonce. [é]")
+  var desk = desk_with("Use [foam:n] on [oil fires] at\nonce. [é] \{火|b} \{a}")
   for (choice, resize) in steps {
     if resize is some(size) { desk.session.resize((Int(size % 32), Int(size / 32))) }
     desk.press(any_keys[Int(choice) % any_keys.size])
@@ -784,4 +792,129 @@ test "a phrase stays grouped when it's moved, copied, rewritten, given an answer
   desk.rewrite("a", "b")
   desk.press(open_answers + "c\r" + ask + "d\r" + typo + escape)
   expect desk.notes() == `{a:y}{b|c:y}`
+}
+
+const fire = `Fire needs {heat}, {fuel} and {oxygen}.`
+
+test "a list is answered in any order, and the blank that's typed in is asked until it's filled" {
+  var desk = desk_with(fire, (80, 9))
+  expect desk.press(ask + "ox").text().contains(`needs {ox______}, {________} and {________}.`)
+  third = desk.press("ygen\r")
+  expect third.text().contains(`needs {________}, {________} and oxygen.`)
+  expect third.text().contains("✓ Right.") and third.cursor == (46, 1)
+  expect desk.press(each("\r", "\t", "\x1b[Z")).cursor == (20, 1)
+  expect desk.press("fuel\r").text().contains(`needs {________}, fuel and oxygen.`)
+  expect desk.press("\r").cursor == (20, 1)
+  expect desk.press("oxygen\r").text().contains("✗ Missed.")
+  expect desk.press("\r").text().contains("2 right, 1 missed\n")
+  expect desk.notes() == `Fire needs {heat:n}, {fuel:y} and {oxygen:y}.`
+}
+
+test "ungrouped, each blank takes only its own answers" {
+  var desk = desk_with(fire)
+  desk.press(group + ask + "oxygen\r")
+  expect desk.notes() == "Fire needs [heat:n], [fuel] and [oxygen]."
+}
+
+// Returns the phrases that have a result after this is typed in the first blank.
+fn results_after(lines: [Str], typed: Str) -> Text {
+  var desk = desk_with(lines.join("\n"))
+  before = desk.state.editor.items
+  desk.press(ask + typed + "\r")
+  written(desk.state.editor.items.filter(item => not before.has(item)))
+}
+
+test "lines with one grouped phrase each are a list, of those that are due" {
+  lines = [`- {cleaning}`, `- {cooking:y}`, `- {chilling|cooling}`, `Wear {gloves} and {boots}.`]
+  expect desk_with(lines.join("\n")).press(ask).text().contains("- cooking\n")
+  expect results_after(lines, each("chilling", "cooling")) == `{chilling|cooling:y}`
+  expect results_after(lines, each("cooking", "gloves")) == `{cleaning:n}`
+  expect results_after(lines[..2] + [""] + lines[2..], "chilling") == `{cleaning:n}`
+}
+
+test "an answer goes to its own blank first, and then to the first in the page that accepts it" {
+  var desk = desk_with(`{a|x} {b|x} {c} {d|x} [x]`)
+  desk.press(ask + "\tx\r")
+  expect desk.notes() == `{a|x} {b|x:y} {c} {d|x} [x]`
+  desk.press("\rx\r")
+  expect desk.notes() == `{a|x:y} {b|x:y} {c} {d|x} [x]`
+  desk.press("\rx\r\rx\r")
+  expect desk.notes() == `{a|x:y} {b|x:y} {c:n} {d|x:y} [x]`
+}
+
+test "a miss in a list is overruled for the blank that it was typed in" {
+  var desk = desk_with(fire)
+  desk.press(ask + "fuel\r" + accept + undo + "\rwarmth\r" + accept)
+  expect desk.notes() == `Fire needs {heat|warmth:y}, {fuel:y} and {oxygen}.`
+}
+
+test "a list's open answers clash with the program's own words, and are left out of its messages" {
+  var desk = desk_with(`{gas}, {liquid} and {solid}`)
+  expect desk.press(ask).text().words().list().join(" ")
+    == `○○○ ┃ {________}, {________} and {________}`
+  filled = desk.press("solid\r\r").text()
+  expect filled.contains("review") and filled.contains("enter check")
+
+  desk = desk_with(`{kept} {kind|type} {saved}`)
+  desk.state.warning = "Not saved: full"
+  shown = desk.press(ask + "\r").text()
+  expect shown.contains("Not      : full") and not shown.contains("the answer")
+}
+
+// What the ticket says of one review, with a letter for each answer.
+type Slot { answers: List<Text>, list: Int, result: Bool? = none }
+
+table Turn | keys: Str {
+  a        | "a\r"
+  b        | "b\r"
+  c        | "c\r"
+  unknown  | "?\r"
+  typo     | "\x14"
+  accept   | "\x01"
+  undo     | "\x1a"
+  go_on    | "\t"
+}
+
+test "a review of lists follows a slow model" (turns: List<Turn>) {
+  var desk = desk_with([`{a} {b|c} {c}`, "[a]", `{b}`, `{c|a}`].join("\n"))
+  var slots = [("a", 0), ("bc", 0), ("c", 0), ("a", 1), ("b", 2), ("ca", 2)].map(
+    ((letters, list)) => Slot { answers: letters.char_list().map(char => "{char}"), list }
+  )
+  var mine = 0, shown: Size? = none, typed = "", missed: Slot? = none
+  desk.press(ask)
+  for turn in turns {
+    match turn {
+      :a | :b | :c | :unknown => {
+        if shown is not none { continue }
+        typed = turn.keys[..1]
+        tried = [mine, 0, 1, 2, 3, 4, 5].filter(
+          at => slots[at].list == slots[mine].list and slots[at].result is none
+        )
+        taker = tried.first_where(at => slots[at].answers.has(typed))
+        slots[taker else mine].result = taker is not none
+        shown = taker else mine
+      }
+      :typo | :accept => if shown is some(at) and slots[at].result == false and typed != "?" {
+        missed = slots[at]
+        slots[at].result = true
+        if turn is :accept { slots[at].answers.push(typed) }
+      }
+      :undo => if missed.take() is some(slot) { slots[mine] = slot }
+      :go_on => {
+        first = if shown is none { mine + 1 } else { mine }
+        order = List.filled_by(6, step => (first + step) % 6)
+        mine = order.first_where(at => slots[at].result is none) else return
+        (shown, missed) = (none, none)
+      }
+    }
+
+    desk.press(turn.keys)
+    phrases = desk.state.editor.items.filter(item => item is :phrase(_))
+    for at, item in phrases {
+      :phrase(phrase) = item else continue
+      expect phrase.answers() == slots[at].answers
+      expect phrase.results().map(result => result.is_correct)
+        == [slots[at].result].filter_map(it => it)
+    }
+  }
 }
