@@ -9,6 +9,7 @@ import ./page { Cursor, Item, Symbol }
 import ./review { Question, Review }
 import ./schedule { Strength }
 import ./screen { Area, Screen }
+import ./words
 
 // Every blank and every hidden stretch looks the same, so its length is no hint.
 const blank = "________"
@@ -92,12 +93,10 @@ fn result_keys(quiz: Quiz) -> Row {
 // Erasing an answer from one of these would leave a gap that gives it away, and so would leaving
 // out just the one that has it.
 fn are_in_own_words(answers: [Text]) -> Bool {
-  gives_away(title_word, answers)
-    or gives_away(screen.text_of(screen.key_help(question_keys)), answers)
-    or Strength.all.any(strength => gives_away(strength.name, answers))
+  var own: List<Text> = [title_word, screen.text_of(screen.key_help(question_keys))]
+  for strength in Strength.all { own.push(strength.name) }
+  not words.giveaways(own, answers).is_empty()
 }
-
-fn gives_away(text: Str, answers: [Text]) -> Bool { screen.first_in(text, answers) is not none }
 
 fn progress(review: Review) -> Text {
   total = review.questions.size
@@ -246,7 +245,7 @@ pub fn handle(edit state: App, event: Event, area: Area, today: Date) -> Bool {
     :key(:escape, _) | :key(:char('r'), :ctrl) => stop(edit state)
     :key(:enter, _) if is_open => if answer.key(quiz.typed.text()).is_empty() {
       // One Enter too many mustn't count as a miss. A hint with a gap would give the answer away.
-      if not gives_away(empty_blank_hint, quiz.review.current_answers()) {
+      if words.giveaways([empty_blank_hint], quiz.review.current_answers()).is_empty() {
         state.notice = empty_blank_hint
       }
     } else {

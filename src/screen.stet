@@ -97,7 +97,7 @@ pub fn without_copies(take row: Row, answers: [Text]) -> Row {
 }
 
 // Returns the first of the answers that the text has an exact copy of.
-pub fn first_in(text: Str, answers: [Text]) -> Text? {
+fn first_in(text: Str, answers: [Text]) -> Text? {
   answers.first_where(answer => text.contains(answer))
 }
 

@@ -10,6 +10,7 @@ import ./page { Item }
 import ./quiz
 import ./review { asks_what_is_due, is_marked, is_remarked }
 import ./screen { Area }
+import ./words
 import ./writing
 
 // This runs several times for each key, and only the handler changes the notes.
@@ -47,19 +48,24 @@ fn screen_rows(edit state: App, area: Area, today: Date) -> List<Row> {
     none => writing.show(edit state, area, today)
   }
 
+  answers = if state.quiz is some(current) { current.review.current_answers() } else { [] }
   if not state.notice.is_empty() {
-    shown.status = screen.label(" {state.notice}", Style { bold: true })
+    shown.status = message(state.notice, Style { bold: true }, answers)
   }
 
   if not state.warning.is_empty() {
-    shown.keys = screen.label(" {state.warning}", Style { color: :red, bold: true })
+    shown.keys = message(state.warning, Style { color: :red, bold: true }, answers)
   }
 
   // The page's copies are already covered, and the review's own words left out if they clash. But
-  // the answer may also be in a warning or a bar, so this comes last, and looks at everything.
-  rows = shown.rows(area)
-  answers = (state.quiz else return rows).review.current_answers()
-  rows.map(row => screen.without_copies(row, answers))
+  // an answer may also be in a bar, so this comes last, and looks at everything.
+  shown.rows(area).map(row => screen.without_copies(row, answers))
+}
+
+// Leaves out whatever gives away one of the answers.
+fn message(text: Str, style: Style, answers: [Text]) -> Row {
+  row = screen.label(" {text}", style)
+  screen.without_copies(row, words.giveaways([screen.text_of(row)], answers))
 }
 
 // **Enter marks all that's been typed in an open blank.** Ctrl-T and Ctrl-A overrule a miss, and

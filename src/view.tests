@@ -520,7 +520,7 @@ test "the program's own words are shown whole or not at all, whatever the answer
     rows = desk.press(ask + "\r").text().split('\n').map(row => "{row.trim()}")
     margins = rows[1..6].map(row => "{row.cut_text("┃").0.trim()}")
     shown = [rows[0].replace("○", "").trim_end(), margins.join(" ").trim(), rows[8]].join("|")
-    clashes = own.any(text => text.contains(asked))
+    clashes = own.any(text => text.contains(asked)) or asked == "Check"
     expect (asked, shown)
       == (asked, if clashes { "||" } else { "review|new weak new shaky solid|{keys_text}" })
     expect (asked, rows[7]) == (asked, if hint_text.contains(asked) { "" } else { hint_text })
@@ -917,4 +917,15 @@ test "a review of lists follows a slow model" (turns: List<Turn>) {
         == [slots[at].result].filter_map(it => it)
     }
   }
+}
+
+test "whole words of the program's own clash whenever they'd be marked right" {
+  notes = each("[Solid]", "[halt|STOP]", `{Gas} {Solid}`, "[Tab skip]")
+  expect desk_with(notes).press(ask).text().chars.all(char => not unicode.is_letter(char))
+  expect desk_with("Vitamin [E]").press(ask).text().contains("enter check  tab skip")
+  expect not desk_with("[Type]").press(ask + "\r").text().contains("the answer")
+
+  var desk = desk_with("[kept|SAVED]")
+  desk.state.warning = "Not saved: full"
+  expect desk.press(ask).text().contains("Not      : full")
 }

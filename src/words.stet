@@ -82,6 +82,23 @@ fn typed_form(piece: Str) -> Text {
   typed
 }
 
+// Returns the parts of some short texts that give away one of the answers. Those are its exact
+// copies, and the runs of whole words that would be marked right.
+pub fn giveaways(texts: [Text], answers: [Text]) -> List<Text> {
+  keys = Set.of(answers.map(each => answer.key(each)))
+  var found = List<Text>()
+  for text in texts {
+    found.append(answers.filter(each => text.contains(each)))
+    all = split(text)
+    for at, first in all {
+      runs = all[at..].map(last => "{text[first.from..last.to]}")
+      found.append(runs.filter(run => keys.has(answer.key(run))))
+    }
+  }
+
+  found
+}
+
 test "words are split at punctuation and at breaks, and folded" {
   found = split("Café-CO₂ ex\u{ad}it 火災 inflame", Set.of([28]))
   expect found.map(word => word.folded) == ["cafe", "co2", "exit", "火", "災", "in", "flame"]
