@@ -461,16 +461,22 @@ fn grouped(item: Item, is_grouped: Bool) -> Item {
 // it ungroups them. Returns false if there are none.
 pub fn Editor.group(edit self) -> Bool {
   // **It changes no text and no history,** and it's one step of undo.
-  spec within = (old self).selection_or_line()
-  spec chosen = (old @items)[within.from..within.to]
-  spec is_grouping = chosen.any(item => item is :phrase(marked) and not marked.is_grouped)
-  claim result == chosen.any(item => item is :phrase(_))
+  claim if (old self).selection_or_line() returns within and within.to <= old @items.size {
+    chosen = (old @items)[within.from..within.to]
+    is_grouping = chosen.any(item => item is :phrase(marked) and not marked.is_grouped)
+    result == chosen.any(item => item is :phrase(_))
+      and @differs_only_in(within, old self)
+      and @items.size == old @items.size
+      and every at in within.from..within.to {
+        match (old @items)[at] {
+          :phrase(was) => @items[at] is :phrase(now) and now.value == was.grouped(is_grouping)
+          :char(_) => @items[at] == (old @items)[at]
+        }
+      }
+  }
+
   claim if result {
-    @items
-        == (old @items)[..within.from]
-          + chosen.map(item => grouped(item, is_grouping))
-          + (old @items)[within.to..]
-      and @earlier() == (old self).earlier() + [Page { items: old @items }]
+    @earlier() == (old self).earlier() + [Page { items: old @items }]
   } else {
     self == old self
   }
@@ -492,9 +498,8 @@ pub fn Editor.record(edit self, at: Size, outcome: Result) {
   claim (old @items)[at] is :phrase(before)
     and @items[at] is :phrase(after)
     and after.text == before.text
-    and after.is_grouped == before.is_grouped
-    and after.other_answers() == before.other_answers()
     and after.results() == before.results() + [outcome]
+    and after.is_review_of(before, outcome)
 
   // **Undo never takes back a result.**
   claim @earlier().is_empty() and @later().is_empty()
@@ -511,7 +516,7 @@ pub fn Editor.remark(edit self, at: Size, is_correct: Bool, others: [Text]) {
   claim (old @items)[at] is :phrase(before)
     and @items[at] is :phrase(after)
     and @items == (old @items).with_item_at(at, @items[at])
-    and after.value == before.remarked(is_correct, others)
+    and after.is_remark_of(before, is_correct, others)
   claim @earlier().is_empty() and @later().is_empty()
 
   marked = page.phrase_at(@items, at) else panic("only a phrase is asked")

@@ -12,6 +12,10 @@ data History { answer: Text, results: List<Result>, others: List<Text> = [] }
 History is Json { omits_defaults = true }
 
 fn History.is_for(self, text: Str) -> Bool {
+  claim result
+    == (answer.key(@answer) == answer.key(text)
+      or any other in @others { answer.key(other) == answer.key(text) })
+
   answer.is_same(@answer, text) or @others.any(other => answer.is_same(other, text))
 }
 
@@ -54,11 +58,32 @@ pub fn Phrase.results(self) -> [Result] {
 // These are the history's answers but for the one that's written. So a rewrite as another answer
 // trades places with it, however many keys that takes.
 pub fn Phrase.other_answers(self) -> List<Text> {
-  claim every other in result { not answer.is_same(other, @text) }
+  claim result == @others()
 
   past = @history else return []
   if not past.is_for(@text) { return [] }
   ([past.answer] + past.others).filter(other => not answer.is_same(other, @text))
+}
+
+// The other answers, for claims.
+pub spec fn Phrase.others(self) -> [Text] {
+  if @history is some(past) and past.is_for(@text) {
+    unlike([past.answer] + past.others, @text)
+  } else {
+    []
+  }
+}
+
+// The answers that aren't the same as this text.
+pub spec fn unlike(answers: [Text], text: Str) -> [Text] {
+  claim every other in result { answer.key(other) != answer.key(text) }
+  claim if every other in answers { answer.key(other) != answer.key(text) } { result == answers }
+
+  answers.filter(other => answer.key(other) != answer.key(text))
+}
+
+proof fn unlike_what_follows(text: Text, others: [Text]) {
+  claim unlike([text] + others, text) == unlike(others, text)
 }
 
 // All that's right in the phrase's blank, as it would be shown. Its own answer is first.
@@ -79,7 +104,11 @@ pub fn Phrase.accepts(self, text: Str) -> Bool {
     == (answer.key(text) == answer.key(@text)
       or any other in @other_answers() { answer.key(text) == answer.key(other) })
 
-  answer.is_same(text, @text) or @other_answers().any(other => answer.is_same(text, other))
+  if @history is some(past) and past.is_for(@text) {
+    past.is_for(text)
+  } else {
+    answer.is_same(text, @text)
+  }
 }
 
 pub table Refusal | message: Str {
@@ -97,7 +126,7 @@ pub fn Phrase.refusal(self, text: Str) -> Refusal? {
 
 pub fn Phrase.with_other_answers(self, others: [Text]) -> Phrase {
   claim result.text == @text and result.is_grouped == @is_grouped and result.results() == @results()
-  claim result.other_answers() == others.filter(other => not answer.is_same(other, @text))
+  claim result.other_answers() == unlike(others, @text)
 
   Phrase { ..self, history: History { answer: @text, results: @results(), others } }
 }
@@ -141,26 +170,43 @@ pub fn Phrase.rewritten(self, text: OneLine) -> Phrase {
   Phrase { ..self, text }
 }
 
+// Whether the only change since `earlier` is one more result.
+pub spec fn Phrase.is_review_of(self, earlier: Phrase, outcome: Result) -> Bool {
+  @text == earlier.text
+    and @is_grouped == earlier.is_grouped
+    and @history is some(past)
+    and past.answer == @text
+    and past.results == earlier.results() + [outcome]
+    and past.others == earlier.others()
+}
+
 pub fn Phrase.reviewed(self, outcome: Result) -> Phrase {
+  claim result.is_review_of(self, outcome)
   claim result.text == @text and result.results() == @results() + [outcome]
-  claim result.other_answers() == @other_answers() and result.is_grouped == @is_grouped
+  claim result.others() == @others()
 
   var results = copy @results()
   results.push(outcome)
+  proof unlike_what_follows(@text, @other_answers())
   Phrase { ..self, history: History { answer: @text, results, others: @other_answers() } }
 }
 
-// The same results, but with the last one marked correct or not. It keeps its date.
-pub spec fn with_last_marked(results: [Result], is_correct: Bool) -> [Result] {
-  last = results.last() else return []
-  results[..results.size - 1] + [Result { date: last.date, is_correct }]
+// Whether the only changes since `earlier` are that its last result is marked again, with the same
+// date, and that it has these other answers.
+pub spec fn Phrase.is_remark_of(self, earlier: Phrase, is_correct: Bool, others: [Text]) -> Bool {
+  results = earlier.results()
+  @text == earlier.text
+    and @is_grouped == earlier.is_grouped
+    and results.last() is some(last)
+    and @history is some(past)
+    and past.answer == @text
+    and past.results == results[..results.size - 1] + [Result { date: last.date, is_correct }]
+    and past.others == others
 }
 
 // Marks the last result again, and gives the phrase these other answers.
 pub fn Phrase.remarked(self, is_correct: Bool, others: [Text]) -> Phrase {
-  claim result.text == @text and result.results() == with_last_marked(@results(), is_correct)
-  claim result.is_grouped == @is_grouped
-  claim result.other_answers() == others.filter(other => not answer.is_same(other, @text))
+  claim result.is_remark_of(self, is_correct, others)
 
   var results = copy @results()
   edit last = results.last() else panic("only a phrase that has been asked is marked again")
@@ -171,14 +217,17 @@ pub fn Phrase.remarked(self, is_correct: Bool, others: [Text]) -> Phrase {
 // **An overruled miss is a right answer,** with nothing left of the miss.
 pub proof fn overruling_is_answering_right(phrase: Phrase, date: Date) {
   spec missed = phrase.reviewed(Result { date, is_correct: false })
-  claim missed.remarked(true, missed.other_answers())
-    == phrase.reviewed(Result { date, is_correct: true })
+  spec right = phrase.reviewed(Result { date, is_correct: true })
+  claim if missed.remarked(true, missed.other_answers()) returns overruled { overruled == right }
 }
 
 // **Taking an overruling back leaves the miss as it was,** whatever answers were added.
 pub proof fn taking_back_restores_the_miss(phrase: Phrase, date: Date, others: [Text]) {
   spec missed = phrase.reviewed(Result { date, is_correct: false })
-  claim missed.remarked(true, others).remarked(false, missed.other_answers()) == missed
+  claim if missed.remarked(true, others) returns overruled
+      and overruled.remarked(false, missed.other_answers()) returns back {
+    back == missed
+  }
 }
 
 // **Changing an answer starts it afresh,** however many edits that takes. A phrase has its results

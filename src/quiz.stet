@@ -6,7 +6,7 @@ import ./answer
 import ./app { App, Quiz }
 import ./layout { Glyph, Row }
 import ./page { Cursor, Item, Symbol }
-import ./review { Question, Review }
+import ./review { Question, Review, asks_what_is_due }
 import ./schedule { Strength }
 import ./screen { Area, Screen }
 import ./words
@@ -29,6 +29,14 @@ const question_keys: [(Str, Str); 4] = [
 ]
 
 pub fn start(edit state: App, today: Date) {
+  claim identical(state.editor, old state.editor)
+  claim if old state.quiz is none {
+    state.is_in_step() and match state.quiz {
+      some(started) => asks_what_is_due(started.review.questions, state.editor.items, today)
+      none => asks_what_is_due([], state.editor.items, today)
+    }
+  }
+
   if Review.start(state.editor.items, today) is some(review) {
     state.quiz = Quiz { review }
     return
@@ -229,8 +237,9 @@ pub proof fn a_blank_is_no_hint(question: Question, other: Text, others: List<Te
     == blank_glyphs(Question { ..question, answer: other, answers: others }, quiz)
 }
 
-// Returns false if the event means nothing here.
-pub fn handle(edit state: App, event: Event, area: Area, today: Date) -> Bool {
+// Returns false if the event means nothing here. It's inline so that the claims on `view.handle`
+// can see into it.
+pub inline fn handle(edit state: App, event: Event, area: Area, today: Date) -> Bool {
   edit quiz = state.quiz else return false
   if event is :key(key, _) and screen.rows_moved(key, area) is some(count) {
     (items, answers) = (state.editor.items[..], quiz.review.current_answers())

@@ -81,17 +81,27 @@ pub spec fn Review.is_of(self, items: [Item]) -> Bool {
     }
 }
 
-// Whether the one change to the page is a result for the phrase at `at`, which is dated today, and
-// is correct exactly when that phrase accepts `typed`.
-pub spec fn is_marked(before: [Item], after: [Item], at: Size, typed: Str, today: Date) -> Bool {
+proof fn a_result_changes_no_text(before: [Item], after: [Item], at: Size) {
+  require at < before.size == after.size and after == before.with_item_at(at, after[at])
+  require before[at] is :phrase(was) and after[at] is :phrase(now) and now.text == was.text
+
+  claim page.bytes_of(after) == page.bytes_of(before)
+  claim every offsets: List<Size> { are_offsets(offsets, after) == are_offsets(offsets, before) }
+}
+
+// Whether the one change to the page is a result for the phrase at `at`, which is dated today.
+pub spec fn is_marked(
+  before: [Item],
+  after: [Item],
+  at: Size,
+  is_correct: Bool,
+  today: Date,
+) -> Bool {
   at < before.size == after.size
     and after == before.with_item_at(at, after[at])
     and before[at] is :phrase(was)
     and after[at] is :phrase(now)
-    and now.text == was.text
-    and now.is_grouped == was.is_grouped
-    and now.other_answers() == was.other_answers()
-    and now.results() == was.results() + [Result { date: today, is_correct: was.accepts(typed) }]
+    and now.is_review_of(was, Result { date: today, is_correct })
 }
 
 // Whether the one change to the page is that the last result of the phrase at `at` is marked again,
@@ -107,7 +117,7 @@ pub spec fn is_remarked(
     and after == before.with_item_at(at, after[at])
     and before[at] is :phrase(was)
     and after[at] is :phrase(now)
-    and now.value == was.remarked(is_correct, others)
+    and now.is_remark_of(was, is_correct, others)
 }
 
 // There's one open question for each phrase that's due, in order, and no other.
@@ -130,6 +140,7 @@ pub spec fn asks_what_is_due(questions: [Question], items: [Item], today: Date) 
 
 fn due_questions(items: [Item], today: Date) -> List<Question> {
   claim asks_what_is_due(result, items, today)
+  claim every question in result { question.answers.has(question.answer) }
 
   firsts = lists.find(items)
   var questions = List<Question>()
@@ -161,14 +172,7 @@ pub fn Review.start(items: [Item], today: Date) -> Review? {
   if questions.is_empty() { return none }
 
   (text, offsets) = (page.text_of(items), offsets_of(items))
-  blanks = questions.flat_map(question => {
-    start = offsets[question.at]
-    spaces = text[start..].find_bytes(question.answer) else panic("a phrase holds its answer")
-    extent = Extent { from: start + spaces, to: start + spaces + question.answer.size }
-    question.answers.map(each => Blank { answer: each, extent })
-  })
-
-  veil = Veil.new(text, blanks)
+  veil = Veil.new(text, blanks_of(questions, text, offsets))
   hidden = veil.hidden(open_answers(questions))
   Review {
     questions,
@@ -176,6 +180,25 @@ pub fn Review.start(items: [Item], today: Date) -> Review? {
     offsets: Frozen.of(offsets),
     hidden: Frozen.of(hidden),
   }
+}
+
+// Returns a blank for each answer of each question.
+fn blanks_of(questions: [Question], text: Str, offsets: [Size]) -> List<Blank> {
+  claim every question in questions {
+    every each in question.answers {
+      any blank in result { blank.answer == each }
+    }
+  }
+
+  var blanks = List<Blank>()
+  for question in questions {
+    start = offsets[question.at]
+    spaces = text[start..].find_bytes(question.answer) else panic("a phrase holds its answer")
+    extent = Extent { from: start + spaces, to: start + spaces + question.answer.size }
+    for each in question.answers { blanks.push(Blank { answer: each, extent }) }
+  }
+
+  blanks
 }
 
 spec fn are_offsets(offsets: [Size], items: [Item]) -> Bool {
@@ -307,9 +330,9 @@ pub fn Review.submit(edit self, typed: Str, edit editor: Editor, today: Date) {
 
   // **A wrong answer is a miss for that very phrase,** and a right one is correct.
   claim (old self).gives_result_to(@current, typed, old editor.items)
-  claim if (old self).is_of(old editor.items) {
-    is_marked(old editor.items, editor.items, @question().at, typed, today) and @is_of(editor.items)
-  }
+  claim page.phrase_at(old editor.items, @question().at) is some(phrase)
+    and is_marked(old editor.items, editor.items, @question().at, phrase.accepts(typed), today)
+  claim if (old self).is_of(old editor.items) { @is_of(editor.items) }
 
   claim @current < old @questions.size and @typed_in == some(old @current)
   spec before = old @questions
@@ -320,10 +343,16 @@ pub fn Review.submit(edit self, typed: Str, edit editor: Editor, today: Date) {
     })
 
   (@typed_in, @current) = (@current, @taker_of(typed, editor.items))
+  prove every i, other in @questions { i == @current or other.at != @questions[@current].at }
   edit question = @questions[@current]
   is_correct = question.accepts(typed, editor.items)
   question.state = if is_correct { :correct } else { :missed }
+  spec items = editor.items
   editor.record(question.at, Result { date: today, is_correct })
+  proof a_result_changes_no_text(items, editor.items, question.at)
+  prove editor.items == items.with_item_at(question.at, editor.items[question.at])
+  prove items[question.at] is :phrase(was) and was.accepts(typed) == is_correct
+  prove is_marked(items, editor.items, question.at, is_correct, today)
   @hidden = Frozen.of(@veil.hidden(open_answers(@questions)))
 }
 
@@ -335,8 +364,8 @@ pub fn Review.overrule(edit self, added: [Text], edit editor: Editor) {
   spec asked = (old self).question()
   spec before = old editor.items
   claim page.phrase_at(before, asked.at) is some(was)
-    and is_remarked(before, editor.items, asked.at, true, was.other_answers() + added)
-    and @overruled == some(was.other_answers())
+    and is_remarked(before, editor.items, asked.at, true, was.others() + added)
+    and @overruled == some(was.others())
   claim @current == old @current
     and @questions == (old @questions).with_item_at(@current, Question { ..asked, state: :correct })
   claim if (old self).is_of(before) { @is_of(editor.items) }
@@ -344,6 +373,7 @@ pub fn Review.overrule(edit self, added: [Text], edit editor: Editor) {
   at = @question().at
   others = (page.phrase_at(editor.items, at) else panic("only a phrase is asked")).other_answers()
   editor.remark(at, true, others + added)
+  proof a_result_changes_no_text(before, editor.items, at)
   @questions[@current].state = :correct
   @overruled = others
 }
@@ -364,6 +394,7 @@ pub fn Review.take_back(edit self, edit editor: Editor) {
 
   others = @overruled.take() else return
   editor.remark(@question().at, false, others)
+  proof a_result_changes_no_text(before, editor.items, asked.at)
   @questions[@current].state = :missed
 }
 

@@ -3,10 +3,10 @@ import time { Date }
 import extra/term_ui as ui
 import extra/tui { Event, Style }
 import ./answer
-import ./app { App, Quiz }
+import ./app { App }
 import ./layout { Row }
 import ./other_answers
-import ./page { Item }
+import ./page
 import ./quiz
 import ./review { asks_what_is_due, is_marked, is_remarked }
 import ./screen { Area }
@@ -68,34 +68,6 @@ fn message(text: Str, style: Style, answers: [Text]) -> Row {
   screen.without_copies(row, words.giveaways([screen.text_of(row)], answers))
 }
 
-// **Enter marks all that's been typed in an open blank.** Ctrl-T and Ctrl-A overrule a miss, and
-// Ctrl-Z takes that back. No other key of a review changes the page.
-spec fn is_effect_of(
-  event: Event,
-  was: Quiz,
-  now: Quiz?,
-  before: [Item],
-  after: [Item],
-  today: Date,
-) -> Bool {
-  (question, typed) = (was.review.question(), was.typed.text())
-  phrase = page.phrase_at(before, question.at) else return false
-  can_overrule = question.state is :missed and answer.key(typed) != answer.key("?")
-  match event {
-    :key(:enter, _) if question.state is :open and not answer.key(typed).is_empty() => now
-        is some(quiz)
-      and was.review.gives_result_to(quiz.review.current, typed, before)
-      and is_marked(before, after, quiz.review.question().at, typed, today)
-    :key(:char('t'), :ctrl) if can_overrule =>
-      is_remarked(before, after, question.at, true, phrase.other_answers())
-    :key(:char('a'), :ctrl) if can_overrule =>
-      is_remarked(before, after, question.at, true, phrase.other_answers() + [typed])
-    :key(:char('z'), :ctrl) if was.review.overruled is some(others) =>
-      is_remarked(before, after, question.at, false, others)
-    else => after == before
-  }
-}
-
 fn handle(edit state: App, event: Event, area: Area, today: Date) -> Bool {
   claim if (old state).is_in_step() { state.is_in_step() }
 
@@ -107,8 +79,49 @@ fn handle(edit state: App, event: Event, area: Area, today: Date) -> Bool {
     }
   }
 
+  // **Enter marks all that's been typed in an open blank,** and gives one phrase one result.
   claim if old state.quiz is some(was) and (old state).is_in_step() {
-    is_effect_of(event, was, state.quiz, old state.editor.items, state.editor.items, today)
+    (typed, before) = (was.typed.text(), old state.editor.items)
+    if event is :key(:enter, _)
+        and was.review.question().state is :open
+        and not answer.key(typed).is_empty() {
+      state.quiz is some(now)
+        and was.review.gives_result_to(now.review.current, typed, before)
+        and page.phrase_at(before, now.review.question().at) is some(phrase)
+        and is_marked(
+          before,
+          state.editor.items,
+          now.review.question().at,
+          phrase.accepts(typed),
+          today,
+        )
+    }
+  }
+
+  // **Ctrl-T and Ctrl-A overrule a miss,** unless it was for a question mark.
+  claim if old state.quiz is some(was)
+      and was.can_overrule()
+      and event is :key(:char('t' | 'a'), :ctrl) {
+    (at, before) = (was.review.question().at, old state.editor.items)
+    page.phrase_at(before, at) is some(phrase)
+      and if event is :key(:char('t'), _) {
+        is_remarked(before, state.editor.items, at, true, phrase.others())
+      } else {
+        is_remarked(before, state.editor.items, at, true, phrase.others() + [was.typed.text()])
+      }
+  }
+
+  // **Ctrl-Z takes that back.** No other key of a review changes the page.
+  claim if old state.quiz is some(was) {
+    (question, before, after) = (was.review.question(), old state.editor.items, state.editor.items)
+    match event {
+      :key(:char('z'), :ctrl) if was.review.overruled is some(others) =>
+        is_remarked(before, after, question.at, false, others)
+      :key(:char('t' | 'a'), :ctrl) => after == before or was.can_overrule()
+      :key(:enter, _) if question.state is :open =>
+        after == before or not answer.key(was.typed.text()).is_empty()
+      else => after == before
+    }
   }
 
   // **No key opens a question again,** and a question whose result is recorded is closed. Only the
@@ -126,12 +139,11 @@ fn handle(edit state: App, event: Event, area: Area, today: Date) -> Bool {
         or after[now.review.current].state is not :open)
   }
 
-  // **Going on makes a result final.** The question that's then current is an open one.
-  claim if old state.quiz is some(was)
-      and was.review.question().state is not :open
-      and event is :key(:enter | :tab, _)
-      and state.quiz is some(now) {
-    now.review.question().state is :open
+  // **Going on makes a result final,** since it goes to an open question.
+  claim if old state.quiz is some(was) and state.quiz is some(now) {
+    if was.review.question().state is not :open and event is :key(:enter | :tab, _) {
+      now.review.question().state is :open
+    }
   }
 
   // **Unless it's stopped, a review goes on until every question is answered.**
