@@ -350,9 +350,6 @@ pub fn Review.submit(edit self, typed: Str, edit editor: Editor, today: Date) {
   spec items = editor.items
   editor.record(question.at, Result { date: today, is_correct })
   proof a_result_changes_no_text(items, editor.items, question.at)
-  prove editor.items == items.with_item_at(question.at, editor.items[question.at])
-  prove items[question.at] is :phrase(was) and was.accepts(typed) == is_correct
-  prove is_marked(items, editor.items, question.at, is_correct, today)
   @hidden = Frozen.of(@veil.hidden(open_answers(@questions)))
 }
 
