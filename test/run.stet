@@ -66,4 +66,16 @@ fn main() {
     ("\x1b[Z?\r", "weak ┃ in storeroom R9999."),
   ])
   play([("\x17", "History ✗")])
+
+  // Grouped, they're all one list, so the first blank accepts 9,999 phrases' answers.
+  play([
+    ("\x01\x07", `{storeroom R9999.}`),
+    ("\x1b[1;5H\x1b[B\x1b[F\x05the first room\r", "• the first room"),
+    ("\x12", `{________}`),
+    ("storeroom R5000.\r", "Section 5000 of"),
+    ("\r", "Section 0 of"),
+    ("room zero\r", "^T typo  ^A accept"),
+    ("\x01", "Right. Back in 3 days."),
+  ])
+  play([("\x1b[B\x1b[F", "History ✓ · due in 3 days · also the first room | room zero")])
 }
