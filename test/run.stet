@@ -72,10 +72,10 @@ fn main() {
     ("\x01\x07", `{storeroom R9999.}`),
     ("\x1b[1;5H\x1b[B\x1b[F\x05the first room\r", "• the first room"),
     ("\x12", `{________}`),
-    ("storeroom R5000.\r", "Section 5000 of"),
+    ("\x1b[200~storeroom R5000.\x1b[201~\r", "Section 5000 of"),
     ("\r", "Section 0 of"),
-    ("room zero\r", "^T typo  ^A accept"),
+    ("R0\r", "^T typo  ^A accept"),
     ("\x01", "Right. Back in 3 days."),
   ])
-  play([("\x1b[B\x1b[F", "History ✓ · due in 3 days · also the first room | room zero")])
+  play([("\x1b[B\x1b[F", "History ✓ · due in 3 days · also the first room | R0")])
 }
