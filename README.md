@@ -20,13 +20,16 @@ shaky ┃ A fire needs heat, fuel and oxygen.
 
 To try it, type `Foam smothers oil fires, so use foam`, and press Ctrl-K to mark the last word. Press
 Ctrl-R, type `foam` and press Enter. Ctrl-Q quits. Notes and results are saved in the one file
-within a second of each change. To bring in notes that you already have, paste them.
+within a second of each change. To bring in notes that you already have, paste them. Files from
+earlier versions open as they are, but those versions refuse one that has other answers or lists.
 
 | While writing | |
 |-|-|
 | Arrows, Home, End, Page Up, Page Down | Move. Ctrl goes by words or to the page's ends, and Shift selects |
 | Ctrl-K | Mark the selection or the word at the cursor. With neither, open a phrase to type in, and press it again to close that |
 | Ctrl-U | Unmark |
+| Ctrl-E | Open the other answers of the phrase at the cursor |
+| Ctrl-G | Group the selected phrases, or those on the cursor's line, into a list. If they're all grouped, ungroup them |
 | Ctrl-X, Ctrl-C, Ctrl-V, Ctrl-A | Cut, copy, paste, select all. This is how to move a phrase with its history |
 | Ctrl-Z, Ctrl-Y | Undo, redo |
 | Ctrl-W | Go to the next weak phrase |
@@ -34,20 +37,54 @@ within a second of each change. To bring in notes that you already have, paste t
 | Ctrl-S, Ctrl-Q | Save now, quit |
 
 A phrase is shown in brackets. Typing outside them rewords its surroundings and keeps its history.
-Typing inside them changes its answer, which starts it afresh.
+Typing inside them changes its answer, which starts it afresh, unless the new text is one of its
+other answers.
 
 | While reviewing | |
 |-|-|
 | Enter | Check the answer, and then go on. Type `?` if you don't know it |
+| Ctrl-T (typo) | Make the miss that's showing correct |
+| Ctrl-A (accept) | The same, and keep what you typed as another answer |
+| Ctrl-Z | Take back either of those, with any answer that it added |
 | Tab, Shift-Tab | Skip to the next blank, or the previous one |
 | Up, Down, Page Up, Page Down | Look around the page |
 | Esc | Stop. What you haven't answered stays due |
 
 `░░░` covers what would give an answer away: its copies anywhere in the notes, and its words nearby.
-If the answer is in the title, the keys or a margin word, all of those go until it has been checked.
+If an answer that the blank accepts is in the title, the keys or a margin word, all of those go until
+it has been checked.
+
 A miss comes back tomorrow. Correct answers in a row wait 3, 7, 14, 30, 60, 120 and then 240 days.
 The margin names each row's weakest phrase: **weak** (missed last time), **new**, **shaky** (one or
 two correct in a row) or **solid**.
+
+An overruled miss is replaced, so the history, wait, margin and totals are those of a right answer.
+A result is final once you go on or stop. A correct one can't be overruled, and nor can a `?`.
+
+## Other answers
+A phrase can have other answers, such as `EHO` for `[Environmental Health Officer]`. A review marks
+them right, and then shows the phrase as written. Until then they're covered, just as its own is.
+
+The status row lists them for the phrase at the cursor, and Ctrl-E opens them all. There, type one
+and press Enter to add it, or choose one with Up and Down and press Delete to remove it. Esc goes
+back to the page. Each change is one step of undo, and changes no result. An empty answer, `?`, or
+one that the phrase already accepts is refused.
+
+They go wherever the history goes. Rewriting a phrase as one of them keeps its history, and the old
+wording becomes another answer. Any other change starts it afresh, with none. Changing it back
+restores both, unless it was reviewed or given another answer in between.
+
+## Lists
+A grouped phrase is drawn in braces, and so is its open blank. A list is the grouped phrases on one
+line, or on consecutive lines that have exactly one each. So there are two lists here:
+
+    - {cleaning}
+    - {cooking}
+    Fire needs {heat}, {fuel} and {oxygen}.
+
+A list can be answered in any order. What you type is tried against its own blank, and then against
+the list's other open blanks in page order. The first that accepts it gets the correct result. If
+that's another blank, yours stays open and is asked next. If none does, it's a miss for yours.
 
 ## The same answer
 A review marks an answer right, and a rewrite keeps its history, by the same rules.
@@ -87,31 +124,44 @@ marked, that a line break in a phrase goes after it, and how much one undo takes
 - Typing or pasting plain text with no line break in a phrase changes just that phrase's text, at
   the cursor. Deleting there does too, unless it only steps over a bracket or removes an empty
   phrase.
-- After any number of such edits, a phrase has its results if its answer is the one that it was last
-  asked for, and otherwise has none.
+- After any number of such edits, a phrase has its results if its text is one of the answers that it
+  accepted when it was last asked, and otherwise has no results and no other answers. A review marks
+  by the same test.
+- A phrase that's rewritten as one of its answers keeps its results, and accepts just what it did
+  before. A rewrite never groups or ungroups it.
+- Setting a phrase's other answers is one step of undo, and changes no result and no other phrase.
+- Grouping is one step of undo, and changes nothing but whether the chosen phrases are grouped.
 
-Only tested: which two answers count as the same, and that a rewrite and a review agree on that.
+Only tested: which two answers count as the same, the keys that Ctrl-E offers, and which answers it
+refuses.
 
 **Reviewing**
 - Ctrl-R makes one question for each phrase that's due, and no others. None can be answered twice,
   and the review goes on until they're all answered or it's stopped.
-- Enter compares all that's typed in the blank with that phrase's answer, and adds the result to
-  that phrase's history, dated today. No other key of a review changes the page, and nothing else
-  records a result.
+- Enter gives exactly one phrase exactly one result, dated today. That's the current blank's phrase
+  if it accepts all that's typed, or else the first open one of its list that does, and the result
+  is correct. If none does, it's a miss for the current blank.
+- Ctrl-T and Ctrl-A make the miss that's showing correct, unless it was for `?`, and change no other
+  result. Ctrl-T then leaves the phrase just as a right answer would have, and Ctrl-A also adds what
+  was typed to its other answers. Ctrl-Z leaves it just as the miss did.
+- Only the result that's showing can change, and going on always moves to an open question. No other
+  key of a review changes the page, and nothing else records a result or marks one again.
 - A missed phrase is due from the next day on, which is always sooner than the 3 to 240 days that a
   correct answer earns. Whatever dates a history has, its wait is at most 241 days, and goes down by
   one each day.
 
-Only tested: the exact waits, the margin, editing what's typed in a blank, and that today is the
-local date.
+Only tested: which phrases make a list, that your blank is asked next after filling another, the
+totals, the exact waits, the margin, editing what's typed in a blank, and that today is the local
+date.
 
 **Hiding an answer**
 - Throughout a review, each phrase with an open question is chosen to be a blank, and no letter of
-  an exact copy of its answer is chosen to be drawn, whichever row it falls on. An open blank looks
-  the same whatever its answer is.
-- While a question is open, no row that's passed to the terminal has its answer, apart from what's
-  been typed. That includes the margin, the keys and messages. It holds because the last pass
-  searches each row, and erases until there's no copy left, which is proved to end.
+  an exact copy of its answer, or of one of its other answers, is chosen to be drawn, whichever row
+  it falls on. An open blank looks the same whatever its answers are.
+- While a question is open, no row that's passed to the terminal has its answer, its other answers
+  or those of its list's open blanks, apart from what's been typed. That includes the margin, the
+  keys and messages. It holds because the last pass searches each row, and erases until there's no
+  copy left, which is proved to end.
 
 Only tested: turning those choices into rows and painting them, telling typed letters from the rest,
 finding nearby words and copies that aren't the same bytes, leaving out the program's own words
@@ -122,7 +172,7 @@ screen nor across the rows of a line.
 **Saving**
 - Every edit, undo, copy or result that changes the notes or the clipboard marks them as unsaved.
   Trying to save them leaves a warning, unless a save of exactly those notes succeeds.
-- What's saved reads back as the same notes, clipboard and histories.
+- What's saved reads back as the same notes, clipboard, histories, other answers and groups.
 - Nothing is written unless the file was missing at the start, or was read as notes.
 - A save is only told to overwrite another program's change while the warning offers that.
 
@@ -132,15 +182,16 @@ crash, a power loss and two copies at once.
 
 The proofs don't rule out a panic. Indexes and the cursor's place are checked as the program runs,
 and a panic takes back just the key that caused it. Generated keys and window sizes test for one,
-and a script runs the built program on a megabyte of notes with 10,000 phrases.
+and a script runs the built program on a megabyte of notes with 10,000 phrases, both as they are and
+as one list.
 
 ## The code
 | In src/ | |
 |-|-|
-| schedule, answer, phrase | Review dates, what counts as the same answer, and a phrase with its history |
+| schedule, answer, phrase | Review dates, what counts as the same answer, and a phrase with its history and other answers |
 | page, editor, undo | The notes, and every way to change them |
 | words, copies, lookalikes, repeats, veil | What gives an answer away |
-| review | One sitting's questions and results |
-| layout, screen, app, writing, quiz, view | The screen and its keys |
+| lists, review | Which phrases make a list, and one sitting's questions and results |
+| layout, screen, app, writing, other_answers, quiz, view | The screen and its keys |
 | saved, notes_file, main | The file, and starting and stopping |
 | proofs/page | Lemmas about a page's bytes |
