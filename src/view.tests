@@ -252,7 +252,8 @@ table Scrap         | text: Str {
   marked_keys_word  | "[stop]"
   not_due           | "[ab:y]"
   grouped           | `{aa}`
-  grouped_others    | `{Aa|weak|_a}`
+  grouped_others    | `{Aa|weak}`
+  other_underscore  | `{b_|_a}`
   with_others       | "[b a|ba|a火|skip]"
 }
 
@@ -284,9 +285,11 @@ test "no question ever has its answer on the screen" (
   }
 }
 
-// A blank is drawn with underscores, so the answer "a_" is left to the last erasing, tested above.
+// A blank is drawn with underscores, so answers that have one are left to the erasing, tested
+// above.
 test "the page itself covers every open answer, not just the current one" (scraps: List<Scrap>) {
-  notes = scraps.filter(scrap => scrap is not :marked_underscore).first_items(12)
+  notes =
+    scraps.filter(scrap => scrap is not :marked_underscore | :other_underscore).first_items(12)
   var desk = desk_with("[first]\n" + notes.map(scrap => scrap.text).join(""), (120, 20))
   shown = desk.press(ask).text().replace("┃", "│")
   page_rows = shown.lines().filter_map(row => row.cut_text("│ ").1)
@@ -928,4 +931,9 @@ test "whole words of the program's own clash whenever they'd be marked right" {
   var desk = desk_with("[kept|SAVED]")
   desk.state.warning = "Not saved: full"
   expect desk.press(ask).text().contains("Not      : full")
+}
+
+test "a blank's underscores don't spell another answer, or one of its list's" {
+  notes = each("[x|_a]a", `{x} [y]a {z|_a}`)
+  expect not desk_with(notes).press(ask).text().contains("_a")
 }
