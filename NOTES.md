@@ -1,12 +1,11 @@
 # Notes
 
 ## Open questions
-- **Does the "solid" in the margin give away [Solid]?** Here it does, since it would be marked
-  right, so the title, keys and margin words go. That takes whole words, so [E] leaves "review"
-  alone. The alternative is that only an exact copy clashes, as it was before other answers.
-- **Does a review draw braces around a grouped phrase that isn't an open blank?** Here it doesn't,
-  just as it draws no brackets, so the braces show which blanks are left to fill. The alternative is
-  to draw them always.
+- **May a clue spell a whole answer?** Three letters would be all of [CO2], which rule 3 forbids. So
+  here a clue stops before the letter that would complete a copy of a current answer: at `CO…` for
+  [CO2], and at `clue: …`, with no letter, for [8]. The alternative is an exception to rule 3.
+- **May a clue be something that would be marked right?** Here it may, unless it reads as an exact
+  copy, so [Tuesday] with the other answer "tue" gets `Tue…`. The alternative is to stop at `Tu…`.
 
 ## Rules that must always hold
 1. Moving a phrase, or rewording what's around it, keeps its history.
@@ -20,6 +19,8 @@
    a review, or is put off for ever.
 6. What I've written and answered is never lost silently, and a file that the program can't read
    is never overwritten, except by Ctrl-O once the warning has offered that.
+7. A clue is the start of its blank's own phrase, and has three letters at most.
+8. Asking for a clue records nothing, and changes neither my notes nor what I've typed.
 
 ## Other rules that a user would notice
 - An answer is right whatever its capitals (but for a unit's m or M), extra spaces or typography
@@ -38,6 +39,7 @@
 - An overruled result keeps the date of the miss, even after midnight.
 - Ctrl-G keeps the selection. An empty phrase can be grouped, and a grouped phrase counts toward its
   line's list whether or not it's due.
+- A review draws braces only around open blanks, just as it draws no brackets.
 - After an answer fills another blank of its list, Tab and Shift-Tab go back to mine, as Enter does.
 - A message, such as a review's totals, takes the status row until the next key.
 - A phrase that's deleted and typed again starts afresh. It moves by cut and paste.
@@ -64,11 +66,15 @@
   telling, and nor are those of one or two letters.
 - The current answers are all that the current blank accepts: its own, its other answers, and those
   of its list's open blanks. In the program's own words, an exact copy of one counts, and so do
-  whole words that would be marked right.
+  whole words that would be marked right. So "solid" gives away [Solid], but "review" not [E].
 - If a current answer is in the review's title, its row of keys or any of the four margin words, on
   the screen or not, none of those shows while its question is open. The dots and the colored bars
   stay, and every key works.
 - The hint after Enter on an empty blank isn't shown if it has a current answer.
+- A clue leaves out its "clue:" or its "…" if that would give away a current answer. It isn't
+  shortened for an answer that only another blank accepts.
+- An invisible character in a clue, such as a soft hyphen, is drawn as it is in the page, and isn't
+  a letter. Ctrl-N leaves the page where it's scrolled to.
 - A warning about saving always shows, with the current answers left out. They're also left out
   where the way that the screen is drawn would spell one, as with a tab's spaces, a dot or a brace.
 - Enter on an empty blank records nothing, and skipping a blank drops what was typed in it.
