@@ -1,6 +1,7 @@
 // The state of the interface.
 import extra/tui
 import ./answer
+import ./clue
 import ./editor { Editor }
 import ./layout { Place }
 import ./review { Review }
@@ -31,6 +32,8 @@ pub data Quiz {
   review: Review,
   // What has been typed in the current blank.
   typed: tui.Editor = tui.Editor.new([]),
+  // How many letters the current blank's clue has, once one has been asked for.
+  clue_letters: clue.LetterCount? = none,
   // The first row in view, while the reader is looking away from the current blank.
   scrolled_to: Place? = none,
 }

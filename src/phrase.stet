@@ -48,7 +48,7 @@ pub fn Phrase.is_blank(self) -> Bool {
   @answer().chars.all(char => is_unseen(char))
 }
 
-fn is_unseen(char: Char) -> Bool { char.is_space() or unicode.is_default_ignorable(char) }
+pub fn is_unseen(char: Char) -> Bool { char.is_space() or unicode.is_default_ignorable(char) }
 
 // The results for the answer as it's now written, oldest first.
 pub fn Phrase.results(self) -> [Result] {

@@ -1,9 +1,10 @@
 // What the screen shows during a review, and what each key does there. While a question is open,
-// the bars have no digits or capitals, which could be its answer.
+// the bars have no digits, which could be its answer.
 import time { Date }
 import extra/tui { Event, Style }
 import ./answer
 import ./app { App, Quiz }
+import ./clue
 import ./layout { Glyph, Row }
 import ./page { Cursor, Item, Symbol }
 import ./review { Question, Review, asks_what_is_due }
@@ -21,9 +22,10 @@ const title_word = "review"
 
 const empty_blank_hint = "type the answer, or ? if you don't know it"
 
-const question_keys: [(Str, Str); 4] = [
+const question_keys: [(Str, Str); 5] = [
   ("enter", "check"),
   ("tab", "skip"),
+  ("^N", "clue"),
   ("↑↓", "scroll"),
   ("esc", "stop"),
 ]
@@ -84,7 +86,7 @@ pub fn show(items: [Item], quiz: Quiz, edit top: layout.Place, area: Area, today
       area.page_height(),
       line => rows_of(items, quiz, answers, line, area),
     ),
-    status: if is_open { [] } else { verdict(items, quiz, today) },
+    status: if is_open { clue_row(quiz) } else { verdict(items, quiz, today) },
     keys: if has_words { keys } else { [] },
     has_margin_words: has_words,
   }
@@ -111,6 +113,11 @@ fn progress(review: Review) -> Text {
   width = min(total, progress_width)
   filled = (total - review.count(:open)) * width / total
   "●".repeat(filled) + "○".repeat(width - filled)
+}
+
+fn clue_row(quiz: Quiz) -> Row {
+  count = quiz.clue_letters else return []
+  screen.label(" clue: {clue.start_of(quiz.review.question().answer, count)}…")
 }
 
 fn verdict(items: [Item], quiz: Quiz, today: Date) -> Row {
@@ -248,8 +255,13 @@ pub inline fn handle(edit state: App, event: Event, area: Area, today: Date) -> 
     return true
   }
 
-  quiz.scrolled_to = none
   is_open = quiz.review.question().state is :open
+  if event is :key(:char('n'), :ctrl) {
+    if is_open { quiz.clue_letters = clue.next(quiz.clue_letters else 0) }
+    return true
+  }
+
+  quiz.scrolled_to = none
   match event {
     :key(:escape, _) | :key(:char('r'), :ctrl) => stop(edit state)
     :key(:enter, _) if is_open => if answer.key(quiz.typed.text()).is_empty() {
@@ -258,10 +270,12 @@ pub inline fn handle(edit state: App, event: Event, area: Area, today: Date) -> 
         state.notice = empty_blank_hint
       }
     } else {
+      quiz.clue_letters = none
       quiz.review.submit(quiz.typed.text(), edit state.editor, today)
     }
     :key(:enter | :tab, mods) => {
       quiz.typed = tui.Editor.new([])
+      quiz.clue_letters = none
       if not quiz.review.go_on(is_backward: mods.has_shift) { stop(edit state) }
     }
     :key(:char('t'), :ctrl) if quiz.can_overrule() => quiz.review.overrule([], edit state.editor)

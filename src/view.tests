@@ -21,6 +21,7 @@ const open_answers = "\x05"
 const group = "\x07"
 const typo = "\x14"
 const accept = "\x01"
+const clue = "\x0e"
 
 type Desk { state: App, session: ui.Session, date: Date = today }
 
@@ -143,7 +144,7 @@ test "a review asks in place, shows each result and then updates the margin" {
     shaky ┃ ░░░ smothers a ░░░: no air.
 
     
-     enter check  tab skip  ↑↓ scroll  esc stop
+     enter check  tab skip  ^N clue  ↑↓ scroll  esc st
     """
   expect desk.press("am\r").text().contains("✓ Right. Back in 3 days.")
   expect desk.press("\rwood\r").text().trim_end() == """
@@ -264,6 +265,7 @@ table Move    | keys: Str {
   answer      | "aa\r\r"
   scroll_down | "\x1b[B"
   scroll_up   | "\x1b[5~"
+  clue        | "\x0e"
 }
 
 test "no question ever has its answer on the screen" (
@@ -357,7 +359,8 @@ test "no question's answer can be read across the rows of a line" (
   }
 }
 
-const any_keys: [Str; 28] = [
+const any_keys: [Str; 29] = [
+  clue,
   group,
   typo,
   open_answers,
@@ -501,7 +504,7 @@ test "nor does one letter of them, and the keys still work" {
 const other_rows = "\n[1:n]\n[2]\n[3:y]\n[4:yyy]"
 
 const title_text = "review"
-const keys_text = "enter check  tab skip  ↑↓ scroll  esc stop"
+const keys_text = "enter check  tab skip  ^N clue  ↑↓ scroll  esc stop"
 const margin_texts: [Str; 4] = ["weak", "new", "shaky", "solid"]
 const hint_text = "type the answer, or ? if you don't know it"
 
@@ -936,4 +939,96 @@ test "whole words of the program's own clash whenever they'd be marked right" {
 test "a blank's underscores don't spell another answer, or one of its list's" {
   notes = each("[x|_a]a", `{x} [y]a {z|_a}`)
   expect not desk_with(notes).press(ask).text().contains("_a")
+}
+
+// Presses the keys, and returns the status row.
+fn Desk.status_after(edit self, keys: Str) -> Text {
+  frame = @press(keys)
+  "{frame.text().split('\n').list()[frame.rows - 2].trim()}"
+}
+
+// Returns the status row after each of this many presses of Ctrl-N.
+fn Desk.clues(edit self, presses: Size) -> List<Text> {
+  List.filled_by(presses, _ => @status_after(clue))
+}
+
+test "Ctrl-N gives up to three letters, and neither types nor records them" {
+  var desk = desk_with("Raw eggs can carry [salmonella].")
+  expect desk.status_after(ask) == "" and desk.press("").text().contains("^N clue")
+  expect desk.clues(4) == ["clue: s…", "clue: sa…", "clue: sal…", "clue: sal…"]
+  expect desk.press("").text().contains("carry ________.")
+  expect desk.status_after(escape) == "0 right, 0 missed, 1 still due"
+  expect desk.notes() == "Raw eggs can carry [salmonella]." and desk.state.editor.revision == 0
+  expect desk.status_after(ask) == "" and desk.clues(1) == ["clue: s…"]
+}
+
+test "a clue has the phrase's own digits, signs, capitals and accents" {
+  (notes, starts) = each(
+    ("[90 minutes]", ["9", "90", "90 m"]),
+    ("[-18°C or colder]", ["-", "-1", "-18"]),
+    ("[Crème fraîche]", ["C", "Cr", "Crè"]),
+    ("[Cre\u{300}me fraîche]", ["C", "Cr", "Cre\u{300}"]),
+    ("[  foam ]", ["f", "fo", "foa"]),
+  )
+  var desk = desk_with(notes)
+  desk.press(ask)
+  expect desk.clues(3) == starts.map(start => "clue: {start}…")
+}
+
+test "an answer after a clue earns its usual wait, and its result has no clue" {
+  var desk = desk_with("[{officer}|EHO:yyy]")
+  desk.wait(14)
+  expect desk.status_after(ask + clue + clue) == "clue: En…"
+  shown = desk.press("EHO\r").text()
+  expect shown.contains("✓ Right. Back in 30 days.") and not shown.contains("clue")
+  expect desk.press(clue).text() == shown and desk.notes() == "[{officer}|EHO:yyyy]"
+}
+
+test "a clue stays through typing and scrolling, and leaves the cursor where it is" {
+  var desk = desk_with("[listeria]")
+  desk.press(ask + "lria" + left.repeat(3))
+  for keys in [clue, down, up, "i", "ste"] { expect desk.status_after(keys) == "clue: l…" }
+  expect desk.press("").text().contains("┃ listeria_\n")
+  expect desk.status_after("\r") == "✓ Right. Back in 3 days."
+}
+
+test "a message takes a clue's place until the next key, and a miss after one can be overruled" {
+  var desk = desk_with("[listeria]")
+  expect desk.status_after(ask + clue + clue) == "clue: li…"
+  expect desk.status_after("\r") == hint_text and desk.notes() == "[listeria]"
+  expect desk.status_after("s") == "clue: li…"
+  expect desk.status_after("teria\r") == "✗ Missed. Back tomorrow. You typed: steria"
+  expect desk.status_after(typo) == "✓ Right. Back in 3 days." and desk.notes() == "[listeria:y]"
+}
+
+test "skipping a blank drops its clue, even if it's the only one left" {
+  var desk = desk_with("Use [foam] or [powder].")
+  expect desk.status_after(ask + clue + clue) == "clue: fo…"
+  expect desk.status_after("\t") == "" and desk.clues(1) == ["clue: p…"]
+  expect desk.status_after("\x1b[Z") == "" and desk.clues(1) == ["clue: f…"]
+  expect desk.status_after("foam\r" + clue + "\r") == "" and desk.clues(1) == ["clue: p…"]
+  expect desk.status_after("\t") == "" and desk.clues(1) == ["clue: p…"]
+}
+
+test "in a list the clue is for the blank that's asked, and goes when another is filled" {
+  var desk = desk_with(fire, (80, 9))
+  expect desk.status_after(ask + clue + clue) == "clue: he…"
+  expect desk.status_after("oxygen\r") == "✓ Right. Back in 3 days."
+  expect desk.notes() == `Fire needs {heat}, {fuel} and {oxygen:y}.`
+  expect desk.status_after("\r") == "" and desk.clues(1) == ["clue: h…"]
+  expect desk.status_after("\t" + clue) == "clue: f…"
+}
+
+test "Ctrl-N does nothing while writing, or among the other answers" {
+  var desk = desk_with("[foam] or [sand]")
+  before = desk.press(each(right, select_word, open_answers + "AF"))
+  after = desk.press(clue)
+  expect after.text() == before.text() and after.cursor == before.cursor
+  expect desk.state.editor.revision == 0 and desk.status_after(ask) == ""
+}
+
+test "Ctrl-N leaves the page where it's scrolled to" {
+  var desk = desk_with("Heading" + "\n".repeat(8) + "Use [foam]")
+  desk.press(ask + each("", "fom\r") + up.repeat(9))
+  expect desk.press(clue).text().contains("Heading")
 }
