@@ -86,7 +86,7 @@ pub fn show(items: [Item], quiz: Quiz, edit top: layout.Place, area: Area, today
       area.page_height(),
       line => rows_of(items, quiz, answers, line, area),
     ),
-    status: if is_open { clue_row(quiz) } else { verdict(items, quiz, today) },
+    status: if is_open { clue_row(quiz, answers) } else { verdict(items, quiz, today) },
     keys: if has_words { keys } else { [] },
     has_margin_words: has_words,
   }
@@ -115,9 +115,10 @@ fn progress(review: Review) -> Text {
   "●".repeat(filled) + "○".repeat(width - filled)
 }
 
-fn clue_row(quiz: Quiz) -> Row {
+fn clue_row(quiz: Quiz, answers: [Text]) -> Row {
   count = quiz.clue_letters else return []
-  screen.label(" clue: {clue.start_of(quiz.review.question().answer, count)}…")
+  start = clue.start_of(quiz.review.question().answer, count)
+  screen.label(" " + clue.framed(start, answers))
 }
 
 fn verdict(items: [Item], quiz: Quiz, today: Date) -> Row {
@@ -257,7 +258,7 @@ pub inline fn handle(edit state: App, event: Event, area: Area, today: Date) -> 
 
   is_open = quiz.review.question().state is :open
   if event is :key(:char('n'), :ctrl) {
-    if is_open { quiz.clue_letters = clue.next(quiz.clue_letters else 0) }
+    if is_open { add_to_clue(edit quiz) }
     return true
   }
 
@@ -287,6 +288,11 @@ pub inline fn handle(edit state: App, event: Event, area: Area, today: Date) -> 
   }
 
   true
+}
+
+fn add_to_clue(edit quiz: Quiz) {
+  (asked, answers) = (quiz.review.question(), quiz.review.current_answers())
+  quiz.clue_letters = clue.next(asked.answer, quiz.clue_letters else 0, answers)
 }
 
 // Goes back to writing, at the last blank.

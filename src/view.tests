@@ -1032,3 +1032,81 @@ test "Ctrl-N leaves the page where it's scrolled to" {
   desk.press(ask + each("", "fom\r") + up.repeat(9))
   expect desk.press(clue).text().contains("Heading")
 }
+
+test "a clue stops before it would spell an answer that its blank accepts" {
+  (notes, starts) = each(
+    ("[CO2]", ["C", "CO", "CO", "CO"]),
+    ("[8 C]", ["8", "8", "8", "8"]),
+    ("[8]", ["", "", "", ""]),
+    ("[Monday|Mon]", ["M", "Mo", "Mo", "Mo"]),
+    ("[starboard|ta]", ["s", "st", "st", "st"]),
+    ("[Kelvin|K]", ["", "", "", ""]),
+    (`{foam} {fo}`, ["f", "f", "f", "f"]),
+    (`{foam} {sand|foa}`, ["f", "fo", "fo", "fo"]),
+  )
+  var desk = desk_with(notes)
+  desk.press(ask)
+  expect desk.clues(4) == starts.map(start => "clue: {start}…")
+}
+
+test "so it does if the copy reads the same, but has other bytes" {
+  (notes, start) = each(("[CO\u{200b}]", "C"), ("[Cre\u{300}che|Crè]", "Cr"), ("[ﬁre|fir]", "ﬁ"))
+  expect desk_with(notes).status_after(ask + clue.repeat(3)) == "clue: {start}…"
+}
+
+test "it doesn't stop for other capitals, or for an answer that its blank doesn't accept" {
+  (notes, keys) = each(
+    ("[Tuesday|tue]", ""),
+    ("[Tuesday] [Tue]", ""),
+    (`{Tuesday} {Tue:y}`, ""),
+    (`{Tuesday} {Tue}`, "Tue\r\r"),
+  )
+  expect desk_with(notes).status_after(ask + keys + clue.repeat(3)) == "clue: Tue…"
+}
+
+test "a clue keeps its letters, and leaves out a label or an ellipsis that would be an answer" {
+  (notes, shown) = each(
+    ("[clue]", "clu…"),
+    ("[Clue]", "Clu…"),
+    ("[e]", "…"),
+    ("[ellipsis|…]", "clue: ell"),
+    ("[so…]", "clue: so"),
+    ("[solid]", "clue: sol…"),
+  )
+  expect desk_with(notes).status_after(ask + clue.repeat(3)) == shown
+}
+
+test "so it does for the label's colon, or an answer that runs on from the label" {
+  var desk = desk_with("[salt]")
+  desk.press(open_answers + each(":", "e: s") + "\r")
+  expect desk.status_after(ask + clue.repeat(3)) == "sal…"
+}
+
+test "the key for a clue is one of the program's own words" {
+  shown = desk_with(each("[clue]", "[Clue]", "[N]")).press(ask).text()
+  expect shown.words().list().join(" ") == "○ ┃ ________"
+}
+
+// Each is one letter, or a space, however they're joined.
+const clue_parts: [Str; 7] = ["x", "z", "X", " ", "9", "火", "o\u{308}"]
+
+fn parts_of(choices: [u8]) -> List<Text> {
+  choices.first_items(6).map(choice => "{clue_parts[Int(choice) % clue_parts.size]}")
+}
+
+test "a clue follows a slow model" (own: List<u8>, other: List<u8>, presses: u8) {
+  parts = parts_of(own)
+  answers = [parts.join(""), parts_of(other).join("")].map(text => "{text.trim()}")
+  if answers[0].is_empty() { return }
+
+  count = 1 + Int(presses % 4)
+  var longest = ""
+  for size in 1..=parts.size {
+    start = "{parts[..size].join("").trim()}"
+    is_short = parts[..size].count(part => part != " ") <= min(count, 3)
+    if is_short and not answers.any(text => text != "" and start.contains(text)) { longest = start }
+  }
+
+  var desk = desk_with("[{parts.join("")}|{answers[1]}]")
+  expect desk.status_after(ask + clue.repeat(count)) == "clue: {longest}…"
+}
