@@ -116,6 +116,18 @@ fn progress(review: Review) -> Text {
 }
 
 fn clue_row(quiz: Quiz, answers: [Text]) -> Row {
+  // **A clue is the start of its blank's own phrase,** and has three letters at most.
+  spec own = quiz.review.question().answer
+  claim match quiz.clue_letters {
+    some(count) => {
+      start = clue.start_of(own, count)
+      own.starts_with(start)
+        and clue.letters_in(own, 0, start.size) <= 3
+        and result == screen.label(" " + clue.framed(start, answers))
+    }
+    none => result.is_empty()
+  }
+
   count = quiz.clue_letters else return []
   start = clue.start_of(quiz.review.question().answer, count)
   screen.label(" " + clue.framed(start, answers))

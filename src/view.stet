@@ -3,7 +3,7 @@ import time { Date }
 import extra/term_ui as ui
 import extra/tui { Event, Style }
 import ./answer
-import ./app { App }
+import ./app { App, Quiz }
 import ./layout { Row }
 import ./other_answers
 import ./page
@@ -122,6 +122,23 @@ fn handle(edit state: App, event: Event, area: Area, today: Date) -> Bool {
         after == before or not answer.key(was.typed.text()).is_empty()
       else => after == before
     }
+  }
+
+  // **Ctrl-N changes nothing of the notes or the review but the clue,** and not even that while a
+  // result is being shown.
+  claim if old state.quiz is some(was) and event is :key(:char('n'), :ctrl) {
+    identical(state.editor, old state.editor)
+      and state.quiz is some(now)
+      and identical(now, Quiz { ..was, clue_letters: now.clue_letters })
+      and (was.review.question().state is :open or now.clue_letters == was.clue_letters)
+  }
+
+  // **Only Ctrl-N gives a clue, and it's never carried over** to another blank, or to a result.
+  claim if state.quiz is some(now) and now.clue_letters is not none {
+    old state.quiz is some(was)
+      and (now.clue_letters == was.clue_letters or event is :key(:char('n'), :ctrl))
+      and now.review.current == was.review.current
+      and (now.review.question().state is :open) == (was.review.question().state is :open)
   }
 
   // **No key opens a question again,** and a question whose result is recorded is closed. Only the
