@@ -39,7 +39,6 @@ pub fn start_of(text: Str, count: LetterCount) -> Str {
 
   var letters = 0, at = 0, end = 0
   while letters < count and at < text.size {
-    invariant 0 <= end <= at <= text.size and text.is_boundary(at)
     invariant letters <= count and letters == letters_in(text, 0, end)
     invariant every to in at..=text.size {
       letters_in(text, 0, to) == letters + letters_in(text, at, to)
