@@ -55,6 +55,7 @@ fn main() {
   play([
     ("Foam smothers oil fires, so use foam\x0b", "use [foam]"),
     ("\x12", "░░░ smothers oil fires, so use ________"),
+    ("\x0e\x0e", "clue: fo…"),
     ("foam\r", "Right. Back in 3 days."),
   ])
   play([("", "shaky ┃ Foam smothers"), ("\x12", "Nothing is due")])
@@ -72,6 +73,7 @@ fn main() {
     ("\x01\x07", `{storeroom R9999.}`),
     ("\x1b[1;5H\x1b[B\x1b[F\x05the first room\r", "• the first room"),
     ("\x12", `{________}`),
+    ("\x0e\x0e\x0e", "clue: sto…"),
     ("\x1b[200~storeroom R5000.\x1b[201~\r", "Section 5000 of"),
     ("\r", "Section 0 of"),
     ("R0\r", "^T typo  ^A accept"),
