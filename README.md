@@ -9,7 +9,7 @@ shaky ┃ A fire needs heat, fuel and oxygen.
   new ┃ Use fo______ on burning liquids. ░░░ floats on top.
  weak ┃ Test the alarm every ________.
 
- enter check  tab skip  ↑↓ scroll  esc stop
+ enter check  tab skip  ^N clue  ↑↓ scroll  esc stop
 ```
 
 ## Running it
@@ -43,6 +43,7 @@ other answers.
 | While reviewing | |
 |-|-|
 | Enter | Check the answer, and then go on. Type `?` if you don't know it |
+| Ctrl-N | Show a clue: the phrase's first letter, and one more with each press, up to three |
 | Ctrl-T (typo) | Make the miss that's showing correct |
 | Ctrl-A (accept) | The same, and keep what you typed as another answer |
 | Ctrl-Z | Take back either of those, with any answer that it added |
@@ -60,6 +61,19 @@ two correct in a row) or **solid**.
 
 An overruled miss is replaced, so the history, wait, margin and totals are those of a right answer.
 A result is final once you go on or stop. A correct one can't be overruled, and nor can a `?`.
+
+## Clues
+While a question is open, Ctrl-N shows how its phrase begins. For `[salmonella]` the status row reads
+`clue: s…`, then `clue: sa…`, then `clue: sal…`. The letters are the phrase's own, with its capitals
+and accents. A digit or a sign is a letter, and a space shows but doesn't count, as in `clue: 90 m…`.
+In a list, the clue is for the blank that you're in.
+
+A clue never spells an answer that the blank accepts. So it stops at `CO…` for `[CO2]`, and at `Mo…`
+for `[Monday]` with the other answer `Mon`. A phrase of one letter only gets `clue: …`.
+
+It isn't typed for you, and costs nothing: your answer is marked, scheduled and overruled as any
+other is. It stays while you type or scroll, and goes when you check an answer, skip or stop. The
+next press then starts from one letter again.
 
 ## Other answers
 A phrase can have other answers, such as `EHO` for `[Environmental Health Officer]`. A review marks
@@ -156,8 +170,8 @@ date.
 
 **Hiding an answer**
 - Throughout a review, each phrase with an open question is chosen to be a blank, and no letter of
-  an exact copy of its answer, or of one of its other answers, is chosen to be drawn, whichever row
-  it falls on. An open blank looks the same whatever its answers are.
+  an exact copy of its answer, or of one of its other answers, is chosen to be drawn in the page,
+  whichever row it falls on. An open blank looks the same whatever its answers are.
 - While a question is open, no row that's passed to the terminal has its answer, its other answers
   or those of its list's open blanks, apart from what's been typed. That includes the margin, the
   keys and messages. It holds because the last pass searches each row, and erases until there's no
@@ -168,6 +182,17 @@ finding nearby words and copies that aren't the same bytes, leaving out the prog
 whole, and that nothing else is hidden. So is erasing a copy that only the drawing makes, such as
 from a tab's spaces, if it wraps. Generated pages check that the answer is neither on a row of the
 screen nor across the rows of a line.
+
+**Clues**
+- A clue's letters are the start of the current blank's own phrase, and there are three at most.
+- Ctrl-N in a review doesn't change the notes, a result or what's been typed. While a result shows,
+  it gives no clue.
+- Only Ctrl-N gives a clue, and none is carried over to another blank, a result or a new review.
+- The rule above, that no row has an answer that the blank accepts, covers the clue's row too.
+
+Only tested: putting the clue on the status row, that each press adds a letter until that would
+spell an answer, that the clue stays while you type, that skipping the only open blank drops it, and
+that Ctrl-N does nothing while you're writing.
 
 **Saving**
 - Every edit, undo, copy or result that changes the notes or the clipboard marks them as unsaved.
@@ -191,7 +216,7 @@ as one list.
 | schedule, answer, phrase | Review dates, what counts as the same answer, and a phrase with its history and other answers |
 | page, editor, undo | The notes, and every way to change them |
 | words, copies, lookalikes, repeats, veil | What gives an answer away |
-| lists, review | Which phrases make a list, and one sitting's questions and results |
+| lists, review, clue | Which phrases make a list, one sitting's questions and results, and a phrase's first letters |
 | layout, screen, app, writing, other_answers, quiz, view | The screen and its keys |
 | saved, notes_file, main | The file, and starting and stopping |
 | proofs/page | Lemmas about a page's bytes |
