@@ -68,8 +68,9 @@ While a question is open, Ctrl-N shows how its phrase begins. For `[salmonella]`
 and accents. A digit or a sign is a letter, and a space shows but doesn't count, as in `clue: 90 m…`.
 In a list, the clue is for the blank that you're in.
 
-A clue never spells an answer that the blank accepts. So it stops at `CO…` for `[CO2]`, and at `Mo…`
-for `[Monday]` with the other answer `Mon`. A phrase of one letter only gets `clue: …`.
+A clue never has an exact copy of an answer that the blank accepts. So it stops at `CO…` for
+`[CO2]`, and at `Mo…` for `[Monday]` with the other answer `Mon`. A phrase of one letter only gets
+`clue: …`. A clue may still be enough to be marked right, as `90` is for `[90°]`.
 
 It isn't typed for you, and costs nothing: your answer is marked, scheduled and overruled as any
 other is. It stays while you type or scroll, and goes when you check an answer, skip or stop. The
@@ -138,57 +139,58 @@ marked, that a line break in a phrase goes after it, and how much one undo takes
 - Typing or pasting plain text with no line break in a phrase changes just that phrase's text, at
   the cursor. Deleting there does too, unless it only steps over a bracket or removes an empty
   phrase.
-- After any number of such edits, a phrase has its results if its text is one of the answers that it
-  accepted when it was last asked, and otherwise has no results and no other answers. A review marks
-  by the same test.
-- A phrase that's rewritten as one of its answers keeps its results, and accepts just what it did
-  before. A rewrite never groups or ungroups it.
+- A phrase that's rewritten as an answer that it accepts keeps its results, and accepts just what it
+  did before. Rewritten as anything else, it's left with none of its results or other answers. That
+  holds however many edits it takes.
+- A rewrite never groups or ungroups a phrase.
 - Setting a phrase's other answers is one step of undo, and changes no result and no other phrase.
 - Grouping is one step of undo, and changes nothing but whether the chosen phrases are grouped.
 
-Only tested: which two answers count as the same, the keys that Ctrl-E offers, and which answers it
-refuses.
+Only tested: which two answers count as the same, here and in a review, the keys that Ctrl-E offers,
+and which answers it refuses.
 
 **Reviewing**
 - Ctrl-R makes one question for each phrase that's due, and no others. None can be answered twice,
   and the review goes on until they're all answered or it's stopped.
-- Enter gives exactly one phrase exactly one result, dated today. That's the current blank's phrase
-  if it accepts all that's typed, or else the first open one of its list that does, and the result
-  is correct. If none does, it's a miss for the current blank.
+- Checking an answer gives exactly one phrase exactly one result, dated today. It's a correct one
+  for the current blank if that accepts the answer, or else for the first open blank of its list
+  that does. If none does, it's a miss for the current blank.
 - Ctrl-T and Ctrl-A make the miss that's showing correct, unless it was for `?`, and change no other
   result. Ctrl-T then leaves the phrase just as a right answer would have, and Ctrl-A also adds what
   was typed to its other answers. Ctrl-Z leaves it just as the miss did.
 - Only the result that's showing can change, and going on always moves to an open question. No other
   key of a review changes the page, and nothing else records a result or marks one again.
 - A missed phrase is due from the next day on, which is always sooner than the 3 to 240 days that a
-  correct answer earns. Whatever dates a history has, its wait is at most 241 days, and goes down by
-  one each day.
+  correct answer earns.
+- No wait is longer than 241 days, and a wait goes down by one each day. A phrase that's due stays
+  due until it's answered, unless a wrong clock has dated one of its results in the future.
 
 Only tested: which phrases make a list, that your blank is asked next after filling another, the
 totals, the exact waits, the margin, editing what's typed in a blank, and that today is the local
 date.
 
 **Hiding an answer**
-- Throughout a review, each phrase with an open question is chosen to be a blank, and no letter of
-  an exact copy of its answer, or of one of its other answers, is chosen to be drawn in the page,
-  whichever row it falls on. An open blank looks the same whatever its answers are.
-- While a question is open, no row that's passed to the terminal has its answer, its other answers
-  or those of its list's open blanks, apart from what's been typed. That includes the margin, the
-  keys and messages. It holds because the last pass searches each row, and erases until there's no
-  copy left, which is proved to end.
+- Each phrase that's still to be answered is a blank, which looks the same whatever its answers are.
+- Every exact copy of those phrases' answers and other answers is covered, anywhere in the notes.
+  The exception is while a result shows. Its phrase is then shown in full, so checking
+  `[fire warden]` shows the answer to a later `[fire]`.
+- While a question is open, no row of the screen has an exact copy of an answer that its blank
+  accepts, apart from what you've typed. That includes the margin, the keys, messages and a clue. A
+  last pass searches each row and erases any copy, and it's proved to finish with none left.
 
-Only tested: turning those choices into rows and painting them, telling typed letters from the rest,
-finding nearby words and copies that aren't the same bytes, leaving out the program's own words
-whole, and that nothing else is hidden. So is erasing a copy that only the drawing makes, such as
-from a tab's spaces, if it wraps. Generated pages check that the answer is neither on a row of the
-screen nor across the rows of a line.
+An exact copy here has the very same characters. The first two rules are proved of the code that
+decides what to hide, and not of the code that draws it.
+
+Only tested: the drawing, telling your typing from the rest, covering nearby words and copies with
+other capitals or typography, leaving out the title, keys and margin words, and that nothing else is
+hidden. So is erasing a copy that only the drawing makes, as from a tab's spaces, if it runs over
+two rows. Generated pages check that the answer is neither on a row nor across the rows of a line.
 
 **Clues**
 - A clue's letters are the start of the current blank's own phrase, and there are three at most.
 - Ctrl-N in a review doesn't change the notes, a result or what's been typed. While a result shows,
   it gives no clue.
 - Only Ctrl-N gives a clue, and none is carried over to another blank, a result or a new review.
-- The rule above, that no row has an answer that the blank accepts, covers the clue's row too.
 
 Only tested: putting the clue on the status row, that each press adds a letter until that would
 spell an answer, that the clue stays while you type, that skipping the only open blank drops it, and
@@ -198,12 +200,13 @@ that Ctrl-N does nothing while you're writing.
 - Every edit, undo, copy or result that changes the notes or the clipboard marks them as unsaved.
   Trying to save them leaves a warning, unless a save of exactly those notes succeeds.
 - What's saved reads back as the same notes, clipboard, histories, other answers and groups.
-- Nothing is written unless the file was missing at the start, or was read as notes.
-- A save is only told to overwrite another program's change while the warning offers that.
+- Nothing is written unless the file was missing at the start, or was read as notes. An empty file
+  is read as new notes.
+- A save is only forced over another program's change while the warning offers Ctrl-O.
 
-Only tested: when a save is tried, noticing that change or a removed file, what quitting does, and
-what reaches the disk. The tests have each kind of change, each way to quit, a failing disk, a
-crash, a power loss and two copies at once.
+Only tested: when a save is tried, that an ordinary save stops at another program's change, noticing
+a removed file, what quitting does, and what reaches the disk. The tests have each kind of change,
+each way to quit, a failing disk, a crash, a power loss and two copies at once.
 
 The proofs don't rule out a panic. Indexes and the cursor's place are checked as the program runs,
 and a panic takes back just the key that caused it. Generated keys and window sizes test for one,
