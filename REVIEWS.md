@@ -59,3 +59,70 @@ README.md or NOTES.md allows each of these. I saw them all, and each could hurt 
   of a megabyte. With ordinary lines, 10,000 phrases took at most 6 s to start, and 60 ms a key.
 - `[8ºC]` and `[8˚C]`, whose signs only look like a degree sign, don't accept `8C`.
 - `--print` always adds a line break, so notes that end with one get two.
+
+## 2027-01-09, a second review, at 1c0e63b
+I drove the built program in a terminal, and looked where the review above didn't. The code hasn't
+changed since then, so its findings stand, and aren't repeated here.
+
+**Tried:** undo after mixed edits; control keys in a blank; keys pressed just after a review ends;
+about 50 answers beside words like them; 39 more pairs of spellings; Thai, Hindi, Persian, Korean,
+Chinese and emoji; a review across midnight; slow pastes, and pastes that arrive as keys; a file
+from an earlier version, 15 hand-made files, and one file pasted into another; dangling and hard
+links, a moved folder, a pipe, a file size limit and six signals; and eight more kinds of large
+notes. Nothing panicked, and no exact copy of an answer showed during its question.
+
+### Bugs, worst first
+1. **Ctrl-Z can't bring back what's deleted straight after a paste, and removes the paste instead.**
+   Paste the two lines `Wash your hands.` and `Cover any cuts.`, wait, press Backspace six times,
+   and press Ctrl-Z.
+   - Right: the deleted text starts to come back, and the paste stays, since deleting was the last
+     thing done. README.md gives Ctrl-Z as undo.
+   - Seen: the page is empty. Ctrl-Y brings back `Wash your hands.` and `Cover any`, and no undo or
+     redo reaches ` cuts.` again.
+   - Also seen: typing `.` after a paste and pressing Ctrl-Z removes the whole paste too. And if
+     `salmonella` is typed and then deleted by Backspace, Ctrl-Z doesn't bring it back.
+2. **Another form of the answer shows right beside its blank.** Review
+   `Milk is pasteurised by [pasteurisation].`
+   - Right: `pasteurised` is covered, as `isolated` is for `[isolation]`. NOTES.md says that nearby
+     telling words are covered, "as are their other forms".
+   - Seen: `Milk is pasteurised by ________.` So too `sterilised` shows for `[sterilisation]`,
+     `sanitising` for `[sanitiser]`, `inspector` for `[inspection]` and `knife` for `[knives]`.
+3. **A fraction that's written with raised and lowered digits is taken for a power.** Review
+   `Rest for [1¹⁄₂ hours].`, whose slash is U+2044.
+   - Right: `1 1/2 hours` is correct. NOTES.md says that a fraction after a digit is typed so.
+   - Seen: that gets "Missed", as `1½` does for `[1¹⁄₂]`, and `1^1/2 hours` gets "Right".
+4. **A Turkish capital I counts.** Review `[İstanbul]`, and type `istanbul`.
+   - Right: it's correct. NOTES.md says "whatever its capitals", but for a unit's m or M.
+   - Seen: "Missed". So are `İlk yardım` for `[ilk yardım]` and `IŞIK` for `[ışık]`. Rewriting a
+     solid `[İstanbul]` as `[istanbul]` makes it new.
+5. **From the end of the notes, Ctrl-W passes over a weak phrase at their very start.** In
+   `[heat] and [fuel].`, with both weak, press Ctrl-End and Ctrl-W.
+   - Right: it goes round to `[heat]`, the next weak phrase, as it does with a space before it.
+   - Seen: it goes to `[fuel]`.
+
+### For the owner to decide
+Nothing in README.md or NOTES.md rules these out. I saw them all, and each could hurt a reader.
+- **In a list, overruling can credit the wrong phrase for good.** In the first blank of
+  `Fire needs {heat}, {fuel} and {oxygen}.`, type `O2` and press Ctrl-A. `O2` is now another answer
+  for heat, and a later review is all right without heat ever being typed. Ctrl-T after `oxygn`
+  likewise gives heat the correct result, and the wait that goes with it.
+- **A review's keys edit the notes the moment that it ends.** After the last miss, Enter and then a
+  late Ctrl-A and Enter replace all the notes with a line break, which is saved. Only Ctrl-Z before
+  quitting can get them back. One Enter too many breaks the line before the last blank, which takes
+  `{oxygen}` out of the list above.
+- **Selecting one word of a phrase and typing replaces the whole phrase,** with its mark and its
+  history. Ctrl-Shift-Left at the end of `[Environmental Health Officer]` and then `Inspector` leave
+  only the plain word, with no message.
+- **One refused Ctrl-Q counts until a save succeeds.** If saves keep failing, and the reader goes on
+  writing after the warning, a single Ctrl-Q later quits at once. The notes are only printed.
+- **A long miss can't be read before it's overruled.** At 80 columns "You typed:" has room for 43
+  characters, and the page shows the phrase in place of them. Ctrl-A keeps the unseen rest too.
+
+### Also noticed
+- A paste that the terminal sends as plain keys goes at about 1 KB a second: 50 KB took 48 s.
+- A ligature is one letter of a clue, so `[ﬁlter]` gets `clue: ﬁlt…`, which reads as four.
+- A nearby `30` is covered for `[30 mA]`, but shows for `[30mA]`, which is the same answer.
+- `[„Stop“]` and `[«Stop»]` don't accept `"Stop"`, nor does `[5‒10]`, with a figure dash, `5-10`.
+- Ctrl-K marks half of `non‑slip` if its hyphen is U+2011, much as in the first review's bug 2.
+  After `⚠️Danger` it splits the emoji, and shows `⚠[◌Danger]`.
+- `Use [foam ]on oil` reads `Use foamon oil` while its result shows.
