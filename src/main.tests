@@ -126,6 +126,21 @@ test "quitting while a blank is open keeps the results so far" with scenarios {
   })
 }
 
+test "keys that come too late for a review change nothing, and it can be saved and quit"
+    with scenarios {
+  (key, code) = each(quitting_keys)
+  with_program(() => {
+    put_on_disk("Fire needs [heat].")
+    program = open_notes()
+    program.type_text("\x12warmth\r\r\x01\r\x14\x1a\x7fx\x1b[200~more\x1b[201~" + save)
+    _ = tasks.sleep(100ms)
+    expect on_disk() == "Fire needs [heat:n]."
+    expect screen(program).contains("0 right, 1 missed") and screen(program).contains("esc write")
+    program.type_text(key)
+    expect program.wait_for_exit(1s) == code and on_disk() == "Fire needs [heat:n]."
+  })
+}
+
 test "Ctrl-Z after an answer doesn't stop the program before it has saved" with scenarios {
   with_program(() => {
     put_on_disk("[foam] [sand]")

@@ -1110,3 +1110,37 @@ test "a clue follows a slow model" (own: List<u8>, other: List<u8>, presses: u8)
   var desk = desk_with("[{parts.join("")}|{answers[1]}]")
   expect desk.status_after(ask + clue.repeat(count)) == "clue: {longest}…"
 }
+
+fn pasted(text: Str) -> Text { "\x1b[200~{text}\x1b[201~" }
+
+const backspace = "\x7f"
+
+test "going on from the last result stays in the review, where no key changes anything" {
+  var desk = desk_with("Fire needs [heat].")
+  finished = desk.press(ask + "warmth\r\r").text()
+  for keys in [accept, "\r", typo, undo, backspace, "x", pasted("more"), "\t", clue] {
+    shown = desk.press(keys).text()
+    expect desk.notes() == "Fire needs [heat:n]." and shown == finished
+  }
+
+  expect finished.contains("weak ┃ Fire needs heat.\n")
+  expect finished.trim_end().ends_with(" 0 right, 1 missed\n ↑↓ scroll  esc write")
+  expect desk.status_after(each(escape, ask)) == "0 right, 1 missed"
+  desk.press("x")
+  expect desk.notes() == "Fire needs x[heat:n]."
+}
+
+test "stopping a review goes back to writing at once" {
+  var desk = desk_with("Use [foam] or [powder].")
+  desk.press(ask + "foam\r\r")
+  expect desk.status_after(escape) == "1 right, 0 missed, 1 still due"
+  desk.press("x")
+  expect desk.notes() == "Use [foam:y] or x[powder]."
+}
+
+test "a finished review scrolls, and keeps its totals" {
+  var desk = desk_with("Heading" + "\n".repeat(8) + "Use [foam]")
+  expect not desk.press(ask + "foam\r\r").text().contains("Heading")
+  shown = desk.press(up.repeat(9) + "x").text()
+  expect shown.contains("Heading") and shown.contains("1 right, 0 missed\n")
+}
