@@ -163,10 +163,10 @@ fn handle(edit state: App, event: Event, area: Area, today: Date) -> Bool {
     }
   }
 
-  // **Unless it's stopped, a review goes on until every question is answered.**
-  claim if old state.quiz is some(was) and state.quiz is none {
-    event is :key(:escape, _) | :key(:char('r'), :ctrl)
-      or every question in was.review.questions { question.state is not :open }
+  // **Only Esc or Ctrl-R leaves a review, and until then no key changes the text of the notes.**
+  claim if old state.quiz is not none {
+    (state.quiz is none) == (event is :key(:escape, _) | :key(:char('r'), :ctrl))
+      and page.bytes_of(state.editor.items) == page.bytes_of(old state.editor.items)
   }
 
   state.notice.clear()
