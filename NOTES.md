@@ -21,6 +21,7 @@
    is never overwritten, except by Ctrl-O once the warning has offered that.
 7. A clue is the start of its blank's own phrase, and has three letters at most.
 8. Asking for a clue records nothing, and changes neither my notes nor what I've typed.
+9. From the start of a review until I leave it myself, no key changes the text of my notes.
 
 ## Other rules that a user would notice
 - An answer is right whatever its capitals (but for a unit's m or M), extra spaces or typography
@@ -41,7 +42,7 @@
   line's list whether or not it's due.
 - A review draws braces only around open blanks, just as it draws no brackets.
 - After an answer fills another blank of its list, Tab and Shift-Tab go back to mine, as Enter does.
-- A message, such as a review's totals, takes the status row until the next key.
+- A message takes the status row until the next key. So do a review's totals, once I've left it.
 - A phrase that's deleted and typed again starts afresh. It moves by cut and paste.
 - A phrase is on one line, and can't hold another. A line break that's typed in one goes after it.
 - A selection takes the whole of any phrase that it touches.

@@ -49,7 +49,10 @@ other answers.
 | Ctrl-Z | Take back either of those, with any answer that it added |
 | Tab, Shift-Tab | Skip to the next blank, or the previous one |
 | Up, Down, Page Up, Page Down | Look around the page |
-| Esc | Stop. What you haven't answered stays due |
+| Esc, Ctrl-R | Go back to writing. What you haven't answered stays due |
+
+Going on from the last result shows the page and the totals. You're still in the review, where you
+can scroll, save and quit, but no key or paste changes your notes or a result.
 
 `░░░` covers what would give an answer away: its copies anywhere in the notes, and its words nearby.
 If an answer that the blank accepts is in the title, the keys or a margin word, all of those go until
@@ -151,15 +154,18 @@ and which answers it refuses.
 
 **Reviewing**
 - Ctrl-R makes one question for each phrase that's due, and no others. None can be answered twice,
-  and the review goes on until they're all answered or it's stopped.
+  and the review isn't finished until they're all answered.
+- Only Esc or Ctrl-R leaves a review, and until then no key or paste changes the text of the notes.
+  Once it's finished, none changes a result either.
 - Checking an answer gives exactly one phrase exactly one result, dated today. It's a correct one
   for the current blank if that accepts the answer, or else for the first open blank of its list
   that does. If none does, it's a miss for the current blank.
 - Ctrl-T and Ctrl-A make the miss that's showing correct, unless it was for `?`, and change no other
   result. Ctrl-T then leaves the phrase just as a right answer would have, and Ctrl-A also adds what
   was typed to its other answers. Ctrl-Z leaves it just as the miss did.
-- Only the result that's showing can change, and going on always moves to an open question. No other
-  key of a review changes the page, and nothing else records a result or marks one again.
+- Only the result that's showing can change, and going on always moves to an open question or
+  finishes the review. No other key of a review changes the page, and nothing else records a result
+  or marks one again.
 - A missed phrase is due from the next day on, which is always sooner than the 3 to 240 days that a
   correct answer earns.
 - No wait is longer than 241 days, and a wait goes down by one each day. A phrase that's due stays

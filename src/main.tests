@@ -153,8 +153,9 @@ test "Ctrl-Z after an answer doesn't stop the program before it has saved" with 
 }
 
 test "no key but those that quit leaves the screen, or holds up a save" with scenarios {
-  // These stay at the result, go on to the next blank, go back to writing, and open other answers.
-  (keys, key) = (each("", "\r", "\r\x12", "\r\x12\x05"), "{Char(u8(each(0..32)))}")
+  // These stay at the result, go on to the next blank, finish the review, go back to writing, and
+  // open other answers.
+  (keys, key) = (each("", "\r", "\r?\r\r", "\r\x12", "\r\x12\x05"), "{Char(u8(each(0..32)))}")
   if key == quit or key == "\x03" { return }
   with_program(() => {
     put_on_disk("[foam] [sand]")
@@ -388,7 +389,7 @@ test "an accepted answer goes with a phrase that's pasted in the next sitting" w
     put_on_disk("[Environmental Health Officer]")
     first = open_notes()
     press(first, "\x12EHO\r\x01\r", "1 right, 0 missed")
-    first.type_text("\x01\x18" + quit)
+    first.type_text("\x12\x01\x18" + quit)
     expect first.wait_for_exit(1s) == 0 and on_disk() == ""
 
     second = open_notes()
@@ -450,7 +451,7 @@ test "the day changes at local midnight, even in the middle of a review" with sc
     program = open_notes()
     press(program, "\x12?\r\r", "foam ________")
     _ = tasks.sleep(1m)
-    press(program, "?\r\r", "2 phrases · 1 due")
+    press(program, "?\r\r\x12", "2 phrases · 1 due")
     press(program, "\x12foam\r" + save, "Right")
     expect dates_on_disk() == ["2027-03-02", "2027-03-03"]
   })

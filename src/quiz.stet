@@ -30,6 +30,8 @@ const question_keys: [(Str, Str); 5] = [
   ("esc", "stop"),
 ]
 
+const finished_keys: [(Str, Str); 2] = [("↑↓", "scroll"), ("esc", "write")]
+
 pub fn start(edit state: App, today: Date) {
   claim identical(state.editor, old state.editor)
   claim if old state.quiz is none {
@@ -75,9 +77,15 @@ pub fn show(items: [Item], quiz: Quiz, edit top: layout.Place, area: Area, today
     )
   }
 
-  is_open = review.question().state is :open
+  (status, keys) = if review.question().state is :open {
+    (clue_row(quiz, answers), screen.key_help(question_keys))
+  } else if review.is_finished() {
+    (screen.label(" {totals(review)}", Style { bold: true }), screen.key_help(finished_keys))
+  } else {
+    (verdict(items, quiz, today), result_keys(quiz))
+  }
+
   has_words = not are_in_own_words(answers)
-  keys = if is_open { screen.key_help(question_keys) } else { result_keys(quiz) }
   Screen {
     title: screen.title_bar(if has_words { title_word } else { "" }, progress(review), area),
     page: layout.rows_from(
@@ -86,7 +94,7 @@ pub fn show(items: [Item], quiz: Quiz, edit top: layout.Place, area: Area, today
       area.page_height(),
       line => rows_of(items, quiz, answers, line, area),
     ),
-    status: if is_open { clue_row(quiz, answers) } else { verdict(items, quiz, today) },
+    status,
     keys: if has_words { keys } else { [] },
     has_margin_words: has_words,
   }
@@ -144,6 +152,11 @@ fn verdict(items: [Item], quiz: Quiz, today: Date) -> Row {
   }
 
   screen.label(text, style_of(question))
+}
+
+fn totals(review: Review) -> Text {
+  answered = "{review.count(:correct)} right, {review.count(:missed)} missed"
+  if review.count(:open) == 0 { answered } else { "{answered}, {review.count(:open)} still due" }
 }
 
 fn style_of(question: Question) -> Style {
@@ -274,7 +287,7 @@ pub inline fn handle(edit state: App, event: Event, area: Area, today: Date) -> 
     return true
   }
 
-  quiz.scrolled_to = none
+  if not quiz.review.is_finished() { quiz.scrolled_to = none }
   match event {
     :key(:escape, _) | :key(:char('r'), :ctrl) => stop(edit state)
     :key(:enter, _) if is_open => if answer.key(quiz.typed.text()).is_empty() {
@@ -289,7 +302,7 @@ pub inline fn handle(edit state: App, event: Event, area: Area, today: Date) -> 
     :key(:enter | :tab, mods) => {
       quiz.typed = tui.Editor.new([])
       quiz.clue_letters = none
-      if not quiz.review.go_on(is_backward: mods.has_shift) { stop(edit state) }
+      quiz.review.go_on(is_backward: mods.has_shift)
     }
     :key(:char('t'), :ctrl) if quiz.can_overrule() => quiz.review.overrule([], edit state.editor)
     :key(:char('a'), :ctrl) if quiz.can_overrule() =>
@@ -311,6 +324,5 @@ fn add_to_clue(edit quiz: Quiz) {
 fn stop(edit state: App) {
   review = (state.quiz.take() else return).review
   state.editor.move_to(Cursor { at: review.question().at })
-  state.notice = "{review.count(:correct)} right, {review.count(:missed)} missed"
-  if review.count(:open) > 0 { state.notice.add(", {review.count(:open)} still due") }
+  state.notice = totals(review)
 }

@@ -32,7 +32,7 @@ pub fn Question.is_open_to(self, asked: Question) -> Bool {
 pub type Review {
   // In the order of the page.
   pub readonly questions: List<Question>,
-  // The question that's being asked, or whose result is being shown.
+  // The question that's being asked, or else the one that was answered last.
   pub readonly current: Size = 0,
   // While a result is being shown, the question whose blank it was typed in.
   typed_in: Size? = none,
@@ -48,7 +48,12 @@ pub type Review {
   }
 
   claim @current < @questions.size and (@typed_in else 0) < @questions.size
-  claim @overruled is none or @questions[@current].state is :correct
+  claim @overruled is none or (@questions[@current].state is :correct and @typed_in is not none)
+
+  // **It isn't finished until every question is answered.**
+  claim if @typed_in is none and @questions[@current].state is not :open {
+    every question in @questions { question.state is not :open }
+  }
 
   // **Each phrase is asked once.** No two questions share one, and none is opened again.
   claim every i in 1..@questions.size { @questions[i - 1].at < @questions[i].at }
@@ -235,6 +240,9 @@ fn open_answers(questions: [Question]) -> Set<Text> {
 
 pub fn Review.question(self) -> read Question { @questions[@current] }
 
+// Whether the reader has gone on from the last result, which makes that final too.
+pub fn Review.is_finished(self) -> Bool { @typed_in is none and @question().state is not :open }
+
 // All that would be marked right in the current blank, or nothing if a result is being shown.
 pub fn Review.current_answers(self) -> List<Text> {
   claim every question in @questions {
@@ -356,7 +364,7 @@ pub fn Review.submit(edit self, typed: Str, edit editor: Editor, today: Date) {
 // Makes the miss that's being shown correct, and adds these to its phrase's other answers.
 pub fn Review.overrule(edit self, added: [Text], edit editor: Editor) {
   require @question().state is :missed
-  proved require @question().state is :missed
+  proved require @question().state is :missed and not @is_finished()
 
   spec asked = (old self).question()
   spec before = old editor.items
@@ -396,12 +404,12 @@ pub fn Review.take_back(edit self, edit editor: Editor) {
 }
 
 // Goes to the next open question, or to the previous one, round the ends of the page. But if the
-// last answer filled another blank, it goes back to the one that it was typed in. Returns false if
-// none is open.
+// last answer filled another blank, it goes back to the one that it was typed in. If none is open,
+// it finishes the review and returns false.
 pub fn Review.go_on(edit self, is_backward: Bool = false) -> ignorable Bool {
   // **No question is passed over for good.** It only returns false once they're all answered.
   claim result == any question in @questions { question.state is :open }
-  claim if result { @question().state is :open }
+  claim if result { @question().state is :open } else { @is_finished() }
   claim identical(self, Review { ..old self, current: @current, typed_in: none, overruled: none })
   claim if old @typed_in is some(mine) and @questions[mine].state is :open { @current == mine }
 

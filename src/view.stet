@@ -156,11 +156,17 @@ fn handle(edit state: App, event: Event, area: Area, today: Date) -> Bool {
         or after[now.review.current].state is not :open)
   }
 
-  // **Going on makes a result final,** since it goes to an open question.
+  // **Going on makes a result final,** since it goes to an open question or finishes the review.
   claim if old state.quiz is some(was) and state.quiz is some(now) {
     if was.review.question().state is not :open and event is :key(:enter | :tab, _) {
-      now.review.question().state is :open
+      now.review.question().state is :open or now.review.is_finished()
     }
+  }
+
+  // **Once a review is finished, no key changes the notes or a result.**
+  claim if old state.quiz is some(was) and was.review.is_finished() {
+    state.editor.items == old state.editor.items
+      and if state.quiz is some(now) { now.review.is_finished() }
   }
 
   // **Only Esc or Ctrl-R leaves a review, and until then no key changes the text of the notes.**

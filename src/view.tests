@@ -39,6 +39,10 @@ fn Desk.press(edit self, keys: Str) -> ignorable Frame {
 
 fn Desk.notes(self) -> Text { written(@state.editor.items) }
 
+fn Desk.is_finished(self) -> Bool {
+  @state.quiz is some(current) and current.review.is_finished()
+}
+
 test "the margin names the weakest phrase on each row" {
   var desk =
     desk_with("Fire\nUse [foam:yyy] on [oil:yn], and never use water on it.\n[CO2]\n[a:y]\n[b:yyy]")
@@ -157,6 +161,7 @@ test "a review asks in place, shows each result and then updates the margin" {
     """
   expect desk.press("\r").text().contains("1 right, 1 missed")
   expect desk.notes() == "Use [foam:y] on [oil fires:n].\nFoam smothers a fire: no [air:y]."
+  desk.press(escape)
   expect desk.press(ask).text().contains("The next review is tomorrow.")
 }
 
@@ -202,6 +207,7 @@ test "an empty answer, a skip and a stop record nothing" {
 test "writing goes on at the last blank" {
   var desk = desk_with("[foam] or [sand]")
   expect desk.press(ask + "foam\r\rsand\r\r").text().contains("2 right, 0 missed\n")
+  desk.press(escape)
   desk.press("dry ")
   expect desk.notes() == "[foam:y] or dry [sand:y]"
 }
@@ -276,6 +282,7 @@ test "no question ever has its answer on the screen" (
   var desk = desk_with(scraps.map(scrap => scrap.text).join(""), (Int(columns % 60), 12))
   for keys in [ask] + moves.map(move => move.keys) {
     frame = desk.press(keys)
+    if desk.is_finished() { return }
     question = (desk.state.quiz else return).review.question()
     expect question.state is :open and not frame.text().contains(question.answer)
     for other in (desk.state.quiz else return).review.questions {
@@ -354,6 +361,7 @@ test "no question's answer can be read across the rows of a line" (
   var desk = desk_with(line.map(scrap => scrap.text).join(""))
   for keys in [ask] + misses.map(is_miss => if is_miss { Move.miss.keys } else { Move.skip.keys }) {
     desk.press(keys)
+    if desk.is_finished() { return }
     answer = (desk.state.quiz else return).review.question().answer
     expect not desk.read_through(10 + Int(width % 12)).contains(answer)
   }
@@ -665,7 +673,7 @@ test "every other answer can be reached, however many there are" {
 
 test "Ctrl-R goes from the other answers to a review, and then back to the page" {
   var desk = desk_with("[a]")
-  expect desk.press(open_answers + "b\r" + ask + "b\r\r").text().contains("[a]")
+  expect desk.press(open_answers + "b\r" + ask + "b\r\r" + escape).text().contains("[a]")
   expect desk.notes() == "[a|b:y]"
 }
 
@@ -743,7 +751,7 @@ test "a miss that's overruled after midnight keeps its date, and scrolling doesn
 
 test "an accepted answer that was pasted with a line break is right and covered next time" {
   var desk = desk_with("[exit] way out")
-  desk.press(ask + "\x1b[200~ way\nout\n\x1b[201~\r" + accept + "\r")
+  desk.press(ask + "\x1b[200~ way\nout\n\x1b[201~\r" + accept + "\r" + escape)
   expect desk.press(escape).text().contains("also way out\n")
   desk.wait(3)
   expect desk.press(ask).text().contains("________ ░░░")
