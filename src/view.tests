@@ -1152,3 +1152,38 @@ test "a finished review scrolls, and keeps its totals" {
   shown = desk.press(up.repeat(9) + "x").text()
   expect shown.contains("Heading") and shown.contains("1 right, 0 missed\n")
 }
+
+// Returns the notes after each of these keys.
+fn Desk.notes_after(edit self, keys: [Str]) -> List<Text> {
+  keys.map(key => {
+    @press(key)
+    @notes()
+  })
+}
+
+test "Ctrl-Z brings back what was deleted after a paste, and only then takes back the paste" {
+  var desk = desk_with("")
+  both = "Wash your hands.\nCover any cuts."
+  desk.press(pasted(both) + backspace.repeat(6))
+  expect desk.notes_after([undo, undo, redo, redo])
+    == [both, "", both, "Wash your hands.\nCover any"]
+}
+
+test "a paste, a typed word and a run of Backspaces are a step of undo each" {
+  var desk = desk_with("")
+  desk.press(pasted("Eggs carry ") + "salmonella" + backspace.repeat(10))
+  expect desk.notes_after([undo, undo, undo]) == ["Eggs carry salmonella", "Eggs carry ", ""]
+}
+
+test "so is a paste of one letter" {
+  var desk = desk_with("")
+  desk.press("a" + pasted("b") + pasted("c") + "d")
+  expect desk.notes_after([undo, undo, undo, undo]) == ["abc", "ab", "a", ""]
+}
+
+test "a run of Backspaces is one step through lines and phrases, and so is a word over a selection" {
+  (keys, left_over) = each((backspace.repeat(8), "a"), ("\x01word", "word"))
+  var desk = desk_with("ab\n[cd:y] e")
+  expect desk.notes_after(["\x1b[1;5F" + keys, undo, redo])
+    == [left_over, "ab\n[cd:y] e", left_over]
+}
