@@ -1187,3 +1187,71 @@ test "a run of Backspaces is one step through lines and phrases, and so is a wor
   expect desk.notes_after(["\x1b[1;5F" + keys, undo, redo])
     == [left_over, "ab\n[cd:y] e", left_over]
 }
+
+// The keys of something that's done while writing. Each # stands for a letter that's new.
+table Stroke     | keys: Str {
+  letter         | "#"
+  space          | " "
+  line_break     | "\r"
+  short_paste    | "\x1b[200~#\x1b[201~"
+  long_paste     | "\x1b[200~#\n#\x1b[201~"
+  backspace      | "\x7f"
+  left           | "\x1b[D"
+  select_left    | "\x1b[1;2D"
+  cut            | "\x1b[1;2D\x18"
+  paste          | "\x16"
+  delete         | "\x1b[3~"
+  select_all     | "\x01"
+  mark           | "\x0b"
+  unmark         | "\x15"
+  group          | "\x07"
+  look_at_review | "\x12\x12"
+  undo           | "\x1a"
+  redo           | "\x19"
+}
+
+fn Desk.letters(self) -> Set<Char> {
+  Set.of(@notes().chars.filter(char => unicode.is_letter(char)))
+}
+
+test "undo can bring back whatever has been deleted" (strokes: List<Stroke>) {
+  var desk = desk_with("[z] a[bc|d:y]e"), deleted = Set<Char>()
+  desk.press(end)
+  for number, stroke in strokes {
+    before = desk.letters()
+    letter = Char.of(u32(0x4e00 + number)) else panic("it's a letter")
+    desk.press(stroke.keys.replace("#", "{letter}"))
+    deleted = if stroke is :undo {
+      deleted.difference(desk.letters())
+    } else {
+      deleted.union(before.difference(desk.letters()))
+    }
+  }
+
+  for _ in strokes {
+    desk.press(undo)
+    deleted = deleted.difference(desk.letters())
+  }
+
+  expect deleted.is_empty()
+}
+
+// The model has the strokes that the ticket names, which are the first ten.
+test "the steps of undo follow a slow model" (choices: List<u8>) {
+  var desk = desk_with("a[bc:y]\n[]d[e]"), pages = List<Text>(), last = Stroke.left
+  desk.press("\x1b[1;5F")
+  for choice in choices {
+    stroke = Stroke.all[Int(choice) % 10]
+    (before, revision) = (desk.notes(), desk.state.editor.revision)
+    desk.press(stroke.keys.replace("#", "x"))
+    is_in_run = (stroke is :letter and last is :letter | :space | :line_break)
+      or (stroke is :backspace and last is :backspace)
+    is_edit = desk.state.editor.revision != revision
+    if is_edit and not is_in_run { pages.push(before) }
+
+    // A Backspace that only steps over a bracket neither begins a run nor ends one.
+    last = if is_edit or is_in_run { stroke } else { :left }
+  }
+
+  for earlier in reverse pages { expect desk.notes_after([undo]) == [earlier] }
+}
