@@ -22,6 +22,8 @@
 7. A clue is the start of its blank's own phrase, and has three letters at most.
 8. Asking for a clue records nothing, and changes neither my notes nor what I've typed.
 9. From the start of a review until I leave it myself, no key changes the text of my notes.
+10. Undo can bring back anything that I've deleted since opening the notes or last checking an
+    answer.
 
 ## Other rules that a user would notice
 - An answer is right whatever its capitals (but for a unit's m or M), extra spaces or typography
@@ -54,6 +56,9 @@
   sitting and pasted in the next. Text from the terminal's paste is plain.
 - Undo goes back as far as the last answer that was checked, so it never takes back a result. In a
   review Ctrl-Z only takes back an overruling, and it never suspends the program.
+- A typed word is undone with the space or line break before it, or with a Ctrl-K or Ctrl-U just
+  before it. A run of Backspaces goes on through brackets and lines. Each Delete is a step of its
+  own, except within one phrase. Moving the cursor ends a word or a run.
 - A new phrase is due at once. Days are those of the local time zone, and a wait counts from the day
   of the answer. If the last result is dated two or more days ahead, the phrase is due.
 - An exact copy counts inside a word too, as "art" does in "start", and the whole word is covered.

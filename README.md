@@ -40,6 +40,10 @@ A phrase is shown in brackets. Typing outside them rewords its surroundings and 
 Typing inside them changes its answer, which starts it afresh, unless the new text is one of its
 other answers.
 
+Each paste or cut is one step of undo. So is a run of Backspaces, and so is a typed word, even over a
+selection. Undo can bring back anything that you've deleted since opening the notes or last checking
+an answer.
+
 | While reviewing | |
 |-|-|
 | Enter | Check the answer, and then go on. Type `?` if you don't know it |
@@ -134,9 +138,11 @@ Each part says where its proofs stop. What lies beyond that is only tested.
 - Marking and unmarking change no text. Marking changes no other phrase, and a new one has no
   results. Unmarking changes only the selection, or else one phrase beside the cursor.
 - Undo and redo only go to pages that there have been since the last answer was checked.
+- Each paste or cut is a step of undo to itself. Typing never shares a step with Backspace or Delete.
 
 Only tested: which key does what while writing, where the cursor goes, which letters are deleted or
-marked, that a line break in a phrase goes after it, and how much one undo takes back.
+marked, that a line break in a phrase goes after it, that a word or a run of Backspaces is one step,
+and that undo can bring back whatever was deleted.
 
 **Changing an answer**
 - Typing or pasting plain text with no line break in a phrase changes just that phrase's text, at

@@ -2,7 +2,7 @@
 import ./page { Cursor, Item }
 import ./phrase { OneLine, Phrase }
 import ./schedule { Result }
-import ./undo { Page, Steps }
+import ./undo { Page, Run, Steps }
 import ./words
 
 pub type Editor {
@@ -75,11 +75,27 @@ pub fn Editor.select_to(edit self, place: Cursor) {
   @cursor = Cursor { at: if is_past_phrase { place.at + 1 } else { place.at } }
 }
 
-// Every edit goes through here.
-fn Editor.replace(edit self, span: Span, take items: List<Item>, cursor: Cursor) {
-  claim @items == (old @items)[..span.from] + old items + (old @items)[span.to..]
+// **Only the edits of one run share a step of undo.** Any other edit leaves the page before it for
+// undo to go back to, and one that's in no run shares its step with nothing.
+spec fn Editor.is_edit_in(self, run: Run?, was: Editor) -> Bool {
+  @steps.run == run
+    and (@earlier() == was.earlier() + [Page { items: was.items }]
+      or (run is not none and was.steps.run == run and @earlier() == was.earlier()))
+}
 
-  @steps.add(span.from, @items[span.from..span.to], items.size, @cursor)
+// Whether the page and its steps are as they were, though a run may have ended.
+spec fn Editor.is_unedited(self, was: Editor) -> Bool {
+  @items == was.items
+    and @earlier() == was.earlier()
+    and (@steps.run is none or @steps.run == was.steps.run)
+}
+
+// Every edit goes through here.
+fn Editor.replace(edit self, span: Span, take items: List<Item>, cursor: Cursor, run: Run?) {
+  claim @items == (old @items)[..span.from] + old items + (old @items)[span.to..]
+  claim @is_edit_in(run, old self)
+
+  @steps.add(span.from, @items[span.from..span.to], items.size, @cursor, run)
   @items.replace_range(span.from, span.to, items)
   @anchor = none
   @cursor = cursor
@@ -129,19 +145,20 @@ spec fn Editor.is_rewrite_of(self, earlier: Editor, from: Int, to: Int, text: [u
 }
 
 // Replaces the bytes in `from..to` of the phrase that the cursor is in.
-fn Editor.rewrite_phrase(edit self, from: Size, to: Size, text: Str) {
-  claim @is_rewrite_of(old self, from, to, text)
+fn Editor.rewrite_phrase(edit self, from: Size, to: Size, text: Str, run: Run?) {
+  claim @is_rewrite_of(old self, from, to, text) and @is_edit_in(run, old self)
 
   at = @cursor.at
   marked = page.phrase_at(@items, at) else panic("the cursor is only ever inside a phrase")
   rewritten = marked.rewritten("{marked.text[..from]}{text}{marked.text[to..]}")
   cursor = Cursor { at, inside: from + text.size }
-  @replace(Span { from: at, to: at + 1 }, [page.item_of(rewritten)], cursor)
+  @replace(Span { from: at, to: at + 1 }, [page.item_of(rewritten)], cursor, run)
 }
 
 // Puts the items in place of the selection, or else at the cursor. A phrase can't hold a line break
 // or another phrase, so items that have one go after it.
-fn Editor.insert(edit self, items: [Item]) {
+fn Editor.insert(edit self, items: [Item], run: Run?) {
+  claim @is_edit_in(run, old self)
   claim if (old self).is_among_plain_text() and every item in items { item is :char(_) } {
     phrases(@items) == phrases(old @items)
   }
@@ -151,13 +168,13 @@ fn Editor.insert(edit self, items: [Item]) {
   }
 
   if @selection() is none and @cursor.inside is some(offset) and fits_in_phrase(items) {
-    return @rewrite_phrase(offset, offset, page.text_of(items))
+    return @rewrite_phrase(offset, offset, page.text_of(items), run)
   }
 
   at = if @cursor.inside is none { @cursor.at } else { @cursor.at + 1 }
   span = @selection() else Span { from: at, to: at }
   spec before = @items
-  @replace(span, copy items, Cursor { at: span.from + items.size })
+  @replace(span, copy items, Cursor { at: span.from + items.size }, run)
   proof plain_text_holds_no_phrase(before, span.from, span.to, items)
 }
 
@@ -198,7 +215,7 @@ spec fn Editor.differs_only_in(self, span: Span, earlier: Editor) -> Bool {
     and @items[rest..] == earlier.items[span.to..]
 }
 
-pub fn Editor.type_text(edit self, text: Str) {
+pub fn Editor.type_text(edit self, text: Str, is_pasted: Bool = false) {
   // **Rewording keeps every history.**
   claim if (old self).is_among_plain_text() { phrases(@items) == phrases(old @items) }
 
@@ -212,9 +229,12 @@ pub fn Editor.type_text(edit self, text: Str) {
     @is_rewrite_of(old self, offset, offset, text)
   }
 
+  claim @is_edit_in(if is_pasted { none } else { :typing }, old self)
+
   // A word is undone together with the space before it.
-  if text.char_count() > 1 or text.is_blank() { @steps.close() }
-  @insert(page.items_of(text.replace("\r\n", "\n").replace("\r", "\n")))
+  if text.is_blank() { @steps.close() }
+  items = page.items_of(text.replace("\r\n", "\n").replace("\r", "\n"))
+  @insert(items, if is_pasted { none } else { :typing })
 }
 
 // The page's phrases, apart from those that have no text.
@@ -237,24 +257,27 @@ spec fn Editor.is_safe_deletion_from(self, earlier: Editor) -> Bool {
 pub fn Editor.delete_back(edit self) {
   claim @is_safe_deletion_from(old self)
   claim if (old self).selection() is some(span) { @differs_only_in(span, old self) }
+  claim @is_edit_in(:backspaces, old self) or @is_unedited(old self)
 
-  @delete_to(page.step_back(@items, @cursor))
+  @delete_to(page.step_back(@items, @cursor), :backspaces)
 }
 
 pub fn Editor.delete_on(edit self) {
   claim @is_safe_deletion_from(old self)
   claim if (old self).selection() is some(span) { @differs_only_in(span, old self) }
+  claim @is_edit_in(:deletes, old self) or @is_unedited(old self)
 
-  @delete_to(page.step_on(@items, @cursor))
+  @delete_to(page.step_on(@items, @cursor), :deletes)
 }
 
 // Deletes the selection, or else the symbol between the cursor and `neighbor`. A bracket is only
-// stepped over, until its phrase is empty.
-fn Editor.delete_to(edit self, neighbor: Cursor) {
+// stepped over, until its phrase is empty, and that doesn't end the key's run.
+fn Editor.delete_to(edit self, neighbor: Cursor, run: Run) {
   proved require page.skips_no_phrase(@items, @cursor, neighbor)
   claim @is_safe_deletion_from(old self)
+  claim @is_edit_in(run, old self) or @is_unedited(old self)
 
-  if @selection() is some(span) { return @delete(span) }
+  if @selection() is some(span) { return @delete(span, run) }
 
   (first, last) = if neighbor.is_before(@cursor) {
     (neighbor, @cursor)
@@ -264,22 +287,24 @@ fn Editor.delete_to(edit self, neighbor: Cursor) {
 
   if first == last { return }
   match (first.inside, last.inside) {
-    (none, none) => @delete(Span { from: first.at, to: last.at })
-    (some(from), some(to)) => @rewrite_phrase(from, to, "")
+    (none, none) => @delete(Span { from: first.at, to: last.at }, run)
+    (some(from), some(to)) => @rewrite_phrase(from, to, "", run)
     _ if page.phrase_at(@items, first.at) is some(marked) and marked.text.is_empty() =>
-      @delete(Span { from: first.at, to: first.at + 1 })
+      @delete(Span { from: first.at, to: first.at + 1 }, run)
+    _ if @steps.run == run => (@anchor, @cursor) = (none, neighbor)
     else => @move_to(neighbor)
   }
 }
 
-fn Editor.delete(edit self, span: Span) {
+fn Editor.delete(edit self, span: Span, run: Run?) {
+  claim @is_edit_in(run, old self)
   claim @items == (old @items)[..span.from] + (old @items)[span.to..]
     and @clipboard == old @clipboard
   claim if every item in (old @items)[span.from..span.to] { not is_filled(item) } {
     filled_phrases(@items) == filled_phrases(old @items)
   }
 
-  @replace(span, [], Cursor { at: span.from })
+  @replace(span, [], Cursor { at: span.from }, run)
   prove old @items
     == (old @items)[..span.from] + (old @items)[span.from..span.to] + (old @items)[span.to..]
 }
@@ -297,8 +322,10 @@ pub fn Editor.cut(edit self) {
       and @items == (old @items)[..span.from] + (old @items)[span.to..]
   }
 
+  claim @is_edit_in(none, old self) or @is_unedited(old self)
+
   @copy_selection()
-  if @selection() is some(span) { @delete(span) }
+  if @selection() is some(span) { @delete(span, none) }
 }
 
 pub fn Editor.paste(edit self) {
@@ -325,9 +352,10 @@ pub fn Editor.paste(edit self) {
   }
 
   claim @clipboard == old @clipboard
+  claim @clipboard.is_empty() or @is_edit_in(none, old self)
 
   @steps.close()
-  if not @clipboard.is_empty() { @insert(@clipboard) }
+  if not @clipboard.is_empty() { @insert(@clipboard, none) }
 }
 
 pub table CantMark | message: Str {
@@ -362,8 +390,9 @@ pub fn Editor.mark(edit self) {
     Cursor { at: span.from + 1 }
   }
 
+  // The word that's typed next is undone with the mark.
   @steps.close()
-  @replace(span, [page.item_of(Phrase.new(text))], cursor)
+  @replace(span, [page.item_of(Phrase.new(text))], cursor, :typing)
 }
 
 fn word_around(items: [Item], at: Size) -> Span {
@@ -409,7 +438,7 @@ pub fn Editor.unmark(edit self) -> Bool {
 
   plain = page.items_of(page.text_of(items))
   @steps.close()
-  @replace(span, plain, Cursor { at: span.from + plain.size })
+  @replace(span, plain, Cursor { at: span.from + plain.size }, :typing)
   true
 }
 
@@ -427,9 +456,7 @@ fn Editor.revise(edit self, span: Span, take items: List<Item>) {
   claim @items == (old @items)[..span.from] + old items + (old @items)[span.to..]
 
   anchor = @anchor
-  @steps.close()
-  @replace(span, items, @cursor)
-  @steps.close()
+  @replace(span, items, @cursor, none)
   @anchor = anchor
 }
 

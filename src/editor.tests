@@ -155,17 +155,28 @@ test "unmarking does nothing to a selection of plain text" {
   expect not editor.unmark() and editor.revision == 0
 }
 
-test "a move, a paste, a mark and an unmark each begin a step of undo" {
+test "a move, a paste, a mark, an unmark and a deletion each begin a step of undo" {
   (actions, left) = each(
     ([Action.letter, :left, :right, :letter][..], "é"),
     ([Action.letter, :select_left, :letter][..], "é"),
     ([Action.letter, :select_left, :cut, :letter, :letter, :paste][..], "éé"),
     ([Action.letter, :mark][..], "é"),
     ([Action.letter, :mark, :unmark][..], "[é]"),
-    ([Action.letter, :backspace, :letter][..], ""),
+    ([Action.letter, :letter, :backspace][..], "éé"),
+    ([Action.letter, :letter, :backspace, :letter][..], "é"),
   )
   var editor = editor_at("", 0)
   for action in actions { editor.act(action) }
+  editor.undo()
+  expect written(editor.items) == left
+}
+
+test "Delete is undone a letter at a time outside a phrase, and never with a Backspace" {
+  (notes, steps, action, left) =
+    each(("abc", 1, Action.delete, "ac"), ("[abc]", 2, :backspace, "[ac]"))
+  var editor = editor_at(notes, steps)
+  editor.delete_on()
+  editor.act(action)
   editor.undo()
   expect written(editor.items) == left
 }

@@ -4,11 +4,15 @@ import ./page { Cursor, Item }
 // Taking a step replaces the items in `from..to` with `items`, and puts the cursor back.
 data Step { from: Size, to: Size, items: List<Item>, cursor: Cursor }
 
+// Edits that are undone together: a typed word, or presses of one key that deletes. Deleting in a
+// step that had added the text would leave no page to bring it back from.
+pub type Run = typing | backspaces | deletes
+
 pub type Steps {
   past: List<Step> = [],
   future: List<Step> = [],
-  // Whether the last step may still grow, so that a word is undone as one.
-  is_open: Bool = false,
+  // The run that the last step holds, while that may still grow.
+  pub readonly run: Run? = none,
 }
 
 // The page that a step leads to.
@@ -31,23 +35,29 @@ pub spec fn Steps.later(self, items: [Item]) -> [Page] { pages(@future, items) }
 
 pub fn Steps.new() -> Steps { Steps {} }
 
-// Notes that `removed`, which starts at `from`, is about to be replaced by `added` items.
-pub fn Steps.add(edit self, from: Size, removed: [Item], added: Size, cursor: Cursor) {
+// Notes that `removed`, which starts at `from`, is about to be replaced by `added` items. An edit
+// that's in no run is a step of its own.
+pub fn Steps.add(edit self, from: Size, removed: [Item], added: Size, cursor: Cursor, run: Run?) {
   @future.clear()
-  if @is_open
+  if run is not none
+      and run == @run
       and edit @past.last() is some(last)
-      and last.from <= from
-      and from + removed.size <= last.to {
+      and last.from <= from + removed.size <= last.to {
+    if from < last.from {
+      last.items.replace_range(0, 0, removed[..last.from - from])
+      last.from = from
+    }
+
     last.to += added - removed.size
     return
   }
 
   @past.push(Step { from, to: from + added, items: copy removed, cursor })
-  @is_open = true
+  @run = run
 }
 
 // Makes the next edit a step of its own.
-pub fn Steps.close(edit self) { @is_open = false }
+pub fn Steps.close(edit self) { @run = none }
 
 // Returns where the cursor goes, or none if there's nothing to undo.
 pub fn Steps.undo(edit self, edit items: List<Item>, cursor: Cursor) -> Cursor? {

@@ -116,7 +116,7 @@ pub fn handle(edit state: App, event: Event, area: Area) -> Bool {
 
   edit editor = state.editor
   match event {
-    :paste(text) => editor.type_text(text)
+    :paste(text) => editor.type_text(text, is_pasted: true)
     :key(:char(char), :plain) => editor.type_text("{char}")
     :key(:enter, _) => editor.type_text("\n")
     :key(:tab, :plain) => editor.type_text("\t")
