@@ -1255,3 +1255,41 @@ test "the steps of undo follow a slow model" (choices: List<u8>) {
 
   for earlier in reverse pages { expect desk.notes_after([undo]) == [earlier] }
 }
+
+test "while its list has another open blank, overruling first asks which phrase was meant" {
+  var desk = desk_with(fire, (80, 9))
+  desk.press(ask + "O2\r")
+  expect desk.status_after(accept) == "Press again if you meant: heat"
+  desk.press("\r")
+  expect desk.notes() == `Fire needs {heat:n}, {fuel} and {oxygen}.`
+
+  desk.press("feul\r")
+  for keys in [accept, typo] {
+    expect desk.status_after(keys) == "Press again if you meant: fuel"
+  }
+
+  expect desk.notes() == `Fire needs {heat:n}, {fuel:n} and {oxygen}.`
+  expect desk.status_after(typo) == "✓ Right. Back in 3 days."
+
+  desk.press("\rO2\r")
+  expect desk.status_after(accept) == "✓ Right. Back in 3 days."
+  expect desk.notes() == `Fire needs {heat:n}, {fuel:y} and {oxygen|O2:y}.`
+}
+
+test "any other key drops that question, and so it's asked again" {
+  (key, other) = (each(typo, accept), each(up, down, clue, undo, "x", "\x13", "\x0c", pasted("x")))
+  var desk = desk_with(fire, (80, 9))
+  desk.press(ask + "O2\r" + key)
+  expect desk.status_after(other) == "✗ Missed. Back tomorrow. You typed: O2"
+  expect desk.status_after(key) == "Press again if you meant: heat"
+  expect desk.status_after(key) == "✓ Right. Back in 3 days."
+  expect desk.status_after(undo + key) == "Press again if you meant: heat"
+}
+
+test "one press is enough if the only open blanks are outside its list" {
+  var desk = desk_with(
+    each(`[heat] {fuel} {air}`, `{heat} [fuel]`, `{heat} {fuel:y}`, `{heat}` + "\n\n" + `{fuel}`)
+  )
+  desk.press(ask + "haet\r")
+  expect desk.status_after(each(typo, accept)) == "✓ Right. Back in 3 days."
+}
