@@ -1293,3 +1293,21 @@ test "one press is enough if the only open blanks are outside its list" {
   desk.press(ask + "haet\r")
   expect desk.status_after(each(typo, accept)) == "✓ Right. Back in 3 days."
 }
+
+test "while a list has an open blank, a miss only turns right once its phrase has been named" (
+  choices: List<u8>,
+) {
+  ways = ["x\r", "fuel\r", typo, typo, accept, accept, undo, "\r", "\t", up, clue, "\x13"]
+  var desk = desk_with(fire, (80, 9))
+  var status = desk.status_after(ask + "x\r")
+  for choice in choices {
+    (before, shown) = (desk.state.editor.items, status)
+    status = desk.status_after(ways[Int(choice) % ways.size])
+    if not before.any(item => item is :phrase(phrase) and phrase.strength() == :new) { return }
+    for at, item in desk.state.editor.items {
+      if before[at] is :phrase(was) and was.strength() == :weak and item != before[at] {
+        expect shown == "Press again if you meant: {was.answer()}"
+      }
+    }
+  }
+}
