@@ -24,6 +24,8 @@
 9. From the start of a review until I leave it myself, no key changes the text of my notes.
 10. Undo can bring back anything that I've deleted since opening the notes or last checking an
     answer.
+11. While a list has another open blank, a miss is only overruled after I've been shown which phrase
+    gets the credit.
 
 ## Other rules that a user would notice
 - An answer is right whatever its capitals (but for a unit's m or M), extra spaces or typography

@@ -108,6 +108,10 @@ A list can be answered in any order. What you type is tried against its own blan
 the list's other open blanks in page order. The first that accepts it gets the correct result. If
 that's another blank, yours stays open and is asked next. If none does, it's a miss for yours.
 
+Overruling only ever credits the blank that you're in, even if you meant another. So while its list
+has another open blank, Ctrl-T or Ctrl-A first changes nothing, and says `Press again if you meant:
+heat`. The same key, pressed next, overrules. Any other key drops the question.
+
 ## The same answer
 A review marks an answer right, and a rewrite keeps its history, by the same rules.
 
@@ -169,6 +173,8 @@ and which answers it refuses.
 - Ctrl-T and Ctrl-A make the miss that's showing correct, unless it was for `?`, and change no other
   result. Ctrl-T then leaves the phrase just as a right answer would have, and Ctrl-A also adds what
   was typed to its other answers. Ctrl-Z leaves it just as the miss did.
+- While the miss's list has another open blank, Ctrl-T or Ctrl-A changes nothing unless it was the
+  key just before, too.
 - Only the result that's showing can change, and going on always moves to an open question or
   finishes the review. No other key of a review changes the page, and nothing else records a result
   or marks one again.
@@ -177,9 +183,9 @@ and which answers it refuses.
 - No wait is longer than 241 days, and a wait goes down by one each day. A phrase that's due stays
   due until it's answered, unless a wrong clock has dated one of its results in the future.
 
-Only tested: which phrases make a list, that your blank is asked next after filling another, the
-totals, the exact waits, the margin, editing what's typed in a blank, and that today is the local
-date.
+Only tested: which phrases make a list, that your blank is asked next after filling another, naming
+the phrase before a second Ctrl-T or Ctrl-A, the totals, the exact waits, the margin, editing what's
+typed in a blank, and that today is the local date.
 
 **Hiding an answer**
 - Each phrase that's still to be answered is a blank, which looks the same whatever its answers are.

@@ -34,6 +34,8 @@ pub data Quiz {
   typed: tui.Editor = tui.Editor.new([]),
   // How many letters the current blank's clue has, once one has been asked for.
   clue_letters: clue.LetterCount? = none,
+  // The letter of the Ctrl-T or Ctrl-A that was just pressed, if it has to be pressed again.
+  unconfirmed: Char? = none,
   // The first row in view, while the reader is looking away from the current blank.
   scrolled_to: Place? = none,
 }

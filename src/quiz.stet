@@ -143,6 +143,10 @@ fn clue_row(quiz: Quiz, answers: [Text]) -> Row {
 
 fn verdict(items: [Item], quiz: Quiz, today: Date) -> Row {
   question = quiz.review.question()
+  if quiz.unconfirmed is not none {
+    return screen.label(" Press again if you meant: {question.answer}", Style { bold: true })
+  }
+
   phrase = page.phrase_at(items, question.at) else panic("only a phrase is asked")
   back = "Back {screen.in_days(phrase.days_until_due(today))}."
   text = if question.state is :correct {
@@ -274,6 +278,7 @@ pub proof fn a_blank_is_no_hint(question: Question, other: Text, others: List<Te
 // can see into it.
 pub inline fn handle(edit state: App, event: Event, area: Area, today: Date) -> Bool {
   edit quiz = state.quiz else return false
+  unconfirmed = quiz.unconfirmed.take()
   if event is :key(key, _) and screen.rows_moved(key, area) is some(count) {
     (items, answers) = (state.editor.items[..], quiz.review.current_answers())
     quiz.scrolled_to =
@@ -304,9 +309,16 @@ pub inline fn handle(edit state: App, event: Event, area: Area, today: Date) -> 
       quiz.clue_letters = none
       quiz.review.go_on(is_backward: mods.has_shift)
     }
-    :key(:char('t'), :ctrl) if quiz.can_overrule() => quiz.review.overrule([], edit state.editor)
-    :key(:char('a'), :ctrl) if quiz.can_overrule() =>
-      quiz.review.overrule([quiz.typed.text()], edit state.editor)
+    :key(:char(letter), :ctrl)
+      if letter is 't' | 'a' and quiz.can_overrule() => if quiz.review.has_open_list()
+          and unconfirmed != letter {
+            quiz.unconfirmed = letter
+          } else {
+            quiz.review.overrule(
+              if letter == 'a' { [quiz.typed.text()] } else { [] },
+              edit state.editor,
+            )
+          }
     // This is never passed on, since it would suspend the program.
     :key(:char('z'), :ctrl) => quiz.review.take_back(edit state.editor)
     else => return is_open and quiz.typed.handle_event(event)

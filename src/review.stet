@@ -261,6 +261,9 @@ pub fn Review.current_answers(self) -> List<Text> {
   answers
 }
 
+// Whether a miss could have been meant for another blank, since its list has one that's open.
+pub fn Review.has_open_list(self) -> Bool { @questions.any(other => other.is_open_to(@question())) }
+
 // Returns the question for an item, if it has one.
 pub fn Review.question_at(self, at: Size) -> read Question? {
   claim if result is some(found) { found.at == at and @questions.has(found) }
@@ -341,6 +344,7 @@ pub fn Review.submit(edit self, typed: Str, edit editor: Editor, today: Date) {
   claim page.phrase_at(old editor.items, @question().at) is some(phrase)
     and is_marked(old editor.items, editor.items, @question().at, phrase.accepts(typed), today)
   claim if (old self).is_of(old editor.items) { @is_of(editor.items) }
+  claim page.bytes_of(editor.items) == page.bytes_of(old editor.items)
 
   claim @current < old @questions.size and @typed_in == some(old @current)
   spec before = old @questions
@@ -374,6 +378,7 @@ pub fn Review.overrule(edit self, added: [Text], edit editor: Editor) {
   claim @current == old @current
     and @questions == (old @questions).with_item_at(@current, Question { ..asked, state: :correct })
   claim if (old self).is_of(before) { @is_of(editor.items) }
+  claim page.bytes_of(editor.items) == page.bytes_of(before)
 
   at = @question().at
   others = (page.phrase_at(editor.items, at) else panic("only a phrase is asked")).other_answers()
@@ -396,6 +401,7 @@ pub fn Review.take_back(edit self, edit editor: Editor) {
 
   claim @current == old @current and @overruled is none
   claim if (old self).is_of(before) { @is_of(editor.items) }
+  claim page.bytes_of(editor.items) == page.bytes_of(before)
 
   others = @overruled.take() else return
   editor.remark(@question().at, false, others)

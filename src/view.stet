@@ -98,17 +98,41 @@ fn handle(edit state: App, event: Event, area: Area, today: Date) -> Bool {
     }
   }
 
-  // **Ctrl-T and Ctrl-A overrule a miss,** unless it was for a question mark.
+  // **Ctrl-T and Ctrl-A overrule a miss,** unless it was for a question mark. While its list has
+  // another open blank, they change nothing until they're pressed again.
   claim if old state.quiz is some(was)
       and was.can_overrule()
-      and event is :key(:char('t' | 'a'), :ctrl) {
-    (at, before) = (was.review.question().at, old state.editor.items)
-    page.phrase_at(before, at) is some(phrase)
-      and if event is :key(:char('t'), _) {
-        is_remarked(before, state.editor.items, at, true, phrase.others())
-      } else {
-        is_remarked(before, state.editor.items, at, true, phrase.others() + [was.typed.text()])
-      }
+      and event is :key(:char(letter), :ctrl)
+      and letter is 't' | 'a' {
+    (missed, before) = (was.review.question(), old state.editor.items)
+    is_in_doubt = any other in was.review.questions {
+      other.state is :open and other.list is not none and other.list == missed.list
+    }
+
+    if is_in_doubt and was.unconfirmed != letter {
+      state.editor.items == before and state.quiz is some(now) and now.unconfirmed == letter
+    } else {
+      page.phrase_at(before, missed.at) is some(phrase)
+        and if letter == 't' {
+          is_remarked(before, state.editor.items, missed.at, true, phrase.others())
+        } else {
+          is_remarked(
+            before,
+            state.editor.items,
+            missed.at,
+            true,
+            phrase.others() + [was.typed.text()],
+          )
+        }
+    }
+  }
+
+  // **A first press only counts for the very next key,** and for the same miss.
+  claim if state.quiz is some(now) and now.unconfirmed is some(letter) {
+    event == :key(:char(letter), :ctrl)
+      and old state.quiz is some(was)
+      and was.can_overrule()
+      and identical(now.review, was.review)
   }
 
   // **Ctrl-Z takes that back.** No other key of a review changes the page.
@@ -125,11 +149,11 @@ fn handle(edit state: App, event: Event, area: Area, today: Date) -> Bool {
   }
 
   // **Ctrl-N changes nothing of the notes or the review but the clue,** and not even that while a
-  // result is being shown.
+  // result is being shown. Like any key, it drops a first press of Ctrl-T or Ctrl-A.
   claim if old state.quiz is some(was) and event is :key(:char('n'), :ctrl) {
     identical(state.editor, old state.editor)
       and state.quiz is some(now)
-      and identical(now, Quiz { ..was, clue_letters: now.clue_letters })
+      and identical(now, Quiz { ..was, clue_letters: now.clue_letters, unconfirmed: none })
       and (was.review.question().state is :open or now.clue_letters == was.clue_letters)
   }
 

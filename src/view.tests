@@ -858,7 +858,7 @@ test "an answer goes to its own blank first, and then to the first in the page t
 
 test "a miss in a list is overruled for the blank that it was typed in" {
   var desk = desk_with(fire)
-  desk.press(ask + "fuel\r" + accept + undo + "\rwarmth\r" + accept)
+  desk.press(ask + "fuel\r" + accept + undo + "\rwarmth\r" + accept + accept)
   expect desk.notes() == `Fire needs {heat|warmth:y}, {fuel:y} and {oxygen}.`
 }
 
@@ -894,9 +894,10 @@ test "a review of lists follows a slow model" (turns: List<Turn>) {
   var slots = [("a", 0), ("bc", 0), ("c", 0), ("a", 1), ("b", 2), ("ca", 2)].map(
     ((letters, list)) => Slot { answers: letters.char_list().map(char => "{char}"), list }
   )
-  var mine = 0, shown: Size? = none, typed = "", missed: Slot? = none
+  var mine = 0, shown: Size? = none, typed = "", missed: Slot? = none, pressed: Turn? = none
   desk.press(ask)
   for turn in turns {
+    is_again = pressed == turn
     match turn {
       :a | :b | :c | :unknown => {
         if shown is not none { continue }
@@ -909,9 +910,11 @@ test "a review of lists follows a slow model" (turns: List<Turn>) {
         shown = taker else mine
       }
       :typo | :accept => if shown is some(at) and slots[at].result == false and typed != "?" {
-        missed = slots[at]
-        slots[at].result = true
-        if turn is :accept { slots[at].answers.push(typed) }
+        if is_again or not slots.any(slot => slot.list == slots[at].list and slot.result is none) {
+          missed = slots[at]
+          slots[at].result = true
+          if turn is :accept { slots[at].answers.push(typed) }
+        }
       }
       :undo => if missed.take() is some(slot) { slots[mine] = slot }
       :go_on => {
@@ -923,6 +926,7 @@ test "a review of lists follows a slow model" (turns: List<Turn>) {
     }
 
     desk.press(turn.keys)
+    pressed = turn
     phrases = desk.state.editor.items.filter(item => item is :phrase(_))
     for at, item in phrases {
       :phrase(phrase) = item else continue

@@ -77,6 +77,7 @@ fn main() {
     ("\x1b[200~storeroom R5000.\x1b[201~\r", "Section 5000 of"),
     ("\r", "Section 0 of"),
     ("R0\r", "^T typo  ^A accept"),
+    ("\x01", "Press again if you meant: storeroom R0."),
     ("\x01", "Right. Back in 3 days."),
   ])
   play([("\x1b[B\x1b[F", "History ✓ · due in 3 days · also the first room | R0")])
