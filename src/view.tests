@@ -1315,3 +1315,22 @@ test "while a list has an open blank, a miss only turns right once its phrase ha
     }
   }
 }
+
+test "a nearby word that begins with the same six letters as one of the answer's is covered" {
+  (notes, shown) = each(
+    ("Milk is pasteurised by [pasteurisation].", "Milk is ░░░ by ________."),
+    ("[sterilisation] is sterilised", "________ is ░░░"),
+    ("A [sanitiser] is for sanitising.", "A ________ is for ░░░."),
+    ("The Inspector makes an [inspection] for insects.", "The ░░░ makes an ________ for insects."),
+    ("Keep the container shut against [contamination].", "the container shut against ________."),
+    ("Milk is pasteurised by [heat|flash pasteurisation].", "Milk is ░░░ by ________."),
+    ("A knife is one of the [knives].", "A knife is one of the ________."),
+  )
+  expect desk_with(notes, (80, 9)).press(ask).text().contains(shown)
+}
+
+test "it shows if it's further away than 25 words" {
+  between = each(24, 25, 30)
+  shown = desk_with("pasteurised{" x".repeat(between)} [pasteurisation]").press(ask).text()
+  expect shown.contains("pasteurised") == (between >= 25)
+}
