@@ -77,6 +77,34 @@ test "a longer word that begins with one of the answer's is an echo" {
   expect echoes_of("the {word} kit", " {near}") == [near]
 }
 
+// The letters of these take one, two and three bytes.
+const alphabets: [Str; 3] = ["bcfklmnp", "бвгджклм", "აბგდევზთ"]
+
+// The endings are too long and too unlike for any other rule to relate the words.
+test "a word is an echo exactly when it shares six letters, whatever follows" (
+  start: List<u8>,
+  ending: List<u8>,
+  other_ending: List<u8>,
+) {
+  (letters, shared) = (each(alphabets).char_list(), each(0..9))
+  stem = spelled(letters, (start + [0; 8]).first_items(shared))
+  own = stem + spelled(letters, [0, 1, 2, 3, 4] + ending)
+  near = stem + spelled(letters, [5, 4, 3, 2, 1] + other_ending)
+  for written in [near, unicode.upper(near)] {
+    expect (own, written, echoes_of("the {own} kit", " {written}").size)
+      == (own, written, Int(shared >= 6))
+  }
+}
+
+fn spelled(letters: [Char], choices: [u8]) -> Text {
+  choices.map(choice => "{letters[Int(choice) % letters.size]}").join("")
+}
+
+test "a digit isn't one of the six letters, and a common word isn't telling" {
+  expect echoes_of("1000000", " 1000005 100000").is_empty()
+  expect echoes_of("should", " shoulder").is_empty()
+}
+
 test "a unit with a sign is an echo, though its typed form is too short to be" {
   expect echoes_of("10 µm", " is in µm") == ["µm"]
 }
