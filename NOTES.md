@@ -72,6 +72,7 @@
 - Within 25 words of a blank, its answer's telling words are covered too, as are their other forms
   ("duties" for "duty") and longer words that begin with them. Common words such as "the" aren't
   telling, and nor are those of one or two letters.
+- Accents don't count in the first six letters of a nearby word, and a digit isn't one of them.
 - The current answers are all that the current blank accepts: its own, its other answers, and those
   of its list's open blanks. In the program's own words, an exact copy of one counts, and so do
   whole words that would be marked right. So "solid" gives away [Solid], but "review" not [E].

@@ -1,4 +1,5 @@
 // Finds the words that would give an answer away without being an exact copy of it.
+import unicode
 import ./words { Word }
 
 // The bytes in `from..to`.
@@ -14,6 +15,9 @@ const sorted_bytes = 256
 
 // How many words on each side of a blank are near it.
 const nearby_words = 25
+
+// Words that begin with this many of the same letters are taken for forms of one word.
+const stem_letters = 6
 
 // Words that say nothing about an answer. Those of one or two letters are left out anyway.
 const common_words = Set.of(
@@ -102,14 +106,24 @@ fn Index.word_starting_at(self, at: Int) -> Size? {
 pub fn Index.echoes(self, blank: Extent, answer: Str) -> List<Extent> {
   (first, end) = @overlapping(blank)
   telling = words.split(answer).filter(word => is_telling(word.folded))
+  stems = Set.of(telling.filter_map(own => stem_of(own.folded)))
   near = @words[..first].last_items(nearby_words) + @words[end..].first_items(nearby_words)
   near
-    .filter(word => telling.any(own => is_echo(word.folded, own.folded)))
+    .filter(
+      word => telling.any(own => is_echo(word.folded, own.folded))
+        or (stem_of(word.folded) is some(stem) and stems.has(stem))
+    )
     .map(word => Extent { from: word.from, to: word.to })
 }
 
 fn is_telling(word: Str) -> Bool {
   word.bytes.any(byte => byte.is_digit()) or (word.size >= 3 and not common_words.has(word))
+}
+
+// Returns a word's first letters, or none if it has too few.
+fn stem_of(word: Str) -> List<Char>? {
+  letters = word.chars.filter(char => unicode.is_letter(char))
+  if letters.size < stem_letters { none } else { copy letters[..stem_letters] }
 }
 
 fn is_echo(word: Str, own: Str) -> Bool {
