@@ -1334,3 +1334,14 @@ test "it shows if it's further away than 25 words" {
   shown = desk_with("pasteurised{" x".repeat(between)} [pasteurisation]").press(ask).text()
   expect shown.contains("pasteurised") == (between >= 25)
 }
+
+test "after a digit, a raised letter is a power, unless it ends an ordinal" {
+  expect is_right("[2ⁿ]", "2^n") and not is_right("[2ⁿ]", "2n")
+  expect is_right("[2ˣ]", "2^x") and is_right("[10⁻ⁿ]", "10^-n")
+  expect is_right("[1ˢᵗ]", "1st") and is_right("[2ⁿᵈ]", "2nd")
+}
+
+test "rewriting such a power keeps its history only if it's still a power" {
+  (now, shown) = each(("2n", "  new ┃ [2n]"), ("2^n", "solid ┃ [2^n]"))
+  expect desk_with("[2ⁿ:yyy]").rewrite("2ⁿ", now).text().contains(shown)
+}
