@@ -5,6 +5,19 @@ table Tail       | printed: Str | typed: Str {
   power          | "²"          | "^2"
   long_power     | "¹²"         | "^12"
   negative_power | "⁻²"         | "^-2"
+  letter         | "n"          | "n"
+  letter_power   | "ⁿ"          | "^n"
+  sum_power      | "ⁿ⁺¹"        | "^n+1"
+  longer_power   | "ⁿᵈˣ"        | "^ndx"
+  product        | "(n)"        | "(n)"
+  bracket_power  | "⁽ⁿ⁾"        | "^(n)"
+  first          | "ˢᵗ"         | "st"
+  second         | "ⁿᵈ"         | "nd"
+  third          | "ʳᵈ"         | "rd"
+  fourth         | "ᵗʰ"         | "th"
+  capital_fourth | "ᵀᴴ floor"   | "TH floor"
+  masculine      | "º"          | "o"
+  feminine       | "ª"          | "a"
   range          | "–2"         | "-2"
   base           | "₂"          | "_2"
   half           | "½"          | " 1/2"
@@ -26,6 +39,48 @@ test "only a digit makes a number longer" {
     char = Char.of(u32(code)) else continue
     is_longer = key("1{char}").get(1) is some(next) and next.is_digit()
     expect (code, is_longer and not unicode.is_digit(char)) == (code, false)
+  }
+}
+
+// The letters that Unicode 17 lists as superscripts, but for º and ª. Then the digits and signs
+// that can begin a power.
+const raised: [(Int, Int); 29] = [
+  (0x2b0, 0x2b8),
+  (0x2e0, 0x2e4),
+  (0x10fc, 0x10fc),
+  (0x1d2c, 0x1d2e),
+  (0x1d30, 0x1d3a),
+  (0x1d3c, 0x1d4d),
+  (0x1d4f, 0x1d61),
+  (0x1d78, 0x1d78),
+  (0x1d9b, 0x1dbf),
+  (0x2071, 0x2071),
+  (0x207f, 0x207f),
+  (0x2c7d, 0x2c7d),
+  (0x2d6f, 0x2d6f),
+  (0xa69c, 0xa69d),
+  (0xa770, 0xa770),
+  (0xa7f1, 0xa7f4),
+  (0xa7f8, 0xa7f9),
+  (0xab5c, 0xab5f),
+  (0xab69, 0xab69),
+  (0x10781, 0x10785),
+  (0x10787, 0x107b0),
+  (0x107b2, 0x107ba),
+  (0x1e030, 0x1e050),
+  (0x1e06b, 0x1e06d),
+  (0xb2, 0xb3),
+  (0xb9, 0xb9),
+  (0x2070, 0x2070),
+  (0x2074, 0x207b),
+  (0x207d, 0x207d),
+]
+
+test "a character after a digit is a power exactly when it's raised" {
+  for code in 0x80..0x2_0000 {
+    char = Char.of(u32(code)) else continue
+    is_raised = raised.any(((first, last)) => first <= code <= last)
+    expect (code, is_same("2{char}", "2^{plain("{char}")}")) == (code, is_raised)
   }
 }
 
