@@ -31,6 +31,9 @@
 - An answer is right whatever its capitals (but for a unit's m or M), extra spaces or typography
   (’ for ', – for -, ² for 2). Accents, punctuation and spelling count. After a digit, a power or a
   fraction is typed as in 10^5 and 1 1/2, and a lowered digit as in 101_2.
+- An ordinal's raised ending is all the raised letters after a digit, whichever digit that is, if
+  they spell st, nd, rd or th in any capitals. Any others are a power, as in 2ⁿᵈˣ or the French 1ᵉʳ,
+  and so is a raised bracket, as in 2⁽ⁿ⁺¹⁾.
 - A sign's typed form, which README.md lists, goes for all its spellings: "ohm" for ω as well as Ω,
   and "u" for a Greek mu. Two single quotes are the same as a double one, since ′′ is the same as ″.
 - An answer that's changed and then changed back, to any wording that it accepted, has its history

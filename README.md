@@ -133,7 +133,10 @@ A sign that a keyboard lacks is the same as its typed form.
 | Typed | `x` | `u` | `ohm` | `'` | `"` | `<=` | `>=` | `+/-` | a space, unless the answer has nothing else |
 
 A space beside a digit only counts if there's a digit on its other side too. So `30mA` is `30 mA`
-and `8C` is `8°C`, but `11/2` isn't `1 1/2`, which is how `1½` is typed. `10⁵` is typed `10^5`.
+and `8C` is `8°C`, but `11/2` isn't `1 1/2`, which is how `1½` is typed.
+
+After a digit, a raised digit or letter is a power, so `10⁵` is typed `10^5` and `2ⁿ` is typed `2^n`.
+The raised endings of `1ˢᵗ`, `2ⁿᵈ`, `3ʳᵈ` and `4ᵗʰ` are plain letters, and so are º and ª.
 
 ## What's proved
 Each part says where its proofs stop. What lies beyond that is only tested.

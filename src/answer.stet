@@ -20,12 +20,12 @@ pub fn plain(text: Str) -> Text {
   typed
 }
 
-// Without its typography 10⁵ would be 105, and 1½ would be 11/2. This adds what a person would type
-// between a number's parts, as in 10^5 and 1 1/2.
+// Without its typography 10⁵ would be 105, 2ⁿ would be 2n and 1½ would be 11/2. This adds what a
+// person would type between a number's parts, as in 10^5, 2^n and 1 1/2.
 fn with_numbers_apart(text: Str) -> Text {
   var apart = "", follows_digit = false
-  for char in text.chars {
-    if follows_digit { apart.add(after_digit(char)) }
+  for (at, char) in unicode.char_indices(text) {
+    if follows_digit { apart.add(after_digit(char, text[at..])) }
     apart.push_char(char)
     follows_digit = unicode.is_digit(char)
   }
@@ -33,13 +33,32 @@ fn with_numbers_apart(text: Str) -> Text {
   apart
 }
 
-fn after_digit(char: Char) -> Str {
+// `rest` is the text from `char` on.
+fn after_digit(char: Char, rest: Str) -> Str {
   match char {
-    '⁰' | '¹' | '²' | '³' | '⁴'..='⁻' => "^"
+    '⁰' | '¹' | '²' | '³' | '⁴'..='⁻' | '⁽' => "^"
     '₀'..='₉' => "_"
     _ if unicode.is_digit(char) => ""
+    _ if is_raised_letter(char) => if starts_with_ordinal_ending(rest) { "" } else { "^" }
     else => if plain("{char}").get(0) is some('0'..='9') { " " } else { "" }
   }
+}
+
+// A modifier letter that stands for another is raised, unless it's lowered, or is a Greek or a
+// Japanese sign. º and ª aren't modifier letters.
+fn is_raised_letter(char: Char) -> Bool {
+  is_lowered = char is 'ᵢ'..='ᵪ' | 'ₐ'..='ₜ' | 'ⱼ' | '\u{1e051}'..='\u{1e06a}'
+  is_sign = char is '\u{374}' | '\u{37a}' | '\u{ff70}'..='\u{ff9f}'
+  unicode.category(char) is :modifier_letter
+    and plain("{char}") != "{char}"
+    and not (is_lowered or is_sign)
+}
+
+const ordinal_endings: [Str; 4] = ["st", "nd", "rd", "th"]
+
+fn starts_with_ordinal_ending(text: Str) -> Bool {
+  (raised, _) = unicode.split_prefix_where(text, char => is_raised_letter(char))
+  ordinal_endings.has(plain(raised).lower_ascii())
 }
 
 // The units whose m (milli) and M (mega) are told apart, without that letter or any capitals.

@@ -69,7 +69,7 @@ table Form     | printed: Str | typed: Str {
   gap          | " "          | ""
   digit        | "1"          | "1"
   power        | "1⁻²"        | "1^-2"
-  letter_power | "1ⁿ" | "1^n"
+  letter_power | "1ⁿ"         | "1^n"
   base         | "1₂"         | "1_2"
   half         | "1½"         | "1 1/2"
   accent       | "É"          | "e\u{301}"
