@@ -1345,3 +1345,17 @@ test "rewriting such a power keeps its history only if it's still a power" {
   (now, shown) = each(("2n", "  new ┃ [2n]"), ("2^n", "solid ┃ [2^n]"))
   expect desk_with("[2ⁿ:yyy]").rewrite("2ⁿ", now).text().contains(shown)
 }
+
+test "while the answer is an underscore, every blank is drawn with something else" {
+  var desk = desk_with("In a pattern, [_] matches one letter and [%] any number.", (90, 9))
+  asked = desk.press(ask).text()
+  expect asked.contains("In a pattern, ▪▪▪▪▪▪▪▪ matches one letter and ▪▪▪▪▪▪▪▪ any number.")
+  expect not asked.contains("_") and desk.press("_").text().contains("pattern, _▪▪▪▪▪▪▪ matches")
+  expect desk.status_after("\r") == "✓ Right. Back in 3 days."
+  expect desk.press("\r").text().contains("In a pattern, _ matches one letter and ________ any")
+}
+
+test "blanks are underscores as usual if those don't give the current answer away" {
+  notes = each("[snake_case] is [x]", "[__init__] is [x]", "[x] is [_]", `{x} {_:y} [y] is [z]`)
+  expect desk_with(notes).press(ask).text().contains("________ is ________")
+}
