@@ -1359,3 +1359,27 @@ test "blanks are underscores as usual if those don't give the current answer awa
   notes = each("[snake_case] is [x]", "[__init__] is [x]", "[x] is [_]", `{x} {_:y} [y] is [z]`)
   expect desk_with(notes).press(ask).text().contains("________ is ________")
 }
+
+// A blank might be drawn with any of these, or with what looks like them.
+const blank_like: [Str; 12] = [
+  "_", "__", "＿", "_ _", "_________", "a ________ b", "▪", "▫▫", "▬ a", "·", "░", "a",
+]
+
+test "every open blank can be seen, and isn't drawn with a current answer" (
+  choices: List<(u8, u8, Bool)>,
+  skips: u8,
+) {
+  phrases = choices.first_items(4).map(((own, other, is_grouped)) => {
+    answers = [own, other].map(choice => blank_like[Int(choice) % blank_like.size]).join("|")
+    if is_grouped { "\{{answers}}" } else { "[{answers}]" }
+  })
+
+  var desk = desk_with(phrases.map(phrase => "a {phrase} b").join("\n"))
+  rows = desk.press(ask + "\t".repeat(Int(skips % 4))).text().lines().map(row => "{row}")
+  answers = (desk.state.quiz else return).review.current_answers()
+  for row in rows[1..1 + phrases.size] {
+    drawn = row.char_list()[8..].filter(char => char is not ' ' | 'a' | 'b' | '░' | '{' | '}')
+    expect (row, drawn.size) == (row, 8)
+    expect not answers.any(text => answer.is_same(text, "{drawn[0]}"))
+  }
+}
