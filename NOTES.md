@@ -82,6 +82,9 @@
 - If a current answer is in the review's title, its row of keys or any of the four margin words, on
   the screen or not, none of those shows while its question is open. The dots and the colored bars
   stay, and every key works.
+- An underscore gives away a current answer that's only underscores and spaces, in any typography,
+  or that has eight in a row. Blanks are then drawn with ▪, or the next sign that no current answer
+  has. For an answer such as [_id] they stay underscores, and one that would spell it is left out.
 - The hint after Enter on an empty blank isn't shown if it has a current answer.
 - A clue leaves out its "clue:" or its "…" if that would give away a current answer. It isn't
   shortened for an answer that only another blank accepts.

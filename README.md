@@ -65,7 +65,8 @@ other answers. A form that differs sooner is only covered if just a short ending
 `duties` for `[duty]`. So `knife` still shows for `[knives]`.
 
 If an answer that the blank accepts is in the title, the keys or a margin word, all of those go until
-it has been checked.
+it has been checked. If underscores would give it away, as they would `[_]`, every blank is drawn
+with another sign until then, as in `▪▪▪▪▪▪▪▪`.
 
 A miss comes back tomorrow. Correct answers in a row wait 3, 7, 14, 30, 60, 120 and then 240 days.
 The margin names each row's weakest phrase: **weak** (missed last time), **new**, **shaky** (one or
@@ -196,7 +197,8 @@ the phrase before a second Ctrl-T or Ctrl-A, the totals, the exact waits, the ma
 typed in a blank, and that today is the local date.
 
 **Hiding an answer**
-- Each phrase that's still to be answered is a blank, which looks the same whatever its answers are.
+- Each phrase that's still to be answered is a blank. Apart from the sign that all the blanks are
+  drawn with, it looks the same whatever its answers are.
 - Every exact copy of those phrases' answers and other answers is covered, anywhere in the notes.
   The exception is while a result shows. Its phrase is then shown in full, so checking
   `[fire warden]` shows the answer to a later `[fire]`.
@@ -207,10 +209,11 @@ typed in a blank, and that today is the local date.
 An exact copy here has the very same characters. The first two rules are proved of the code that
 decides what to hide, and not of the code that draws it.
 
-Only tested: the drawing, telling your typing from the rest, covering nearby words and copies with
-other capitals or typography, leaving out the title, keys and margin words, and that nothing else is
-hidden. So is erasing a copy that only the drawing makes, as from a tab's spaces, if it runs over
-two rows. Generated pages check that the answer is neither on a row nor across the rows of a line.
+Only tested: the drawing, choosing the blanks' sign, telling your typing from the rest, covering
+nearby words and copies with other capitals or typography, leaving out the title, keys and margin
+words, and that nothing else is hidden. So is erasing a copy that only the drawing makes, as from a
+tab's spaces, if it runs over two rows. Generated pages check that the answer is neither on a row nor
+across the rows of a line.
 
 **Clues**
 - A clue's letters are the start of the current blank's own phrase, and there are three at most.

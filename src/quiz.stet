@@ -1,6 +1,7 @@
 // What the screen shows during a review, and what each key does there. While a question is open,
 // the bars have no digits, which could be its answer.
 import time { Date }
+import unicode
 import extra/tui { Event, Style }
 import ./answer
 import ./app { App, Quiz }
@@ -13,7 +14,7 @@ import ./screen { Area, Screen }
 import ./words
 
 // Every blank and every hidden stretch looks the same, so its length is no hint.
-const blank = "________"
+const blank_width = 8
 const cover = "░░░"
 
 const progress_width = 20
@@ -60,20 +61,21 @@ pub fn start(edit state: App, today: Date) {
 // Scrolls to the current blank, and returns what to draw.
 pub fn show(items: [Item], quiz: Quiz, edit top: layout.Place, area: Area, today: Date) -> Screen {
   (review, answers) = (quiz.review, quiz.review.current_answers())
+  fill = blank_fill(answers)
   top = if quiz.scrolled_to is some(place) {
-    layout.refitted(items, place, line => rows_of(items, quiz, answers, line, area))
+    layout.refitted(items, place, line => rows_of(items, quiz, answers, fill, line, area))
   } else {
     focus = layout.caret_place(
       items,
       review.question().at,
-      line => rows_of(items, quiz, answers, line, area),
+      line => rows_of(items, quiz, answers, fill, line, area),
     )
     layout.scrolled(
       items,
       top,
       focus,
       area.page_height(),
-      line => rows_of(items, quiz, answers, line, area),
+      line => rows_of(items, quiz, answers, fill, line, area),
     )
   }
 
@@ -92,7 +94,7 @@ pub fn show(items: [Item], quiz: Quiz, edit top: layout.Place, area: Area, today
       items,
       top,
       area.page_height(),
-      line => rows_of(items, quiz, answers, line, area),
+      line => rows_of(items, quiz, answers, fill, line, area),
     ),
     status,
     keys: if has_words { keys } else { [] },
@@ -214,13 +216,43 @@ pub proof fn copies_are_covered(items: [Item], review: Review, line: Size) {
   }
 }
 
+// Returns what every blank is drawn with, while these are the current answers.
+fn blank_fill(answers: [Text]) -> Char {
+  if not answers.any(each => reads_as_blank(each)) { return '_' }
+
+  // A list may have any signs for its answers, so a few spare ones wouldn't do.
+  used = Set.of(answers.flat_map(each => (each + answer.key(each)).char_list()))
+  for code in Int('▪')..0x2_0000 {
+    char = Char.of(u32(code)) else continue
+    is_sign = unicode.category(char) is :other_symbol and unicode.char_width(char) == 1
+    if is_sign and not used.has(char) { return char }
+  }
+
+  // The answers have every sign there is, so the blanks are left to be erased.
+  '_'
+}
+
+// Whether it's nothing but underscores, or has a whole blank of them.
+fn reads_as_blank(text: Str) -> Bool {
+  key = answer.key(text)
+  key.has('_')
+    and (key.chars.all(char => char is '_' | ' ') or key.contains("_".repeat(blank_width)))
+}
+
 // `answers` are those that the current blank accepts.
-fn rows_of(items: [Item], quiz: Quiz, answers: [Text], line: Size, area: Area) -> List<Row> {
+fn rows_of(
+  items: [Item],
+  quiz: Quiz,
+  answers: [Text],
+  fill: Char,
+  line: Size,
+  area: Area,
+) -> List<Row> {
   var glyphs = Row(), is_covering = false
   for symbol in page.symbols(items, line) {
     look = look_of(symbol, quiz.review)
     added = match look {
-      :blank(question) => blank_glyphs(question, quiz)
+      :blank(question) => blank_glyphs(question, quiz, fill)
       :nothing => []
       :cover => if is_covering { [] } else { screen.label(cover, screen.muted) }
       :itself(style) => screen.label(symbol.text, style)
@@ -241,15 +273,17 @@ fn rows_of(items: [Item], quiz: Quiz, answers: [Text], line: Size, area: Area) -
 }
 
 // Draws an open blank, or the answer whose result is being shown.
-fn blank_glyphs(question: Question, quiz: Quiz) -> Row {
-  inside = blank_contents(question, quiz)
+fn blank_glyphs(question: Question, quiz: Quiz, fill: Char) -> Row {
+  inside = blank_contents(question, quiz, fill)
   if question.list is none or question.state is not :open { return inside }
   style = style_of(question)
   screen.label(page.braces.0, style) + inside + screen.label(page.braces.1, style)
 }
 
-fn blank_contents(question: Question, quiz: Quiz) -> Row {
-  if question.at != quiz.review.question().at { return screen.label(blank, style_of(question)) }
+fn blank_contents(question: Question, quiz: Quiz, fill: Char) -> Row {
+  if question.at != quiz.review.question().at {
+    return screen.label("{fill}".repeat(blank_width), style_of(question))
+  }
 
   style = Style { ..style_of(question), reverse: true }
   if question.state is not :open {
@@ -261,17 +295,24 @@ fn blank_contents(question: Question, quiz: Quiz) -> Row {
   before = screen.label(quiz.typed.before_cursor, style)
   var glyphs = before + screen.label(quiz.typed.after_cursor, style)
   for edit glyph in glyphs { glyph.is_typed = true }
-  glyphs.append(screen.label("_".repeat(max(blank.size - layout.width_of(glyphs), 1)), style))
+  glyphs.append(screen.label("{fill}".repeat(max(blank_width - layout.width_of(glyphs), 1)), style))
   glyphs[before.size].has_caret = true
   glyphs
 }
 
-// **An open blank says nothing about its answers,** not even their length.
-pub proof fn a_blank_is_no_hint(question: Question, other: Text, others: List<Text>, quiz: Quiz) {
+// **An open blank says nothing about its answers,** not even their length, beyond the `fill`
+// that all the blanks share.
+pub proof fn a_blank_is_no_hint(
+  question: Question,
+  other: Text,
+  others: List<Text>,
+  quiz: Quiz,
+  fill: Char,
+) {
   require question.state is :open
 
-  claim blank_glyphs(question, quiz)
-    == blank_glyphs(Question { ..question, answer: other, answers: others }, quiz)
+  claim blank_glyphs(question, quiz, fill)
+    == blank_glyphs(Question { ..question, answer: other, answers: others }, quiz, fill)
 }
 
 // Returns false if the event means nothing here. It's inline so that the claims on `view.handle`
@@ -281,8 +322,9 @@ pub inline fn handle(edit state: App, event: Event, area: Area, today: Date) -> 
   unconfirmed = quiz.unconfirmed.take()
   if event is :key(key, _) and screen.rows_moved(key, area) is some(count) {
     (items, answers) = (state.editor.items[..], quiz.review.current_answers())
+    fill = blank_fill(answers)
     quiz.scrolled_to =
-      layout.step(items, state.top, count, line => rows_of(items, quiz, answers, line, area))
+      layout.step(items, state.top, count, line => rows_of(items, quiz, answers, fill, line, area))
     return true
   }
 
