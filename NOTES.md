@@ -1,11 +1,7 @@
 # Notes
 
 ## Open questions
-- **May a clue spell a whole answer?** Three letters would be all of [CO2], which rule 3 forbids. So
-  here a clue stops before the letter that would complete a copy of a current answer: at `CO…` for
-  [CO2], and at `clue: …`, with no letter, for [8]. The alternative is an exception to rule 3.
-- **May a clue be something that would be marked right?** Here it may, unless it reads as an exact
-  copy, so [Tuesday] with the other answer "tue" gets `Tue…`. The alternative is to stop at `Tu…`.
+None.
 
 ## Rules that must always hold
 1. Moving a phrase, or rewording what's around it, keeps its history.
@@ -86,6 +82,8 @@
   or that has eight in a row. Blanks are then drawn with ▪, or the next sign that no current answer
   has. For an answer such as [_id] they stay underscores, and one that would spell it is left out.
 - The hint after Enter on an empty blank isn't shown if it has a current answer.
+- A clue never spells a current answer, and only an exact copy stops it. So [Tuesday] with the other
+  answer "tue" gets `Tue…`.
 - A clue leaves out its "clue:" or its "…" if that would give away a current answer. It isn't
   shortened for an answer that only another blank accepts.
 - An invisible character in a clue, such as a soft hyphen, is drawn as it is in the page, and isn't
