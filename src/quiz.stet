@@ -234,6 +234,9 @@ fn blank_fill(answers: [Text]) -> Char {
 
 // Whether it's nothing but underscores, or has a whole blank of them.
 fn reads_as_blank(text: Str) -> Bool {
+  // This runs for each of a list's answers at every key, and making a key is slow.
+  if text.is_ascii() and not text.has('_') { return false }
+
   key = answer.key(text)
   key.has('_')
     and (key.chars.all(char => char is '_' | ' ') or key.contains("_".repeat(blank_width)))
