@@ -57,6 +57,8 @@ fn main() {
     ("\x12", "░░░ smothers oil fires, so use ________"),
     ("\x0e\x0e", "clue: fo…"),
     ("foam\r", "Right. Back in 3 days."),
+    ("\r", "esc write"),
+    ("\x01\rx\x1a\x12", "so use [foam]"),
   ])
   play([("", "shaky ┃ Foam smothers"), ("\x12", "Nothing is due")])
 
@@ -66,7 +68,11 @@ fn main() {
     ("\x12", "Section 0 of"),
     ("\x1b[Z?\r", "weak ┃ in storeroom R9999."),
   ])
-  play([("\x17", "History ✗")])
+  play([
+    ("\x17", "History ✗"),
+    ("\x1b[1;5F" + "\x7f".repeat(28), "9,999 phrases"),
+    ("\x1a", "[storeroom R9999.] The end"),
+  ])
 
   // Grouped, they're all one list, so the first blank accepts 9,999 phrases' answers.
   play([
