@@ -30,6 +30,13 @@ pub type Editor {
       and (@later().is_empty() or (@later() == (old self).later() and @items == old @items))
   }
 
+  // **A run only begins with a step of its own,** so it can't grow an earlier one.
+  claim every method {
+    @steps.run is none
+      or @steps.run == old @steps.run
+      or @earlier() == (old self).earlier() + [Page { items: old @items }]
+  }
+
 // The pages that undo would go through, and those that redo would. The nearest is last.
 spec fn Editor.earlier(self) -> [Page] { @steps.earlier(@items) }
 

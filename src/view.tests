@@ -1185,7 +1185,7 @@ test "so is a paste of one letter" {
   expect desk.notes_after([undo, undo, undo, undo]) == ["abc", "ab", "a", ""]
 }
 
-test "a run of Backspaces is one step through lines and phrases, and so is a word over a selection" {
+test "a run of Backspaces is one step through phrases, and so is a word over a selection" {
   (keys, left_over) = each((backspace.repeat(8), "a"), ("\x01word", "word"))
   var desk = desk_with("ab\n[cd:y] e")
   expect desk.notes_after(["\x1b[1;5F" + keys, undo, redo])
