@@ -1,7 +1,11 @@
 # Notes
 
 ## Open questions
-None.
+- **Should two presses that arrive together overrule a miss in a list?** The screen is drawn after
+  all the keys that have arrived, so a double Ctrl-A over a slow connection can overrule before the
+  question is seen, against rule 11. Here it does, since the same key pressed next is to overrule.
+  The result then shows the phrase, and Ctrl-Z takes it back. The alternative is to ignore a second
+  press that comes very soon after the first.
 
 ## Rules that must always hold
 1. Moving a phrase, or rewording what's around it, keeps its history.
@@ -60,6 +64,8 @@ None.
 - A typed word is undone with the space or line break before it, or with a Ctrl-K or Ctrl-U just
   before it. A run of Backspaces goes on through brackets and lines. Each Delete is a step of its
   own, except within one phrase. Moving the cursor ends a word or a run.
+- A paste that the terminal sends as plain keys is undone as typing is, and one of over 16 MB takes
+  more than one step.
 - A new phrase is due at once. Days are those of the local time zone, and a wait counts from the day
   of the answer. If the last result is dated two or more days ahead, the phrase is due.
 - An exact copy counts inside a word too, as "art" does in "start", and the whole word is covered.

@@ -40,9 +40,9 @@ A phrase is shown in brackets. Typing outside them rewords its surroundings and 
 Typing inside them changes its answer, which starts it afresh, unless the new text is one of its
 other answers.
 
-Each paste or cut is one step of undo. So is a run of Backspaces, and so is a typed word, even over a
-selection. Undo can bring back anything that you've deleted since opening the notes or last checking
-an answer.
+Each paste or cut is one step of undo. So is a run of Backspaces, and so is a typed word, even over
+a selection. Undo can bring back anything that you've deleted since opening the notes or last
+checking an answer.
 
 | While reviewing | |
 |-|-|
@@ -115,8 +115,9 @@ the list's other open blanks in page order. The first that accepts it gets the c
 that's another blank, yours stays open and is asked next. If none does, it's a miss for yours.
 
 Overruling only ever credits the blank that you're in, even if you meant another. So while its list
-has another open blank, Ctrl-T or Ctrl-A first changes nothing, and says `Press again if you meant:
-heat`. The same key, pressed next, overrules. Any other key drops the question.
+has another open blank, Ctrl-T or Ctrl-A first changes nothing, and says
+`Press again if you meant: heat`. The same key, pressed next, overrules. Any other key drops the
+question.
 
 ## The same answer
 A review marks an answer right, and a rewrite keeps its history, by the same rules.
@@ -136,8 +137,8 @@ A sign that a keyboard lacks is the same as its typed form.
 A space beside a digit only counts if there's a digit on its other side too. So `30mA` is `30 mA`
 and `8C` is `8°C`, but `11/2` isn't `1 1/2`, which is how `1½` is typed.
 
-After a digit, a raised digit or letter is a power, so `10⁵` is typed `10^5` and `2ⁿ` is typed `2^n`.
-The raised endings of `1ˢᵗ`, `2ⁿᵈ`, `3ʳᵈ` and `4ᵗʰ` are plain letters, and so are º and ª.
+After a digit, a raised digit or letter is a power, so `10⁵` is typed `10^5` and `2ⁿ` is typed
+`2^n`. The raised endings of `1ˢᵗ`, `2ⁿᵈ`, `3ʳᵈ` and `4ᵗʰ` are plain letters, and so are º and ª.
 
 ## What's proved
 Each part says where its proofs stop. What lies beyond that is only tested.
@@ -151,7 +152,7 @@ Each part says where its proofs stop. What lies beyond that is only tested.
 - Marking and unmarking change no text. Marking changes no other phrase, and a new one has no
   results. Unmarking changes only the selection, or else one phrase beside the cursor.
 - Undo and redo only go to pages that there have been since the last answer was checked.
-- Each paste or cut is a step of undo to itself. Typing never shares a step with Backspace or Delete.
+- Each paste or cut is its own step of undo. Typing never shares one with Backspace or Delete.
 
 Only tested: which key does what while writing, where the cursor goes, which letters are deleted or
 marked, that a line break in a phrase goes after it, that a word or a run of Backspaces is one step,
@@ -182,8 +183,8 @@ and which answers it refuses.
 - Ctrl-T and Ctrl-A make the miss that's showing correct, unless it was for `?`, and change no other
   result. Ctrl-T then leaves the phrase just as a right answer would have, and Ctrl-A also adds what
   was typed to its other answers. Ctrl-Z leaves it just as the miss did.
-- While the miss's list has another open blank, Ctrl-T or Ctrl-A changes nothing unless it was the
-  key just before, too.
+- While the miss's list has another open blank, overruling takes the same key twice in a row, and
+  the first press changes nothing.
 - Only the result that's showing can change, and going on always moves to an open question or
   finishes the review. No other key of a review changes the page, and nothing else records a result
   or marks one again.
@@ -212,8 +213,8 @@ decides what to hide, and not of the code that draws it.
 Only tested: the drawing, choosing the blanks' sign, telling your typing from the rest, covering
 nearby words and copies with other capitals or typography, leaving out the title, keys and margin
 words, and that nothing else is hidden. So is erasing a copy that only the drawing makes, as from a
-tab's spaces, if it runs over two rows. Generated pages check that the answer is neither on a row nor
-across the rows of a line.
+tab's spaces, if it runs over two rows. Generated pages check that the answer is neither on a row
+nor across the rows of a line.
 
 **Clues**
 - A clue's letters are the start of the current blank's own phrase, and there are three at most.
