@@ -61,8 +61,8 @@ can scroll, save and quit, but no key or paste changes your notes or a result.
 `░░░` covers what would give an answer away: its copies anywhere in the notes, and its words nearby.
 Within 25 words of a blank, that takes in any word with the same first six letters as one of the
 answer's, whatever its capitals, such as `pasteurised` for `[pasteurisation]`. The same goes for
-other answers. A form that differs sooner is only covered if just a short ending differs, as in
-`duties` for `[duty]`. So `knife` still shows for `[knives]`.
+other answers. Many forms that differ sooner are covered too, such as `duties` for `[duty]`, but not
+all: `knife` still shows for `[knives]`.
 
 If an answer that the blank accepts is in the title, the keys or a margin word, all of those go until
 it has been checked. If underscores would give it away, as they would `[_]`, every blank is drawn
