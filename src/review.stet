@@ -361,6 +361,7 @@ pub fn Review.submit(edit self, typed: Str, edit editor: Editor, today: Date) {
   question.state = if is_correct { :correct } else { :missed }
   spec items = editor.items
   editor.record(question.at, Result { date: today, is_correct })
+  prove is_marked(items, editor.items, question.at, is_correct, today)
   proof a_result_changes_no_text(items, editor.items, question.at)
   @hidden = Frozen.of(@veil.hidden(open_answers(@questions)))
 }
