@@ -68,6 +68,7 @@ If an answer that the blank accepts is in the title, the keys or a margin word, 
 it has been checked. If underscores would give it away, as they would `[_]`, every blank is drawn
 with another sign until then, as in `▪▪▪▪▪▪▪▪`.
 
+A new phrase is due at once.
 A miss comes back tomorrow. Correct answers in a row wait 3, 7, 14, 30, 60, 120 and then 240 days.
 The margin names each row's weakest phrase: **weak** (missed last time), **new**, **shaky** (one or
 two correct in a row) or **solid**.
@@ -122,6 +123,9 @@ question.
 ## The same answer
 A review marks an answer right, and a rewrite keeps its history, by the same rules.
 
+Accents, punctuation and spelling count. Extra spaces don't, and nor does typography, such as ’ for
+', – for - or ² for 2.
+
 Capitals don't count, except for the m or M that begins a unit, so `30 MA` is a miss for `30 mA`. A
 unit is a whole run of letters: m or M, and then A, V, W, Wh, J, Ω or ohm, in any capitals. No other
 capital counts, so `mPa` and `MPa` are the same answer, as are `mAh` and `MAh`. Since ×
@@ -139,6 +143,19 @@ and `8C` is `8°C`, but `11/2` isn't `1 1/2`, which is how `1½` is typed.
 
 After a digit, a raised digit or letter is a power, so `10⁵` is typed `10^5` and `2ⁿ` is typed
 `2^n`. The raised endings of `1ˢᵗ`, `2ⁿᵈ`, `3ʳᵈ` and `4ᵗʰ` are plain letters, and so are º and ª.
+
+## Limits
+- Work can be lost. Quitting doesn't restore a file that was emptied from outside. Closing the
+  terminal drops whatever is "Not saved". One refused Ctrl-Q counts until a save succeeds, so the
+  next one quits however much later it comes. Ctrl-O keeps no copy of what it overwrites.
+- Some fair answers are misses: `x^2` for `[x²]`, `1 1/2` for `[1¹⁄₂]`, `istanbul` for `[İstanbul]`,
+  and `8C` for `[8ºC]`, whose º only looks like a degree sign.
+- A short answer such as `[g]` covers much of the page. Two Russian or Greek letters count as a
+  telling word, so nearby words that begin with them are covered.
+- Selecting part of a phrase and typing replaces all of it, with its history.
+- Ctrl-K splits a word at a soft or non-breaking hyphen.
+- From the end of the notes, Ctrl-W passes over a phrase at their very start.
+- A long path or a long miss runs off its row, and a very long line is slow.
 
 ## What's proved
 Each part says where its proofs stop. What lies beyond that is only tested.
