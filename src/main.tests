@@ -1,16 +1,17 @@
 // These tests run the real main on a simulated machine, where waiting takes no time.
 import tasks
 import time
-import unix
 import extra/tui
 import server/scenarios {
   CommandResult, HostProcess, becomes_true, main_host, read_file, remove_file, run_command,
   start_command, write_file,
 }
 import ./helpers { page_of, written }
+import /test/keys {
+  backspace, ctrl_a, ctrl_c, ctrl_e, ctrl_g, ctrl_k, ctrl_o, ctrl_q, ctrl_r, ctrl_s, ctrl_t, ctrl_u,
+  ctrl_v, ctrl_x, ctrl_y, ctrl_z, delete, end, enter, pasted, up,
+}
 
-const quit = "\x11"
-const save = "\x13"
 const leave_full_screen = "\x1b[?1049l"
 
 fn with_program(time_zone: Str = "UTC", scene: fn()) {
@@ -42,10 +43,27 @@ fn notes_on_disk() -> Notes { saved.decode(read_file("notes.json") else "") }
 
 fn on_disk() -> Text { written(notes_on_disk().items) }
 
+// Every way to end the program that lets it save.
+table Exit  | code: Int {
+  ctrl_q    | 0
+  ctrl_c    | 130
+  terminate | 143
+  hang_up   | 129
+}
+
+fn Exit.use_on(self, program: HostProcess) {
+  match self {
+    :ctrl_q => program.type_text(ctrl_q)
+    :ctrl_c => program.type_text(ctrl_c)
+    :terminate => program.signal(:term)
+    :hang_up => program.signal(:hup)
+  }
+}
+
 test "notes are saved at Ctrl-Q, and can be printed" with scenarios {
   with_program(() => {
     program = open_notes()
-    program.type_text("Use foam\x0b." + quit)
+    program.type_text("Use foam" + ctrl_k + "." + ctrl_q)
     expect program.wait_for_exit(1s) == 0 and on_disk() == "Use [foam]."
     expect program.terminal_output().contains(leave_full_screen)
     expect run_command("notes.json --print") == CommandResult { stdout: "Use foam.\n" }
@@ -55,43 +73,43 @@ test "notes are saved at Ctrl-Q, and can be printed" with scenarios {
 test "they're saved after Ctrl-C or a signal too" with scenarios {
   with_program(() => {
     first = open_notes()
-    first.type_text("one\x03")
+    first.type_text("one" + ctrl_c)
     expect first.wait_for_exit(1s) == 130 and on_disk() == "one"
 
     second = open_notes()
     press(second, "two ", "two one")
-    (signal, code) = each((unix.SignalKind.term, 143), (unix.SignalKind.hup, 129))
-    second.signal(signal)
-    expect second.wait_for_exit(1s) == code
+    exit = each(Exit.terminate, :hang_up)
+    exit.use_on(second)
+    expect second.wait_for_exit(1s) == exit.code
     expect on_disk() == "two one" and second.terminal_output().contains(leave_full_screen)
   })
 }
 
 // The keys of each kind of change to "a [b]", and the notes and the clipboard that they leave.
 // Those `before` are saved first, so that the change is the only thing left to save.
-table Change  | before: Str     | keys: Str    | notes: Str  | clipboard: Str {
-  typing      | ""              | "x"          | "xa [b]"    | ""
-  deleting    | ""              | "\x1b[3~"    | " [b]"      | ""
-  rewriting   | "\x1b[F\x7f"    | "x"          | "a [bx]"    | ""
-  marking     | ""              | "\x0b"       | "[a] [b]"   | ""
-  unmarking   | "\x1b[F"        | "\x15"       | "a b"       | ""
-  copying     | "\x01"          | "\x03"       | "a [b]"     | "a [b]"
-  cutting     | "\x01"          | "\x18"       | ""          | "a [b]"
-  pasting     | "\x01\x18"      | "\x16"       | "a [b]"     | "a [b]"
-  undoing     | "x"             | "\x1a"       | "a [b]"     | ""
-  redoing     | "x\x1a"         | "\x19"       | "xa [b]"    | ""
-  adding      | "\x1b[F\x05"    | "c\r"        | "a [b|c]"   | ""
-  removing    | "\x1b[F\x05c\r" | "\x1b[A\x7f" | "a [b]"     | ""
-  grouping    | ""              | "\x07"       | `a {b}`     | ""
-  overruling  | "\x12c\r"       | "\x14"       | "a [b:y]"   | ""
-  accepting   | "\x12c\r"       | "\x01"       | "a [b|c:y]" | ""
-  taking_back | "\x12c\r\x01"   | "\x1a"       | "a [b:n]"   | ""
-  answering   | "\x12"          | "b\r"        | "a [b:y]"   | ""
-  missing     | "\x12"          | "?\r"        | "a [b:n]"   | ""
+table Change  | before: Str                   | keys: Str      | notes: Str  | clipboard: Str {
+  typing      | ""                            | "x"            | "xa [b]"    | ""
+  deleting    | ""                            | delete         | " [b]"      | ""
+  rewriting   | end + backspace               | "x"            | "a [bx]"    | ""
+  marking     | ""                            | ctrl_k         | "[a] [b]"   | ""
+  unmarking   | end                           | ctrl_u         | "a b"       | ""
+  copying     | ctrl_a                        | ctrl_c         | "a [b]"     | "a [b]"
+  cutting     | ctrl_a                        | ctrl_x         | ""          | "a [b]"
+  pasting     | ctrl_a + ctrl_x               | ctrl_v         | "a [b]"     | "a [b]"
+  undoing     | "x"                           | ctrl_z         | "a [b]"     | ""
+  redoing     | "x" + ctrl_z                  | ctrl_y         | "xa [b]"    | ""
+  adding      | end + ctrl_e                  | "c" + enter    | "a [b|c]"   | ""
+  removing    | end + ctrl_e + "c" + enter    | up + backspace | "a [b]"     | ""
+  grouping    | ""                            | ctrl_g         | `a {b}`     | ""
+  overruling  | ctrl_r + "c" + enter          | ctrl_t         | "a [b:y]"   | ""
+  accepting   | ctrl_r + "c" + enter          | ctrl_a         | "a [b|c:y]" | ""
+  taking_back | ctrl_r + "c" + enter + ctrl_a | ctrl_z         | "a [b:n]"   | ""
+  answering   | ctrl_r                        | "b" + enter    | "a [b:y]"   | ""
+  missing     | ctrl_r                        | "?" + enter    | "a [b:n]"   | ""
 }
 
 test "each kind of change is saved at Ctrl-Q, at Ctrl-S, or within a second" with scenarios {
-  (change, last_key) = (each(Change.all), each(quit, save, ""))
+  (change, last_key) = (each(Change.all), each(ctrl_q, ctrl_s, ""))
   with_program(() => {
     put_on_disk("a [b]")
     program = open_notes()
@@ -117,27 +135,29 @@ test "typing without a pause doesn't put saving off" with scenarios {
 }
 
 test "quitting while a blank is open keeps the results so far" with scenarios {
-  (key, code) = each((quit, 0), ("\x03", 130))
+  exit = each(Exit.ctrl_q, :ctrl_c)
   with_program(() => {
     put_on_disk("[foam] [sand]")
     program = open_notes()
-    program.type_text("\x12foam\r\rsa" + key)
-    expect program.wait_for_exit(1s) == code and on_disk() == "[foam:y] [sand]"
+    program.type_text(ctrl_r + "foam" + enter + enter + "sa")
+    exit.use_on(program)
+    expect program.wait_for_exit(1s) == exit.code and on_disk() == "[foam:y] [sand]"
   })
 }
 
 test "keys that come too late for a review change nothing, and it can be saved and quit"
     with scenarios {
-  (key, code) = each(quitting_keys)
+  exit = each(Exit.ctrl_q, :ctrl_c)
   with_program(() => {
     put_on_disk("Fire needs [heat].")
     program = open_notes()
-    program.type_text("\x12warmth\r\r\x01\r\x14\x1a\x7fx\x1b[200~more\x1b[201~" + save)
+    late_keys = ctrl_a + enter + ctrl_t + ctrl_z + backspace + "x" + pasted("more")
+    program.type_text(ctrl_r + "warmth" + enter + enter + late_keys + ctrl_s)
     _ = tasks.sleep(100ms)
     expect on_disk() == "Fire needs [heat:n]."
     expect screen(program).contains("0 right, 1 missed") and screen(program).contains("esc write")
-    program.type_text(key)
-    expect program.wait_for_exit(1s) == code and on_disk() == "Fire needs [heat:n]."
+    exit.use_on(program)
+    expect program.wait_for_exit(1s) == exit.code and on_disk() == "Fire needs [heat:n]."
   })
 }
 
@@ -145,7 +165,7 @@ test "Ctrl-Z after an answer doesn't stop the program before it has saved" with 
   with_program(() => {
     put_on_disk("[foam] [sand]")
     program = open_notes()
-    program.type_text("\x12wood\r\x1a")
+    program.type_text(ctrl_r + "wood" + enter + ctrl_z)
     _ = tasks.sleep(1s)
     expect not program.terminal_output().contains(leave_full_screen)
     expect on_disk() == "[foam:n] [sand]"
@@ -155,18 +175,19 @@ test "Ctrl-Z after an answer doesn't stop the program before it has saved" with 
 test "no key but those that quit leaves the screen, or holds up a save" with scenarios {
   // These stay at the result, go on to the next blank, finish the review, go back to writing, and
   // open other answers.
-  (keys, key) = (each("", "\r", "\r?\r\r", "\r\x12", "\r\x12\x05"), "{Char(u8(each(0..32)))}")
-  if key == quit or key == "\x03" { return }
+  before = each("", enter, enter + "?" + enter + enter, enter + ctrl_r, enter + ctrl_r + ctrl_e)
+  key = "{Char(u8(each(0..32)))}"
+  if key == ctrl_q or key == ctrl_c { return }
   with_program(() => {
     put_on_disk("[foam] [sand]")
     program = open_notes()
-    program.type_text("\x12wood\r" + keys + key)
+    program.type_text(ctrl_r + "wood" + enter + before + key)
     _ = tasks.sleep(1s)
     expect not program.terminal_output().contains(leave_full_screen)
-    expect on_disk().starts_with(match (keys[..], key[..]) {
-      ("", "\x14") => "[foam:y]"
-      ("", "\x01") => "[foam|wood:y]"
-      ("\r\x12", "\x07") => `{foam:n}`
+    expect on_disk().starts_with(match key[..] {
+      keys.ctrl_t if before == "" => "[foam:y]"
+      keys.ctrl_a if before == "" => "[foam|wood:y]"
+      keys.ctrl_g if before == enter + ctrl_r => `{foam:n}`
       else => "[foam:n]"
     })
   })
@@ -176,7 +197,7 @@ test "a sitting that changes nothing doesn't write the file" with scenarios {
   with_program(() => {
     write_file("notes.json", `{ "notes": [] }`)
     program = open_notes()
-    program.type_text("\x7f\x1a" + save + quit)
+    program.type_text(backspace + ctrl_z + ctrl_s + ctrl_q)
     expect program.wait_for_exit(1s) == 0 and read_file("notes.json") == `{ "notes": [] }`
   })
 }
@@ -184,10 +205,10 @@ test "a sitting that changes nothing doesn't write the file" with scenarios {
 test "a phrase that was cut before a crash can still be pasted" with scenarios {
   with_program(() => {
     first = open_notes()
-    press(first, "foam\x0b\x01\x18gone", "gone")
+    press(first, "foam" + ctrl_k + ctrl_a + ctrl_x + "gone", "gone")
     _ = tasks.sleep(1s)
     first.signal(:kill)
-    press(open_notes(), "\x16", "[foam]gone")
+    press(open_notes(), ctrl_v, "[foam]gone")
   })
 }
 
@@ -200,7 +221,7 @@ test "two copies at once don't overwrite each other unless they're told to" with
     (loser, lost) = if on_disk() == "one" { (second, "two") } else { (first, "one") }
     expect screen(loser).contains("another program changed the file")
 
-    loser.type_text("\x0f" + quit)
+    loser.type_text(ctrl_o + ctrl_q)
     expect loser.wait_for_exit(1s) == 0 and on_disk() == lost
   })
 }
@@ -210,8 +231,8 @@ test "on a full disk, Ctrl-Q warns first and then prints the notes" with scenari
     program = open_notes()
     main_host().edit_disk(disk => disk.free_bytes = 0)
     press(program, "foam", "Not saved")
-    press(program, quit, "Ctrl-Q again")
-    press(program, quit, `{"text":"foam"}`)
+    press(program, ctrl_q, "Ctrl-Q again")
+    press(program, ctrl_q, `{"text":"foam"}`)
     expect program.wait_for_exit(1s) == 1
   })
 }
@@ -222,7 +243,7 @@ test "a save that failed is tried again, and the next failure is warned of too" 
     for word in ["foam", "sand"] {
       main_host().edit_disk(disk => disk.free_bytes = 0)
       press(program, word, "Not saved")
-      press(program, quit, "Ctrl-Q again")
+      press(program, ctrl_q, "Ctrl-Q again")
       main_host().edit_disk(disk => disk.free_bytes = 1_000_000)
       press(program, "", "^K mark")
       expect on_disk().ends_with(word) and program.exit_code() is none
@@ -234,9 +255,9 @@ test "only Ctrl-O overwrites what another program has written" with scenarios {
   with_program(() => {
     program = open_notes()
     write_file("notes.json", "shopping list")
-    program.type_text("\x0ffoam\x0f")
-    press(program, save, "another program changed the file")
-    press(program, each(quit + quit, "\x03"), `{"text":"foam"}`)
+    program.type_text(ctrl_o + "foam" + ctrl_o)
+    press(program, ctrl_s, "another program changed the file")
+    press(program, each(ctrl_q + ctrl_q, ctrl_c), `{"text":"foam"}`)
     expect program.wait_for_exit(1s) == 1 and read_file("notes.json") == "shopping list"
   })
 }
@@ -248,7 +269,7 @@ test "Ctrl-O overwrites nothing while the warning is about something else" with 
     press(program, "foam", "Not saved")
     main_host().edit_disk(disk => disk.free_bytes = 1_000_000)
     write_file("notes.json", "shopping list")
-    program.type_text("\x0f")
+    program.type_text(ctrl_o)
     _ = tasks.sleep(1s)
     expect read_file("notes.json") == "shopping list"
     expect screen(program).contains("^O overwrites it")
@@ -261,7 +282,7 @@ test "Ctrl-S writes the notes again if their file has gone" with scenarios {
     program.type_text("foam")
     _ = tasks.sleep(1s)
     remove_file("notes.json")
-    program.type_text(save + quit)
+    program.type_text(ctrl_s + ctrl_q)
     expect program.wait_for_exit(1s) == 0 and on_disk() == "foam"
   })
 }
@@ -271,7 +292,7 @@ const replacements: [Str?; 4] = [none, "", "shopping list", `{"notes":[{"text":"
 
 test "after Ctrl-S the file has the notes, or it's left alone and there's a warning"
     with scenarios {
-  (keys, notes) = each(("", "[a]"), ("x", "x[a]"), ("\x12a\r", "[a:y]"))
+  (keys, notes) = each(("", "[a]"), ("x", "x[a]"), (ctrl_r + "a" + enter, "[a:y]"))
   (pause, replacement) = (each(100ms, 1s), each(replacements))
   with_program(() => {
     put_on_disk("[a]")
@@ -284,7 +305,7 @@ test "after Ctrl-S the file has the notes, or it's left alone and there's a warn
       remove_file("notes.json")
     }
 
-    program.type_text(save)
+    program.type_text(ctrl_s)
     _ = tasks.sleep(100ms)
     expect screen(program).contains("another program changed") == (replacement is not none)
     expect if replacement is none {
@@ -371,16 +392,16 @@ test "it says so if there's no terminal" with scenarios {
 test "results outlast the program, and a miss comes back first" with scenarios {
   with_program(() => {
     first = open_notes()
-    press(first, "foam\x0b sand\x0b\x12", "________ ________")
-    press(first, "foam\r\rwater\r", "Back tomorrow")
-    first.type_text(quit)
+    press(first, "foam" + ctrl_k + " sand" + ctrl_k + ctrl_r, "________ ________")
+    press(first, "foam" + enter + enter + "water" + enter, "Back tomorrow")
+    first.type_text(ctrl_q)
     expect first.wait_for_exit(1s) == 0 and on_disk() == "[foam:y] [sand:n]"
 
     second = open_notes()
-    press(second, "\x12", "Nothing is due")
+    press(second, ctrl_r, "Nothing is due")
     _ = tasks.sleep(24h)
     press(second, "", "1 due")
-    press(second, "\x12", "foam ________")
+    press(second, ctrl_r, "foam ________")
   })
 }
 
@@ -388,12 +409,12 @@ test "an accepted answer goes with a phrase that's pasted in the next sitting" w
   with_program(() => {
     put_on_disk("[Environmental Health Officer]")
     first = open_notes()
-    press(first, "\x12EHO\r\x01\r", "1 right, 0 missed")
-    first.type_text("\x12\x01\x18" + quit)
+    press(first, ctrl_r + "EHO" + enter + ctrl_a + enter, "1 right, 0 missed")
+    first.type_text(ctrl_r + ctrl_a + ctrl_x + ctrl_q)
     expect first.wait_for_exit(1s) == 0 and on_disk() == ""
 
     second = open_notes()
-    press(second, "\x16", "History ✓ · due in 3 days · also EHO")
+    press(second, ctrl_v, "History ✓ · due in 3 days · also EHO")
   })
 }
 
@@ -420,14 +441,14 @@ test "a file from before there were lists opens with its histories, and can be g
     )
     first = open_notes()
     press(first, "", "solid ┃ Use [foam] or [powder].")
-    first.type_text("\x07" + quit)
+    first.type_text(ctrl_g + ctrl_q)
     expect first.wait_for_exit(1s) == 0
     expect notes_on_disk().items == page_of(`Use {foam:yyy} or {powder:yyy}.`)
 
     second = open_notes()
     press(second, "", `solid ┃ Use {foam} or {powder}.`)
-    press(second, "\x07", "solid ┃ Use [foam] or [powder].")
-    press(second, "\x1a", `solid ┃ Use {foam} or {powder}.`)
+    press(second, ctrl_g, "solid ┃ Use [foam] or [powder].")
+    press(second, ctrl_z, `solid ┃ Use {foam} or {powder}.`)
   })
 }
 
@@ -449,10 +470,10 @@ test "the day changes at local midnight, even in the middle of a review" with sc
     scenarios.move_clock((time.parse(midnight.at) else panic("it's a time")) - Clock.now() - 30s)
     put_on_disk("[foam] [sand]")
     program = open_notes()
-    press(program, "\x12?\r\r", "foam ________")
+    press(program, ctrl_r + "?" + enter + enter, "foam ________")
     _ = tasks.sleep(1m)
-    press(program, "?\r\r\x12", "2 phrases · 1 due")
-    press(program, "\x12foam\r" + save, "Right")
+    press(program, "?" + enter + enter + ctrl_r, "2 phrases · 1 due")
+    press(program, ctrl_r + "foam" + enter + ctrl_s, "Right")
     expect dates_on_disk() == ["2027-03-02", "2027-03-03"]
   })
 }
@@ -464,11 +485,8 @@ test "it doesn't guess the date in a time zone that it doesn't know" with scenar
   })
 }
 
-// Each key that quits, and its exit code.
-const quitting_keys: [(Str, Int); 2] = [(quit, 0), ("\x03", 130)]
-
 test "quitting writes the notes again if their file has gone" with scenarios {
-  (key, code) = each(quitting_keys)
+  exit = each(Exit.ctrl_q, :ctrl_c)
   with_program(() => {
     put_on_disk("[foam:ny]")
     program = open_notes()
@@ -476,8 +494,8 @@ test "quitting writes the notes again if their file has gone" with scenarios {
     _ = tasks.sleep(1s)
     before = read_file("notes.json")
     remove_file("notes.json")
-    program.type_text(key)
-    expect program.wait_for_exit(1s) == code
+    exit.use_on(program)
+    expect program.wait_for_exit(1s) == exit.code
     expect on_disk() == "x[foam:ny]" and read_file("notes.json") == before
   })
 }
@@ -491,33 +509,16 @@ test "if their folder has gone too, Ctrl-Q warns first and then prints them" wit
     _ = tasks.sleep(1s)
     remove_file("study/notes.json")
     main_host().edit_disk(disk => disk.folders.retain((name, _) => not name.ends_with("study")))
-    press(program, quit, "Ctrl-Q again")
+    press(program, ctrl_q, "Ctrl-Q again")
     expect screen(program).contains("Not saved")
-    press(program, quit, `{"text":"x"}`)
+    press(program, ctrl_q, `{"text":"x"}`)
     expect program.wait_for_exit(1s) == 1
   })
 }
 
-// Every way to end the program that lets it save.
-table Exit  | code: Int {
-  ctrl_q    | 0
-  ctrl_c    | 130
-  terminate | 143
-  hang_up   | 129
-}
-
-fn Exit.use_on(self, program: HostProcess) {
-  match self {
-    :ctrl_q => program.type_text(quit)
-    :ctrl_c => program.type_text("\x03")
-    :terminate => program.signal(:term)
-    :hang_up => program.signal(:hup)
-  }
-}
-
 test "however it ends, a removed file has the notes again, and a replaced one is left alone"
     with scenarios {
-  (keys, notes) = each(("", "[a]"), ("x", "x[a]"), ("\x12a\r", "[a:y]"))
+  (keys, notes) = each(("", "[a]"), ("x", "x[a]"), (ctrl_r + "a" + enter, "[a:y]"))
   (exit, replacement) = (each(Exit.all), each(replacements))
   with_program(() => {
     put_on_disk("[a]")
@@ -548,7 +549,7 @@ test "however it ends, notes that can't be written again are printed" with scena
     program = open_notes()
     remove_file("notes.json")
     main_host().edit_disk(disk => disk.free_bytes = 0)
-    if exit is :ctrl_q { press(program, quit, "Ctrl-Q again") }
+    if exit is :ctrl_q { press(program, ctrl_q, "Ctrl-Q again") }
     exit.use_on(program)
     expect program.wait_for_exit(1s) == if exit is :ctrl_q | :ctrl_c { 1 } else { exit.code }
     expect program.terminal_output().contains(`{"text":"foam"}`)

@@ -5,6 +5,10 @@ import net
 import settings
 import tasks
 import extra/tui
+import ./keys {
+  backspace, ctrl_a, ctrl_e, ctrl_end, ctrl_g, ctrl_home, ctrl_k, ctrl_n, ctrl_q, ctrl_r, ctrl_w,
+  ctrl_z, down, end, enter, pasted, shift_tab,
+}
 
 // Plays the program's output on `screen`, which is a terminal emulator, until that shows `text`.
 fn wait_for(terminal: net.Conn, edit screen: tui.Pane, text: Str) {
@@ -34,7 +38,7 @@ fn play(steps: [(Str, Str)]) {
     wait_for(terminal, edit screen, text)
   }
 
-  terminal.add("\x11".bytes)
+  terminal.add(ctrl_q.bytes)
 
   // Read to the end, since it can't end while the terminal's buffer is full.
   while tasks.limit_waits(30s, () => terminal.next()) is not none {}
@@ -53,38 +57,38 @@ fn large_notes() -> Text {
 
 fn main() {
   play([
-    ("Foam smothers oil fires, so use foam\x0b", "use [foam]"),
-    ("\x12", "░░░ smothers oil fires, so use ________"),
-    ("\x0e\x0e", "clue: fo…"),
-    ("foam\r", "Right. Back in 3 days."),
-    ("\r", "esc write"),
-    ("\x01\rx\x1a\x12", "so use [foam]"),
+    ("Foam smothers oil fires, so use foam" + ctrl_k, "use [foam]"),
+    (ctrl_r, "░░░ smothers oil fires, so use ________"),
+    (ctrl_n + ctrl_n, "clue: fo…"),
+    ("foam" + enter, "Right. Back in 3 days."),
+    (enter, "esc write"),
+    (ctrl_a + enter + "x" + ctrl_z + ctrl_r, "so use [foam]"),
   ])
-  play([("", "shaky ┃ Foam smothers"), ("\x12", "Nothing is due")])
+  play([("", "shaky ┃ Foam smothers"), (ctrl_r, "Nothing is due")])
 
   io.save("notes.json", large_notes())
   play([
-    ("\x1b[1;5F The end", "[storeroom R9999.] The end"),
-    ("\x12", "Section 0 of"),
-    ("\x1b[Z?\r", "weak ┃ in storeroom R9999."),
+    (ctrl_end + " The end", "[storeroom R9999.] The end"),
+    (ctrl_r, "Section 0 of"),
+    (shift_tab + "?" + enter, "weak ┃ in storeroom R9999."),
   ])
   play([
-    ("\x17", "History ✗"),
-    ("\x1b[1;5F" + "\x7f".repeat(28), "9,999 phrases"),
-    ("\x1a", "[storeroom R9999.] The end"),
+    (ctrl_w, "History ✗"),
+    (ctrl_end + backspace.repeat(28), "9,999 phrases"),
+    (ctrl_z, "[storeroom R9999.] The end"),
   ])
 
   // Grouped, they're all one list, so the first blank accepts 9,999 phrases' answers.
   play([
-    ("\x01\x07", `{storeroom R9999.}`),
-    ("\x1b[1;5H\x1b[B\x1b[F\x05the first room\r", "• the first room"),
-    ("\x12", `{________}`),
-    ("\x0e\x0e\x0e", "clue: sto…"),
-    ("\x1b[200~storeroom R5000.\x1b[201~\r", "Section 5000 of"),
-    ("\r", "Section 0 of"),
-    ("R0\r", "^T typo  ^A accept"),
-    ("\x01", "Press again if you meant: storeroom R0."),
-    ("\x01", "Right. Back in 3 days."),
+    (ctrl_a + ctrl_g, `{storeroom R9999.}`),
+    (ctrl_home + down + end + ctrl_e + "the first room" + enter, "• the first room"),
+    (ctrl_r, `{________}`),
+    (ctrl_n + ctrl_n + ctrl_n, "clue: sto…"),
+    (pasted("storeroom R5000.") + enter, "Section 5000 of"),
+    (enter, "Section 0 of"),
+    ("R0" + enter, "^T typo  ^A accept"),
+    (ctrl_a, "Press again if you meant: storeroom R0."),
+    (ctrl_a, "Right. Back in 3 days."),
   ])
-  play([("\x1b[B\x1b[F", "History ✓ · due in 3 days · also the first room | R0")])
+  play([(down + end, "History ✓ · due in 3 days · also the first room | R0")])
 }
