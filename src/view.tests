@@ -3,25 +3,12 @@ import unicode
 import extra/tui { Frame }
 import ./editor { Editor }
 import ./helpers { page_of, today, written }
-
-const up = "\x1b[A"
-const down = "\x1b[B"
-const right = "\x1b[C"
-const left = "\x1b[D"
-const end = "\x1b[F"
-const select_word = "\x1b[1;6C"
-const mark = "\x0b"
-const next_weak = "\x17"
-const cut = "\x18"
-const paste = "\x16"
-const undo = "\x1a"
-const redo = "\x19"
-const delete = "\x1b[3~"
-const open_answers = "\x05"
-const group = "\x07"
-const typo = "\x14"
-const accept = "\x01"
-const clue = "\x0e"
+import /test/keys {
+  backspace, ctrl_a, ctrl_e, ctrl_end, ctrl_g, ctrl_home, ctrl_k, ctrl_l, ctrl_n, ctrl_r, ctrl_s,
+  ctrl_shift_left, ctrl_shift_right, ctrl_t, ctrl_u, ctrl_v, ctrl_w, ctrl_x, ctrl_y, ctrl_z, delete,
+  down, end, enter, escape, home, left, page_down, page_up, pasted, right, shift_left, shift_right,
+  shift_tab, shift_up, tab, up,
+}
 
 type Desk { state: App, session: ui.Session, date: Date = today }
 
@@ -46,7 +33,7 @@ fn Desk.is_finished(self) -> Bool {
 test "the margin names the weakest phrase on each row" {
   var desk =
     desk_with("Fire\nUse [foam:yyy] on [oil:yn], and never use water on it.\n[CO2]\n[a:y]\n[b:yyy]")
-  expect desk.press(down + select_word + right).text().trim_end() == """
+  expect desk.press(down + ctrl_shift_right + right).text().trim_end() == """
      fire.json             5 phrases · 1 due · 1 weak
           │ Fire
      weak ┃ Use [foam] on [oil], and never use water
@@ -61,25 +48,26 @@ test "the margin names the weakest phrase on each row" {
 
 test "a phrase is typed, selected and marked" {
   var desk = desk_with("")
-  frame = desk.press("Report it in 10 days" + "\x1b[1;6D".repeat(2) + mark + ".")
+  frame = desk.press("Report it in 10 days" + ctrl_shift_left.repeat(2) + ctrl_k + ".")
   expect desk.notes() == "Report it in [10 days]." and frame.cursor == (31, 1)
 }
 
 test "moving a phrase and rewording its sentence keeps its history" {
   var desk = desk_with("[foam:ny] is best\n")
-  desk.press(select_word + cut + select_word + select_word + "For oil," + down + "use " + paste)
+  desk.press(ctrl_shift_right + ctrl_x)
+  desk.press(ctrl_shift_right.repeat(2) + "For oil," + down + "use " + ctrl_v)
   expect desk.notes() == "For oil,\nuse [foam:ny]"
 }
 
 test "changing an answer starts it afresh, and Ctrl-Z takes that back" {
   var desk = desk_with("[10:yyy] days")
   expect desk.press(right + "2").text().contains("Not asked yet · due today")
-  expect desk.press(undo).text().contains("History ✓✓✓")
+  expect desk.press(ctrl_z).text().contains("History ✓✓✓")
 }
 
 test "changing a power or a fraction to plain digits changes the answer" {
   (notes, digits) = each(("[10⁵:yyy]", "5"), ("[1½:yyy]", "1/2"))
-  expect desk_with(notes).press(end + left + "\x7f" + digits).text().contains("Not asked yet")
+  expect desk_with(notes).press(end + left + backspace + digits).text().contains("Not asked yet")
 }
 
 test "Up and Down keep their column across a short row" {
@@ -90,19 +78,27 @@ test "Up and Down keep their column across a short row" {
 
 test "after a move along the row, Up and Down aim for the new column" {
   var desk = desk_with("abcd\nefgh\nijkl")
-  desk.press(right + down + right + down + "1" + "\x1b[H2\x1b[1;5H3")
+  desk.press(right + down + right + down + "1" + home + "2" + ctrl_home + "3")
   expect desk.notes() == "3abcd\nefgh\n2ij1kl"
 }
 
 test "so they do after a paste" {
   var desk = desk_with("a\nb\ncdefgh")
-  desk.press(down + "\x1b[200~123\x1b[201~" + down + "|")
+  desk.press(down + pasted("123") + down + "|")
   expect desk.notes() == "a\n123b\ncde|fgh"
 }
 
 test "however the cursor came to a column, Down goes straight down from it" {
   var desk = desk_with("a\nbc de [f]" + ("\n" + "g".repeat(30)).repeat(2))
-  ways = ["x", "\x1b[200~xy\x1b[201~", right, end, select_word + cut + paste, mark, ask + ask]
+  ways = [
+    "x",
+    pasted("xy"),
+    right,
+    end,
+    ctrl_shift_right + ctrl_x + ctrl_v,
+    ctrl_k,
+    ctrl_r + ctrl_r,
+  ]
   (column, row) = desk.press(down + each(ways) + each(ways)).cursor else panic("there's a cursor")
   expect desk.press(down).cursor == (column, row + 1)
 }
@@ -115,34 +111,31 @@ test "the view stays where it is while the cursor moves within it" {
 
 test "Ctrl-A selects everything, wherever the cursor is" {
   var desk = desk_with("a [b:y]\nc")
-  desk.press(down + "\x01" + cut + "1" + paste)
+  desk.press(down + ctrl_a + ctrl_x + "1" + ctrl_v)
   expect desk.notes() == "1a [b:y]\nc"
 }
 
 test "what's highlighted is what would be cut" {
   var desk = desk_with("a [b:y] c")
-  desk.press(right + "\x1b[1;2C".repeat(2))
+  desk.press(right + shift_right.repeat(2))
   row = screen_rows(edit desk.state, Area { columns: 50, rows: 9 }, today)[1]
   expect row.filter(glyph => glyph.style.reverse).map(glyph => glyph.text).join("") == " [b]"
 }
 
 test "Ctrl-W goes round the weak phrases, however far away" {
   var desk = desk_with("a [one:n]" + "\n".repeat(50) + "[ok:y] [two:n]")
-  expect desk.press(next_weak + next_weak).text().contains("[two]")
-  expect desk.press(next_weak).text().contains("[one]")
+  expect desk.press(ctrl_w + ctrl_w).text().contains("[two]")
+  expect desk.press(ctrl_w).text().contains("[one]")
 }
 
 test "pasted text can't send codes to the terminal" {
   var desk = desk_with("")
-  expect desk.press("\x1b[200~a\x07\tb\r\nc\x1b[201~").text().contains("│ a?    b\n      │ c\n")
+  expect desk.press(pasted("a\x07\tb\r\nc")).text().contains("│ a?    b\n      │ c\n")
 }
-
-const ask = "\x12"
-const escape = "\x1b"
 
 test "a review asks in place, shows each result and then updates the margin" {
   var desk = desk_with("Use [foam] on [oil fires].\nFoam smothers a fire: no [air:y].", (50, 6))
-  expect desk.press(ask + "fo").text().trim_end() == """
+  expect desk.press(ctrl_r + "fo").text().trim_end() == """
      review                                        ○○
       new ┃ Use fo______ on ________.
     shaky ┃ ░░░ smothers a ░░░: no air.
@@ -150,8 +143,8 @@ test "a review asks in place, shows each result and then updates the margin" {
     
      enter check  tab skip  ^N clue  ↑↓ scroll  esc st
     """
-  expect desk.press("am\r").text().contains("✓ Right. Back in 3 days.")
-  expect desk.press("\rwood\r").text().trim_end() == """
+  expect desk.press("am" + enter).text().contains("✓ Right. Back in 3 days.")
+  expect desk.press(enter + "wood" + enter).text().trim_end() == """
      review                                        ●●
      weak ┃ Use foam on oil fires.
     shaky ┃ Foam smothers a fire: no air.
@@ -159,10 +152,10 @@ test "a review asks in place, shows each result and then updates the margin" {
      ✗ Missed. Back tomorrow. You typed: wood
      enter go on  ^T typo  ^A accept  ↑↓ scroll  esc s
     """
-  expect desk.press("\r").text().contains("1 right, 1 missed")
+  expect desk.press(enter).text().contains("1 right, 1 missed")
   expect desk.notes() == "Use [foam:y] on [oil fires:n].\nFoam smothers a fire: no [air:y]."
   desk.press(escape)
-  expect desk.press(ask).text().contains("The next review is tomorrow.")
+  expect desk.press(ctrl_r).text().contains("The next review is tomorrow.")
 }
 
 test "a nearby word doesn't give the answer away by a capital or a plural" {
@@ -171,42 +164,45 @@ test "a nearby word doesn't give the answer away by a capital or a plural" {
     ("Firefighters put out a [fire].", "░░░ put out a ________."),
     ("Of her duties, this [duty] is first.", "Of her ░░░, this ________ is first."),
   )
-  expect desk_with(notes).press(ask).text().contains(shown)
+  expect desk_with(notes).press(ctrl_r).text().contains(shown)
 }
 
 test "a weak phrase shows in the margin while it's covered" {
-  expect desk_with("fire [exit:n]\n[fire exit]").press(ask).text().contains(" weak ┃ ░░░\n")
+  expect desk_with("fire [exit:n]\n[fire exit]").press(ctrl_r).text().contains(" weak ┃ ░░░\n")
 }
 
 test "a phrase with nothing to see in it isn't asked, since no answer could be right" {
   expect desk_with("a[\u{ad}]b [\u{200b} \u{200b}]")
-    .press(ask)
+    .press(ctrl_r)
     .text()
     .contains("nothing to ask yet")
 }
 
 test "all of an answer is checked, wherever the cursor is in it" {
   var desk = desk_with("[foam] [sand]")
-  desk.press(ask + "fam" + left + left + "o\r\r" + "sands" + left + "\r")
+  desk.press(ctrl_r + "fam" + left + left + "o" + enter + enter + "sands" + left + enter)
   expect desk.notes() == "[foam:y] [sand:n]"
 }
 
 test "a power or a fraction is right as it's typed, and not as other digits" {
   var desk = desk_with("[10⁵] [10⁵] [1½ hours] [1½ hours]")
-  desk.press(ask + "105\r\r" + "10^5\r\r" + "11/2 hours\r\r" + "1 1/2 hours\r")
+  typed = ["105", "10^5", "11/2 hours", "1 1/2 hours"]
+  desk.press(ctrl_r + typed.join(enter + enter) + enter)
   expect desk.notes() == "[10⁵:n] [10⁵:y] [1½ hours:n] [1½ hours:y]"
 }
 
 test "an empty answer, a skip and a stop record nothing" {
   var desk = desk_with("[foam] [sand]")
-  expect desk.press(ask + "\r").text().contains("or ? if you don't know")
-  expect not desk.press("foam\t").text().contains("foam")
+  expect desk.press(ctrl_r + enter).text().contains("or ? if you don't know")
+  expect not desk.press("foam" + tab).text().contains("foam")
   expect desk.press(escape).text().contains("2 still due") and desk.notes() == "[foam] [sand]"
 }
 
 test "writing goes on at the last blank" {
   var desk = desk_with("[foam] or [sand]")
-  expect desk.press(ask + "foam\r\rsand\r\r").text().contains("2 right, 0 missed\n")
+  expect desk.press(ctrl_r + "foam" + enter + enter + "sand" + enter + enter)
+    .text()
+    .contains("2 right, 0 missed\n")
   desk.press(escape)
   desk.press("dry ")
   expect desk.notes() == "[foam:y] or dry [sand:y]"
@@ -214,7 +210,7 @@ test "writing goes on at the last blank" {
 
 test "the page scrolls during a question, and typing comes back to the blank" {
   var desk = desk_with("Heading" + "\n".repeat(8) + "Use [foam]")
-  expect not desk.press(ask).text().contains("Heading")
+  expect not desk.press(ctrl_r).text().contains("Heading")
   expect desk.press(up.repeat(9)).text().contains("Heading")
   expect desk.press("f").text().contains("Use f___")
 }
@@ -222,20 +218,20 @@ test "the page scrolls during a question, and typing comes back to the blank" {
 test "only the next day's review has the phrase that was missed" {
   var desk = desk_with("[foam:y] [sand:n]")
   desk.date = today.plus_days(1) else panic("it's a date")
-  expect desk.press(ask).text().contains("foam ________")
+  expect desk.press(ctrl_r).text().contains("foam ________")
 }
 
 test "the program's own words don't show an answer, but what's typed does" {
   answer = each("review", "new", "skip", "type", "Not saved", "┃", "_", "░", "e")
   var desk = desk_with("[{answer}] {answer} [other]")
   desk.state.warning = "Not saved"
-  expect not desk.press(ask + "\r").text().contains(answer)
+  expect not desk.press(ctrl_r + enter).text().contains(answer)
   expect desk.press(answer).text().count(answer) == 1
 }
 
 test "an accent with no letter doesn't vanish, and so join two halves of an answer" {
   expect desk_with("[ab:y]\u{301}aa" + " x".repeat(25) + " [aba]")
-    .press(ask)
+    .press(ctrl_r)
     .text()
     .contains("ab◌aa")
 }
@@ -265,13 +261,13 @@ table Scrap         | text: Str {
 }
 
 table Move    | keys: Str {
-  skip        | "\t"
-  skip_back   | "\x1b[Z"
-  miss        | "?\r\r"
-  answer      | "aa\r\r"
-  scroll_down | "\x1b[B"
-  scroll_up   | "\x1b[5~"
-  clue        | "\x0e"
+  skip        | tab
+  skip_back   | shift_tab
+  miss        | "?" + enter + enter
+  answer      | "aa" + enter + enter
+  scroll_down | down
+  scroll_up   | page_up
+  clue        | ctrl_n
 }
 
 test "no question ever has its answer on the screen" (
@@ -280,7 +276,7 @@ test "no question ever has its answer on the screen" (
   columns: u8,
 ) {
   var desk = desk_with(scraps.map(scrap => scrap.text).join(""), (Int(columns % 60), 12))
-  for keys in [ask] + moves.map(move => move.keys) {
+  for keys in [ctrl_r] + moves.map(move => move.keys) {
     frame = desk.press(keys)
     if desk.is_finished() { return }
     question = (desk.state.quiz else return).review.question()
@@ -300,7 +296,7 @@ test "the page itself covers every open answer, not just the current one" (scrap
   notes =
     scraps.filter(scrap => scrap is not :marked_underscore | :other_underscore).first_items(12)
   var desk = desk_with("[first]\n" + notes.map(scrap => scrap.text).join(""), (120, 20))
-  shown = desk.press(ask).text().replace("┃", "│")
+  shown = desk.press(ctrl_r).text().replace("┃", "│")
   page_rows = shown.lines().filter_map(row => row.cut_text("│ ").1)
   for question in (desk.state.quiz else panic("one is due")).review.questions {
     expect not page_rows.any(row => row.contains(question.answer))
@@ -320,7 +316,7 @@ test "a review has the same margin as the page that it's of" (choices: List<u8>)
   parts: [Str; 7] = ["x", " ", "\n", "[xx]", "[x:n]", "[x:y]", "[x:yyy]"]
   notes = choices.first_items(10).map(choice => parts[Int(choice) % parts.size]).join("")
   var desk = desk_with(notes, (120, 30))
-  expect margins(desk.press("")) == margins(desk.press(ask))
+  expect margins(desk.press("")) == margins(desk.press(ctrl_r))
 }
 
 // Returns the page as it reads from row to row, without its margin.
@@ -333,14 +329,14 @@ fn Desk.read_through(edit self, columns: Size) -> Text {
 
 test "a copy that wraps onto the next row is covered" {
   var desk = desk_with("[fire exit] is the fire exit, not a misfire exit")
-  desk.press(ask)
+  desk.press(ctrl_r)
   expect desk.read_through(each(10..60)) == "________ is the ░░░, not a ░░░ "
 }
 
 test "so is one that only the drawing makes, from a tab, a blank or a control character" {
   (notes, answer) = each(("[a    b] xa\tbx", "a    b"), ("[a_] xa[b]", "a_"), ("[<?] <\x07", "<?"))
   var desk = desk_with(notes)
-  desk.press(ask)
+  desk.press(ctrl_r)
   expect not desk.read_through(each(10..30)).contains(answer)
 }
 
@@ -348,7 +344,7 @@ test "so is one in a longer word that reads the same, but has other bytes" {
   (answer, lookalike) =
     each(("fire exit", "fire\u{a0}exits"), ("café", "cafe\u{301}s"), ("fire", "ﬁrefighter"))
   var desk = desk_with("[{answer}]" + " x".repeat(30) + " {lookalike}.")
-  desk.press(ask)
+  desk.press(ctrl_r)
   expect desk.read_through(100).ends_with("x ░░░. ")
 }
 
@@ -359,7 +355,8 @@ test "no question's answer can be read across the rows of a line" (
 ) {
   line = scraps.filter(scrap => scrap is not :line_break).first_items(20)
   var desk = desk_with(line.map(scrap => scrap.text).join(""))
-  for keys in [ask] + misses.map(is_miss => if is_miss { Move.miss.keys } else { Move.skip.keys }) {
+  moves = misses.map(is_miss => if is_miss { Move.miss.keys } else { Move.skip.keys })
+  for keys in [ctrl_r] + moves {
     desk.press(keys)
     if desk.is_finished() { return }
     answer = (desk.state.quiz else return).review.question().answer
@@ -368,32 +365,32 @@ test "no question's answer can be read across the rows of a line" (
 }
 
 const any_keys: [Str; 29] = [
-  clue,
-  group,
-  typo,
-  open_answers,
+  ctrl_n,
+  ctrl_g,
+  ctrl_t,
+  ctrl_e,
   delete,
   up,
   down,
   right,
   left,
   end,
-  "\x1b[6~",
-  select_word,
-  "\x1b[1;2A",
-  mark,
-  next_weak,
-  cut,
-  paste,
-  undo,
-  "\x19",
-  "\x15",
-  "\x01",
-  ask,
+  page_down,
+  ctrl_shift_right,
+  shift_up,
+  ctrl_k,
+  ctrl_w,
+  ctrl_x,
+  ctrl_v,
+  ctrl_z,
+  ctrl_y,
+  ctrl_u,
+  ctrl_a,
+  ctrl_r,
   escape,
-  "\r",
-  "\t",
-  "\x7f",
+  enter,
+  tab,
+  backspace,
   "a",
   "火",
   "\u{301}",
@@ -410,14 +407,14 @@ test "no keys or changes of size make it panic" (steps: List<(u8, u8?)>) {
 // Reviews notes that have one phrase, and returns whether what's typed is marked right.
 fn is_right(notes: Str, typed: Str) -> Bool {
   var desk = desk_with(notes)
-  desk.press(ask + typed + "\r")
+  desk.press(ctrl_r + typed + enter)
   expect desk.notes().contains(":y]") != desk.notes().contains(":n]")
   desk.notes().contains(":y]")
 }
 
 // Replaces the text of the phrase that ends the notes, a key at a time.
 fn Desk.rewrite(edit self, was: Str, now: Str) -> ignorable Frame {
-  @press(end + left + "\x7f".repeat(unicode.grapheme_count(was)) + now)
+  @press(end + left + backspace.repeat(unicode.grapheme_count(was)) + now)
 }
 
 test "correcting a unit's m or M starts it afresh, and changing it back restores its history" {
@@ -485,26 +482,26 @@ test "another sign is a miss, and so is leaving out a space between digits or be
 test "a copy whose signs are typed is covered, however far away" {
   notes = "Studs are [2×4]. Dust is under [10 µm].\n{"so ".repeat(40)}\n"
   var desk = desk_with(notes + "Order 2x4 timber and a 10um filter.")
-  expect desk.press(ask).text().contains("Order ░░░ timber and a ░░░ filter.")
+  expect desk.press(ctrl_r).text().contains("Order ░░░ timber and a ░░░ filter.")
 }
 
 test "an answer that's one of the program's own words leaves no gap among them" {
   var desk = desk_with("First [check] the guard.\nClass A fires burn [solid] fuel.\nUse [foam].")
   for (typed, dots) in [("check", "○○○"), ("solid", "●○○")] {
-    asked = desk.press(if typed == "check" { ask } else { "\r" }).text()
+    asked = desk.press(if typed == "check" { ctrl_r } else { enter }).text()
     expect asked.lines()[0].trim() == dots and asked.count("\n      ┃ ") == 3
     expect asked.trim_end().ends_with("Use ________.")
-    result = desk.press(typed + "\r").text()
+    result = desk.press(typed + enter).text()
     expect result.contains("review") and result.contains("shaky ┃") and result.contains("go on")
   }
 
-  foam = desk.press("\r").text()
+  foam = desk.press(enter).text()
   expect foam.contains("review") and foam.contains("new ┃") and foam.contains("enter check")
 }
 
 test "nor does one letter of them, and the keys still work" {
   var desk = desk_with("Vitamin [e] is fat soluble.")
-  expect desk.press(ask).text().words().list().join(" ") == "○ ┃ Vitamin ________ is fat ░░░."
+  expect desk.press(ctrl_r).text().words().list().join(" ") == "○ ┃ Vitamin ________ is fat ░░░."
   expect desk.press(escape).text().contains("1 still due")
 }
 
@@ -531,7 +528,7 @@ test "the program's own words are shown whole or not at all, whatever the answer
   own = [title_text, keys_text] + margin_texts[..]
   for asked in stretches(each(own + [hint_text, "Check foam"]), 7) {
     var desk = desk_with("[{asked}]" + other_rows, (60, 9))
-    rows = desk.press(ask + "\r").text().split('\n').map(row => "{row.trim()}")
+    rows = desk.press(ctrl_r + enter).text().split('\n').map(row => "{row.trim()}")
     margins = rows[1..6].map(row => "{row.cut_text("┃").0.trim()}")
     shown = [rows[0].replace("○", "").trim_end(), margins.join(" ").trim(), rows[8]].join("|")
     clashes = own.any(text => text.contains(asked)) or asked == "Check"
@@ -543,7 +540,7 @@ test "the program's own words are shown whole or not at all, whatever the answer
 
 test "a word that isn't on the screen clashes too, and the bars keep their colors" {
   var desk = desk_with("[solid]\n[1:n]\n[2:y]")
-  expect not desk.press(ask).text().contains("review")
+  expect not desk.press(ctrl_r).text().contains("review")
   rows = screen_rows(edit desk.state, Area { columns: 50, rows: 9 }, today)
   expect rows[1..4].map(row => (row[6].text, row[6].style.color))
     == [("┃", :cyan), ("┃", :red), ("┃", :yellow)]
@@ -552,14 +549,14 @@ test "a word that isn't on the screen clashes too, and the bars keep their color
 test "a warning still shows when the keys don't, without the answer" {
   var desk = desk_with("[e]")
   desk.state.warning = "Not saved"
-  expect desk.press(ask).text().trim_end().ends_with("\n Not sav d")
+  expect desk.press(ctrl_r).text().trim_end().ends_with("\n Not sav d")
 }
 
 const officer = "Environmental Health Officer"
 
 test "another answer is right by the same rules, and the phrase is then shown as written" {
   var desk = desk_with("[{officer}|EHO]")
-  shown = desk.press(ask + "eho\r").text()
+  shown = desk.press(ctrl_r + "eho" + enter).text()
   expect shown.contains("✓ Right. Back in 3 days.") and shown.contains("shaky ┃ {officer}\n")
   expect desk.notes() == "[{officer}|EHO:y]"
   expect is_right("[90 minutes|1½ hours]", "1 1/2 hours")
@@ -577,49 +574,50 @@ test "a copy of another answer is covered, however far away, until its question 
   far = each("EHO", "eho", "E.H.O", "BEHOLD")
   notes = "The [{officer}|EHO] inspects.\n{"so ".repeat(40)}\nCall the {far} first."
   var desk = desk_with(notes, (80, 24))
-  expect desk.press(ask).text().contains("Call the ░░░ first.")
-  expect desk.press("?\r").text().contains("Call the {far} first.")
+  expect desk.press(ctrl_r).text().contains("Call the ░░░ first.")
+  expect desk.press("?" + enter).text().contains("Call the {far} first.")
 }
 
 test "another answer's words are covered near its blank, and only there" {
   var desk = desk_with("Duties: [task|legal duty] by law" + " x".repeat(25) + " legal", (100, 9))
-  shown = desk.press(ask).text()
+  shown = desk.press(ctrl_r).text()
   expect shown.contains("░░░: ________ by law") and shown.contains("x legal")
 }
 
 test "the other answers of a phrase that isn't due aren't covered" {
-  expect desk_with("[foam] [halt|stop:y] stop").press(ask).text().contains("________ halt stop")
+  expect desk_with("[foam] [halt|stop:y] stop").press(ctrl_r).text().contains("________ halt stop")
 }
 
 test "another answer clashes with the program's own words, and is left out of its messages" {
-  expect desk_with("[halt|stop]").press(ask).text().words().list().join(" ") == "○ ┃ ________"
-  expect not desk_with("[kind|type]").press(ask + "\r").text().contains("the answer")
+  expect desk_with("[halt|stop]").press(ctrl_r).text().words().list().join(" ") == "○ ┃ ________"
+  expect not desk_with("[kind|type]").press(ctrl_r + enter).text().contains("the answer")
   var desk = desk_with("[kept|saved]")
   desk.state.warning = "Not saved: full"
-  expect desk.press(ask).text().contains("Not      : full")
+  expect desk.press(ctrl_r).text().contains("Not      : full")
 }
 
 test "other answers that were put in the file by hand can be empty, or have line breaks" {
   var desk = desk_with("[foam|| |a\nb ] a b")
-  expect desk.press(ask).text().contains("________ ░░░")
-  expect desk.press("a b\r").text().contains("✓ Right.")
+  expect desk.press(ctrl_r).text().contains("________ ░░░")
+  expect desk.press("a b" + enter).text().contains("✓ Right.")
 }
 
 test "Ctrl-E adds and removes other answers, even if the phrase was never asked" {
   var desk = desk_with("[90 minutes]", (80, 7))
-  expect desk.press(open_answers + "90 mins\r1½ hours\rlon").text().trim_end() == """
-     other answers for 90 minutes
-          │ • 90 mins
-          │ • 1½ hours
-          │ + lon
+  expect desk.press(ctrl_e + "90 mins" + enter + "1½ hours" + enter + "lon").text().trim_end()
+    == """
+       other answers for 90 minutes
+            │ • 90 mins
+            │ • 1½ hours
+            │ + lon
 
-    
-     enter add  ↑↓ choose  del remove  ^Z undo  esc done
-    """
-  desk.press(up + up + each(delete, "\x7f"))
+      
+       enter add  ↑↓ choose  del remove  ^Z undo  esc done
+      """
+  desk.press(up + up + each(delete, backspace))
   expect desk.press(escape).text().contains("Not asked yet · due today · also 1½ hours\n")
-  expect desk.press(undo).text().contains("Not asked yet · due today · also 90 mins | 1½ hours\n")
-  expect desk.press(ask + "1 1/2 hours\r").text().contains("✓ Right.")
+  expect desk.press(ctrl_z).text().contains("Not asked yet · due today · also 90 mins | 1½ hours\n")
+  expect desk.press(ctrl_r + "1 1/2 hours" + enter).text().contains("✓ Right.")
 }
 
 test "an answer that's empty, a question mark or already accepted is refused with a message" {
@@ -630,42 +628,45 @@ test "an answer that's empty, a question mark or already accepted is refused wit
     ("", "can't be empty"),
   )
   var desk = desk_with("[90 minutes|90 mins]")
-  expect desk.press(open_answers + typed + "\r").text().contains(message)
+  expect desk.press(ctrl_e + typed + enter).text().contains(message)
   expect desk.state.editor.revision == 0
-  desk.press("1½ hours\r")
+  desk.press("1½ hours" + enter)
   expect desk.notes() == "[90 minutes|90 mins|1½ hours]"
 }
 
 test "Ctrl-E says so away from any phrase, or in one that's empty" {
-  expect desk_with("a [b]").press(open_answers).text().contains("There's no phrase here.")
-  expect desk_with("[ ]").press(open_answers).text().contains("Type the phrase before")
+  expect desk_with("a [b]").press(ctrl_e).text().contains("There's no phrase here.")
+  expect desk_with("[ ]").press(ctrl_e).text().contains("Type the phrase before")
 }
 
 test "each change of other answers is one step of undo, apart from the typing around it" {
   var desk = desk_with("[a:yn]"), pages = List<Text>()
-  desk.press(right + "x\x7f" + open_answers + "b\rc\r" + up + up + delete + open_answers + "y")
+  desk.press(
+    right + "x" + backspace + ctrl_e + "b" + enter + "c" + enter + up + up + delete + ctrl_e + "y"
+  )
   for _ in 0..4 {
-    desk.press(undo)
+    desk.press(ctrl_z)
     pages.push(desk.notes())
   }
 
   expect pages == ["[a|c:yn]", "[a|b|c:yn]", "[a|b:yn]", "[a:yn]"]
-  desk.press(redo)
+  desk.press(ctrl_y)
   expect desk.notes() == "[a|b:yn]"
 }
 
 test "while the other answers are open, Ctrl-Z only takes back what was changed there" {
   var desk = desk_with("")
-  desk.press("a" + mark + open_answers + "b\rc\r" + undo)
+  desk.press("a" + ctrl_k + ctrl_e + "b" + enter + "c" + enter + ctrl_z)
   expect desk.notes() == "[a|b]"
-  expect desk.press(undo.repeat(3)).text().contains("other answers for a") and desk.notes() == "[a]"
+  expect desk.press(ctrl_z.repeat(3)).text().contains("other answers for a")
+    and desk.notes() == "[a]"
 }
 
 test "every other answer can be reached, however many there are" {
   others = List.filled_by(30, number => "|answer {number}.").join("")
   var desk = desk_with("[a{others}]")
   expect desk.press("").text().contains("also answer 0. | ans…\n")
-  desk.press(open_answers)
+  desk.press(ctrl_e)
   for number in reverse 0..30 { expect desk.press(up).text().contains("answer {number}.") }
   desk.press(up + delete)
   expect desk.notes().starts_with("[a|answer 1.|")
@@ -673,20 +674,22 @@ test "every other answer can be reached, however many there are" {
 
 test "Ctrl-R goes from the other answers to a review, and then back to the page" {
   var desk = desk_with("[a]")
-  expect desk.press(open_answers + "b\r" + ask + "b\r\r" + escape).text().contains("[a]")
+  expect desk.press(ctrl_e + "b" + enter + ctrl_r + "b" + enter + enter + escape)
+    .text()
+    .contains("[a]")
   expect desk.notes() == "[a|b:y]"
 }
 
 test "other answers go wherever the history goes" {
   var desk = desk_with("[{officer}|EHO:yyyy]", (80, 9))
-  desk.press("\x01" + cut + paste + "\x15" + undo)
+  desk.press(ctrl_a + ctrl_x + ctrl_v + ctrl_u + ctrl_z)
   shown = desk.rewrite(officer, "EHO").text()
   expect shown.contains("solid ┃ [EHO]") and shown.contains("due in 30 days · also {officer}\n")
   expect desk.rewrite("EHO", "Trading Standards").text().contains("Not asked yet · due today\n")
   desk.rewrite("Trading Standards", officer)
-  desk.press(end + paste)
+  desk.press(end + ctrl_v)
   expect desk.notes() == "[{officer}|EHO:yyyy][{officer}|EHO:yyyy]"
-  desk.press(open_answers + up + delete)
+  desk.press(ctrl_e + up + delete)
   expect desk.notes() == "[{officer}|EHO:yyyy][{officer}:yyyy]"
 }
 
@@ -695,67 +698,67 @@ fn Desk.wait(edit self, days: Int) { @date = @date.plus_days(days) else panic("i
 test "Ctrl-A makes a miss right, and keeps what was typed as another answer" {
   var desk = desk_with("[{officer}:yyy]", (80, 9))
   desk.wait(14)
-  missed = desk.press(ask + "EHO\r").text()
+  missed = desk.press(ctrl_r + "EHO" + enter).text()
   expect missed.contains("Missed. Back tomorrow.") and missed.contains("^T typo  ^A accept")
-  overruled = desk.press(accept).text()
+  overruled = desk.press(ctrl_a).text()
   expect overruled.contains("✓ Right. Back in 30 days.") and overruled.contains("solid ┃")
   expect overruled.contains("enter go on  ^Z undo  ↑↓ scroll")
   expect desk.press(escape).text().contains("1 right, 0 missed\n")
   expect desk.press(escape).text().contains("History ✓✓✓✓ · due in 30 days · also EHO\n")
 
   desk.wait(30)
-  shown = desk.press(ask + "eho\r").text()
+  shown = desk.press(ctrl_r + "eho" + enter).text()
   expect shown.contains("✓ Right. Back in 60 days.") and shown.contains(officer)
 }
 
 test "Ctrl-T only makes it right, and Ctrl-Z takes either back" {
   var desk = desk_with("[diarrhoea:yyyyy]")
   desk.wait(60)
-  desk.press(ask + "diarhoea\r")
+  desk.press(ctrl_r + "diarhoea" + enter)
   missed = desk.state.editor.items
-  expect desk.press(typo + accept).text().contains("✓ Right. Back in 120 days.")
+  expect desk.press(ctrl_t + ctrl_a).text().contains("✓ Right. Back in 120 days.")
   expect desk.notes() == "[diarrhoea:yyyyyy]"
-  expect desk.press(undo).text().contains("✗ Missed. Back tomorrow. You typed: diarhoea")
+  expect desk.press(ctrl_z).text().contains("✗ Missed. Back tomorrow. You typed: diarhoea")
   expect desk.notes() == "[diarrhoea:yyyyyn]"
-  desk.press(accept + typo)
+  desk.press(ctrl_a + ctrl_t)
   expect desk.notes() == "[diarrhoea|diarhoea:yyyyyy]"
-  desk.press(undo + undo)
+  desk.press(ctrl_z + ctrl_z)
   expect desk.state.editor.items == missed
 }
 
 test "a result is final once the review has gone on or stopped" {
   var desk = desk_with(each("[foam]", "[foam] [sand]"))
-  desk.press(ask + "fom\r" + each("", typo, accept))
+  desk.press(ctrl_r + "fom" + enter + each("", ctrl_t, ctrl_a))
   notes = desk.notes()
-  desk.press(each("\r", "\t", "\x1b[Z", escape))
-  desk.press(undo + typo + accept + undo + redo)
+  desk.press(each(enter, tab, shift_tab, escape))
+  desk.press(ctrl_z + ctrl_t + ctrl_a + ctrl_z + ctrl_y)
   expect desk.notes() == notes
 }
 
 test "neither key is offered or works on a correct result, or after a question mark" {
   var desk = desk_with("[foam]")
-  shown = desk.press(ask + each("foam", "?", " ？") + "\r").text()
+  shown = desk.press(ctrl_r + each("foam", "?", " ？") + enter).text()
   notes = desk.notes()
   expect shown.contains(" enter go on  ↑↓ scroll  esc stop")
-  expect desk.press(each(typo, accept, undo)).text() == shown and desk.notes() == notes
+  expect desk.press(each(ctrl_t, ctrl_a, ctrl_z)).text() == shown and desk.notes() == notes
 }
 
 test "a miss that's overruled after midnight keeps its date, and scrolling doesn't make it final" {
   var desk = desk_with("[foam]")
-  desk.press(ask + "fom\r" + up)
+  desk.press(ctrl_r + "fom" + enter + up)
   desk.wait(1)
-  expect desk.press(typo + down).text().contains("Back in 2 days.")
+  expect desk.press(ctrl_t + down).text().contains("Back in 2 days.")
   expect desk.state.editor.items == page_of("[foam:y]")
-  expect desk.press(undo).text().contains("Back today.")
+  expect desk.press(ctrl_z).text().contains("Back today.")
 }
 
 test "an accepted answer that was pasted with a line break is right and covered next time" {
   var desk = desk_with("[exit] way out")
-  desk.press(ask + "\x1b[200~ way\nout\n\x1b[201~\r" + accept + "\r" + escape)
+  desk.press(ctrl_r + pasted(" way\nout\n") + enter + ctrl_a + enter + escape)
   expect desk.press(escape).text().contains("also way out\n")
   desk.wait(3)
-  expect desk.press(ask).text().contains("________ ░░░")
-  expect desk.press("way out\r").text().contains("✓ Right.")
+  expect desk.press(ctrl_r).text().contains("________ ░░░")
+  expect desk.press("way out" + enter).text().contains("✓ Right.")
 }
 
 test "every key that's offered while writing fits in 80 columns" {
@@ -767,32 +770,32 @@ test "every key that's offered while writing fits in 80 columns" {
 
 test "Ctrl-G groups the phrases on the cursor's line, or ungroups them if they all are" {
   var desk = desk_with("[a]\nUse [foam|AFFF:yyy] or \{powder:yn}.\n[b]")
-  expect desk.press(down + group).text().contains(`Use {foam} or {powder}.`)
+  expect desk.press(down + ctrl_g).text().contains(`Use {foam} or {powder}.`)
   expect desk.notes().lines() == ["[a]", `Use {foam|AFFF:yyy} or {powder:yn}.`, "[b]"]
-  desk.press(group)
+  desk.press(ctrl_g)
   expect desk.notes().lines() == ["[a]", "Use [foam|AFFF:yyy] or [powder:yn].", "[b]"]
-  expect desk.press(undo).text().contains(`Use {foam} or {powder}.`)
-  expect desk.press(undo).text().contains(`Use [foam] or {powder}.`)
+  expect desk.press(ctrl_z).text().contains(`Use {foam} or {powder}.`)
+  expect desk.press(ctrl_z).text().contains(`Use [foam] or {powder}.`)
 }
 
 test "with a selection it takes the phrases in that, which stays" {
   var desk = desk_with("[a] [b]\n[c] [d]")
-  desk.press(end + left + "\x1b[1;2C".repeat(3) + group)
+  desk.press(end + left + shift_right.repeat(3) + ctrl_g)
   expect desk.notes().lines() == [`[a] {b}`, `{c} [d]`]
-  desk.press(group)
+  desk.press(ctrl_g)
   expect desk.notes() == "[a] [b]\n[c] [d]"
 }
 
 test "with no phrase to group, it says so and changes nothing" {
-  (notes, keys) = each(("a\n[b]", ""), ("a [b]", select_word), ("", ""))
+  (notes, keys) = each(("a\n[b]", ""), ("a [b]", ctrl_shift_right), ("", ""))
   var desk = desk_with(notes)
-  expect desk.press(keys + group).text().contains("There's no phrase here to group.")
+  expect desk.press(keys + ctrl_g).text().contains("There's no phrase here to group.")
   expect desk.notes() == notes and desk.state.editor.revision == 0
 }
 
 test "grouping is a step of undo apart from the typing around it, and leaves the cursor" {
   var desk = desk_with("[a]"), pages = List<Text>()
-  for keys in [right + "x" + group + "y", undo, undo] {
+  for keys in [right + "x" + ctrl_g + "y", ctrl_z, ctrl_z] {
     desk.press(keys)
     pages.push(desk.notes())
   }
@@ -802,9 +805,9 @@ test "grouping is a step of undo apart from the typing around it, and leaves the
 
 test "a phrase stays grouped when it's moved, copied, rewritten, given an answer or reviewed" {
   var desk = desk_with(`{a:y}`)
-  desk.press("\x01" + cut + paste + paste)
+  desk.press(ctrl_a + ctrl_x + ctrl_v + ctrl_v)
   desk.rewrite("a", "b")
-  desk.press(open_answers + "c\r" + ask + "d\r" + typo + escape)
+  desk.press(ctrl_e + "c" + enter + ctrl_r + "d" + enter + ctrl_t + escape)
   expect desk.notes() == `{a:y}{b|c:y}`
 }
 
@@ -812,21 +815,21 @@ const fire = `Fire needs {heat}, {fuel} and {oxygen}.`
 
 test "a list is answered in any order, and the blank that's typed in is asked until it's filled" {
   var desk = desk_with(fire, (80, 9))
-  expect desk.press(ask + "ox").text().contains(`needs {ox______}, {________} and {________}.`)
-  third = desk.press("ygen\r")
+  expect desk.press(ctrl_r + "ox").text().contains(`needs {ox______}, {________} and {________}.`)
+  third = desk.press("ygen" + enter)
   expect third.text().contains(`needs {________}, {________} and oxygen.`)
   expect third.text().contains("✓ Right.") and third.cursor == (46, 1)
-  expect desk.press(each("\r", "\t", "\x1b[Z")).cursor == (20, 1)
-  expect desk.press("fuel\r").text().contains(`needs {________}, fuel and oxygen.`)
-  expect desk.press("\r").cursor == (20, 1)
-  expect desk.press("oxygen\r").text().contains("✗ Missed.")
-  expect desk.press("\r").text().contains("2 right, 1 missed\n")
+  expect desk.press(each(enter, tab, shift_tab)).cursor == (20, 1)
+  expect desk.press("fuel" + enter).text().contains(`needs {________}, fuel and oxygen.`)
+  expect desk.press(enter).cursor == (20, 1)
+  expect desk.press("oxygen" + enter).text().contains("✗ Missed.")
+  expect desk.press(enter).text().contains("2 right, 1 missed\n")
   expect desk.notes() == `Fire needs {heat:n}, {fuel:y} and {oxygen:y}.`
 }
 
 test "ungrouped, each blank takes only its own answers" {
   var desk = desk_with(fire)
-  desk.press(group + ask + "oxygen\r")
+  desk.press(ctrl_g + ctrl_r + "oxygen" + enter)
   expect desk.notes() == "Fire needs [heat:n], [fuel] and [oxygen]."
 }
 
@@ -834,13 +837,13 @@ test "ungrouped, each blank takes only its own answers" {
 fn results_after(lines: [Str], typed: Str) -> Text {
   var desk = desk_with(lines.join("\n"))
   before = desk.state.editor.items
-  desk.press(ask + typed + "\r")
+  desk.press(ctrl_r + typed + enter)
   written(desk.state.editor.items.filter(item => not before.has(item)))
 }
 
 test "lines with one grouped phrase each are a list, of those that are due" {
   lines = [`- {cleaning}`, `- {cooking:y}`, `- {chilling|cooling}`, `Wear {gloves} and {boots}.`]
-  expect desk_with(lines.join("\n")).press(ask).text().contains("- cooking\n")
+  expect desk_with(lines.join("\n")).press(ctrl_r).text().contains("- cooking\n")
   expect results_after(lines, each("chilling", "cooling")) == `{chilling|cooling:y}`
   expect results_after(lines, each("cooking", "gloves")) == `{cleaning:n}`
   expect results_after(lines[..2] + [""] + lines[2..], "chilling") == `{cleaning:n}`
@@ -848,30 +851,30 @@ test "lines with one grouped phrase each are a list, of those that are due" {
 
 test "an answer goes to its own blank first, and then to the first in the page that accepts it" {
   var desk = desk_with(`{a|x} {b|x} {c} {d|x} [x]`)
-  desk.press(ask + "\tx\r")
+  desk.press(ctrl_r + tab + "x" + enter)
   expect desk.notes() == `{a|x} {b|x:y} {c} {d|x} [x]`
-  desk.press("\rx\r")
+  desk.press(enter + "x" + enter)
   expect desk.notes() == `{a|x:y} {b|x:y} {c} {d|x} [x]`
-  desk.press("\rx\r\rx\r")
+  desk.press(enter + "x" + enter + enter + "x" + enter)
   expect desk.notes() == `{a|x:y} {b|x:y} {c:n} {d|x:y} [x]`
 }
 
 test "a miss in a list is overruled for the blank that it was typed in" {
   var desk = desk_with(fire)
-  desk.press(ask + "fuel\r" + accept + undo + "\rwarmth\r" + accept + accept)
+  desk.press(ctrl_r + "fuel" + enter + ctrl_a + ctrl_z + enter + "warmth" + enter + ctrl_a + ctrl_a)
   expect desk.notes() == `Fire needs {heat|warmth:y}, {fuel:y} and {oxygen}.`
 }
 
 test "a list's open answers clash with the program's own words, and are left out of its messages" {
   var desk = desk_with(`{gas}, {liquid} and {solid}`)
-  expect desk.press(ask).text().words().list().join(" ")
+  expect desk.press(ctrl_r).text().words().list().join(" ")
     == `○○○ ┃ {________}, {________} and {________}`
-  filled = desk.press("solid\r\r").text()
+  filled = desk.press("solid" + enter + enter).text()
   expect filled.contains("review") and filled.contains("enter check")
 
   desk = desk_with(`{kept} {kind|type} {saved}`)
   desk.state.warning = "Not saved: full"
-  shown = desk.press(ask + "\r").text()
+  shown = desk.press(ctrl_r + enter).text()
   expect shown.contains("Not      : full") and not shown.contains("the answer")
 }
 
@@ -879,14 +882,14 @@ test "a list's open answers clash with the program's own words, and are left out
 type Slot { answers: List<Text>, list: Int, result: Bool? = none }
 
 table Turn | keys: Str {
-  a        | "a\r"
-  b        | "b\r"
-  c        | "c\r"
-  unknown  | "?\r"
-  typo     | "\x14"
-  accept   | "\x01"
-  undo     | "\x1a"
-  go_on    | "\t"
+  a        | "a" + enter
+  b        | "b" + enter
+  c        | "c" + enter
+  unknown  | "?" + enter
+  typo     | ctrl_t
+  accept   | ctrl_a
+  undo     | ctrl_z
+  go_on    | tab
 }
 
 test "a review of lists follows a slow model" (turns: List<Turn>) {
@@ -895,7 +898,7 @@ test "a review of lists follows a slow model" (turns: List<Turn>) {
     ((letters, list)) => Slot { answers: letters.char_list().map(char => "{char}"), list }
   )
   var mine = 0, shown: Size? = none, typed = "", missed: Slot? = none, pressed: Turn? = none
-  desk.press(ask)
+  desk.press(ctrl_r)
   for turn in turns {
     is_again = pressed == turn
     match turn {
@@ -939,18 +942,18 @@ test "a review of lists follows a slow model" (turns: List<Turn>) {
 
 test "whole words of the program's own clash whenever they'd be marked right" {
   notes = each("[Solid]", "[halt|STOP]", `{Gas} {Solid}`, "[Tab skip]")
-  expect desk_with(notes).press(ask).text().chars.all(char => not unicode.is_letter(char))
-  expect desk_with("Vitamin [E]").press(ask).text().contains("enter check  tab skip")
-  expect not desk_with("[Type]").press(ask + "\r").text().contains("the answer")
+  expect desk_with(notes).press(ctrl_r).text().chars.all(char => not unicode.is_letter(char))
+  expect desk_with("Vitamin [E]").press(ctrl_r).text().contains("enter check  tab skip")
+  expect not desk_with("[Type]").press(ctrl_r + enter).text().contains("the answer")
 
   var desk = desk_with("[kept|SAVED]")
   desk.state.warning = "Not saved: full"
-  expect desk.press(ask).text().contains("Not      : full")
+  expect desk.press(ctrl_r).text().contains("Not      : full")
 }
 
 test "a blank's underscores don't spell another answer, or one of its list's" {
   notes = each("[x|_a]a", `{x} [y]a {z|_a}`)
-  expect not desk_with(notes).press(ask).text().contains("_a")
+  expect not desk_with(notes).press(ctrl_r).text().contains("_a")
 }
 
 // Presses the keys, and returns the status row.
@@ -961,17 +964,17 @@ fn Desk.status_after(edit self, keys: Str) -> Text {
 
 // Returns the status row after each of this many presses of Ctrl-N.
 fn Desk.clues(edit self, presses: Size) -> List<Text> {
-  List.filled_by(presses, _ => @status_after(clue))
+  List.filled_by(presses, _ => @status_after(ctrl_n))
 }
 
 test "Ctrl-N gives up to three letters, and neither types nor records them" {
   var desk = desk_with("Raw eggs can carry [salmonella].")
-  expect desk.status_after(ask) == "" and desk.press("").text().contains("^N clue")
+  expect desk.status_after(ctrl_r) == "" and desk.press("").text().contains("^N clue")
   expect desk.clues(4) == ["clue: s…", "clue: sa…", "clue: sal…", "clue: sal…"]
   expect desk.press("").text().contains("carry ________.")
   expect desk.status_after(escape) == "0 right, 0 missed, 1 still due"
   expect desk.notes() == "Raw eggs can carry [salmonella]." and desk.state.editor.revision == 0
-  expect desk.status_after(ask) == "" and desk.clues(1) == ["clue: s…"]
+  expect desk.status_after(ctrl_r) == "" and desk.clues(1) == ["clue: s…"]
 }
 
 test "a clue has the phrase's own digits, signs, capitals and accents" {
@@ -983,66 +986,66 @@ test "a clue has the phrase's own digits, signs, capitals and accents" {
     ("[  foam ]", ["f", "fo", "foa"]),
   )
   var desk = desk_with(notes)
-  desk.press(ask)
+  desk.press(ctrl_r)
   expect desk.clues(3) == starts.map(start => "clue: {start}…")
 }
 
 test "an answer after a clue earns its usual wait, and its result has no clue" {
   var desk = desk_with("[{officer}|EHO:yyy]")
   desk.wait(14)
-  expect desk.status_after(ask + clue + clue) == "clue: En…"
-  shown = desk.press("EHO\r").text()
+  expect desk.status_after(ctrl_r + ctrl_n + ctrl_n) == "clue: En…"
+  shown = desk.press("EHO" + enter).text()
   expect shown.contains("✓ Right. Back in 30 days.") and not shown.contains("clue")
-  expect desk.press(clue).text() == shown and desk.notes() == "[{officer}|EHO:yyyy]"
+  expect desk.press(ctrl_n).text() == shown and desk.notes() == "[{officer}|EHO:yyyy]"
 }
 
 test "a clue stays through typing and scrolling, and leaves the cursor where it is" {
   var desk = desk_with("[listeria]")
-  desk.press(ask + "lria" + left.repeat(3))
-  for keys in [clue, down, up, "i", "ste"] { expect desk.status_after(keys) == "clue: l…" }
+  desk.press(ctrl_r + "lria" + left.repeat(3))
+  for keys in [ctrl_n, down, up, "i", "ste"] { expect desk.status_after(keys) == "clue: l…" }
   expect desk.press("").text().contains("┃ listeria_\n")
-  expect desk.status_after("\r") == "✓ Right. Back in 3 days."
+  expect desk.status_after(enter) == "✓ Right. Back in 3 days."
 }
 
 test "a message takes a clue's place until the next key, and a miss after one can be overruled" {
   var desk = desk_with("[listeria]")
-  expect desk.status_after(ask + clue + clue) == "clue: li…"
-  expect desk.status_after("\r") == hint_text and desk.notes() == "[listeria]"
+  expect desk.status_after(ctrl_r + ctrl_n + ctrl_n) == "clue: li…"
+  expect desk.status_after(enter) == hint_text and desk.notes() == "[listeria]"
   expect desk.status_after("s") == "clue: li…"
-  expect desk.status_after("teria\r") == "✗ Missed. Back tomorrow. You typed: steria"
-  expect desk.status_after(typo) == "✓ Right. Back in 3 days." and desk.notes() == "[listeria:y]"
+  expect desk.status_after("teria" + enter) == "✗ Missed. Back tomorrow. You typed: steria"
+  expect desk.status_after(ctrl_t) == "✓ Right. Back in 3 days." and desk.notes() == "[listeria:y]"
 }
 
 test "skipping a blank drops its clue, even if it's the only one left" {
   var desk = desk_with("Use [foam] or [powder].")
-  expect desk.status_after(ask + clue + clue) == "clue: fo…"
-  expect desk.status_after("\t") == "" and desk.clues(1) == ["clue: p…"]
-  expect desk.status_after("\x1b[Z") == "" and desk.clues(1) == ["clue: f…"]
-  expect desk.status_after("foam\r" + clue + "\r") == "" and desk.clues(1) == ["clue: p…"]
-  expect desk.status_after("\t") == "" and desk.clues(1) == ["clue: p…"]
+  expect desk.status_after(ctrl_r + ctrl_n + ctrl_n) == "clue: fo…"
+  expect desk.status_after(tab) == "" and desk.clues(1) == ["clue: p…"]
+  expect desk.status_after(shift_tab) == "" and desk.clues(1) == ["clue: f…"]
+  expect desk.status_after("foam" + enter + ctrl_n + enter) == "" and desk.clues(1) == ["clue: p…"]
+  expect desk.status_after(tab) == "" and desk.clues(1) == ["clue: p…"]
 }
 
 test "in a list the clue is for the blank that's asked, and goes when another is filled" {
   var desk = desk_with(fire, (80, 9))
-  expect desk.status_after(ask + clue + clue) == "clue: he…"
-  expect desk.status_after("oxygen\r") == "✓ Right. Back in 3 days."
+  expect desk.status_after(ctrl_r + ctrl_n + ctrl_n) == "clue: he…"
+  expect desk.status_after("oxygen" + enter) == "✓ Right. Back in 3 days."
   expect desk.notes() == `Fire needs {heat}, {fuel} and {oxygen:y}.`
-  expect desk.status_after("\r") == "" and desk.clues(1) == ["clue: h…"]
-  expect desk.status_after("\t" + clue) == "clue: f…"
+  expect desk.status_after(enter) == "" and desk.clues(1) == ["clue: h…"]
+  expect desk.status_after(tab + ctrl_n) == "clue: f…"
 }
 
 test "Ctrl-N does nothing while writing, or among the other answers" {
   var desk = desk_with("[foam] or [sand]")
-  before = desk.press(each(right, select_word, open_answers + "AF"))
-  after = desk.press(clue)
+  before = desk.press(each(right, ctrl_shift_right, ctrl_e + "AF"))
+  after = desk.press(ctrl_n)
   expect after.text() == before.text() and after.cursor == before.cursor
-  expect desk.state.editor.revision == 0 and desk.status_after(ask) == ""
+  expect desk.state.editor.revision == 0 and desk.status_after(ctrl_r) == ""
 }
 
 test "Ctrl-N leaves the page where it's scrolled to" {
   var desk = desk_with("Heading" + "\n".repeat(8) + "Use [foam]")
-  desk.press(ask + each("", "fom\r") + up.repeat(9))
-  expect desk.press(clue).text().contains("Heading")
+  desk.press(ctrl_r + each("", "fom" + enter) + up.repeat(9))
+  expect desk.press(ctrl_n).text().contains("Heading")
 }
 
 test "a clue stops before it would spell an answer that its blank accepts" {
@@ -1057,13 +1060,13 @@ test "a clue stops before it would spell an answer that its blank accepts" {
     (`{foam} {sand|foa}`, ["f", "fo", "fo", "fo"]),
   )
   var desk = desk_with(notes)
-  desk.press(ask)
+  desk.press(ctrl_r)
   expect desk.clues(4) == starts.map(start => "clue: {start}…")
 }
 
 test "so it does if the copy reads the same, but has other bytes" {
   (notes, start) = each(("[CO\u{200b}]", "C"), ("[Cre\u{300}che|Crè]", "Cr"), ("[ﬁre|fir]", "ﬁ"))
-  expect desk_with(notes).status_after(ask + clue.repeat(3)) == "clue: {start}…"
+  expect desk_with(notes).status_after(ctrl_r + ctrl_n.repeat(3)) == "clue: {start}…"
 }
 
 test "it doesn't stop for other capitals, or for an answer that its blank doesn't accept" {
@@ -1071,9 +1074,9 @@ test "it doesn't stop for other capitals, or for an answer that its blank doesn'
     ("[Tuesday|tue]", ""),
     ("[Tuesday] [Tue]", ""),
     (`{Tuesday} {Tue:y}`, ""),
-    (`{Tuesday} {Tue}`, "Tue\r\r"),
+    (`{Tuesday} {Tue}`, "Tue" + enter + enter),
   )
-  expect desk_with(notes).status_after(ask + keys + clue.repeat(3)) == "clue: Tue…"
+  expect desk_with(notes).status_after(ctrl_r + keys + ctrl_n.repeat(3)) == "clue: Tue…"
 }
 
 test "a clue keeps its letters, and leaves out a label or an ellipsis that would be an answer" {
@@ -1085,17 +1088,17 @@ test "a clue keeps its letters, and leaves out a label or an ellipsis that would
     ("[so…]", "clue: so"),
     ("[solid]", "clue: sol…"),
   )
-  expect desk_with(notes).status_after(ask + clue.repeat(3)) == shown
+  expect desk_with(notes).status_after(ctrl_r + ctrl_n.repeat(3)) == shown
 }
 
 test "so it does for the label's colon, or an answer that runs on from the label" {
   var desk = desk_with("[salt]")
-  desk.press(open_answers + each(":", "e: s") + "\r")
-  expect desk.status_after(ask + clue.repeat(3)) == "sal…"
+  desk.press(ctrl_e + each(":", "e: s") + enter)
+  expect desk.status_after(ctrl_r + ctrl_n.repeat(3)) == "sal…"
 }
 
 test "the key for a clue is one of the program's own words" {
-  shown = desk_with(each("[clue]", "[Clue]", "[N]")).press(ask).text()
+  shown = desk_with(each("[clue]", "[Clue]", "[N]")).press(ctrl_r).text()
   expect shown.words().list().join(" ") == "○ ┃ ________"
 }
 
@@ -1120,31 +1123,27 @@ test "a clue follows a slow model" (own: List<u8>, other: List<u8>, presses: u8)
   }
 
   var desk = desk_with("[{parts.join("")}|{answers[1]}]")
-  expect desk.status_after(ask + clue.repeat(count)) == "clue: {longest}…"
+  expect desk.status_after(ctrl_r + ctrl_n.repeat(count)) == "clue: {longest}…"
 }
-
-fn pasted(text: Str) -> Text { "\x1b[200~{text}\x1b[201~" }
-
-const backspace = "\x7f"
 
 test "going on from the last result stays in the review, where no key changes anything" {
   var desk = desk_with("Fire needs [heat].")
-  finished = desk.press(ask + "warmth\r\r").text()
-  for keys in [accept, "\r", typo, undo, backspace, "x", pasted("more"), "\t", clue] {
+  finished = desk.press(ctrl_r + "warmth" + enter + enter).text()
+  for keys in [ctrl_a, enter, ctrl_t, ctrl_z, backspace, "x", pasted("more"), tab, ctrl_n] {
     shown = desk.press(keys).text()
     expect desk.notes() == "Fire needs [heat:n]." and shown == finished
   }
 
   expect finished.contains("weak ┃ Fire needs heat.\n")
   expect finished.trim_end().ends_with(" 0 right, 1 missed\n ↑↓ scroll  esc write")
-  expect desk.status_after(each(escape, ask)) == "0 right, 1 missed"
+  expect desk.status_after(each(escape, ctrl_r)) == "0 right, 1 missed"
   desk.press("x")
   expect desk.notes() == "Fire needs x[heat:n]."
 }
 
 test "stopping a review goes back to writing at once" {
   var desk = desk_with("Use [foam] or [powder].")
-  desk.press(ask + "foam\r\r")
+  desk.press(ctrl_r + "foam" + enter + enter)
   expect desk.status_after(escape) == "1 right, 0 missed, 1 still due"
   desk.press("x")
   expect desk.notes() == "Use [foam:y] or x[powder]."
@@ -1152,7 +1151,7 @@ test "stopping a review goes back to writing at once" {
 
 test "a finished review scrolls, and keeps its totals" {
   var desk = desk_with("Heading" + "\n".repeat(8) + "Use [foam]")
-  expect not desk.press(ask + "foam\r\r").text().contains("Heading")
+  expect not desk.press(ctrl_r + "foam" + enter + enter).text().contains("Heading")
   shown = desk.press(up.repeat(9) + "x").text()
   expect shown.contains("Heading") and shown.contains("1 right, 0 missed\n")
 }
@@ -1169,26 +1168,26 @@ test "Ctrl-Z brings back what was deleted after a paste, and only then takes bac
   var desk = desk_with("")
   both = "Wash your hands.\nCover any cuts."
   desk.press(pasted(both) + backspace.repeat(6))
-  expect desk.notes_after([undo, undo, redo, redo])
+  expect desk.notes_after([ctrl_z, ctrl_z, ctrl_y, ctrl_y])
     == [both, "", both, "Wash your hands.\nCover any"]
 }
 
 test "a paste, a typed word and a run of Backspaces are a step of undo each" {
   var desk = desk_with("")
   desk.press(pasted("Eggs carry ") + "salmonella" + backspace.repeat(10))
-  expect desk.notes_after([undo, undo, undo]) == ["Eggs carry salmonella", "Eggs carry ", ""]
+  expect desk.notes_after([ctrl_z, ctrl_z, ctrl_z]) == ["Eggs carry salmonella", "Eggs carry ", ""]
 }
 
 test "so is a paste of one letter" {
   var desk = desk_with("")
   desk.press("a" + pasted("b") + pasted("c") + "d")
-  expect desk.notes_after([undo, undo, undo, undo]) == ["abc", "ab", "a", ""]
+  expect desk.notes_after([ctrl_z, ctrl_z, ctrl_z, ctrl_z]) == ["abc", "ab", "a", ""]
 }
 
 test "a run of Backspaces is one step through phrases, and so is a word over a selection" {
-  (keys, left_over) = each((backspace.repeat(8), "a"), ("\x01word", "word"))
+  (keys, left_over) = each((backspace.repeat(8), "a"), (ctrl_a + "word", "word"))
   var desk = desk_with("ab\n[cd:y] e")
-  expect desk.notes_after(["\x1b[1;5F" + keys, undo, redo])
+  expect desk.notes_after([ctrl_end + keys, ctrl_z, ctrl_y])
     == [left_over, "ab\n[cd:y] e", left_over]
 }
 
@@ -1196,22 +1195,22 @@ test "a run of Backspaces is one step through phrases, and so is a word over a s
 table Stroke     | keys: Str {
   letter         | "#"
   space          | " "
-  line_break     | "\r"
-  short_paste    | "\x1b[200~#\x1b[201~"
-  long_paste     | "\x1b[200~#\n#\x1b[201~"
-  backspace      | "\x7f"
-  left           | "\x1b[D"
-  select_left    | "\x1b[1;2D"
-  cut            | "\x1b[1;2D\x18"
-  paste          | "\x16"
-  delete         | "\x1b[3~"
-  select_all     | "\x01"
-  mark           | "\x0b"
-  unmark         | "\x15"
-  group          | "\x07"
-  look_at_review | "\x12\x12"
-  undo           | "\x1a"
-  redo           | "\x19"
+  line_break     | enter
+  short_paste    | pasted("#")
+  long_paste     | pasted("#\n#")
+  backspace      | backspace
+  left           | left
+  select_left    | shift_left
+  cut            | shift_left + ctrl_x
+  paste          | ctrl_v
+  delete         | delete
+  select_all     | ctrl_a
+  mark           | ctrl_k
+  unmark         | ctrl_u
+  group          | ctrl_g
+  look_at_review | ctrl_r + ctrl_r
+  undo           | ctrl_z
+  redo           | ctrl_y
 }
 
 fn Desk.letters(self) -> Set<Char> {
@@ -1233,7 +1232,7 @@ test "undo can bring back whatever has been deleted" (strokes: List<Stroke>) {
   }
 
   for _ in strokes {
-    desk.press(undo)
+    desk.press(ctrl_z)
     deleted = deleted.difference(desk.letters())
   }
 
@@ -1243,7 +1242,7 @@ test "undo can bring back whatever has been deleted" (strokes: List<Stroke>) {
 // The model has the strokes that the ticket names, which are the first ten.
 test "the steps of undo follow a slow model" (choices: List<u8>) {
   var desk = desk_with("a[bc:y]\n[]d[e]"), pages = List<Text>(), last = Stroke.left
-  desk.press("\x1b[1;5F")
+  desk.press(ctrl_end)
   for choice in choices {
     stroke = Stroke.all[Int(choice) % 10]
     (before, revision) = (desk.notes(), desk.state.editor.revision)
@@ -1257,53 +1256,67 @@ test "the steps of undo follow a slow model" (choices: List<u8>) {
     last = if is_edit or is_in_run { stroke } else { :left }
   }
 
-  for earlier in reverse pages { expect desk.notes_after([undo]) == [earlier] }
+  for earlier in reverse pages { expect desk.notes_after([ctrl_z]) == [earlier] }
 }
 
 test "while its list has another open blank, overruling first asks which phrase was meant" {
   var desk = desk_with(fire, (80, 9))
-  desk.press(ask + "O2\r")
-  expect desk.status_after(accept) == "Press again if you meant: heat"
-  desk.press("\r")
+  desk.press(ctrl_r + "O2" + enter)
+  expect desk.status_after(ctrl_a) == "Press again if you meant: heat"
+  desk.press(enter)
   expect desk.notes() == `Fire needs {heat:n}, {fuel} and {oxygen}.`
 
-  desk.press("feul\r")
-  for keys in [accept, typo] {
+  desk.press("feul" + enter)
+  for keys in [ctrl_a, ctrl_t] {
     expect desk.status_after(keys) == "Press again if you meant: fuel"
   }
 
   expect desk.notes() == `Fire needs {heat:n}, {fuel:n} and {oxygen}.`
-  expect desk.status_after(typo) == "✓ Right. Back in 3 days."
+  expect desk.status_after(ctrl_t) == "✓ Right. Back in 3 days."
 
-  desk.press("\rO2\r")
-  expect desk.status_after(accept) == "✓ Right. Back in 3 days."
+  desk.press(enter + "O2" + enter)
+  expect desk.status_after(ctrl_a) == "✓ Right. Back in 3 days."
   expect desk.notes() == `Fire needs {heat:n}, {fuel:y} and {oxygen|O2:y}.`
 }
 
 test "any other key drops that question, and so it's asked again" {
-  (key, other) = (each(typo, accept), each(up, down, clue, undo, "x", "\x13", "\x0c", pasted("x")))
+  (key, other) =
+    (each(ctrl_t, ctrl_a), each(up, down, ctrl_n, ctrl_z, "x", ctrl_s, ctrl_l, pasted("x")))
   var desk = desk_with(fire, (80, 9))
-  desk.press(ask + "O2\r" + key)
+  desk.press(ctrl_r + "O2" + enter + key)
   expect desk.status_after(other) == "✗ Missed. Back tomorrow. You typed: O2"
   expect desk.status_after(key) == "Press again if you meant: heat"
   expect desk.status_after(key) == "✓ Right. Back in 3 days."
-  expect desk.status_after(undo + key) == "Press again if you meant: heat"
+  expect desk.status_after(ctrl_z + key) == "Press again if you meant: heat"
 }
 
 test "one press is enough if the only open blanks are outside its list" {
   var desk = desk_with(
     each(`[heat] {fuel} {air}`, `{heat} [fuel]`, `{heat} {fuel:y}`, `{heat}` + "\n\n" + `{fuel}`)
   )
-  desk.press(ask + "haet\r")
-  expect desk.status_after(each(typo, accept)) == "✓ Right. Back in 3 days."
+  desk.press(ctrl_r + "haet" + enter)
+  expect desk.status_after(each(ctrl_t, ctrl_a)) == "✓ Right. Back in 3 days."
 }
 
 test "while a list has an open blank, a miss only turns right once its phrase has been named" (
   choices: List<u8>,
 ) {
-  ways = ["x\r", "fuel\r", typo, typo, accept, accept, undo, "\r", "\t", up, clue, "\x13"]
+  ways = [
+    "x" + enter,
+    "fuel" + enter,
+    ctrl_t,
+    ctrl_t,
+    ctrl_a,
+    ctrl_a,
+    ctrl_z,
+    enter,
+    tab,
+    up,
+    ctrl_n,
+    ctrl_s,
+  ]
   var desk = desk_with(fire, (80, 9))
-  var status = desk.status_after(ask + "x\r")
+  var status = desk.status_after(ctrl_r + "x" + enter)
   for choice in choices {
     (before, shown) = (desk.state.editor.items, status)
     status = desk.status_after(ways[Int(choice) % ways.size])
@@ -1326,12 +1339,12 @@ test "a nearby word that begins with the same six letters as one of the answer's
     ("Milk is pasteurised by [heat|flash pasteurisation].", "Milk is ░░░ by ________."),
     ("A knife is one of the [knives].", "A knife is one of the ________."),
   )
-  expect desk_with(notes, (80, 9)).press(ask).text().contains(shown)
+  expect desk_with(notes, (80, 9)).press(ctrl_r).text().contains(shown)
 }
 
 test "it shows if it's further away than 25 words" {
   between = each(24, 25, 30)
-  shown = desk_with("pasteurised{" x".repeat(between)} [pasteurisation]").press(ask).text()
+  shown = desk_with("pasteurised{" x".repeat(between)} [pasteurisation]").press(ctrl_r).text()
   expect shown.contains("pasteurised") == (between >= 25)
 }
 
@@ -1348,16 +1361,16 @@ test "rewriting such a power keeps its history only if it's still a power" {
 
 test "while the answer is an underscore, every blank is drawn with something else" {
   var desk = desk_with("In a pattern, [_] matches one letter and [%] any number.", (90, 9))
-  asked = desk.press(ask).text()
+  asked = desk.press(ctrl_r).text()
   expect asked.contains("In a pattern, ▪▪▪▪▪▪▪▪ matches one letter and ▪▪▪▪▪▪▪▪ any number.")
   expect not asked.contains("_") and desk.press("_").text().contains("pattern, _▪▪▪▪▪▪▪ matches")
-  expect desk.status_after("\r") == "✓ Right. Back in 3 days."
-  expect desk.press("\r").text().contains("In a pattern, _ matches one letter and ________ any")
+  expect desk.status_after(enter) == "✓ Right. Back in 3 days."
+  expect desk.press(enter).text().contains("In a pattern, _ matches one letter and ________ any")
 }
 
 test "blanks are underscores as usual if those don't give the current answer away" {
   notes = each("[snake_case] is [x]", "[__init__] is [x]", "[x] is [_]", `{x} {_:y} [y] is [z]`)
-  expect desk_with(notes).press(ask).text().contains("________ is ________")
+  expect desk_with(notes).press(ctrl_r).text().contains("________ is ________")
 }
 
 // A blank might be drawn with any of these, or with what looks like them.
@@ -1375,7 +1388,7 @@ test "every open blank can be seen, and isn't drawn with a current answer" (
   })
 
   var desk = desk_with(phrases.map(phrase => "a {phrase} b").join("\n"))
-  rows = desk.press(ask + "\t".repeat(Int(skips % 4))).text().lines().map(row => "{row}")
+  rows = desk.press(ctrl_r + tab.repeat(Int(skips % 4))).text().lines().map(row => "{row}")
   answers = (desk.state.quiz else return).review.current_answers()
   for row in rows[1..1 + phrases.size] {
     drawn = row.char_list()[8..].filter(char => char is not ' ' | 'a' | 'b' | '░' | '{' | '}')
