@@ -1,4 +1,4 @@
-// A Session runs the view with no terminal.
+// A Desk runs the view with no terminal.
 import unicode
 import extra/tui { Frame }
 import ./editor { Editor }
@@ -9,6 +9,10 @@ import /test/keys {
   down, end, enter, escape, home, left, page_down, page_up, pasted, right, shift_left, shift_right,
   shift_tab, shift_up, tab, up,
 }
+
+const officer = "Environmental Health Officer"
+const fire = `Fire needs {heat}, {fuel} and {oxygen}.`
+const hint_text = "type the answer, or ? if you don't know it"
 
 type Desk { state: App, session: ui.Session, date: Date = today }
 
@@ -24,10 +28,44 @@ fn Desk.press(edit self, keys: Str) -> ignorable Frame {
   @session.render((edit provider) => with ui.View = edit provider { show(edit @state, @date) })
 }
 
+// Presses the keys, and returns the status row.
+fn Desk.status_after(edit self, keys: Str) -> Text {
+  frame = @press(keys)
+  "{frame.text().split('\n').list()[frame.rows - 2].trim()}"
+}
+
 fn Desk.notes(self) -> Text { written(@state.editor.items) }
+
+// Returns the notes after each of these keys.
+fn Desk.notes_after(edit self, keys: [Str]) -> List<Text> {
+  keys.map(key => {
+    @press(key)
+    @notes()
+  })
+}
+
+fn Desk.wait(edit self, days: Int) { @date = @date.plus_days(days) else panic("it's a date") }
+
+// Replaces the text of the phrase that ends the notes, a key at a time.
+fn Desk.rewrite(edit self, was: Str, now: Str) -> ignorable Frame {
+  @press(end + left + backspace.repeat(unicode.grapheme_count(was)) + now)
+}
+
+// Returns the rows that a window of this size would show, with their styles.
+fn Desk.rows(edit self, columns: Size, rows: Size) -> List<Row> {
+  screen_rows(edit @state, Area { columns, rows }, @date)
+}
 
 fn Desk.is_finished(self) -> Bool {
   @state.quiz is some(current) and current.review.is_finished()
+}
+
+// Reviews notes that have one phrase, and returns whether what's typed is right.
+fn is_right(notes: Str, typed: Str) -> Bool {
+  var desk = desk_with(notes)
+  desk.press(ctrl_r + typed + enter)
+  expect desk.notes().contains(":y]") != desk.notes().contains(":n]")
+  desk.notes().contains(":y]")
 }
 
 test "the margin names the weakest phrase on each row" {
@@ -118,7 +156,7 @@ test "Ctrl-A selects everything, wherever the cursor is" {
 test "what's highlighted is what would be cut" {
   var desk = desk_with("a [b:y] c")
   desk.press(right + shift_right.repeat(2))
-  row = screen_rows(edit desk.state, Area { columns: 50, rows: 9 }, today)[1]
+  row = desk.rows(50, 9)[1]
   expect row.filter(glyph => glyph.style.reverse).map(glyph => glyph.text).join("") == " [b]"
 }
 
@@ -217,7 +255,7 @@ test "the page scrolls during a question, and typing comes back to the blank" {
 
 test "only the next day's review has the phrase that was missed" {
   var desk = desk_with("[foam:y] [sand:n]")
-  desk.date = today.plus_days(1) else panic("it's a date")
+  desk.wait(1)
   expect desk.press(ctrl_r).text().contains("foam ________")
 }
 
@@ -321,7 +359,7 @@ test "a review has the same margin as the page that it's of" (choices: List<u8>)
 
 // Returns the page as it reads from row to row, without its margin.
 fn Desk.read_through(edit self, columns: Size) -> Text {
-  rows = screen_rows(edit @state, Area { columns, rows: 200 }, @date)
+  rows = @rows(columns, 200)
   rows[1..rows.size - 2]
     .flat_map(row => row.last_items(max(row.size - 8, 0)).map(glyph => glyph.text))
     .join("")
@@ -404,22 +442,9 @@ test "no keys or changes of size make it panic" (steps: List<(u8, u8?)>) {
   }
 }
 
-// Reviews notes that have one phrase, and returns whether what's typed is marked right.
-fn is_right(notes: Str, typed: Str) -> Bool {
-  var desk = desk_with(notes)
-  desk.press(ctrl_r + typed + enter)
-  expect desk.notes().contains(":y]") != desk.notes().contains(":n]")
-  desk.notes().contains(":y]")
-}
-
-// Replaces the text of the phrase that ends the notes, a key at a time.
-fn Desk.rewrite(edit self, was: Str, now: Str) -> ignorable Frame {
-  @press(end + left + backspace.repeat(unicode.grapheme_count(was)) + now)
-}
-
 test "correcting a unit's m or M starts it afresh, and changing it back restores its history" {
   var desk = desk_with("[1 mΩ:yyyy]")
-  desk.date = today.plus_days(1) else panic("it's a date")
+  desk.wait(1)
   corrected = desk.rewrite("1 mΩ", "1 MΩ").text()
   expect corrected.contains("new ┃ [1 MΩ]") and corrected.contains("Not asked yet · due today")
   restored = desk.rewrite("1 MΩ", "1 mΩ").text()
@@ -511,7 +536,6 @@ const other_rows = "\n[1:n]\n[2]\n[3:y]\n[4:yyy]"
 const title_text = "review"
 const keys_text = "enter check  tab skip  ^N clue  ↑↓ scroll  esc stop"
 const margin_texts: [Str; 4] = ["weak", "new", "shaky", "solid"]
-const hint_text = "type the answer, or ? if you don't know it"
 
 // Returns each stretch of the text that could be an answer, up to this many characters.
 fn stretches(text: Str, longest: Size) -> List<Text> {
@@ -541,7 +565,7 @@ test "the program's own words are shown whole or not at all, whatever the answer
 test "a word that isn't on the screen clashes too, and the bars keep their colors" {
   var desk = desk_with("[solid]\n[1:n]\n[2:y]")
   expect not desk.press(ctrl_r).text().contains("review")
-  rows = screen_rows(edit desk.state, Area { columns: 50, rows: 9 }, today)
+  rows = desk.rows(50, 9)
   expect rows[1..4].map(row => (row[6].text, row[6].style.color))
     == [("┃", :cyan), ("┃", :red), ("┃", :yellow)]
 }
@@ -551,8 +575,6 @@ test "a warning still shows when the keys don't, without the answer" {
   desk.state.warning = "Not saved"
   expect desk.press(ctrl_r).text().trim_end().ends_with("\n Not sav d")
 }
-
-const officer = "Environmental Health Officer"
 
 test "another answer is right by the same rules, and the phrase is then shown as written" {
   var desk = desk_with("[{officer}|EHO]")
@@ -640,18 +662,12 @@ test "Ctrl-E says so away from any phrase, or in one that's empty" {
 }
 
 test "each change of other answers is one step of undo, apart from the typing around it" {
-  var desk = desk_with("[a:yn]"), pages = List<Text>()
+  var desk = desk_with("[a:yn]")
   desk.press(
     right + "x" + backspace + ctrl_e + "b" + enter + "c" + enter + up + up + delete + ctrl_e + "y"
   )
-  for _ in 0..4 {
-    desk.press(ctrl_z)
-    pages.push(desk.notes())
-  }
-
-  expect pages == ["[a|c:yn]", "[a|b|c:yn]", "[a|b:yn]", "[a:yn]"]
-  desk.press(ctrl_y)
-  expect desk.notes() == "[a|b:yn]"
+  expect desk.notes_after([ctrl_z, ctrl_z, ctrl_z, ctrl_z, ctrl_y])
+    == ["[a|c:yn]", "[a|b|c:yn]", "[a|b:yn]", "[a:yn]", "[a|b:yn]"]
 }
 
 test "while the other answers are open, Ctrl-Z only takes back what was changed there" {
@@ -692,8 +708,6 @@ test "other answers go wherever the history goes" {
   desk.press(ctrl_e + up + delete)
   expect desk.notes() == "[{officer}|EHO:yyyy][{officer}:yyyy]"
 }
-
-fn Desk.wait(edit self, days: Int) { @date = @date.plus_days(days) else panic("it's a date") }
 
 test "Ctrl-A makes a miss right, and keeps what was typed as another answer" {
   var desk = desk_with("[{officer}:yyy]", (80, 9))
@@ -794,13 +808,8 @@ test "with no phrase to group, it says so and changes nothing" {
 }
 
 test "grouping is a step of undo apart from the typing around it, and leaves the cursor" {
-  var desk = desk_with("[a]"), pages = List<Text>()
-  for keys in [right + "x" + ctrl_g + "y", ctrl_z, ctrl_z] {
-    desk.press(keys)
-    pages.push(desk.notes())
-  }
-
-  expect pages == [`{xya}`, `{xa}`, "[xa]"]
+  var desk = desk_with("[a]")
+  expect desk.notes_after([right + "x" + ctrl_g + "y", ctrl_z, ctrl_z]) == [`{xya}`, `{xa}`, "[xa]"]
 }
 
 test "a phrase stays grouped when it's moved, copied, rewritten, given an answer or reviewed" {
@@ -810,8 +819,6 @@ test "a phrase stays grouped when it's moved, copied, rewritten, given an answer
   desk.press(ctrl_e + "c" + enter + ctrl_r + "d" + enter + ctrl_t + escape)
   expect desk.notes() == `{a:y}{b|c:y}`
 }
-
-const fire = `Fire needs {heat}, {fuel} and {oxygen}.`
 
 test "a list is answered in any order, and the blank that's typed in is asked until it's filled" {
   var desk = desk_with(fire, (80, 9))
@@ -954,12 +961,6 @@ test "whole words of the program's own clash whenever they'd be marked right" {
 test "a blank's underscores don't spell another answer, or one of its list's" {
   notes = each("[x|_a]a", `{x} [y]a {z|_a}`)
   expect not desk_with(notes).press(ctrl_r).text().contains("_a")
-}
-
-// Presses the keys, and returns the status row.
-fn Desk.status_after(edit self, keys: Str) -> Text {
-  frame = @press(keys)
-  "{frame.text().split('\n').list()[frame.rows - 2].trim()}"
 }
 
 // Returns the status row after each of this many presses of Ctrl-N.
@@ -1154,14 +1155,6 @@ test "a finished review scrolls, and keeps its totals" {
   expect not desk.press(ctrl_r + "foam" + enter + enter).text().contains("Heading")
   shown = desk.press(up.repeat(9) + "x").text()
   expect shown.contains("Heading") and shown.contains("1 right, 0 missed\n")
-}
-
-// Returns the notes after each of these keys.
-fn Desk.notes_after(edit self, keys: [Str]) -> List<Text> {
-  keys.map(key => {
-    @press(key)
-    @notes()
-  })
 }
 
 test "Ctrl-Z brings back what was deleted after a paste, and only then takes back the paste" {
