@@ -1,174 +1,76 @@
-// A Desk runs the view with no terminal.
+// A Desk runs the view with no terminal. The tests in view_tests/ use it, a subject to a file.
 import unicode
 import extra/tui { Frame }
 import ./editor { Editor }
 import ./helpers { page_of, today, written }
 import /test/keys {
-  backspace, ctrl_a, ctrl_e, ctrl_end, ctrl_g, ctrl_home, ctrl_k, ctrl_l, ctrl_n, ctrl_r, ctrl_s,
-  ctrl_shift_left, ctrl_shift_right, ctrl_t, ctrl_u, ctrl_v, ctrl_w, ctrl_x, ctrl_y, ctrl_z, delete,
-  down, end, enter, escape, home, left, page_down, page_up, pasted, right, shift_left, shift_right,
-  shift_tab, shift_up, tab, up,
+  backspace, ctrl_a, ctrl_e, ctrl_end, ctrl_g, ctrl_k, ctrl_l, ctrl_n, ctrl_r, ctrl_s,
+  ctrl_shift_right, ctrl_t, ctrl_u, ctrl_v, ctrl_w, ctrl_x, ctrl_y, ctrl_z, delete, down, end,
+  enter, escape, left, page_down, page_up, pasted, right, shift_left, shift_right, shift_tab,
+  shift_up, tab, up,
 }
 
-const officer = "Environmental Health Officer"
-const fire = `Fire needs {heat}, {fuel} and {oxygen}.`
-const hint_text = "type the answer, or ? if you don't know it"
+pub const officer = "Environmental Health Officer"
+pub const fire = `Fire needs {heat}, {fuel} and {oxygen}.`
+pub const hint_text = "type the answer, or ? if you don't know it"
 
-type Desk { state: App, session: ui.Session, date: Date = today }
+pub type Desk { pub state: App, session: ui.Session, date: Date = today }
 
-fn desk_with(notes: Str, size: (Int, Int) = (50, 9)) -> Desk {
+pub fn desk_with(notes: Str, size: (Int, Int) = (50, 9)) -> Desk {
   Desk {
     state: App { name: "fire.json", editor: Editor.new(page_of(notes)) },
     session: ui.Session.new(size),
   }
 }
 
-fn Desk.press(edit self, keys: Str) -> ignorable Frame {
+pub fn Desk.press(edit self, keys: Str) -> ignorable Frame {
   @session.send_keys(keys)
   @session.render((edit provider) => with ui.View = edit provider { show(edit @state, @date) })
 }
 
 // Presses the keys, and returns the status row.
-fn Desk.status_after(edit self, keys: Str) -> Text {
+pub fn Desk.status_after(edit self, keys: Str) -> Text {
   frame = @press(keys)
   "{frame.text().split('\n').list()[frame.rows - 2].trim()}"
 }
 
-fn Desk.notes(self) -> Text { written(@state.editor.items) }
+pub fn Desk.notes(self) -> Text { written(@state.editor.items) }
 
 // Returns the notes after each of these keys.
-fn Desk.notes_after(edit self, keys: [Str]) -> List<Text> {
+pub fn Desk.notes_after(edit self, keys: [Str]) -> List<Text> {
   keys.map(key => {
     @press(key)
     @notes()
   })
 }
 
-fn Desk.wait(edit self, days: Int) { @date = @date.plus_days(days) else panic("it's a date") }
+pub fn Desk.wait(edit self, days: Int) { @date = @date.plus_days(days) else panic("it's a date") }
 
 // Replaces the text of the phrase that ends the notes, a key at a time.
-fn Desk.rewrite(edit self, was: Str, now: Str) -> ignorable Frame {
+pub fn Desk.rewrite(edit self, was: Str, now: Str) -> ignorable Frame {
   @press(end + left + backspace.repeat(unicode.grapheme_count(was)) + now)
 }
 
 // Returns the rows that a window of this size would show, with their styles.
-fn Desk.rows(edit self, columns: Size, rows: Size) -> List<Row> {
+pub fn Desk.rows(edit self, columns: Size, rows: Size) -> List<Row> {
   screen_rows(edit @state, Area { columns, rows }, @date)
 }
 
-fn Desk.is_finished(self) -> Bool {
+pub fn Desk.is_finished(self) -> Bool {
   @state.quiz is some(current) and current.review.is_finished()
 }
 
 // Reviews notes that have one phrase, and returns whether what's typed is right.
-fn is_right(notes: Str, typed: Str) -> Bool {
+pub fn is_right(notes: Str, typed: Str) -> Bool {
   var desk = desk_with(notes)
   desk.press(ctrl_r + typed + enter)
   expect desk.notes().contains(":y]") != desk.notes().contains(":n]")
   desk.notes().contains(":y]")
 }
 
-test "the margin names the weakest phrase on each row" {
-  var desk =
-    desk_with("Fire\nUse [foam:yyy] on [oil:yn], and never use water on it.\n[CO2]\n[a:y]\n[b:yyy]")
-  expect desk.press(down + ctrl_shift_right + right).text().trim_end() == """
-     fire.json             5 phrases · 1 due · 1 weak
-          │ Fire
-     weak ┃ Use [foam] on [oil], and never use water
-          │ on it.
-      new ┃ [CO2]
-    shaky ┃ [a]
-    solid ┃ [b]
-     History ✓✓✓ · due in 14 days
-     ^K mark  ^U unmark  ^E answers  ^G group  ^R revi
-    """
-}
-
-test "a phrase is typed, selected and marked" {
-  var desk = desk_with("")
-  frame = desk.press("Report it in 10 days" + ctrl_shift_left.repeat(2) + ctrl_k + ".")
-  expect desk.notes() == "Report it in [10 days]." and frame.cursor == (31, 1)
-}
-
-test "moving a phrase and rewording its sentence keeps its history" {
-  var desk = desk_with("[foam:ny] is best\n")
-  desk.press(ctrl_shift_right + ctrl_x)
-  desk.press(ctrl_shift_right.repeat(2) + "For oil," + down + "use " + ctrl_v)
-  expect desk.notes() == "For oil,\nuse [foam:ny]"
-}
-
-test "changing an answer starts it afresh, and Ctrl-Z takes that back" {
-  var desk = desk_with("[10:yyy] days")
-  expect desk.press(right + "2").text().contains("Not asked yet · due today")
-  expect desk.press(ctrl_z).text().contains("History ✓✓✓")
-}
-
 test "changing a power or a fraction to plain digits changes the answer" {
   (notes, digits) = each(("[10⁵:yyy]", "5"), ("[1½:yyy]", "1/2"))
   expect desk_with(notes).press(end + left + backspace + digits).text().contains("Not asked yet")
-}
-
-test "Up and Down keep their column across a short row" {
-  var desk = desk_with("abcdef\nab\nabcdef")
-  desk.press(end + down + down + "1" + up + up + up + "2")
-  expect desk.notes() == "2abcdef\nab\nabcdef1"
-}
-
-test "after a move along the row, Up and Down aim for the new column" {
-  var desk = desk_with("abcd\nefgh\nijkl")
-  desk.press(right + down + right + down + "1" + home + "2" + ctrl_home + "3")
-  expect desk.notes() == "3abcd\nefgh\n2ij1kl"
-}
-
-test "so they do after a paste" {
-  var desk = desk_with("a\nb\ncdefgh")
-  desk.press(down + pasted("123") + down + "|")
-  expect desk.notes() == "a\n123b\ncde|fgh"
-}
-
-test "however the cursor came to a column, Down goes straight down from it" {
-  var desk = desk_with("a\nbc de [f]" + ("\n" + "g".repeat(30)).repeat(2))
-  ways = [
-    "x",
-    pasted("xy"),
-    right,
-    end,
-    ctrl_shift_right + ctrl_x + ctrl_v,
-    ctrl_k,
-    ctrl_r + ctrl_r,
-  ]
-  (column, row) = desk.press(down + each(ways) + each(ways)).cursor else panic("there's a cursor")
-  expect desk.press(down).cursor == (column, row + 1)
-}
-
-test "the view stays where it is while the cursor moves within it" {
-  var desk = desk_with(List.filled_by(40, number => "row {number}").join("\n"), (50, 15))
-  before = desk.press(down.repeat(20)).text()
-  expect desk.press(up).text() == before
-}
-
-test "Ctrl-A selects everything, wherever the cursor is" {
-  var desk = desk_with("a [b:y]\nc")
-  desk.press(down + ctrl_a + ctrl_x + "1" + ctrl_v)
-  expect desk.notes() == "1a [b:y]\nc"
-}
-
-test "what's highlighted is what would be cut" {
-  var desk = desk_with("a [b:y] c")
-  desk.press(right + shift_right.repeat(2))
-  row = desk.rows(50, 9)[1]
-  expect row.filter(glyph => glyph.style.reverse).map(glyph => glyph.text).join("") == " [b]"
-}
-
-test "Ctrl-W goes round the weak phrases, however far away" {
-  var desk = desk_with("a [one:n]" + "\n".repeat(50) + "[ok:y] [two:n]")
-  expect desk.press(ctrl_w + ctrl_w).text().contains("[two]")
-  expect desk.press(ctrl_w).text().contains("[one]")
-}
-
-test "pasted text can't send codes to the terminal" {
-  var desk = desk_with("")
-  expect desk.press(pasted("a\x07\tb\r\nc")).text().contains("│ a?    b\n      │ c\n")
 }
 
 test "a review asks in place, shows each result and then updates the margin" {
@@ -773,13 +675,6 @@ test "an accepted answer that was pasted with a line break is right and covered 
   desk.wait(3)
   expect desk.press(ctrl_r).text().contains("________ ░░░")
   expect desk.press("way out" + enter).text().contains("✓ Right.")
-}
-
-test "every key that's offered while writing fits in 80 columns" {
-  expect desk_with("a", (80, 5)).press("").text().trim_end().lines()[3..] == [
-    " ^X cut  ^V paste",
-    " ^K mark  ^U unmark  ^E answers  ^G group  ^R review  ^W weak  ^Z undo  ^Q quit",
-  ]
 }
 
 test "Ctrl-G groups the phrases on the cursor's line, or ungroups them if they all are" {
