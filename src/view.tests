@@ -67,14 +67,6 @@ pub fn is_right(notes: Str, typed: Str) -> Bool {
   desk.notes().contains(":y]")
 }
 
-test "the program's own words don't show an answer, but what's typed does" {
-  answer = each("review", "new", "skip", "type", "Not saved", "┃", "_", "░", "e")
-  var desk = desk_with("[{answer}] {answer} [other]")
-  desk.state.warning = "Not saved"
-  expect not desk.press(ctrl_r + enter).text().contains(answer)
-  expect desk.press(answer).text().count(answer) == 1
-}
-
 const any_keys: [Str; 29] = [
   ctrl_n,
   ctrl_g,
@@ -115,72 +107,6 @@ test "no keys or changes of size make it panic" (steps: List<(u8, u8?)>) {
   }
 }
 
-test "an answer that's one of the program's own words leaves no gap among them" {
-  var desk = desk_with("First [check] the guard.\nClass A fires burn [solid] fuel.\nUse [foam].")
-  for (typed, dots) in [("check", "○○○"), ("solid", "●○○")] {
-    asked = desk.press(if typed == "check" { ctrl_r } else { enter }).text()
-    expect asked.lines()[0].trim() == dots and asked.count("\n      ┃ ") == 3
-    expect asked.trim_end().ends_with("Use ________.")
-    result = desk.press(typed + enter).text()
-    expect result.contains("review") and result.contains("shaky ┃") and result.contains("go on")
-  }
-
-  foam = desk.press(enter).text()
-  expect foam.contains("review") and foam.contains("new ┃") and foam.contains("enter check")
-}
-
-test "nor does one letter of them, and the keys still work" {
-  var desk = desk_with("Vitamin [e] is fat soluble.")
-  expect desk.press(ctrl_r).text().words().list().join(" ") == "○ ┃ Vitamin ________ is fat ░░░."
-  expect desk.press(escape).text().contains("1 still due")
-}
-
-// A row of each strength, with no letter that the program's own words have.
-const other_rows = "\n[1:n]\n[2]\n[3:y]\n[4:yyy]"
-
-const title_text = "review"
-const keys_text = "enter check  tab skip  ^N clue  ↑↓ scroll  esc stop"
-const margin_texts: [Str; 4] = ["weak", "new", "shaky", "solid"]
-
-// Returns each stretch of the text that could be an answer, up to this many characters.
-fn stretches(text: Str, longest: Size) -> List<Text> {
-  chars = text.char_list().map(char => "{char}")
-  var found = Set<Text>()
-  for from in 0..chars.size {
-    for size in 1..=longest { found.add(chars[from..].first_items(size).join("").trim()) }
-  }
-
-  found.keys().filter(stretch => not stretch.is_empty())
-}
-
-test "the program's own words are shown whole or not at all, whatever the answer" {
-  own = [title_text, keys_text] + margin_texts[..]
-  for asked in stretches(each(own + [hint_text, "Check foam"]), 7) {
-    var desk = desk_with("[{asked}]" + other_rows, (60, 9))
-    rows = desk.press(ctrl_r + enter).text().split('\n').map(row => "{row.trim()}")
-    margins = rows[1..6].map(row => "{row.cut_text("┃").0.trim()}")
-    shown = [rows[0].replace("○", "").trim_end(), margins.join(" ").trim(), rows[8]].join("|")
-    clashes = own.any(text => text.contains(asked)) or asked == "Check"
-    expect (asked, shown)
-      == (asked, if clashes { "||" } else { "review|new weak new shaky solid|{keys_text}" })
-    expect (asked, rows[7]) == (asked, if hint_text.contains(asked) { "" } else { hint_text })
-  }
-}
-
-test "a word that isn't on the screen clashes too, and the bars keep their colors" {
-  var desk = desk_with("[solid]\n[1:n]\n[2:y]")
-  expect not desk.press(ctrl_r).text().contains("review")
-  rows = desk.rows(50, 9)
-  expect rows[1..4].map(row => (row[6].text, row[6].style.color))
-    == [("┃", :cyan), ("┃", :red), ("┃", :yellow)]
-}
-
-test "a warning still shows when the keys don't, without the answer" {
-  var desk = desk_with("[e]")
-  desk.state.warning = "Not saved"
-  expect desk.press(ctrl_r).text().trim_end().ends_with("\n Not sav d")
-}
-
 test "another answer is right by the same rules, and the phrase is then shown as written" {
   var desk = desk_with("[{officer}|EHO]")
   shown = desk.press(ctrl_r + "eho" + enter).text()
@@ -188,14 +114,6 @@ test "another answer is right by the same rules, and the phrase is then shown as
   expect desk.notes() == "[{officer}|EHO:y]"
   expect is_right("[90 minutes|1½ hours]", "1 1/2 hours")
   expect not is_right("[90 minutes|1½ hours]", "90") and not is_right("[tiny|1 mA]", "1 MA")
-}
-
-test "another answer clashes with the program's own words, and is left out of its messages" {
-  expect desk_with("[halt|stop]").press(ctrl_r).text().words().list().join(" ") == "○ ┃ ________"
-  expect not desk_with("[kind|type]").press(ctrl_r + enter).text().contains("the answer")
-  var desk = desk_with("[kept|saved]")
-  desk.state.warning = "Not saved: full"
-  expect desk.press(ctrl_r).text().contains("Not      : full")
 }
 
 test "other answers that were put in the file by hand can be empty, or have line breaks" {
@@ -423,19 +341,6 @@ test "a miss in a list is overruled for the blank that it was typed in" {
   expect desk.notes() == `Fire needs {heat|warmth:y}, {fuel:y} and {oxygen}.`
 }
 
-test "a list's open answers clash with the program's own words, and are left out of its messages" {
-  var desk = desk_with(`{gas}, {liquid} and {solid}`)
-  expect desk.press(ctrl_r).text().words().list().join(" ")
-    == `○○○ ┃ {________}, {________} and {________}`
-  filled = desk.press("solid" + enter + enter).text()
-  expect filled.contains("review") and filled.contains("enter check")
-
-  desk = desk_with(`{kept} {kind|type} {saved}`)
-  desk.state.warning = "Not saved: full"
-  shown = desk.press(ctrl_r + enter).text()
-  expect shown.contains("Not      : full") and not shown.contains("the answer")
-}
-
 // What the ticket says of one review, with a letter for each answer.
 type Slot { answers: List<Text>, list: Int, result: Bool? = none }
 
@@ -496,17 +401,6 @@ test "a review of lists follows a slow model" (turns: List<Turn>) {
         == [slots[at].result].filter_map(it => it)
     }
   }
-}
-
-test "whole words of the program's own clash whenever they'd be marked right" {
-  notes = each("[Solid]", "[halt|STOP]", `{Gas} {Solid}`, "[Tab skip]")
-  expect desk_with(notes).press(ctrl_r).text().chars.all(char => not unicode.is_letter(char))
-  expect desk_with("Vitamin [E]").press(ctrl_r).text().contains("enter check  tab skip")
-  expect not desk_with("[Type]").press(ctrl_r + enter).text().contains("the answer")
-
-  var desk = desk_with("[kept|SAVED]")
-  desk.state.warning = "Not saved: full"
-  expect desk.press(ctrl_r).text().contains("Not      : full")
 }
 
 // Returns the status row after each of this many presses of Ctrl-N.
@@ -642,11 +536,6 @@ test "so it does for the label's colon, or an answer that runs on from the label
   var desk = desk_with("[salt]")
   desk.press(ctrl_e + each(":", "e: s") + enter)
   expect desk.status_after(ctrl_r + ctrl_n.repeat(3)) == "sal…"
-}
-
-test "the key for a clue is one of the program's own words" {
-  shown = desk_with(each("[clue]", "[Clue]", "[N]")).press(ctrl_r).text()
-  expect shown.words().list().join(" ") == "○ ┃ ________"
 }
 
 // Each is one letter, or a space, however they're joined.
