@@ -151,14 +151,14 @@ pub fn on_one_line(text: Str) -> Text { unicode.trim(text.replace("\n", " ")) }
 // Whether it's what the reader types for an answer that she doesn't know.
 pub fn is_dont_know(typed: Str) -> Bool { is_same(typed, "?") }
 
-test "capitals, spacing and typography don't matter" {
+test "capitals, spacing and typography don't change an answer" {
   expect is_same("  Duty of\u{a0} CARE ", "duty of care")
   expect is_same("workers’ 5–10 m²", "workers' 5-10 m2")
   expect is_same("extin\u{ad}guisher", "extinguisher")
   expect is_same("café", "cafe\u{301}")
 }
 
-test "letters, accents, digits and punctuation do" {
+test "letters, accents, digits and punctuation change an answer" {
   expect not is_same("résumé", "resume")
   expect not is_same("1.5 m", "15 m")
   expect not is_same("-18", "18")

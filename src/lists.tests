@@ -28,7 +28,7 @@ table Part   | text: Str {
   bullet     | "\n\{a}"
 }
 
-test "two phrases share a list exactly when the ticket's words say so" (parts: List<Part>) {
+test "two phrases share a list exactly when a slow model says so" (parts: List<Part>) {
   items = page_of(parts.first_items(30).map(part => part.text).join(""))
   firsts = find(items)
 

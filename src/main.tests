@@ -70,7 +70,7 @@ test "notes are saved at Ctrl-Q, and can be printed" with scenarios {
   })
 }
 
-test "they're saved after Ctrl-C or a signal too" with scenarios {
+test "notes are saved after Ctrl-C or a signal" with scenarios {
   with_program(() => {
     first = open_notes()
     first.type_text("one" + ctrl_c)
@@ -382,7 +382,7 @@ test "a file that isn't notes is left alone" with scenarios {
   })
 }
 
-test "it says so if there's no terminal" with scenarios {
+test "with no terminal, the program says so and exits with 1" with scenarios {
   with_program(() => {
     result = run_command("notes.json")
     expect result.exit_code == 1 and result.stderr.contains("can't use the terminal")
@@ -478,7 +478,7 @@ test "the day changes at local midnight, even in the middle of a review" with sc
   })
 }
 
-test "it doesn't guess the date in a time zone that it doesn't know" with scenarios {
+test "the program doesn't guess the date in a time zone that it doesn't know" with scenarios {
   with_program("Nowhere/Land", () => {
     result = run_command("notes.json", has_terminal: true)
     expect result.exit_code == 1 and (result.stdout + result.stderr).contains("Nowhere/Land")
@@ -500,7 +500,7 @@ test "quitting writes the notes again if their file has gone" with scenarios {
   })
 }
 
-test "if their folder has gone too, Ctrl-Q warns first and then prints them" with scenarios {
+test "if the notes' folder has gone, Ctrl-Q warns first and then prints them" with scenarios {
   with_program(() => {
     write_file("study/notes.json", "")
     program = start_command("study/notes.json", has_terminal: true)
@@ -516,7 +516,7 @@ test "if their folder has gone too, Ctrl-Q warns first and then prints them" wit
   })
 }
 
-test "however it ends, a removed file has the notes again, and a replaced one is left alone"
+test "after any exit, a removed file has the notes again, and a replaced one is left alone"
     with scenarios {
   (keys, notes) = each(("", "[a]"), ("x", "x[a]"), (ctrl_r + "a" + enter, "[a:y]"))
   (exit, replacement) = (each(Exit.all), each(replacements))
@@ -542,7 +542,7 @@ test "however it ends, a removed file has the notes again, and a replaced one is
   })
 }
 
-test "however it ends, notes that can't be written again are printed" with scenarios {
+test "at any exit, notes that can't be written again are printed" with scenarios {
   exit = each(Exit.all)
   with_program(() => {
     put_on_disk("foam")
@@ -556,7 +556,7 @@ test "however it ends, notes that can't be written again are printed" with scena
   })
 }
 
-test "however it ends, new notes that weren't changed make no file" with scenarios {
+test "at any exit, new notes that weren't changed make no file" with scenarios {
   exit = each(Exit.all)
   with_program(() => {
     program = open_notes()

@@ -13,7 +13,7 @@ test "changing the answer starts afresh" {
   expect changed.reviewed(missed).results() == [missed]
 }
 
-test "changing it back restores the history, until the new answer has been reviewed" {
+test "changing an answer back restores its history, until the new one has been reviewed" {
   changed = Phrase.new("30 days").reviewed(correct).rewritten("31 days")
   expect changed.rewritten("30 days").results() == [correct]
   expect changed.reviewed(missed).rewritten("30 days").results().is_empty()
@@ -33,13 +33,13 @@ test "a rewrite as another answer keeps the history, and the old wording becomes
   expect short.reviewed(missed).rewritten("Officer").other_answers() == ["eho"]
 }
 
-test "any other rewrite has no other answers, until it's changed back" {
+test "a rewrite as a new answer has no other answers, until it's changed back" {
   changed = officer().rewritten("Inspector")
   expect changed.results().is_empty() and changed.other_answers().is_empty()
   expect not changed.accepts("EHO") and changed.rewritten("Officer") == officer()
 }
 
-test "a review or another answer in between ends the old history" {
+test "reviewing a rewritten phrase, or giving it another answer, ends its old history" {
   changed = officer().rewritten("Inspector")
   back = each(changed.reviewed(missed), changed.with_other_answers(["HSE"])).rewritten("Officer")
   expect back.results().is_empty() and back.other_answers().is_empty()
@@ -55,7 +55,7 @@ test "an answer is refused if it's empty, a question mark or already accepted" {
 type Wording = a | b | c | d
 type Change = rewrite(Wording) | add(Wording) | remove(Wording) | review(Bool)
 
-// The ticket's rules, with the old wording moved by hand.
+// The rules for other answers, with the old wording moved by hand.
 type Model { text: Text, others: Set<Text> = Set(), results: List<Result> = [] }
 
 test "other answers follow a slow model" (changes: List<Change>) {

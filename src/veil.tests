@@ -90,7 +90,7 @@ fn expect_hidden_if_right(asked: Str, other: Str) {
     == (asked, other, ";get;;too".char_list())
 }
 
-test "whole words that would be marked right are hidden, however far away" (
+test "whole words that would be a right answer are hidden, however far away" (
   parts: List<(Form, Bool, Bool)>,
 ) {
   expect_hidden_if_right(
@@ -99,7 +99,7 @@ test "whole words that would be marked right are hidden, however far away" (
   )
 }
 
-test "so is each pair of forms, written each way" {
+test "each pair of signs is hidden far away, however it's written, if it would be right" {
   (first, second) = (each(Form.all), each(Form.all))
   ways = [false, true].flat_map(a => [false, true].map(b => first.text(a) + second.text(b)))
   for asked in ways {
