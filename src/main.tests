@@ -9,7 +9,7 @@ import server/scenarios {
 import ./helpers { page_of, written }
 import /test/keys {
   backspace, ctrl_a, ctrl_c, ctrl_e, ctrl_g, ctrl_k, ctrl_o, ctrl_q, ctrl_r, ctrl_s, ctrl_t, ctrl_u,
-  ctrl_v, ctrl_x, ctrl_y, ctrl_z, delete, end, enter, pasted, up,
+  ctrl_v, ctrl_x, ctrl_y, ctrl_z, delete, end, enter, pasted, tab, up,
 }
 
 const leave_full_screen = "\x1b[?1049l"
@@ -119,6 +119,16 @@ test "each kind of change is saved at Ctrl-Q, at Ctrl-S, or within a second" wit
     _ = tasks.sleep(if last_key.is_empty() { 1s } else { 100ms })
     scenarios.power_loss()
     expect on_disk() == change.notes and written(notes_on_disk().clipboard) == change.clipboard
+  })
+}
+
+test "the file keeps more results than the status row shows, and a tab as a tab" with scenarios {
+  with_program(() => {
+    foam = "[foam:nn{"y".repeat(11)}]"
+    put_on_disk(foam)
+    program = open_notes()
+    program.type_text(tab + ctrl_q)
+    expect program.wait_for_exit(1s) == 0 and on_disk() == "\t{foam}"
   })
 }
 

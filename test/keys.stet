@@ -19,6 +19,7 @@ pub const page_down = "\x1b[6~"
 pub const shift_up = "\x1b[1;2A"
 pub const shift_right = "\x1b[1;2C"
 pub const shift_left = "\x1b[1;2D"
+pub const alt_left = "\x1b[1;3D"
 pub const ctrl_home = "\x1b[1;5H"
 pub const ctrl_end = "\x1b[1;5F"
 pub const ctrl_shift_right = "\x1b[1;6C"
@@ -28,6 +29,7 @@ pub const ctrl_a = "\x01"  // select all, or accept a miss
 pub const ctrl_c = "\x03"  // copy, or quit
 pub const ctrl_e = "\x05"  // other answers
 pub const ctrl_g = "\x07"  // group
+pub const ctrl_h = "\x08"  // Backspace, on some terminals
 pub const ctrl_k = "\x0b"  // mark
 pub const ctrl_l = "\x0c"  // nothing of this program's
 pub const ctrl_n = "\x0e"  // clue

@@ -78,6 +78,16 @@ test "a review has the same margin as the page that it's of" (choices: List<u8>)
   expect margins(desk.press("")) == margins(desk.press(ctrl_r))
 }
 
+test "a long review has 20 dots in its title, and fills one only when its share is answered" {
+  var desk = desk_with(List.filled_by(40, number => "[x{number}]").join("\n"), (80, 9))
+  desk.press(ctrl_r)
+  for filled in [0, 1, 1] {
+    shown = desk.press("?" + enter).text()
+    expect shown.lines()[0].ends_with(" " + "●".repeat(filled) + "○".repeat(20 - filled))
+    desk.press(enter)
+  }
+}
+
 test "stopping a review goes back to writing at once" {
   var desk = desk_with("Use [foam] or [powder].")
   desk.press(ctrl_r + "foam" + enter + enter)

@@ -2,8 +2,8 @@
 import unicode
 import /src/view { Desk, desk_with }
 import /test/keys {
-  backspace, ctrl_a, ctrl_e, ctrl_end, ctrl_g, ctrl_k, ctrl_r, ctrl_u, ctrl_v, ctrl_x, ctrl_y,
-  ctrl_z, delete, end, enter, left, pasted, right, shift_left, up,
+  backspace, ctrl_a, ctrl_e, ctrl_end, ctrl_g, ctrl_k, ctrl_r, ctrl_t, ctrl_u, ctrl_v, ctrl_x,
+  ctrl_y, ctrl_z, delete, end, enter, escape, left, pasted, right, shift_left, up,
 }
 
 test "Ctrl-Z brings back what was deleted after a paste, and only then takes back the paste" {
@@ -31,6 +31,30 @@ test "a run of Backspaces is one step of undo through phrases, and so is a word 
   var desk = desk_with("ab\n[cd:y] e")
   expect desk.notes_after([ctrl_end + keys, ctrl_z, ctrl_y])
     == [left_over, "ab\n[cd:y] e", left_over]
+}
+
+test "a word that's typed straight after Ctrl-K is undone with the mark" {
+  expect desk_with("", (80, 9)).notes_after(["Use " + ctrl_k + "foam", ctrl_z])
+    == ["Use [foam]", "Use "]
+}
+
+test "a word that's typed straight after Ctrl-U is undone with the unmarking" {
+  expect desk_with("Use [foam:y]", (80, 9)).notes_after([end + ctrl_u + "ing", ctrl_z])
+    == ["Use foaming", "Use [foam:y]"]
+}
+
+test "undo goes back past a review in which no answer was checked" {
+  var desk = desk_with("Use [foam].", (80, 9))
+  desk.press(end + " Now" + ctrl_r + "fo" + escape)
+  expect desk.notes_after(["", ctrl_z]) == ["Use [foam]. Now", "Use [foam]."]
+}
+
+test "undo doesn't go back past an overruled answer, in the finished review or after it" {
+  var desk = desk_with("Use [foam].", (80, 9))
+  desk.press(end + " Now" + ctrl_r + "fom" + enter + ctrl_t + enter)
+  expect desk.status_after(ctrl_z) == "1 right, 0 missed"
+  desk.press(escape)
+  expect desk.notes_after([ctrl_z]) == ["Use [foam:y]. Now"]
 }
 
 test "each change of other answers is one step of undo, apart from the typing around it" {

@@ -1,8 +1,9 @@
 // Typing, moving the cursor and marking phrases, and what the screen shows meanwhile.
 import /src/view { desk_with }
 import /test/keys {
-  ctrl_a, ctrl_home, ctrl_k, ctrl_r, ctrl_shift_left, ctrl_shift_right, ctrl_v, ctrl_w, ctrl_x,
-  ctrl_z, down, end, home, pasted, right, shift_right, up,
+  alt_left, ctrl_a, ctrl_h, ctrl_home, ctrl_k, ctrl_r, ctrl_shift_left, ctrl_shift_right, ctrl_u,
+  ctrl_v, ctrl_w, ctrl_x, ctrl_z, down, end, escape, home, page_down, page_up, pasted, right,
+  shift_right, tab, up,
 }
 
 test "the margin names the weakest phrase on each row" {
@@ -19,6 +20,33 @@ test "the margin names the weakest phrase on each row" {
      History ✓✓✓ · due in 14 days
      ^K mark  ^U unmark  ^E answers  ^G group  ^R revi
     """
+}
+
+test "the status row has a phrase's last twelve results" {
+  var desk = desk_with("[foam:nn{"y".repeat(11)}]", (80, 9))
+  expect desk.status_after("") == "History ✗✓✓✓✓✓✓✓✓✓✓✓ · due in 240 days"
+}
+
+test "the status row says how to begin new notes, and how to close a phrase that's open" {
+  var desk = desk_with("", (80, 9))
+  expect desk.status_after("")
+    == "Type your notes. Shift and the arrows select a phrase, and Ctrl-K marks it."
+  expect desk.status_after("Use " + ctrl_k) == "Type the phrase, and then Ctrl-K to close it."
+}
+
+test "the status row says why Ctrl-W, Ctrl-U or Ctrl-K did nothing, and how to undo an unmarking" {
+  var desk = desk_with("Use [foam:y] here", (80, 9))
+  expect desk.status_after(ctrl_w) == "No phrase is weak."
+  expect desk.status_after(ctrl_u) == "There's no phrase here."
+  expect desk.status_after(ctrl_a + ctrl_k) == "That already holds a phrase. Ctrl-U unmarks it."
+  expect desk.status_after(ctrl_u) == "Unmarked. Ctrl-Z brings it back with its history."
+  expect desk.notes_after(["", ctrl_z]) == ["Use foam here", "Use [foam:y] here"]
+}
+
+test "a row has 100 columns of text at most, however wide the window is" {
+  rows =
+    desk_with("word ".repeat(30), (160, 9)).press("").text().lines().map(row => row.count("word"))
+  expect rows[1..4] == [20, 10, 0]
 }
 
 test "every key that's offered while writing fits in 80 columns" {
@@ -45,6 +73,14 @@ test "changing an answer starts it afresh, and Ctrl-Z takes that back" {
   var desk = desk_with("[10:yyy] days")
   expect desk.press(right + "2").text().contains("Not asked yet · due today")
   expect desk.press(ctrl_z).text().contains("History ✓✓✓")
+}
+
+test "Esc drops a selection, Ctrl-H deletes, Alt-Left goes back a word and Tab types a tab" {
+  var desk = desk_with("Use [foam:y] here", (80, 9))
+  desk.press(ctrl_a + escape)
+  expect desk.notes_after(["!", ctrl_h]) == ["Use [foam:y] here!", "Use [foam:y] here"]
+  expect desk.press(alt_left + tab).text().contains("Use [foam]     here\n")
+  expect desk.notes() == "Use [foam:y] \there"
 }
 
 test "pasted text can't send codes to the terminal" {
@@ -83,6 +119,12 @@ test "however the cursor came to a column, Down goes straight down from it" {
   ]
   (column, row) = desk.press(down + each(ways) + each(ways)).cursor else panic("there's a cursor")
   expect desk.press(down).cursor == (column, row + 1)
+}
+
+test "Page Down and Page Up move by one row less than the page has" {
+  var desk = desk_with(List.filled_by(40, number => "row {number + 1}").join("\n"), (80, 12))
+  expect desk.press(page_down + "x").text().contains("│ xrow 9\n")
+  expect desk.press(page_down + page_up + "y").text().contains("│ xyrow 9\n")
 }
 
 test "the view stays where it is while the cursor moves within it" {
