@@ -24,7 +24,7 @@ pub type Editor {
 
   // **Undo and redo only go to pages that there have been.** An edit either adds the page before it
   // to those that undo goes through, or shares the last edit's step.
-  claim every method except [undo, redo, record, remark] {
+  claim every method except [undo, redo, record, change_result] {
     (@earlier() == (old self).earlier()
         or @earlier() == (old self).earlier() + [Page { items: old @items }])
       and (@later().is_empty() or (@later() == (old self).later() and @items == old @items))
@@ -544,17 +544,17 @@ pub fn Editor.record(edit self, at: Size, outcome: Result) {
   @revision += 1
 }
 
-// Marks the last result of the phrase at `at` again, and gives it these other answers. Undo can't
-// go back past this either.
-pub fn Editor.remark(edit self, at: Size, is_correct: Bool, others: [Text]) {
+// Changes the last result of the phrase at `at`, and gives it these other answers. Undo can't go
+// back past this either.
+pub fn Editor.change_result(edit self, at: Size, is_correct: Bool, others: [Text]) {
   claim (old @items)[at] is :phrase(before)
     and @items[at] is :phrase(after)
     and @items == (old @items).with_item_at(at, @items[at])
-    and after.is_remark_of(before, is_correct, others)
+    and after.is_result_change_of(before, is_correct, others)
   claim @earlier().is_empty() and @later().is_empty()
 
   marked = page.phrase_at(@items, at) else panic("only a phrase is asked")
-  @items[at] = page.item_of(marked.remarked(is_correct, others))
+  @items[at] = page.item_of(marked.with_result_changed(is_correct, others))
   @steps = Steps.new()
   @revision += 1
 }

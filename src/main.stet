@@ -37,7 +37,10 @@ claim never uses notes_file.save except [State.save_changes]
 claim never uses phrase.Phrase.reviewed except [review.Review.submit]
 
 // **A result only changes when a miss is overruled, or that's taken back.**
-claim never uses phrase.Phrase.remarked except [review.Review.overrule, review.Review.take_back]
+claim never uses phrase.Phrase.with_result_changed except [
+  review.Review.overrule,
+  review.Review.take_back,
+]
 
 const save_interval = 500ms
 

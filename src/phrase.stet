@@ -191,9 +191,14 @@ pub fn Phrase.reviewed(self, outcome: Result) -> Phrase {
   Phrase { ..self, history: History { answer: @text, results, others: @other_answers() } }
 }
 
-// Whether the only changes since `earlier` are that its last result is marked again, with the same
+// Whether the only changes since `earlier` are that its last result is as given, with the same
 // date, and that it has these other answers.
-pub spec fn Phrase.is_remark_of(self, earlier: Phrase, is_correct: Bool, others: [Text]) -> Bool {
+pub spec fn Phrase.is_result_change_of(
+  self,
+  earlier: Phrase,
+  is_correct: Bool,
+  others: [Text],
+) -> Bool {
   results = earlier.results()
   @text == earlier.text
     and @is_grouped == earlier.is_grouped
@@ -204,12 +209,12 @@ pub spec fn Phrase.is_remark_of(self, earlier: Phrase, is_correct: Bool, others:
     and past.others == others
 }
 
-// Marks the last result again, and gives the phrase these other answers.
-pub fn Phrase.remarked(self, is_correct: Bool, others: [Text]) -> Phrase {
-  claim result.is_remark_of(self, is_correct, others)
+// Changes whether the last result is correct, and gives the phrase these other answers.
+pub fn Phrase.with_result_changed(self, is_correct: Bool, others: [Text]) -> Phrase {
+  claim result.is_result_change_of(self, is_correct, others)
 
   var results = copy @results()
-  edit last = results.last() else panic("only a phrase that has been asked is marked again")
+  edit last = results.last() else panic("only a phrase that has been asked has a result")
   last.is_correct = is_correct
   Phrase { ..self, history: History { answer: @text, results, others } }
 }
@@ -218,14 +223,16 @@ pub fn Phrase.remarked(self, is_correct: Bool, others: [Text]) -> Phrase {
 pub proof fn overruling_is_answering_right(phrase: Phrase, date: Date) {
   spec missed = phrase.reviewed(Result { date, is_correct: false })
   spec right = phrase.reviewed(Result { date, is_correct: true })
-  claim if missed.remarked(true, missed.other_answers()) returns overruled { overruled == right }
+  claim if missed.with_result_changed(true, missed.other_answers()) returns overruled {
+    overruled == right
+  }
 }
 
 // **Taking an overruling back leaves the miss as it was,** whatever answers were added.
 pub proof fn taking_back_restores_the_miss(phrase: Phrase, date: Date, others: [Text]) {
   spec missed = phrase.reviewed(Result { date, is_correct: false })
-  claim if missed.remarked(true, others) returns overruled
-      and overruled.remarked(false, missed.other_answers()) returns back {
+  claim if missed.with_result_changed(true, others) returns overruled
+      and overruled.with_result_changed(false, missed.other_answers()) returns back {
     back == missed
   }
 }

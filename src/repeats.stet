@@ -72,7 +72,7 @@ pub fn TypedIndex.new(text: Str, index: Index) -> TypedIndex {
   TypedIndex { index: Index.of(words.with_signs(text, index.words)) }
 }
 
-// Finds every run of whole words and signs that a review would mark right, and those that are only
+// Finds every run of whole words and signs that a review would accept, and those that are only
 // wrong by a gap or a unit's M.
 pub fn TypedIndex.copies_of(self, answer: Str) -> List<Extent> {
   @index.runs_of(words.with_signs(answer, words.split(answer)))

@@ -95,7 +95,7 @@ proof fn a_result_changes_no_text(before: [Item], after: [Item], at: Size) {
 }
 
 // Whether the one change to the page is a result for the phrase at `at`, which is dated today.
-pub spec fn is_marked(
+pub spec fn has_new_result(
   before: [Item],
   after: [Item],
   at: Size,
@@ -109,9 +109,9 @@ pub spec fn is_marked(
     and now.is_review_of(was, Result { date: today, is_correct })
 }
 
-// Whether the one change to the page is that the last result of the phrase at `at` is marked again,
-// and that it has these other answers.
-pub spec fn is_remarked(
+// Whether the one change to the page is to the phrase at `at`, which now has this last result and
+// these other answers.
+pub spec fn has_changed_result(
   before: [Item],
   after: [Item],
   at: Size,
@@ -122,7 +122,7 @@ pub spec fn is_remarked(
     and after == before.with_item_at(at, after[at])
     and before[at] is :phrase(was)
     and after[at] is :phrase(now)
-    and now.is_remark_of(was, is_correct, others)
+    and now.is_result_change_of(was, is_correct, others)
 }
 
 // There's one open question for each phrase that's due, in order, and no other.
@@ -243,7 +243,7 @@ pub fn Review.question(self) -> read Question { @questions[@current] }
 // Whether the reader has gone on from the last result, which makes that final too.
 pub fn Review.is_finished(self) -> Bool { @typed_in is none and @question().state is not :open }
 
-// All that would be marked right in the current blank, or nothing if a result is being shown.
+// All that would be right in the current blank, or nothing if a result is being shown.
 pub fn Review.current_answers(self) -> List<Text> {
   claim every question in @questions {
     if @question().state is :open and question.is_open_to(@question()) {
@@ -333,7 +333,7 @@ fn Review.taker_of(self, typed: Str, items: [Item]) -> Size {
     else @current
 }
 
-// Marks what's typed in the current blank, and adds the result to one phrase's history. That
+// Checks what's typed in the current blank, and adds the result to one phrase's history. That
 // phrase's question becomes the current one.
 pub fn Review.submit(edit self, typed: Str, edit editor: Editor, today: Date) {
   require @question().state is :open
@@ -342,7 +342,7 @@ pub fn Review.submit(edit self, typed: Str, edit editor: Editor, today: Date) {
   // **A wrong answer is a miss for that very phrase,** and a right one is correct.
   claim (old self).gives_result_to(@current, typed, old editor.items)
   claim page.phrase_at(old editor.items, @question().at) is some(phrase)
-    and is_marked(old editor.items, editor.items, @question().at, phrase.accepts(typed), today)
+    and has_new_result(old editor.items, editor.items, @question().at, phrase.accepts(typed), today)
   claim if (old self).is_of(old editor.items) { @is_of(editor.items) }
   claim page.bytes_of(editor.items) == page.bytes_of(old editor.items)
 
@@ -361,7 +361,7 @@ pub fn Review.submit(edit self, typed: Str, edit editor: Editor, today: Date) {
   question.state = if is_correct { :correct } else { :missed }
   spec items = editor.items
   editor.record(question.at, Result { date: today, is_correct })
-  prove is_marked(items, editor.items, question.at, is_correct, today)
+  prove has_new_result(items, editor.items, question.at, is_correct, today)
   proof a_result_changes_no_text(items, editor.items, question.at)
   @hidden = Frozen.of(@veil.hidden(open_answers(@questions)))
 }
@@ -374,7 +374,7 @@ pub fn Review.overrule(edit self, added: [Text], edit editor: Editor) {
   spec asked = (old self).question()
   spec before = old editor.items
   claim page.phrase_at(before, asked.at) is some(was)
-    and is_remarked(before, editor.items, asked.at, true, was.others() + added)
+    and has_changed_result(before, editor.items, asked.at, true, was.others() + added)
     and @overruled == some(was.others())
   claim @current == old @current
     and @questions == (old @questions).with_item_at(@current, Question { ..asked, state: :correct })
@@ -383,7 +383,7 @@ pub fn Review.overrule(edit self, added: [Text], edit editor: Editor) {
 
   at = @question().at
   others = (page.phrase_at(editor.items, at) else panic("only a phrase is asked")).other_answers()
-  editor.remark(at, true, others + added)
+  editor.change_result(at, true, others + added)
   proof a_result_changes_no_text(before, editor.items, at)
   @questions[@current].state = :correct
   @overruled = others
@@ -394,7 +394,7 @@ pub fn Review.take_back(edit self, edit editor: Editor) {
   spec asked = (old self).question()
   spec before = old editor.items
   claim match old @overruled {
-    some(others) => is_remarked(before, editor.items, asked.at, false, others)
+    some(others) => has_changed_result(before, editor.items, asked.at, false, others)
       and @questions
         == (old @questions).with_item_at(@current, Question { ..asked, state: :missed })
     none => editor.items == before and @questions == old @questions
@@ -405,7 +405,7 @@ pub fn Review.take_back(edit self, edit editor: Editor) {
   claim page.bytes_of(editor.items) == page.bytes_of(before)
 
   others = @overruled.take() else return
-  editor.remark(@question().at, false, others)
+  editor.change_result(@question().at, false, others)
   proof a_result_changes_no_text(before, editor.items, asked.at)
   @questions[@current].state = :missed
 }

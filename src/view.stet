@@ -8,7 +8,7 @@ import ./layout { Row }
 import ./other_answers
 import ./page
 import ./quiz
-import ./review { asks_what_is_due, is_marked, is_remarked }
+import ./review { asks_what_is_due, has_new_result, has_changed_result }
 import ./screen { Area }
 import ./words
 import ./writing
@@ -79,7 +79,7 @@ fn handle(edit state: App, event: Event, area: Area, today: Date) -> Bool {
     }
   }
 
-  // **Enter marks all that's been typed in an open blank,** and gives one phrase one result.
+  // **Enter checks all that's been typed in an open blank,** and gives one phrase one result.
   claim if old state.quiz is some(was) and (old state).is_in_step() {
     (typed, before) = (was.typed.text(), old state.editor.items)
     if event is :key(:enter, _)
@@ -88,7 +88,7 @@ fn handle(edit state: App, event: Event, area: Area, today: Date) -> Bool {
       state.quiz is some(now)
         and was.review.gives_result_to(now.review.current, typed, before)
         and page.phrase_at(before, now.review.question().at) is some(phrase)
-        and is_marked(
+        and has_new_result(
           before,
           state.editor.items,
           now.review.question().at,
@@ -114,9 +114,9 @@ fn handle(edit state: App, event: Event, area: Area, today: Date) -> Bool {
     } else {
       page.phrase_at(before, missed.at) is some(phrase)
         and if letter == 't' {
-          is_remarked(before, state.editor.items, missed.at, true, phrase.others())
+          has_changed_result(before, state.editor.items, missed.at, true, phrase.others())
         } else {
-          is_remarked(
+          has_changed_result(
             before,
             state.editor.items,
             missed.at,
@@ -140,7 +140,7 @@ fn handle(edit state: App, event: Event, area: Area, today: Date) -> Bool {
     (question, before, after) = (was.review.question(), old state.editor.items, state.editor.items)
     match event {
       :key(:char('z'), :ctrl) if was.review.overruled is some(others) =>
-        is_remarked(before, after, question.at, false, others)
+        has_changed_result(before, after, question.at, false, others)
       :key(:char('t' | 'a'), :ctrl) => after == before or was.can_overrule()
       :key(:enter, _) if question.state is :open =>
         after == before or not answer.key(was.typed.text()).is_empty()

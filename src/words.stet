@@ -83,7 +83,7 @@ fn typed_form(piece: Str) -> Text {
 }
 
 // Returns the parts of some short texts that give away one of the answers. Those are its exact
-// copies, and the runs of whole words that would be marked right.
+// copies, and the runs of whole words that would be a right answer.
 pub fn giveaways(texts: [Text], answers: [Text]) -> List<Text> {
   keys = Set.of(answers.map(each => answer.key(each)))
   var found = List<Text>()
