@@ -65,7 +65,7 @@ fn starts_with_ordinal_ending(text: Str) -> Bool {
 const base_units: [Str; 7] = ["a", "v", "w", "wh", "j", "ω", "ohm"]
 
 // An accent is part of its letter, and × is the same as x.
-fn is_letter(char: Char) -> Bool {
+fn joins_run_of_letters(char: Char) -> Bool {
   unicode.is_letter(char)
     or char == '×'
     or unicode.category(char) is :nonspacing_mark | :spacing_mark
@@ -73,8 +73,8 @@ fn is_letter(char: Char) -> Bool {
 
 // Whether an M between these two texts begins a unit, which is a whole run of letters.
 fn begins_unit(before: Str, after: Str) -> Bool {
-  if before.chars.next_back() is some(char) and is_letter(char) { return false }
-  (letters, _) = unicode.split_prefix_where(after, char => is_letter(char))
+  if before.chars.next_back() is some(char) and joins_run_of_letters(char) { return false }
+  (letters, _) = unicode.split_prefix_where(after, char => joins_run_of_letters(char))
   base_units.has(unicode.fold_full(letters))
 }
 

@@ -11,7 +11,7 @@ const label = "clue: "
 pub type LetterCount = Int where 0 <= it <= max_letters
 
 // A digit or a sign is a letter too, and an accent is part of its letter.
-fn is_letter(grapheme: Str) -> Bool {
+fn counts_as_letter(grapheme: Str) -> Bool {
   claim result == any char in grapheme.char_list() {
     not char.is_space() and not unicode.is_default_ignorable(char)
   }
@@ -46,7 +46,7 @@ pub fn start_of(text: Str, count: LetterCount) -> Str {
 
     grapheme = unicode.first_graphemes(text[at..], 1)
     at += grapheme.size
-    if is_letter(grapheme) { (letters, end) = (letters + 1, at) }
+    if counts_as_letter(grapheme) { (letters, end) = (letters + 1, at) }
   }
 
   text[..end]

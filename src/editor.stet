@@ -404,13 +404,13 @@ pub fn Editor.mark(edit self) {
 
 fn word_around(items: [Item], at: Size) -> Span {
   var from = at, to = at
-  while is_in_word(items, from - 1) { from -= 1 }
-  while is_in_word(items, to) { to += 1 }
+  while is_part_of_word(items, from - 1) { from -= 1 }
+  while is_part_of_word(items, to) { to += 1 }
   Span { from, to }
 }
 
 // The punctuation in "don't", "1.5" and "first-aider" is part of the word.
-fn is_in_word(items: [Item], at: Int) -> Bool {
+fn is_part_of_word(items: [Item], at: Int) -> Bool {
   is_joiner = items.get(at) is some(:char('\'' | '’' | '.' | ',' | '-'))
   has_letter(items, at) or (is_joiner and has_letter(items, at - 1) and has_letter(items, at + 1))
 }

@@ -20,7 +20,7 @@ const keys: [(Str, Str); 5] = [
 pub fn open(edit state: App) {
   if state.editor.phrase_at_cursor() is none {
     state.notice = "There's no phrase here."
-  } else if phrase_of(state.editor).is_blank() {
+  } else if phrase_of(state.editor).has_nothing_to_ask() {
     state.notice = "Type the phrase before its other answers."
   } else {
     state.editor.move_to(state.editor.cursor)

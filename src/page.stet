@@ -218,8 +218,8 @@ pub fn word_back(items: [Item], from: Cursor) -> Cursor {
   if before.is_empty() { return step_back(items, from) }
 
   var at = before.size
-  while at > 0 and not words.is_in_word(before[at - 1].text) { at -= 1 }
-  while at > 0 and words.is_in_word(before[at - 1].text) { at -= 1 }
+  while at > 0 and not words.starts_with_letter_or_digit(before[at - 1].text) { at -= 1 }
+  while at > 0 and words.starts_with_letter_or_digit(before[at - 1].text) { at -= 1 }
   before[at].cursor
 }
 
@@ -229,7 +229,7 @@ pub fn word_on(items: [Item], from: Cursor) -> Cursor {
   if after.size <= 1 { return step_on(items, from) }
 
   var at = 0
-  while at < after.size - 1 and not words.is_in_word(after[at].text) { at += 1 }
-  while words.is_in_word(after[at].text) { at += 1 }
+  while at < after.size - 1 and not words.starts_with_letter_or_digit(after[at].text) { at += 1 }
+  while words.starts_with_letter_or_digit(after[at].text) { at += 1 }
   after[at].cursor
 }

@@ -42,7 +42,7 @@ pub fn Phrase.answer(self) -> Str { unicode.trim(@text) }
 
 // A phrase whose text has been deleted has nothing to ask. Nor has one that's left with only
 // invisible characters, such as a soft hyphen, since an answer's key leaves those out.
-pub fn Phrase.is_blank(self) -> Bool {
+pub fn Phrase.has_nothing_to_ask(self) -> Bool {
   claim result == every char in @answer().char_list() { is_unseen(char) }
 
   @answer().chars.all(char => is_unseen(char))
@@ -136,13 +136,13 @@ pub fn Phrase.days_until_due(self, today: Date) -> Size {
 }
 
 pub fn Phrase.is_due(self, today: Date) -> Bool {
-  claim result == (not @is_blank() and schedule.days_until_due(@results(), today) == 0)
+  claim result == (not @has_nothing_to_ask() and schedule.days_until_due(@results(), today) == 0)
 
-  not @is_blank() and @days_until_due(today) == 0
+  not @has_nothing_to_ask() and @days_until_due(today) == 0
 }
 
 pub fn Phrase.strength(self) -> Strength? {
-  if @is_blank() { none } else { schedule.strength(@results()) }
+  if @has_nothing_to_ask() { none } else { schedule.strength(@results()) }
 }
 
 // Whether only the text has been changed since `earlier`, in any number of edits.
@@ -271,7 +271,7 @@ pub proof fn a_miss_returns_sooner(phrase: Phrase, date: Date) {
 // The same in days of the calendar: a miss is due from the next day on, and a correct answer isn't
 // until the third.
 pub proof fn a_miss_is_due_first(phrase: Phrase, date: Date, later: Date) {
-  require not phrase.is_blank(), date.day_number() <= later.day_number()
+  require not phrase.has_nothing_to_ask(), date.day_number() <= later.day_number()
 
   spec passed = later.day_number() - date.day_number()
   claim phrase.reviewed(Result { date, is_correct: false }).is_due(later) == (passed >= 1)

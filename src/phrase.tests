@@ -110,9 +110,9 @@ test "from day to day, a miss is due whenever a correct answer would be" (
 }
 
 // A review refuses an answer whose key is empty, and takes any other that has the phrase's key.
-test "a phrase is blank exactly when it couldn't be answered" (text: OneLine) {
+test "a phrase has nothing to ask exactly when it couldn't be answered" (text: OneLine) {
   phrase = Phrase.new(text)
-  expect phrase.is_blank() == answer.key(phrase.answer()).is_empty()
+  expect phrase.has_nothing_to_ask() == answer.key(phrase.answer()).is_empty()
 }
 
 test "a character is unseen exactly when a key leaves it out" {

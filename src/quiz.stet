@@ -48,7 +48,7 @@ pub fn start(edit state: App, today: Date) {
   }
 
   waits = state.editor.items.filter_map(item => match item {
-    :phrase(phrase) if not phrase.is_blank() => some(phrase.days_until_due(today))
+    :phrase(phrase) if not phrase.has_nothing_to_ask() => some(phrase.days_until_due(today))
     else => none
   })
 

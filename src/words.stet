@@ -9,7 +9,7 @@ pub fn is_letter_or_digit(char: Char) -> Bool {
     or unicode.category(char) is :nonspacing_mark | :spacing_mark | :letter_number | :other_number
 }
 
-pub fn is_in_word(symbol: Str) -> Bool {
+pub fn starts_with_letter_or_digit(symbol: Str) -> Bool {
   symbol.chars.first() is some(char) and is_letter_or_digit(char)
 }
 

@@ -77,7 +77,7 @@ fn totals(items: [Item], today: Date) -> Text {
   var count = 0, due = 0, weak = 0
   for item in items {
     :phrase(phrase) = item else continue
-    if not phrase.is_blank() { count += 1 }
+    if not phrase.has_nothing_to_ask() { count += 1 }
     if phrase.is_due(today) { due += 1 }
     if phrase.strength() == :weak { weak += 1 }
   }
@@ -94,7 +94,7 @@ fn status(editor: Editor, area: Area, today: Date) -> Row {
 
   span = editor.phrase_at_cursor() else return screen.key_help(more_keys)
   phrase = page.phrase_at(editor.items, span.from) else panic("there's a phrase at the cursor")
-  if phrase.is_blank() {
+  if phrase.has_nothing_to_ask() {
     return screen.label(" Type the phrase, and then Ctrl-K to close it.")
   }
 
