@@ -68,8 +68,11 @@ pub fn Editor.selection(self) -> Span? {
   if first == last { none } else { Span { from: first.at, to: end } }
 }
 
-pub fn Editor.move_to(edit self, place: Cursor) {
-  @steps.close()
+pub fn Editor.move_to(edit self, place: Cursor) { @move_during(none, place) }
+
+// Moves the cursor and drops the selection. That ends any run of edits but this one.
+fn Editor.move_during(edit self, run: Run?, place: Cursor) {
+  if @steps.run != run { @steps.close() }
   @anchor = none
   @cursor = place
 }
@@ -298,8 +301,7 @@ fn Editor.delete_to(edit self, neighbor: Cursor, run: Run) {
     (some(from), some(to)) => @rewrite_phrase(from, to, "", run)
     _ if page.phrase_at(@items, first.at) is some(marked) and marked.text.is_empty() =>
       @delete(Span { from: first.at, to: first.at + 1 }, run)
-    _ if @steps.run == run => (@anchor, @cursor) = (none, neighbor)
-    else => @move_to(neighbor)
+    else => @move_during(run, neighbor)
   }
 }
 
@@ -397,7 +399,7 @@ pub fn Editor.mark(edit self) {
     Cursor { at: span.from + 1 }
   }
 
-  // The word that's typed next is undone with the mark.
+  // The word that's typed next is undone with the mark, so this begins a run of typing.
   @steps.close()
   @replace(span, [page.item_of(Phrase.new(text))], cursor, :typing)
 }
@@ -444,6 +446,8 @@ pub fn Editor.unmark(edit self) -> Bool {
   if not items.any(item => item is :phrase(_)) { return false }
 
   plain = page.items_of(page.text_of(items))
+
+  // As after marking, the word that's typed next is undone with this, so it begins a run of typing.
   @steps.close()
   @replace(span, plain, Cursor { at: span.from + plain.size }, :typing)
   true
