@@ -1,5 +1,5 @@
 // Finds the words that would give an answer away without being an exact copy of it.
-import unicode
+import ./word_forms { TellingWords }
 import ./words { Word }
 
 // The bytes in `from..to`.
@@ -15,19 +15,6 @@ const sorted_bytes = 256
 
 // How many words on each side of a blank are near it.
 const nearby_words = 25
-
-// Words that begin with this many of the same letters are taken for forms of one word.
-const stem_letters = 6
-
-// Words that say nothing about an answer. Those of one or two letters are left out anyway.
-const common_words = Set.of(
-  words.split("""
-    all and any are but can for from had has have her his into its may must not off one only our out
-    per shall should than that the their them then there they this was were what when which who will
-    with you your
-    """)
-    .map(word => word.folded)
-)
 
 // A blank may be part of a word, whose other parts are then words of their own.
 pub fn Index.new(text: Str, blanks: [Extent]) -> Index {
@@ -102,66 +89,12 @@ fn Index.word_starting_at(self, at: Int) -> Size? {
   if @starts.get(position) == some(at) { position } else { none }
 }
 
-// Finds the words near a blank that repeat one of an answer's.
+// Finds the words near a blank that are forms of an answer's telling ones.
 pub fn Index.echoes(self, blank: Extent, answer: Str) -> List<Extent> {
   (first, end) = @overlapping(blank)
-  telling = words.split(answer).filter(word => is_telling(word.folded))
-  stems = Set.of(telling.filter_map(own => stem_of(own.folded)))
+  telling = TellingWords.of(answer)
   near = @words[..first].last_items(nearby_words) + @words[end..].first_items(nearby_words)
   near
-    .filter(
-      word => telling.any(own => is_echo(word.folded, own.folded))
-        or (stem_of(word.folded) is some(stem) and stems.has(stem))
-    )
+    .filter(word => telling.has_form(word.folded))
     .map(word => Extent { from: word.from, to: word.to })
-}
-
-fn is_telling(word: Str) -> Bool {
-  word.bytes.any(byte => byte.is_digit()) or (word.size >= 3 and not common_words.has(word))
-}
-
-// Returns a word's first letters, or none if it has too few.
-fn stem_of(word: Str) -> List<Char>? {
-  letters = word.chars.filter(char => unicode.is_letter(char))
-  if letters.size < stem_letters { none } else { copy letters[..stem_letters] }
-}
-
-fn is_echo(word: Str, own: Str) -> Bool {
-  begins_with(word, own) or are_related(word, own) or (is_telling(word) and share_a_root(word, own))
-}
-
-// "Firefighter" begins with "fire", and "5kg" with "5", but "50" doesn't.
-fn begins_with(word: Str, own: Str) -> Bool {
-  rest = word.strip_prefix(own) else return false
-  rest.is_empty() or not (own[own.size - 1].is_digit() and rest[0].is_digit())
-}
-
-// Whether two words differ at most in a short ending, as "evacuate" and "evacuation" do.
-fn are_related(a: Str, b: Str) -> Bool {
-  (shorter, longer) = if a.size <= b.size { (a, b) } else { (b, a) }
-  if longer.strip_suffix("s") == some(shorter) { return true }
-  stem = shorter.bytes.common_prefix(longer.bytes).size
-  stem >= 4 and shorter.size - stem <= 1 and longer.size - stem <= 4 and not shorter[0].is_digit()
-}
-
-// Whether they're forms of one word, as "duty" and "duties" are. A stem that short only counts with
-// the commonest endings, or "exist" would be taken for a form of "exit".
-fn share_a_root(a: Str, b: Str) -> Bool {
-  roots(a).any(root => root.size >= 2 and roots(b).has(root))
-}
-
-// What looks like an ending may not be one, as in "gas", so there's a root with it and one without.
-fn roots(word: Str) -> [Str; 2] {
-  for ending in ["ing", "ion", "ed", "es", "s"] {
-    if word.strip_suffix(ending) is some(stem) { return [root_of(word), root_of(stem)] }
-  }
-
-  [root_of(word); 2]
-}
-
-// Leaves out a last letter that an ending may drop, change or double.
-fn root_of(stem: Str) -> Str {
-  [.., before, last] = stem.bytes else return stem
-  is_loose = last is 'e' | 'i' | 'y' or (last == before and last.is_letter())
-  if is_loose { stem[..stem.size - 1] } else { stem }
 }
