@@ -1,10 +1,10 @@
 // What the screen shows during a review, and what each key does there. While a question is open,
 // the bars have no digits, which could be its answer.
 import time { Date }
-import unicode
 import extra/tui { Event, Style }
 import ./answer
 import ./app { App, Quiz }
+import ./blanks
 import ./clue
 import ./layout { Glyph, Row }
 import ./page { Cursor, Item, Symbol }
@@ -13,8 +13,7 @@ import ./schedule { Strength }
 import ./screen { Area, Screen }
 import ./words
 
-// Every blank and every hidden stretch looks the same, so its length is no hint.
-const blank_width = 8
+// Every hidden stretch looks the same, so its length is no hint.
 const cover = "░░░"
 
 const progress_width = 20
@@ -61,7 +60,7 @@ pub fn start(edit state: App, today: Date) {
 // Scrolls to the current blank, and returns what to draw.
 pub fn show(items: [Item], quiz: Quiz, edit top: layout.Place, area: Area, today: Date) -> Screen {
   (review, answers) = (quiz.review, quiz.review.current_answers())
-  fill = blank_fill(answers)
+  fill = blanks.sign_for(answers)
   top = if quiz.scrolled_to is some(place) {
     layout.refitted(items, place, line => rows_of(items, quiz, answers, fill, line, area))
   } else {
@@ -216,32 +215,6 @@ pub proof fn copies_are_covered(items: [Item], review: Review, line: Size) {
   }
 }
 
-// Returns what every blank is drawn with, while these are the current answers.
-fn blank_fill(answers: [Text]) -> Char {
-  if not answers.any(each => reads_as_blank(each)) { return '_' }
-
-  // A list may have any signs for its answers, so a few spare ones wouldn't do.
-  used = Set.of(answers.flat_map(each => (each + answer.key(each)).char_list()))
-  for code in Int('▪')..0x2_0000 {
-    char = Char.of(u32(code)) else continue
-    is_sign = unicode.category(char) is :other_symbol and unicode.char_width(char) == 1
-    if is_sign and not used.has(char) { return char }
-  }
-
-  // The answers have every sign there is, so the blanks are left to be erased.
-  '_'
-}
-
-// Whether it's nothing but underscores, or has a whole blank of them.
-fn reads_as_blank(text: Str) -> Bool {
-  // This runs for each of a list's answers at every key, and making a key is slow.
-  if text.is_ascii() and not text.has('_') { return false }
-
-  key = answer.key(text)
-  key.has('_')
-    and (key.chars.all(char => char is '_' | ' ') or key.contains("_".repeat(blank_width)))
-}
-
 // `answers` are those that the current blank accepts.
 fn rows_of(
   items: [Item],
@@ -285,7 +258,7 @@ fn blank_glyphs(question: Question, quiz: Quiz, fill: Char) -> Row {
 
 fn blank_contents(question: Question, quiz: Quiz, fill: Char) -> Row {
   if question.at != quiz.review.question().at {
-    return screen.label("{fill}".repeat(blank_width), style_of(question))
+    return screen.label("{fill}".repeat(blanks.width), style_of(question))
   }
 
   style = Style { ..style_of(question), reverse: true }
@@ -298,7 +271,9 @@ fn blank_contents(question: Question, quiz: Quiz, fill: Char) -> Row {
   before = screen.label(quiz.typed.before_cursor, style)
   var glyphs = before + screen.label(quiz.typed.after_cursor, style)
   for edit glyph in glyphs { glyph.is_typed = true }
-  glyphs.append(screen.label("{fill}".repeat(max(blank_width - layout.width_of(glyphs), 1)), style))
+  glyphs.append(
+    screen.label("{fill}".repeat(max(blanks.width - layout.width_of(glyphs), 1)), style)
+  )
   glyphs[before.size].has_caret = true
   glyphs
 }
@@ -325,7 +300,7 @@ pub inline fn handle(edit state: App, event: Event, area: Area, today: Date) -> 
   unconfirmed = quiz.unconfirmed.take()
   if event is :key(key, _) and screen.rows_moved(key, area) is some(count) {
     (items, answers) = (state.editor.items[..], quiz.review.current_answers())
-    fill = blank_fill(answers)
+    fill = blanks.sign_for(answers)
     quiz.scrolled_to =
       layout.step(items, state.top, count, line => rows_of(items, quiz, answers, fill, line, area))
     return true
