@@ -4,17 +4,14 @@ import time { Date }
 import extra/tui { Event, Style }
 import ./answer
 import ./app { App, Quiz }
-import ./blanks
 import ./clue
-import ./layout { Glyph, Row }
-import ./page { Cursor, Item, Symbol }
-import ./review { Question, Review, asks_what_is_due }
+import ./layout { Row }
+import ./page { Cursor, Item }
+import ./quiz_page { QuizPage }
+import ./review { Review, asks_what_is_due }
 import ./schedule { Strength }
 import ./screen { Area, Screen }
 import ./words
-
-// Every hidden stretch looks the same, so its length is no hint.
-const cover = "░░░"
 
 const progress_width = 20
 
@@ -59,24 +56,10 @@ pub fn start(edit state: App, today: Date) {
 
 // Scrolls to the current blank, and returns what to draw.
 pub fn show(items: [Item], quiz: Quiz, edit top: layout.Place, area: Area, today: Date) -> Screen {
-  (review, answers) = (quiz.review, quiz.review.current_answers())
-  fill = blanks.sign_for(answers)
-  top = if quiz.scrolled_to is some(place) {
-    layout.refitted(items, place, line => rows_of(items, quiz, answers, fill, line, area))
-  } else {
-    focus = layout.caret_place(
-      items,
-      review.question().at,
-      line => rows_of(items, quiz, answers, fill, line, area),
-    )
-    layout.scrolled(
-      items,
-      top,
-      focus,
-      area.page_height(),
-      line => rows_of(items, quiz, answers, fill, line, area),
-    )
-  }
+  drawn = QuizPage.new(items, quiz, area)
+  review = quiz.review
+  answers = drawn.answers
+  top = drawn.next_top(top)
 
   (status, keys) = if review.question().state is :open {
     (clue_row(quiz, answers), screen.key_help(question_keys))
@@ -89,12 +72,7 @@ pub fn show(items: [Item], quiz: Quiz, edit top: layout.Place, area: Area, today
   has_words = not are_in_own_words(answers)
   Screen {
     title: screen.title_bar(if has_words { title_word } else { "" }, progress(review), area),
-    page: layout.rows_from(
-      items,
-      top,
-      area.page_height(),
-      line => rows_of(items, quiz, answers, fill, line, area),
-    ),
+    page: drawn.rows_from(top),
     status,
     keys: if has_words { keys } else { [] },
     has_margin_words: has_words,
@@ -156,141 +134,12 @@ fn verdict(items: [Item], quiz: Quiz, today: Date) -> Row {
     " ✗ Missed. {back} You typed: {quiz.typed.text()}"
   }
 
-  screen.label(text, style_of(question))
+  screen.label(text, quiz_page.style_of(question))
 }
 
 fn totals(review: Review) -> Text {
   answered = "{review.count(:correct)} right, {review.count(:missed)} missed"
   if review.count(:open) == 0 { answered } else { "{answered}, {review.count(:open)} still due" }
-}
-
-fn style_of(question: Question) -> Style {
-  match question.state {
-    :open => Style { color: :cyan, bold: true }
-    :correct => Style { color: :green, bold: true }
-    :missed => Style { color: :red, bold: true }
-  }
-}
-
-// What's drawn in a symbol's place.
-type Look = blank(Question) | nothing | cover | itself(Style)
-
-fn look_of(symbol: Symbol, review: Review) -> Look {
-  // An open question's phrase is a blank. No other is, while a question is being asked.
-  claim every open in review.questions {
-    if open.state is :open and open.at == symbol.cursor.at {
-      result == if symbol.cursor.inside is none { Look.blank(open) } else { :nothing }
-    }
-  }
-
-  claim if review.question().state is :open and result is :blank(asked) { asked.state is :open }
-
-  at = symbol.cursor.at
-  question = review.question_at(at)
-  if question is some(asked) and (asked.state is :open or at == review.question().at) {
-    // The whole of it is drawn for its opening bracket.
-    return if symbol.cursor.inside is none { :blank(asked) } else { :nothing }
-  }
-
-  if symbol.kind is :bracket { return :nothing }
-  if symbol.kind is not :line_end and review.hides(symbol.cursor, symbol.text.size) {
-    return :cover
-  }
-
-  style = if question is some(asked) { style_of(asked) } else { Style {} }
-  :itself(Style { ..style, underline: symbol.kind is :marked })
-}
-
-// **No letter of a copy of an open answer is drawn as itself,** whichever row it falls on.
-pub proof fn copies_are_covered(items: [Item], review: Review, line: Size) {
-  require review.is_of(items), line <= items.size
-
-  claim every symbol in page.symbols(items, line) {
-    offset = page.offset_of(items, symbol.cursor)
-    if look_of(symbol, review) is :itself(_)
-        and (symbol.kind is not :line_end or symbol.text != " ") {
-      appears_at(page.bytes_of(items), symbol.text, offset)
-        and not review.is_in_copy(page.bytes_of(items), offset, offset + symbol.text.size)
-    }
-  }
-}
-
-// `answers` are those that the current blank accepts.
-fn rows_of(
-  items: [Item],
-  quiz: Quiz,
-  answers: [Text],
-  fill: Char,
-  line: Size,
-  area: Area,
-) -> List<Row> {
-  var glyphs = Row(), is_covering = false
-  for symbol in page.symbols(items, line) {
-    look = look_of(symbol, quiz.review)
-    added = match look {
-      :blank(question) => blank_glyphs(question, quiz, fill)
-      :nothing => []
-      :cover => if is_covering { [] } else { screen.label(cover, screen.muted) }
-      :itself(style) => screen.label(symbol.text, style)
-    }
-
-    // One cover stands for a whole stretch, which may have several phrases in it.
-    if look is :cover and is_covering and edit glyphs.last() is some(last) {
-      last.strength = schedule.weakest([last.strength, symbol.strength])
-    }
-
-    if look is not :nothing { is_covering = look is :cover }
-    for glyph in added { glyphs.push(Glyph { ..glyph, strength: symbol.strength }) }
-  }
-
-  // Drawing can make a copy that the notes don't have, as when a tab becomes spaces. It's erased
-  // before wrapping, since a search of each row would miss it if it ran on into the next.
-  layout.wrap(screen.without_copies(glyphs, answers), area.text_width())
-}
-
-// Draws an open blank, or the answer whose result is being shown.
-fn blank_glyphs(question: Question, quiz: Quiz, fill: Char) -> Row {
-  inside = blank_contents(question, quiz, fill)
-  if question.list is none or question.state is not :open { return inside }
-  style = style_of(question)
-  screen.label(page.braces.0, style) + inside + screen.label(page.braces.1, style)
-}
-
-fn blank_contents(question: Question, quiz: Quiz, fill: Char) -> Row {
-  if question.at != quiz.review.question().at {
-    return screen.label("{fill}".repeat(blanks.width), style_of(question))
-  }
-
-  style = Style { ..style_of(question), reverse: true }
-  if question.state is not :open {
-    var shown = screen.label(question.answer, style)
-    shown[0].has_caret = true
-    return shown
-  }
-
-  before = screen.label(quiz.typed.before_cursor, style)
-  var glyphs = before + screen.label(quiz.typed.after_cursor, style)
-  for edit glyph in glyphs { glyph.is_typed = true }
-  glyphs.append(
-    screen.label("{fill}".repeat(max(blanks.width - layout.width_of(glyphs), 1)), style)
-  )
-  glyphs[before.size].has_caret = true
-  glyphs
-}
-
-// **An open blank says nothing about its answers,** not even their length, beyond the `fill`
-// that all the blanks share.
-pub proof fn a_blank_is_no_hint(
-  question: Question,
-  other: Text,
-  others: List<Text>,
-  quiz: Quiz,
-  fill: Char,
-) {
-  require question.state is :open
-
-  claim blank_glyphs(question, quiz, fill)
-    == blank_glyphs(Question { ..question, answer: other, answers: others }, quiz, fill)
 }
 
 // Returns false if the event means nothing here. It's inline so that the claims on `view.handle`
@@ -299,10 +148,7 @@ pub inline fn handle(edit state: App, event: Event, area: Area, today: Date) -> 
   edit quiz = state.quiz else return false
   unconfirmed = quiz.unconfirmed.take()
   if event is :key(key, _) and screen.rows_moved(key, area) is some(count) {
-    (items, answers) = (state.editor.items[..], quiz.review.current_answers())
-    fill = blanks.sign_for(answers)
-    quiz.scrolled_to =
-      layout.step(items, state.top, count, line => rows_of(items, quiz, answers, fill, line, area))
+    quiz.scrolled_to = QuizPage.new(state.editor.items, quiz, area).step(state.top, count)
     return true
   }
 
