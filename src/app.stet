@@ -43,13 +43,9 @@ pub data Quiz {
 // Whether a miss is being shown, and wasn't for an answer that the reader didn't know.
 pub fn Quiz.can_overrule(self) -> Bool {
   claim result
-    == (@review.question().state is :missed
-      and not @review.is_finished()
-      and answer.key(@typed.text()) != answer.key("?"))
+    == (@review.stage is :showing(:missed) and answer.key(@typed.text()) != answer.key("?"))
 
-  @review.question().state is :missed
-    and not @review.is_finished()
-    and not answer.is_dont_know(@typed.text())
+  @review.stage is :showing(:missed) and not answer.is_dont_know(@typed.text())
 }
 
 pub data AnswerPanel {

@@ -56,13 +56,13 @@ pub inline fn handle(edit state: App, event: Event, area: Area, today: Date) -> 
     return true
   }
 
-  is_open = quiz.review.question().state is :open
+  is_open = quiz.review.stage is :asking
   if event is :key(:char('n'), :ctrl) {
     if is_open { add_to_clue(edit quiz) }
     return true
   }
 
-  if not quiz.review.is_finished() { quiz.scrolled_to = none }
+  if quiz.review.stage is not :finished { quiz.scrolled_to = none }
   match event {
     :key(:escape, _) | :key(:char('r'), :ctrl) => stop(edit state)
     :key(:enter, _) if is_open => if answer.key(quiz.typed.text()).is_empty() {

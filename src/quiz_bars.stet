@@ -36,12 +36,10 @@ pub fn around(
   today: Date,
 ) -> Screen {
   review = quiz.review
-  (status, keys) = if review.question().state is :open {
-    (clue_row(quiz, answers), screen.key_help(question_keys))
-  } else if review.is_finished() {
-    (screen.label(" {totals(review)}", Style { bold: true }), screen.key_help(finished_keys))
-  } else {
-    (verdict(items, quiz, today), result_keys(quiz))
+  (status, keys) = match review.stage {
+    :asking => (clue_row(quiz, answers), screen.key_help(question_keys))
+    :showing(_) => (result_row(items, quiz, today), result_keys(quiz))
+    :finished => (totals_row(review), screen.key_help(finished_keys))
   }
 
   has_words = not are_in_own_words(answers)
@@ -57,7 +55,7 @@ pub fn around(
 fn result_keys(quiz: Quiz) -> Row {
   var keys: List<(Str, Str)> = [("enter", "go on")]
   if quiz.can_overrule() { keys.extend([("^T", "typo"), ("^A", "accept")]) }
-  if quiz.review.overruled is not none { keys.push(("^Z", "undo")) }
+  if quiz.review.stage is :showing(:overruled(_)) { keys.push(("^Z", "undo")) }
   keys.extend([("↑↓", "scroll"), ("esc", "stop")])
   screen.key_help(keys)
 }
@@ -95,7 +93,7 @@ fn clue_row(quiz: Quiz, answers: [Text]) -> Row {
   screen.label(" " + clue.framed(start, answers))
 }
 
-fn verdict(items: [Item], quiz: Quiz, today: Date) -> Row {
+fn result_row(items: [Item], quiz: Quiz, today: Date) -> Row {
   question = quiz.review.question()
   if quiz.unconfirmed is not none {
     return screen.label(" Press again if you meant: {question.answer}", Style { bold: true })
@@ -111,6 +109,8 @@ fn verdict(items: [Item], quiz: Quiz, today: Date) -> Row {
 
   screen.label(text, quiz_page.style_of(question))
 }
+
+fn totals_row(review: Review) -> Row { screen.label(" {totals(review)}", Style { bold: true }) }
 
 pub fn totals(review: Review) -> Text {
   answered = "{review.count(:correct)} right, {review.count(:missed)} missed"

@@ -93,7 +93,7 @@ fn look_of(symbol: Symbol, review: Review) -> Look {
     }
   }
 
-  claim if review.question().state is :open and result is :blank(asked) { asked.state is :open }
+  claim if review.stage is :asking and result is :blank(asked) { asked.state is :open }
 
   at = symbol.cursor.at
   question = review.question_at(at)

@@ -29,15 +29,23 @@ pub fn Question.is_open_to(self, asked: Question) -> Bool {
   @state is :open and (@at == asked.at or (@list is not none and @list == asked.list))
 }
 
+// A review goes from asking to showing a result, and on to the next question, until it's finished.
+pub type Stage =
+  | asking            // the current question is open
+  | showing(Verdict)  // it has just been answered, and its result may still change
+  | finished          // the reader has gone on from the last result, so they're all final
+
+pub type Verdict =
+  | right(typed_in: Size)  // typed in that question's blank, which may be another
+  | missed
+  | overruled(earlier_others: List<Text>)  // with the other answers that its phrase had before
+
 pub type Review {
   // In the order of the page.
   pub readonly questions: List<Question>,
   // The question that's being asked, or else the one that was answered last.
   pub readonly current: Size = 0,
-  // While a result is being shown, the question whose blank it was typed in.
-  typed_in: Size? = none,
-  // While the current result is an overruled miss, the other answers that its phrase had before.
-  pub readonly overruled: List<Text>? = none,
+  pub readonly stage: Stage = :asking,
   veil: Frozen<Veil>,
   // Where each item starts in the veil's text, and whether each byte of that is hidden.
   offsets: Frozen<List<Size>>,
@@ -47,12 +55,17 @@ pub type Review {
     question.answers.has(question.answer) and every text in question.answers { @veil.knows(text) }
   }
 
-  claim @current < @questions.size and (@typed_in else 0) < @questions.size
-  claim @overruled is none or (@questions[@current].state is :correct and @typed_in is not none)
+  claim @current < @questions.size
 
-  // **It isn't finished until every question is answered.**
-  claim if @typed_in is none and @questions[@current].state is not :open {
-    every question in @questions { question.state is not :open }
+  // **It isn't finished until every question is answered.** Until then, the stage agrees with the
+  // current question.
+  claim match @stage {
+    :asking => @questions[@current].state is :open
+    :showing(:right(typed_in)) =>
+      @questions[@current].state is :correct and typed_in < @questions.size
+    :showing(:missed) => @questions[@current].state is :missed
+    :showing(:overruled(_)) => @questions[@current].state is :correct
+    :finished => every question in @questions { question.state is not :open }
   }
 
   // **Each phrase is asked once.** No two questions share one, and none is opened again.
@@ -240,19 +253,16 @@ fn open_answers(questions: [Question]) -> Set<Text> {
 
 pub fn Review.question(self) -> read Question { @questions[@current] }
 
-// Whether the reader has gone on from the last result, which makes that final too.
-pub fn Review.is_finished(self) -> Bool { @typed_in is none and @question().state is not :open }
-
-// All that would be right in the current blank, or nothing if a result is being shown.
+// All that would be right in the current blank, or nothing unless it's being asked.
 pub fn Review.current_answers(self) -> List<Text> {
   claim every question in @questions {
-    if @question().state is :open and question.is_open_to(@question()) {
+    if @stage is :asking and question.is_open_to(@question()) {
       every text in question.answers { result.has(text) }
     }
   }
 
+  if @stage is not :asking { return [] }
   asked = @question()
-  if asked.state is not :open { return [] }
   var answers = List<Text>()
   for question in @questions {
     if question.is_open_to(asked) { answers.extend(question.answers) }
@@ -323,7 +333,7 @@ pub spec fn Review.gives_result_to(self, index: Int, typed: Str, items: [Item]) 
 }
 
 fn Review.taker_of(self, typed: Str, items: [Item]) -> Size {
-  proved require @question().state is :open
+  proved require @stage is :asking
   claim result < @questions.size and @questions[result].state is :open
   claim @gives_result_to(result, typed, items)
 
@@ -336,8 +346,8 @@ fn Review.taker_of(self, typed: Str, items: [Item]) -> Size {
 // Checks what's typed in the current blank, and adds the result to one phrase's history. That
 // phrase's question becomes the current one.
 pub fn Review.submit(edit self, typed: Str, edit editor: Editor, today: Date) {
-  require @question().state is :open
-  proved require @question().state is :open
+  require @stage is :asking
+  proved require @stage is :asking
 
   // **A wrong answer is a miss for that very phrase,** and a right one is correct.
   claim (old self).gives_result_to(@current, typed, old editor.items)
@@ -346,7 +356,9 @@ pub fn Review.submit(edit self, typed: Str, edit editor: Editor, today: Date) {
   claim if (old self).is_of(old editor.items) { @is_of(editor.items) }
   claim page.bytes_of(editor.items) == page.bytes_of(old editor.items)
 
-  claim @current < old @questions.size and @typed_in == some(old @current)
+  claim @current < old @questions.size
+  claim @stage is :showing(:missed)
+    or (@stage is :showing(:right(typed_in)) and typed_in == old @current)
   spec before = old @questions
   claim before[@current].state is :open
     and @questions == before.with_item_at(@current, Question {
@@ -354,11 +366,13 @@ pub fn Review.submit(edit self, typed: Str, edit editor: Editor, today: Date) {
       state: if before[@current].accepts(typed, old editor.items) { :correct } else { :missed },
     })
 
-  (@typed_in, @current) = (@current, @taker_of(typed, editor.items))
+  typed_in = @current
+  @current = @taker_of(typed, editor.items)
   prove every i, other in @questions { i == @current or other.at != @questions[@current].at }
   edit question = @questions[@current]
   is_correct = question.accepts(typed, editor.items)
   question.state = if is_correct { :correct } else { :missed }
+  @stage = :showing(if is_correct { :right(typed_in) } else { :missed })
   spec items = editor.items
   editor.record(question.at, Result { date: today, is_correct })
   prove has_new_result(items, editor.items, question.at, is_correct, today)
@@ -368,14 +382,15 @@ pub fn Review.submit(edit self, typed: Str, edit editor: Editor, today: Date) {
 
 // Makes the miss that's being shown correct, and adds these to its phrase's other answers.
 pub fn Review.overrule(edit self, added: [Text], edit editor: Editor) {
-  require @question().state is :missed
-  proved require @question().state is :missed and not @is_finished()
+  require @stage is :showing(:missed)
+  proved require @stage is :showing(:missed)
 
   spec asked = (old self).question()
   spec before = old editor.items
   claim page.phrase_at(before, asked.at) is some(was)
     and has_changed_result(before, editor.items, asked.at, true, was.others() + added)
-    and @overruled == some(was.others())
+    and @stage is :showing(:overruled(kept))
+    and kept == was.others()
   claim @current == old @current
     and @questions == (old @questions).with_item_at(@current, Question { ..asked, state: :correct })
   claim if (old self).is_of(before) { @is_of(editor.items) }
@@ -386,44 +401,53 @@ pub fn Review.overrule(edit self, added: [Text], edit editor: Editor) {
   editor.change_result(at, true, others + added)
   proof a_result_changes_no_text(before, editor.items, at)
   @questions[@current].state = :correct
-  @overruled = others
+  @stage = :showing(:overruled(others))
 }
 
 // Makes an overruled result a miss again, without any answer that was added.
 pub fn Review.take_back(edit self, edit editor: Editor) {
   spec asked = (old self).question()
   spec before = old editor.items
-  claim match old @overruled {
-    some(others) => has_changed_result(before, editor.items, asked.at, false, others)
+  claim match old @stage {
+    :showing(:overruled(others)) => has_changed_result(
+      before, editor.items, asked.at, false, others,
+    )
+      and @stage is :showing(:missed)
       and @questions
         == (old @questions).with_item_at(@current, Question { ..asked, state: :missed })
-    none => editor.items == before and @questions == old @questions
+    else => editor.items == before and @questions == old @questions and @stage == old @stage
   }
 
-  claim @current == old @current and @overruled is none
+  claim @current == old @current
   claim if (old self).is_of(before) { @is_of(editor.items) }
   claim page.bytes_of(editor.items) == page.bytes_of(before)
 
-  others = @overruled.take() else return
+  :showing(:overruled(others)) = @stage else return
   editor.change_result(@question().at, false, others)
   proof a_result_changes_no_text(before, editor.items, asked.at)
   @questions[@current].state = :missed
+  @stage = :showing(:missed)
 }
 
 // Goes to the next open question, or to the previous one, round the ends of the page. But if the
 // last answer filled another blank, it goes back to the one that it was typed in. If none is open,
-// it finishes the review and returns false.
-pub fn Review.go_on(edit self, is_backward: Bool = false) -> ignorable Bool {
-  // **No question is passed over for good.** It only returns false once they're all answered.
-  claim result == any question in @questions { question.state is :open }
-  claim if result { @question().state is :open } else { @is_finished() }
-  claim identical(self, Review { ..old self, current: @current, typed_in: none, overruled: none })
-  claim if old @typed_in is some(mine) and @questions[mine].state is :open { @current == mine }
+// it finishes the review.
+pub fn Review.go_on(edit self, is_backward: Bool = false) {
+  // **No question is passed over for good.** It only finishes once they're all answered.
+  claim if any question in @questions { question.state is :open } {
+    @stage is :asking
+  } else {
+    @stage is :finished
+  }
 
-  @overruled = none
-  if @typed_in.take() is some(mine) and @questions[mine].state is :open {
-    @current = mine
-    return true
+  claim identical(self, Review { ..old self, current: @current, stage: @stage })
+  claim if old @stage is :showing(:right(typed_in)) and @questions[typed_in].state is :open {
+    @current == typed_in
+  }
+
+  if @stage is :showing(:right(typed_in)) and @questions[typed_in].state is :open {
+    (@current, @stage) = (typed_in, :asking)
+    return
   }
 
   size = @questions.size
@@ -435,10 +459,10 @@ pub fn Review.go_on(edit self, is_backward: Bool = false) -> ignorable Bool {
 
     next = (@current + if is_backward { size - distance } else { distance }) % size
     if @questions[next].state is :open {
-      @current = next
-      return true
+      (@current, @stage) = (next, :asking)
+      return
     }
   }
 
-  false
+  @stage = :finished
 }

@@ -20,16 +20,20 @@ test "only the phrases that are due are asked" {
 test "each result goes to its own phrase, even if two have one answer, and a skip has none" {
   var editor = Editor.new(page_of("[foam], [foam] or [sand]"))
   var sitting = start(editor, 0) else panic("nothing is due")
-  expect sitting.go_on(is_backward: true) and sitting.question().answer == "sand"
+  sitting.go_on(is_backward: true)
+  expect sitting.stage is :asking and sitting.question().answer == "sand"
   for typed in ["water", " FOAM"] {
-    expect sitting.go_on()
+    sitting.go_on()
+    expect sitting.stage is :asking
     sitting.submit(typed, edit editor, today)
   }
 
   expect written(editor.items) == "[foam:n], [foam:y] or [sand]"
-  expect sitting.go_on()
+  sitting.go_on()
+  expect sitting.stage is :asking
   sitting.submit("sand", edit editor, today)
-  expect not sitting.go_on() and sitting.count(:correct) == 2
+  sitting.go_on()
+  expect sitting.stage is :finished and sitting.count(:correct) == 2
 }
 
 test "an answer stays hidden until the last blank that has it is filled" {

@@ -26,7 +26,7 @@ pub fn show(edit state: App, today: Date) {
 fn screen_rows(edit state: App, area: Area, today: Date) -> List<Row> {
   // **While a question is open, no row has an answer that its blank accepts,** whether that's its
   // own, another or its list's, apart from what the reader has typed.
-  claim if state.quiz is some(current) and current.review.question().state is :open {
+  claim if state.quiz is some(current) and current.review.stage is :asking {
     asked = current.review.question()
     every question in current.review.questions {
       if question == asked
@@ -83,7 +83,7 @@ fn handle(edit state: App, event: Event, area: Area, today: Date) -> Bool {
   claim if old state.quiz is some(was) and (old state).is_in_step() {
     (typed, before) = (was.typed.text(), old state.editor.items)
     if event is :key(:enter, _)
-        and was.review.question().state is :open
+        and was.review.stage is :asking
         and not answer.key(typed).is_empty() {
       state.quiz is some(now)
         and was.review.gives_result_to(now.review.current, typed, before)
@@ -139,7 +139,7 @@ fn handle(edit state: App, event: Event, area: Area, today: Date) -> Bool {
   claim if old state.quiz is some(was) {
     (question, before, after) = (was.review.question(), old state.editor.items, state.editor.items)
     match event {
-      :key(:char('z'), :ctrl) if was.review.overruled is some(others) =>
+      :key(:char('z'), :ctrl) if was.review.stage is :showing(:overruled(others)) =>
         has_changed_result(before, after, question.at, false, others)
       :key(:char('t' | 'a'), :ctrl) => after == before or was.can_overrule()
       :key(:enter, _) if question.state is :open =>
@@ -154,7 +154,7 @@ fn handle(edit state: App, event: Event, area: Area, today: Date) -> Bool {
     identical(state.editor, old state.editor)
       and state.quiz is some(now)
       and identical(now, Quiz { ..was, clue_letters: now.clue_letters, unconfirmed: none })
-      and (was.review.question().state is :open or now.clue_letters == was.clue_letters)
+      and (was.review.stage is :asking or now.clue_letters == was.clue_letters)
   }
 
   // **Only Ctrl-N gives a clue, and it's never carried over** to another blank, or to a result.
@@ -162,7 +162,7 @@ fn handle(edit state: App, event: Event, area: Area, today: Date) -> Bool {
     old state.quiz is some(was)
       and (now.clue_letters == was.clue_letters or event is :key(:char('n'), :ctrl))
       and now.review.current == was.review.current
-      and (now.review.question().state is :open) == (was.review.question().state is :open)
+      and (now.review.stage is :asking) == (was.review.stage is :asking)
   }
 
   // **No key opens a question again,** and a question whose result is recorded is closed. Only the
@@ -182,15 +182,15 @@ fn handle(edit state: App, event: Event, area: Area, today: Date) -> Bool {
 
   // **Going on makes a result final,** since it goes to an open question or finishes the review.
   claim if old state.quiz is some(was) and state.quiz is some(now) {
-    if was.review.question().state is not :open and event is :key(:enter | :tab, _) {
-      now.review.question().state is :open or now.review.is_finished()
+    if was.review.stage is not :asking and event is :key(:enter | :tab, _) {
+      now.review.stage is :asking | :finished
     }
   }
 
   // **Once a review is finished, no key changes the notes or a result.**
-  claim if old state.quiz is some(was) and was.review.is_finished() {
+  claim if old state.quiz is some(was) and was.review.stage is :finished {
     state.editor.items == old state.editor.items
-      and if state.quiz is some(now) { now.review.is_finished() }
+      and if state.quiz is some(now) { now.review.stage is :finished }
   }
 
   // **Only Esc or Ctrl-R leaves a review, and until then no key changes the text of the notes.**

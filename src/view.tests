@@ -56,7 +56,7 @@ pub fn Desk.rows(edit self, columns: Size, rows: Size) -> List<Row> {
 }
 
 pub fn Desk.is_finished(self) -> Bool {
-  @state.quiz is some(current) and current.review.is_finished()
+  @state.quiz is some(current) and current.review.stage is :finished
 }
 
 // Reviews notes that have one phrase, and returns whether what's typed is right.
