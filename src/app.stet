@@ -28,14 +28,19 @@ pub spec fn App.is_in_step(self) -> Bool {
   if @quiz is some(quiz) { quiz.review.is_of(@editor.items) }
 }
 
+// The two ways to make a miss right.
+pub type Overruling =
+  | typo    // Ctrl-T
+  | accept  // Ctrl-A, which also keeps what was typed as another answer
+
 pub data Quiz {
   review: Review,
   // What has been typed in the current blank.
   typed: tui.Editor = tui.Editor.new([]),
   // How many letters the current blank's clue has, once one has been asked for.
   clue_letters: clue.LetterCount? = none,
-  // The letter of the Ctrl-T or Ctrl-A that was just pressed, if it has to be pressed again.
-  unconfirmed: Char? = none,
+  // What the last key asked for, if that key has to be pressed again.
+  unconfirmed: Overruling? = none,
   // The first row in view, while the reader is looking away from the current blank.
   scrolled_to: Place? = none,
 }

@@ -2,13 +2,14 @@
 import time { Date }
 import extra/tui { Event }
 import ./answer
-import ./app { App, Quiz }
+import ./app { App, Overruling, Quiz }
 import ./clue
+import ./editor { Editor }
 import ./layout
 import ./page { Cursor, Item }
 import ./quiz_bars
 import ./quiz_page { QuizPage }
-import ./review { Review, asks_what_is_due }
+import ./review { Review, Stage, asks_what_is_due }
 import ./screen { Area, Screen }
 import ./words
 
@@ -51,50 +52,89 @@ pub fn show(items: [Item], quiz: Quiz, edit top: layout.Place, area: Area, today
 pub inline fn handle(edit state: App, event: Event, area: Area, today: Date) -> Bool {
   edit quiz = state.quiz else return false
   unconfirmed = quiz.unconfirmed.take()
+
+  // Scrolling and leaving work at every stage.
   if event is :key(key, _) and screen.rows_moved(key, area) is some(count) {
     quiz.scrolled_to = QuizPage.new(state.editor.items, quiz, area).step(state.top, count)
     return true
   }
 
-  is_open = quiz.review.stage is :asking
-  if event is :key(:char('n'), :ctrl) {
-    if is_open { add_to_clue(edit quiz) }
+  if event is :key(:escape, _) | :key(:char('r'), :ctrl) {
+    stop(edit state)
     return true
   }
 
-  if quiz.review.stage is not :finished { quiz.scrolled_to = none }
-  match event {
-    :key(:escape, _) | :key(:char('r'), :ctrl) => stop(edit state)
-    :key(:enter, _) if is_open => if answer.key(quiz.typed.text()).is_empty() {
-      // One Enter too many mustn't count as a miss. A hint with a gap would give the answer away.
-      if words.giveaways([empty_blank_hint], quiz.review.current_answers()).is_empty() {
-        state.notice = empty_blank_hint
-      }
-    } else {
-      quiz.clue_letters = none
-      quiz.review.submit(quiz.typed.text(), edit state.editor, today)
+  if returns_to_blank(quiz.review.stage, event) { quiz.scrolled_to = none }
+  match quiz.review.stage {
+    :asking => match event {
+      :key(:enter, _) => check_answer(edit quiz, edit state.editor, edit state.notice, today)
+      :key(:tab, mods) => go_on(edit quiz, is_backward: mods.has_shift)
+      :key(:char('n'), :ctrl) => add_to_clue(edit quiz)
+      else => return is_reserved(event) or quiz.typed.handle_event(event)
     }
-    :key(:enter | :tab, mods) => {
-      quiz.typed = tui.Editor.new([])
-      quiz.clue_letters = none
-      quiz.review.go_on(is_backward: mods.has_shift)
+    :showing(_) => match event {
+      :key(:enter | :tab, mods) => go_on(edit quiz, is_backward: mods.has_shift)
+      :key(:char('t'), :ctrl) if quiz.can_overrule() =>
+        overrule(edit quiz, edit state.editor, :typo, unconfirmed)
+      :key(:char('a'), :ctrl) if quiz.can_overrule() =>
+        overrule(edit quiz, edit state.editor, :accept, unconfirmed)
+      :key(:char('z'), :ctrl) => quiz.review.take_back(edit state.editor)
+      else => return is_reserved(event)
     }
-    :key(:char(letter), :ctrl)
-      if letter is 't' | 'a' and quiz.can_overrule() => if quiz.review.has_open_list()
-          and unconfirmed != letter {
-            quiz.unconfirmed = letter
-          } else {
-            quiz.review.overrule(
-              if letter == 'a' { [quiz.typed.text()] } else { [] },
-              edit state.editor,
-            )
-          }
-    // This is never passed on, since it would suspend the program.
-    :key(:char('z'), :ctrl) => quiz.review.take_back(edit state.editor)
-    else => return is_open and quiz.typed.handle_event(event)
+    :finished => return is_reserved(event)
   }
 
   true
+}
+
+// Whether the event brings the current blank back into view, if the reader has scrolled away.
+fn returns_to_blank(stage: Stage, event: Event) -> Bool {
+  stage is not :finished and event is not :key(:char('n'), :ctrl)
+}
+
+// A review keeps these keys even at a stage that has no use for them. If Ctrl-Z were passed on, it
+// would suspend the program.
+fn is_reserved(event: Event) -> Bool {
+  event is :key(:enter | :tab, _) | :key(:char('n' | 'z'), :ctrl)
+}
+
+inline fn check_answer(edit quiz: Quiz, edit editor: Editor, edit notice: Text, today: Date) {
+  proved require quiz.review.stage is :asking
+
+  // One Enter too many mustn't count as a miss. A hint with a gap would give the answer away.
+  if answer.key(quiz.typed.text()).is_empty() {
+    if words.giveaways([empty_blank_hint], quiz.review.current_answers()).is_empty() {
+      notice = empty_blank_hint
+    }
+
+    return
+  }
+
+  quiz.clue_letters = none
+  quiz.review.submit(quiz.typed.text(), edit editor, today)
+}
+
+fn go_on(edit quiz: Quiz, is_backward: Bool) {
+  quiz.typed = tui.Editor.new([])
+  quiz.clue_letters = none
+  quiz.review.go_on(is_backward)
+}
+
+// If the miss could have been meant for another blank, this waits for the same key again.
+// `unconfirmed` is what the key before asked for.
+inline fn overrule(
+  edit quiz: Quiz,
+  edit editor: Editor,
+  way: Overruling,
+  unconfirmed: Overruling?,
+) {
+  proved require quiz.review.stage is :showing(:missed)
+
+  if quiz.review.has_open_list() and unconfirmed != way {
+    quiz.unconfirmed = way
+  } else {
+    quiz.review.overrule(if way is :accept { [quiz.typed.text()] } else { [] }, edit editor)
+  }
 }
 
 fn add_to_clue(edit quiz: Quiz) {

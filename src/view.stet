@@ -3,7 +3,7 @@ import time { Date }
 import extra/term_ui as ui
 import extra/tui { Event, Style }
 import ./answer
-import ./app { App, Quiz }
+import ./app { App, Overruling, Quiz }
 import ./layout { Row }
 import ./other_answers
 import ./page
@@ -109,8 +109,9 @@ fn handle(edit state: App, event: Event, area: Area, today: Date) -> Bool {
       other.state is :open and other.list is not none and other.list == missed.list
     }
 
-    if is_in_doubt and was.unconfirmed != letter {
-      state.editor.items == before and state.quiz is some(now) and now.unconfirmed == letter
+    way = if letter == 't' { Overruling.typo } else { :accept }
+    if is_in_doubt and was.unconfirmed != way {
+      state.editor.items == before and state.quiz is some(now) and now.unconfirmed == way
     } else {
       page.phrase_at(before, missed.at) is some(phrase)
         and if letter == 't' {
@@ -128,8 +129,8 @@ fn handle(edit state: App, event: Event, area: Area, today: Date) -> Bool {
   }
 
   // **A first press only counts for the very next key,** and for the same miss.
-  claim if state.quiz is some(now) and now.unconfirmed is some(letter) {
-    event == :key(:char(letter), :ctrl)
+  claim if state.quiz is some(now) and now.unconfirmed is some(way) {
+    event == :key(:char(if way is :typo { 't' } else { 'a' }), :ctrl)
       and old state.quiz is some(was)
       and was.can_overrule()
       and identical(now.review, was.review)
