@@ -98,7 +98,7 @@ fn is_reserved(event: Event) -> Bool {
   event is :key(:enter | :tab, _) | :key(:char('n' | 'z'), :ctrl)
 }
 
-inline fn check_answer(edit quiz: Quiz, edit editor: Editor, edit notice: Text, today: Date) {
+fn check_answer(edit quiz: Quiz, edit editor: Editor, edit notice: Text, today: Date) {
   proved require quiz.review.stage is :asking
 
   // One Enter too many mustn't count as a miss. A hint with a gap would give the answer away.
@@ -122,12 +122,7 @@ fn go_on(edit quiz: Quiz, is_backward: Bool) {
 
 // If the miss could have been meant for another blank, this waits for the same key again.
 // `unconfirmed` is what the key before asked for.
-inline fn overrule(
-  edit quiz: Quiz,
-  edit editor: Editor,
-  way: Overruling,
-  unconfirmed: Overruling?,
-) {
+fn overrule(edit quiz: Quiz, edit editor: Editor, way: Overruling, unconfirmed: Overruling?) {
   proved require quiz.review.stage is :showing(:missed)
 
   if quiz.review.has_open_list() and unconfirmed != way {

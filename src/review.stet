@@ -115,6 +115,8 @@ pub spec fn has_new_result(
   is_correct: Bool,
   today: Date,
 ) -> Bool {
+  opaque
+
   at < before.size == after.size
     and after == before.with_item_at(at, after[at])
     and before[at] is :phrase(was)
@@ -131,6 +133,8 @@ pub spec fn has_changed_result(
   is_correct: Bool,
   others: [Text],
 ) -> Bool {
+  opaque
+
   at < before.size == after.size
     and after == before.with_item_at(at, after[at])
     and before[at] is :phrase(was)
@@ -322,6 +326,8 @@ spec fn Review.would_take(self, index: Int, typed: Str, items: [Item]) -> Bool {
 // **An answer is tried against its own blank, and then its list's other open ones in page order.**
 // The first that accepts it gets the result. If none does, its own blank gets it.
 pub spec fn Review.gives_result_to(self, index: Int, typed: Str, items: [Item]) -> Bool {
+  opaque
+
   if index == @current {
     @would_take(index, typed, items)
       or every other in 0..@questions.size { not @would_take(other, typed, items) }
