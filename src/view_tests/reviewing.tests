@@ -2,7 +2,32 @@
 import extra/tui { Frame }
 import /src/view { desk_with }
 import /test/keys {
-  backspace, ctrl_a, ctrl_n, ctrl_r, ctrl_t, ctrl_z, enter, escape, left, pasted, tab, up,
+  backspace, ctrl_a, ctrl_k, ctrl_n, ctrl_r, ctrl_t, ctrl_z, enter, escape, left, pasted, tab, up,
+}
+
+test "the example in README.md gives the screens that it shows" {
+  var desk = desk_with("", (80, 5))
+  expect desk.press("Foam smothers oil fires, so use foam" + ctrl_k).text().lines() == [
+    " fire.json                                            1 phrase · 1 due · 0 weak",
+    "  new ┃ Foam smothers oil fires, so use [foam]",
+    "",
+    " Not asked yet · due today",
+    " ^K mark  ^U unmark  ^E answers  ^G group  ^R review  ^W weak  ^Z undo  ^Q quit",
+  ]
+  expect desk.press(ctrl_r).text().lines() == [
+    " review                                                                       ○",
+    "  new ┃ ░░░ smothers oil fires, so use ________",
+    "",
+    "",
+    " enter check  tab skip  ^N clue  ↑↓ scroll  esc stop",
+  ]
+  expect desk.press("foam" + enter).text().lines() == [
+    " review                                                                       ●",
+    "shaky ┃ Foam smothers oil fires, so use foam",
+    "",
+    " ✓ Right. Back in 3 days.",
+    " enter go on  ↑↓ scroll  esc stop",
+  ]
 }
 
 test "a review asks in place, shows each result and then updates the margin" {
