@@ -30,7 +30,8 @@
 - A history only moves by cut and paste. A copy starts with the history that the original had then,
   and has its own from then on. Unmarking a phrase, or deleting it and typing it again, ends it.
 - The clipboard is the program's own, and is saved with the notes. The terminal's pastes are plain.
-- A selection takes the whole of any phrase that it touches, and stays after Ctrl-G.
+- A selection takes the whole of any phrase that it touches.
+- Ctrl-G is one step of undo, and keeps the selection. A phrase stays grouped when it's rewritten.
 - Undo never takes back a result. A typed word is undone with the space or line break before it, or
   with a Ctrl-K or Ctrl-U just before it. A run of Backspaces goes on through brackets and lines,
   and a run of Deletes only within one phrase. Moving the cursor ends a word or a run.
@@ -56,9 +57,9 @@
 - A grouped phrase counts toward its line's list whether or not it's due. After an answer fills
   another blank of its list, Tab and Shift-Tab go back to mine, as Enter does.
 - A review draws no brackets, and braces only around open blanks. Ctrl-Z never suspends it.
-- Only an exact copy of a current answer stops a clue, so [Tuesday] with the other answer "tue" gets
-  `Tue…`. An invisible character in a clue is drawn as it is in the page, and isn't a letter. Ctrl-N
-  leaves the page where it's scrolled to.
+- Only an exact copy of an answer that its blank accepts stops a clue, so [Tuesday] with the other
+  answer "tue" gets `Tue…`. An invisible character in a clue is drawn as it is in the page, and
+  isn't a letter. Ctrl-N leaves the page where it's scrolled to.
 
 **Hiding an answer**
 - Copies of every open question's answers are covered, whatever their typography, spaces or line

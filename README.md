@@ -7,7 +7,7 @@ miss brings it back tomorrow. You can move a phrase or reword its sentence witho
 history.
 
 ## A first review
-Build the program, and open a file. It starts new notes if the file isn't there.
+Build the program, and open a file. It starts new notes if the file is missing or empty.
 
     stet build
     tmp/main fire.json
@@ -74,7 +74,7 @@ checking an answer.
 | Key | What it does |
 |-|-|
 | Enter | Check the answer, and then go on. Type `?` if you don't know it |
-| Ctrl-N | Show a clue: the phrase's first letter, and one more with each press, up to three |
+| Ctrl-N | While a question is open, show a clue: the phrase's first letter, and one more with each press, up to three |
 | Ctrl-T (typo) | Overrule the miss that's showing, which makes it right |
 | Ctrl-A (accept) | Do the same, and keep what you typed as another answer |
 | Ctrl-Z | Take back either of those, with any answer that it added |
@@ -216,10 +216,10 @@ most, and that asking for one changes neither the notes, nor a result, nor what 
 Putting it on the status row, and adding a letter at each press, are only tested.
 
 **Saving.** It's proved that what's saved reads back the same, that a save either succeeds or leaves
-a warning, and that nothing is written if the file couldn't be read as notes at the start. A save is
-only forced over another program's change while the warning offers Ctrl-O. When a save is tried,
-noticing another program's change, quitting, and what reaches the disk are only tested. Those tests
-include a failing disk, a crash, a power loss and two copies at once.
+a warning, and that nothing is written unless the file was missing at the start or was read as
+notes. A save is only forced over another program's change while the warning offers Ctrl-O. When a
+save is tried, noticing another program's change, quitting, and what reaches the disk are only
+tested. Those tests include a failing disk, a crash, a power loss and two copies at once.
 
 The proofs don't rule out a panic, which takes back just the key that caused it. Generated keys and
 window sizes test for one, and a script runs the built program on a megabyte of notes with 10,000
