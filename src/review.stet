@@ -415,9 +415,7 @@ pub fn Review.take_back(edit self, edit editor: Editor) {
   spec asked = (old self).question()
   spec before = old editor.items
   claim match old @stage {
-    :showing(:overruled(others)) => has_changed_result(
-      before, editor.items, asked.at, false, others,
-    )
+    :showing(:overruled(kept)) => has_changed_result(before, editor.items, asked.at, false, kept)
       and @stage is :showing(:missed)
       and @questions
         == (old @questions).with_item_at(@current, Question { ..asked, state: :missed })
