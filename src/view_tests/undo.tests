@@ -129,6 +129,9 @@ test "undo can bring back whatever has been deleted" (strokes: List<Stroke>) {
 
 // The model has the first ten strokes, which type, paste, move, cut and press Backspace.
 test "the steps of undo follow a slow model" (choices: List<u8>) {
+  // A generated list may have thousands of strokes, and the screen is drawn after each.
+  set_time_limit(5m)
+
   var desk = desk_with("a[bc:y]\n[]d[e]"), pages = List<Text>(), last = Stroke.left
   desk.press(ctrl_end)
   for choice in choices {
